@@ -1,0 +1,3 @@
+# Embroidery sewing order
+
+A full-screen terminal program for arranging the order in which an embroidery design is sewn.

@@ -1,0 +1,136 @@
+// Reads a design from its text. README.md describes the format.
+import ./design { Design, Rgb, Shape, Thread, ThreadId }
+import ./grid { Cell, Coordinate }
+
+pub table Problem   | message: LogLine {
+  unknown_line      | "expected thread, shape, foundation, or a row of the marks . # S E @"
+  bad_thread        | "expected a line such as: thread red #cc2222"
+  bad_shape         | "expected a line such as: shape petal red at 3,4"
+  bad_foundation    | "expected foundation, alone or with a thread's name"
+  name_taken        | "that name is already used"
+  unknown_thread    | "no thread of that name is listed above this line"
+  outside_shape     | "this line has to follow a shape line"
+  second_foundation | "this shape already has a foundation"
+  uneven_row        | "this row isn't as wide as the shape's first row"
+  off_grid          | "columns and rows go from 0 to 1,000,000,000"
+  needs_start_end   | "a shape needs one S and one E, or else one @ for both"
+  no_shapes         | "the design has no shapes"
+}
+
+pub data Error { line: Int, problem: Problem }
+
+pub Error is Shown {
+  fn text(self) -> LogLine { "line {@line}: {@problem.message}" }
+}
+
+// A shape whose rows are still being read.
+type Draft {
+  line: Int,
+  name: Text,
+  thread: ThreadId,
+  corner: Cell,
+  foundation: ThreadId? = none,
+  width: Size = 0,
+  height: Size = 0,
+  cells: Set<Cell> = Set(),
+  starts: List<Cell> = [],
+  ends: List<Cell> = [],
+}
+
+type Reader { threads: List<Thread> = [], drafts: List<Draft> = [], shape_names: Set<Text> = Set() }
+
+pub fn parse(text: Str) -> Design {
+  lines = text.trim_prefix("\u{feff}").lines()
+  var reader = Reader {}
+  for index, line in lines {
+    reader.read_line(line, index + 1) catch problem { fail Error { line: index + 1, problem } }
+  }
+
+  if reader.drafts.is_empty() { fail Error { line: max(lines.size, 1), problem: :no_shapes } }
+  var shapes = List<Shape>()
+  for draft in take reader.drafts { shapes.push(finish(draft)) }
+  Design { threads: reader.threads, shapes }
+}
+
+fn Reader.read_line(edit self, line: Str, number: Int) {
+  (content, _comment) = line.cut_text("//")
+  match content.words().list() {
+    [] => {}
+    ["thread", name, color] => @add_thread(name, color)
+    ["thread", ..] => fail Problem.bad_thread
+    ["shape", name, thread] => @add_shape(number, name, thread, Cell { x: 0, y: 0 })
+    ["shape", name, thread, "at", corner] => @add_shape(number, name, thread, parse_cell(corner))
+    ["shape", ..] => fail Problem.bad_shape
+    ["foundation"] => @add_foundation(none)
+    ["foundation", thread] => @add_foundation(@find_thread(thread))
+    ["foundation", ..] => fail Problem.bad_foundation
+    [row] if row.bytes.all(mark => mark is '.' | '#' | 'S' | 'E' | '@') => @add_row(row)
+    else => fail Problem.unknown_line
+  }
+}
+
+fn Reader.find_thread(self, name: Str) -> ThreadId {
+  @threads.find_where(thread => thread.name == name) else fail Problem.unknown_thread
+}
+
+fn Reader.add_thread(edit self, name: Str, color: Str) {
+  if @threads.any(thread => thread.name == name) { fail Problem.name_taken }
+  @threads.push(Thread { name, color: parse_color(color) else fail Problem.bad_thread })
+}
+
+fn Reader.add_shape(edit self, line: Int, name: Str, thread: Str, corner: Cell) {
+  if @shape_names.has(name) { fail Problem.name_taken }
+  @shape_names.add(name)
+  @drafts.push(Draft { line, name, thread: @find_thread(thread), corner })
+}
+
+fn Reader.add_foundation(edit self, own_thread: ThreadId?) {
+  edit draft = @drafts.last() else fail Problem.outside_shape
+  if draft.foundation is not none { fail Problem.second_foundation }
+  draft.foundation = own_thread else draft.thread
+}
+
+fn Reader.add_row(edit self, row: Str) {
+  edit draft = @drafts.last() else fail Problem.outside_shape
+
+  // Indentation is ignored, so a row that used spaces for dots would otherwise slide to the left.
+  if draft.height > 0 and row.size != draft.width { fail Problem.uneven_row }
+  for column, mark in row.bytes {
+    if mark == '.' { continue }
+    cell = cell_at(draft.corner.x + column, draft.corner.y + draft.height)
+    draft.cells.add(cell)
+    if mark is 'S' | '@' { draft.starts.push(cell) }
+    if mark is 'E' | '@' { draft.ends.push(cell) }
+  }
+
+  draft.width = row.size
+  draft.height += 1
+}
+
+fn finish(take draft: Draft) -> Shape {
+  Draft { line, name, thread, foundation, cells, starts, ends, .. } = take draft
+  [start] = starts else fail Error { line, problem: :needs_start_end }
+  [end] = ends else fail Error { line, problem: :needs_start_end }
+  Shape { name, thread, foundation, cells, start, end }
+}
+
+fn parse_color(text: Str) -> Rgb? {
+  digits = try text.strip_prefix("#")
+  if digits.size != 6 { return none }
+  value = try digits.parse_digits(16)
+  Rgb { red: u8(value / 65536), green: u8(value / 256 % 256), blue: u8(value % 256) }
+}
+
+fn parse_cell(text: Str) -> Cell {
+  (column, some(row)) = text.cut(',') else fail Problem.bad_shape
+  x = column.to_int() else fail Problem.bad_shape
+  y = row.to_int() else fail Problem.bad_shape
+  cell_at(x, y)
+}
+
+fn cell_at(x: Int, y: Int) -> Cell {
+  Cell {
+    x: Coordinate.of(x) else fail Problem.off_grid,
+    y: Coordinate.of(y) else fail Problem.off_grid,
+  }
+}

@@ -1,0 +1,66 @@
+const threads = "thread red #cc2200\nthread white #FFFFFF\n"
+
+test "a shape's marks become its cells, its start and its end" {
+  parsed = parse(threads + "shape petal white at 3,4  // a comment\n  S#.\n\n  ..E\n")
+  expect parsed.threads.map(thread => "{thread.name} {thread.color}")
+    == ["red #cc2200", "white #ffffff"]
+  expect parsed.shapes == [
+    Shape {
+      name: "petal",
+      thread: 1,
+      cells: Set.of([Cell { x: 3, y: 4 }, Cell { x: 4, y: 4 }, Cell { x: 5, y: 5 }]),
+      start: Cell { x: 3, y: 4 },
+      end: Cell { x: 5, y: 5 },
+    },
+  ]
+}
+
+test "a foundation is in the shape's thread unless it names another" {
+  parsed =
+    parse(threads + "shape a red\nfoundation\n@\nshape b red\n@\nfoundation white\nshape c red\n@")
+  expect parsed.shapes.map(shape => shape.foundation) == [0, 1, none]
+}
+
+test "a file from Windows is read" {
+  expect parse("\u{feff}thread red #cc2200\r\nshape a red\r\n@\r\n").shapes.size == 1
+}
+
+fn mistake_in(text: Str) -> Error? {
+  _ = parse(text) catch e { return e }
+  none
+}
+
+test "a mistake is reported with its line" {
+  cases: List<(Str, Int, Problem)> = [
+    ("", 2, :no_shapes),
+    ("circle a red", 3, :unknown_line),
+    ("shape a red\nS E", 4, :unknown_line),
+    ("thread blue", 3, :bad_thread),
+    ("thread blue #12345", 3, :bad_thread),
+    ("thread blue #12345g", 3, :bad_thread),
+    ("thread red #000000", 3, :name_taken),
+    ("shape a", 3, :bad_shape),
+    ("shape a red at 3", 3, :bad_shape),
+    ("shape a blue", 3, :unknown_thread),
+    ("shape a red\n@\nshape a white\n@", 5, :name_taken),
+    ("shape a red at -1,0", 3, :off_grid),
+    ("shape a red at 1000000000,0\nSE", 4, :off_grid),
+    ("SE", 3, :outside_shape),
+    ("foundation", 3, :outside_shape),
+    ("shape a red\nfoundation red white", 4, :bad_foundation),
+    ("shape a red\nfoundation blue", 4, :unknown_thread),
+    ("shape a red\nfoundation\nfoundation", 5, :second_foundation),
+    ("shape a red\nS#\n E", 5, :uneven_row),
+    ("shape a red", 3, :needs_start_end),
+    ("shape a red\nS#", 3, :needs_start_end),
+    ("shape a red\n@E", 3, :needs_start_end),
+  ]
+
+  for (text, line, problem) in cases {
+    expect mistake_in(threads + text) == Error { line, problem }
+  }
+}
+
+test "no text makes the reader panic" (text: Text) {
+  _ = parse(threads + "shape a red " + text) catch _ { return }
+}

@@ -1,0 +1,13 @@
+// The grid that a design is drawn on.
+
+// The spec sets no size for the grid. This one keeps the product of two distances inside an Int.
+pub const max_coordinate = 1_000_000_000
+
+pub type Coordinate = Int where 0 <= it <= max_coordinate
+
+// `x` is the column and `y` is the row, counted from 0 at the top left.
+pub data Cell { x: Coordinate, y: Coordinate }
+
+pub Cell is Shown {
+  fn text(self) -> Text { "{@x},{@y}" }
+}
