@@ -23,3 +23,21 @@ pub data Shape {
 }
 
 pub data Design { threads: List<Thread>, shapes: List<Shape> }
+
+pub table Layer | title: Str {
+  foundation    | "foundation"
+  top           | "top"
+}
+
+// One layer of one shape, which the machine sews without stopping. `shape` is a position in a
+// design's `shapes`.
+pub data Step { shape: Size, layer: Layer }
+
+pub fn Design.has_step(self, step: Step) -> Bool {
+  step.shape < @shapes.size and (step.layer is :top or @shapes[step.shape].foundation is not none)
+}
+
+pub fn Design.thread_of(self, step: Step) -> ThreadId {
+  shape = @shapes[step.shape]
+  if step.layer is :foundation and shape.foundation is some(thread) { thread } else { shape.thread }
+}

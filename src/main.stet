@@ -9,6 +9,7 @@ import extra/term_ui as ui
 import ./app { App }
 import ./design { Design }
 import ./design_file
+import ./order { Order }
 import ./view
 
 // Arranges the order in which the shapes of the embroidery design in DESIGN are sewn.
@@ -40,7 +41,7 @@ fn load_design(file: cli.File) -> Design {
 }
 
 fn run(options: Options) -> ui.Ending {
-  var app = App.new(load_design(options.design))
+  var app = App.new(Order.as_designed(Frozen.of(load_design(options.design))))
   run_on_screen(edit app) catch e { fail Failure { message: "can't use the terminal: {e}" } }
 }
 

@@ -1,18 +1,61 @@
 // What the screen shows, and what each key does.
 import extra/term_ui as ui
+import extra/tui { Style }
 import ./app { App }
+import ./order { Order }
 
+const muted = Style { dim: true }
+const warning = Style { color: :yellow, bold: true }
+
+const step_columns = [
+  ui.TableColumn { title: "#", width: :fit, align: :right },
+  ui.TableColumn { title: "Shape" },
+  ui.TableColumn { title: "Thread", width: :at_most(12) },
+]
+
+// This runs again after every key, so the state only changes inside a handler.
 pub fn show(edit app: App) {
-  ui.panel("Sewing order", () => shape_list(edit app))
-  if ui.is_pressed(:char('q'), help: "quit") { ui.quit() }
+  step_list(edit app)
+  ui.label(app.notice, style: warning)
+  match app.mode {
+    :browsing => browsing_keys(edit app)
+    :carrying(..) => carrying_keys(edit app)
+  }
+
   ui.key_help()
 }
 
-fn shape_list(edit app: App) {
-  selected = ui.list("shapes", app.design.shapes.size, app.selected, position => {
-    shape = app.design.shapes[position]
-    ui.label("{position + 1} {shape.name} {app.design.threads[shape.thread].name}")
-  })
+fn browsing_keys(edit app: App) {
+  if ui.is_pressed(:char(' '), help: "pick up") { app.pick_up() }
+  if ui.is_pressed(:char('u'), help: "undo") { app.undo() }
+  if ui.is_pressed(:char('r'), help: "redo") { app.redo() }
+  if ui.is_pressed(:char('q'), help: "quit") { ui.quit() }
+}
 
-  app.select(selected)
+fn carrying_keys(edit app: App) {
+  if ui.is_pressed(:char(' '), help: "put down") or ui.is_pressed(:enter) { app.put_down() }
+  if ui.is_pressed(:escape, help: "put back") { app.put_back() }
+}
+
+fn step_list(edit app: App) {
+  title = if app.mode is :carrying(..) { "Move the step with ↑ and ↓" } else { "Sewing order" }
+  ui.panel(title, () => {
+    count = app.order.steps.size
+    selected = ui.table_list("steps", step_columns, count, app.selected, (position, column) => {
+      step_cell(app.order, position, column)
+    })
+
+    app.select(selected)
+  })
+}
+
+fn step_cell(shown: Order, position: Size, column: Size) {
+  step = shown.steps[position]
+  name = shown.design.shapes[step.shape].name
+  match column {
+    0 => ui.label("{position + 1}", align: :right)
+    1 if step.layer is :foundation => ui.label("{name} (foundation)", style: muted)
+    1 => ui.label(name)
+    else => ui.label(shown.design.threads[shown.design.thread_of(step)].name)
+  }
 }

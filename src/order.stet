@@ -1,0 +1,98 @@
+// A sewing order. Only this module can make one, so no order anywhere in the program leaves out a
+// shape or puts a foundation over its top stitching.
+import ./design { Design, Step }
+
+pub type Order { pub readonly design: Frozen<Design>, pub readonly steps: List<Step> }
+  claim is_sewable(@design, @steps)
+
+pub spec fn is_sewable(source: Design, steps: [Step]) -> Bool {
+  has_only_real_steps(source, steps)
+    and has_every_step(source, steps)
+    and has_foundations_first(steps)
+}
+
+spec fn has_only_real_steps(source: Design, steps: [Step]) -> Bool {
+  every step in steps {
+    step.shape < source.shapes.size
+      and (step.layer is :top or source.shapes[step.shape].foundation is not none)
+  }
+}
+
+spec fn has_every_step(source: Design, steps: [Step]) -> Bool {
+  every shape in 0..source.shapes.size {
+    steps.has(Step { shape, layer: :top })
+      and (source.shapes[shape].foundation is none or steps.has(Step { shape, layer: :foundation }))
+  }
+}
+
+// If a shape comes up twice, it's for its foundation and then its top. So no step is repeated.
+spec fn has_foundations_first(steps: [Step]) -> Bool {
+  every later in 0..steps.size {
+    every earlier in 0..later {
+      if steps[earlier].shape == steps[later].shape {
+        steps[earlier].layer is :foundation and steps[later].layer is :top
+      }
+    }
+  }
+}
+
+// The order that the design is written in, with each foundation just before its top stitching.
+pub fn Order.as_designed(take source: Frozen<Design>) -> Order {
+  claim identical(result.design, source)
+
+  var steps = List<Step>()
+  for shape, details in source.shapes {
+    invariant has_only_real_steps(source, steps) and has_foundations_first(steps)
+    invariant every step in steps { step.shape < shape }
+    invariant every done in 0..shape {
+      steps.has(Step { shape: done, layer: :top })
+        and (source.shapes[done].foundation is none
+          or steps.has(Step { shape: done, layer: :foundation }))
+    }
+
+    if details.foundation is not none { steps.push(Step { shape, layer: :foundation }) }
+    steps.push(Step { shape, layer: :top })
+  }
+
+  Order { design: source, steps }
+}
+
+// Moves the step at `from` to `to`, and returns where it ends up. If that would take it past its
+// shape's other layer, it pushes that layer along ahead of it, and so stops one short of either
+// end.
+pub fn Order.move_step(edit self, from: Size, to: Size) -> Size {
+  require from < @steps.size and to < @steps.size
+  claim identical(@design, old @design) and @steps.size == old @steps.size
+  claim result < @steps.size and @steps[result] == (old @steps)[from]
+  claim result == to or (to == 0 and result == 1) or (to == @steps.size - 1 and result == to - 1)
+
+  var at = from
+  while at < to {
+    if @steps[at + 1].shape == @steps[at].shape {
+      if at + 2 == @steps.size { return at }
+      @swap_with_next(at + 1)
+    }
+
+    @swap_with_next(at)
+    at += 1
+  }
+
+  while at > to {
+    if @steps[at - 1].shape == @steps[at].shape {
+      if at == 1 { return at }
+      @swap_with_next(at - 2)
+    }
+
+    @swap_with_next(at - 1)
+    at -= 1
+  }
+
+  at
+}
+
+fn Order.swap_with_next(edit self, at: Size) {
+  proved require at + 1 < @steps.size and @steps[at].shape != @steps[at + 1].shape
+  claim identical(@design, old @design) and @steps == (old @steps).swapped(at, at + 1)
+
+  @steps.swap(at, at + 1)
+}

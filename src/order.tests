@@ -1,0 +1,42 @@
+import ./design_file
+
+// Only b has a foundation.
+fn three_shapes() -> Order {
+  text = "thread red #cc2200\nshape a red\n@\nshape b red\nfoundation\n@\nshape c red\n@"
+  Order.as_designed(Frozen.of(design_file.parse(text)))
+}
+
+// Writes a foundation in lower case, and top stitching in upper case.
+fn letters(order: Order) -> Text {
+  names = order.steps.map(step => {
+    name = order.design.shapes[step.shape].name
+    if step.layer is :top { name.upper_ascii() } else { name }
+  })
+
+  names.join("")
+}
+
+fn after_move(from: Size, to: Size) -> (Text, Size) {
+  var order = three_shapes()
+  at = order.move_step(from, to)
+  (letters(order), at)
+}
+
+expect letters(three_shapes()) == "AbBC"
+
+test "a step moves to where it's sent" {
+  expect after_move(0, 3) == ("bBCA", 3)
+  expect after_move(3, 2) == ("AbCB", 2)
+  expect after_move(1, 0) == ("bABC", 0)
+  expect after_move(2, 2) == ("AbBC", 2)
+}
+
+test "a layer pushes its shape's other layer ahead of it" {
+  expect after_move(2, 1) == ("bBAC", 1)
+  expect after_move(1, 2) == ("ACbB", 2)
+}
+
+test "top stitching can't come first, and a foundation can't come last" {
+  expect after_move(2, 0) == ("bBAC", 1)
+  expect after_move(1, 3) == ("ACbB", 2)
+}
