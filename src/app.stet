@@ -1,5 +1,8 @@
 // The state of the interface, and what the digitizer can do to it. There are no ports here.
+import ./grid { Area, Cell }
 import ./order { Order }
+import ./picture { Picture }
+import ./plan { Plan }
 
 pub type Mode =
   | browsing
@@ -11,7 +14,10 @@ data Version { order: Frozen<Order>, selected: Size }
 
 // The state is copied for each key, so whatever is large is Frozen.
 pub type App {
-  pub readonly order: Frozen<Order>,
+  pub readonly plan: Frozen<Plan>,
+  // The part of the grid that has shapes on it.
+  pub readonly area: Area,
+  as_designed: Frozen<Picture>,
   pub readonly selected: Size = 0,
   pub readonly mode: Mode = :browsing,
   // What the last action had to say.
@@ -20,7 +26,17 @@ pub type App {
   future: List<Version> = [],
 }
 
-pub fn App.new(take first: Order) -> App { App { order: Frozen.of(first) } }
+pub fn App.new(take first: Order) -> App {
+  as_designed = picture.paint(Order.as_designed(first.design))
+  App {
+    plan: Frozen.of(Plan(Frozen.of(first))),
+    area: grid.bounds(as_designed.keys()) else panic("a design has a shape, and that has a cell"),
+    as_designed: Frozen.of(as_designed),
+  }
+}
+
+// The cells whose color isn't what the design gives them.
+pub fn App.changed_cells(self) -> List<Cell> { @plan.changed_cells(@as_designed) }
 
 // Moves the selection, and with it the step that's being carried.
 pub fn App.select(edit self, position: Size) {
@@ -34,7 +50,7 @@ pub fn App.select(edit self, position: Size) {
   // Starting from `before` each time lets a layer that was pushed along fall back again.
   var moved: Order = before
   @selected = moved.move_step(from, position)
-  @order = Frozen.of(moved)
+  @plan = Frozen.of(Plan(Frozen.of(moved)))
   if @selected != position {
     @notice = "A foundation has to come before its top stitching."
   }
@@ -42,11 +58,11 @@ pub fn App.select(edit self, position: Size) {
 
 pub fn App.pick_up(edit self) {
   @notice.clear()
-  @mode = :carrying(before: @order, from: @selected)
+  @mode = :carrying(before: @plan.order, from: @selected)
 }
 
 pub fn App.put_down(edit self) {
-  if @mode is :carrying(before, from) and before.steps != @order.steps {
+  if @mode is :carrying(before, from) and before.steps != @plan.order.steps {
     @remember(Version { order: before, selected: from })
   }
 
@@ -82,7 +98,7 @@ fn App.browse(edit self) {
   @notice.clear()
 }
 
-fn App.version(self) -> Version { Version { order: @order, selected: @selected } }
+fn App.version(self) -> Version { Version { order: @plan.order, selected: @selected } }
 
 fn App.remember(edit self, take version: Version) {
   @past.push(version)
@@ -92,5 +108,5 @@ fn App.remember(edit self, take version: Version) {
 fn App.restore(edit self, take version: Version) {
   @browse()
   @selected = version.selected
-  @order = version.order
+  @plan = Frozen.of(Plan(version.order))
 }

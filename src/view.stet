@@ -1,9 +1,12 @@
 // What the screen shows, and what each key does.
 import extra/term_ui as ui
-import extra/tui { Style }
+import extra/tui { Run, Style }
 import ./app { App }
+import ./design { Design, ThreadId }
 import ./order { Order }
+import ./preview
 
+const list_width = 42
 const muted = Style { dim: true }
 const warning = Style { color: :yellow, bold: true }
 
@@ -15,7 +18,11 @@ const step_columns = [
 
 // This runs again after every key, so the state only changes inside a handler.
 pub fn show(edit app: App) {
-  step_list(edit app)
+  ui.row(height: :fill, () => {
+    step_list(edit app)
+    preview_panel(app)
+  })
+
   ui.label(app.notice, style: warning)
   match app.mode {
     :browsing => browsing_keys(edit app)
@@ -39,10 +46,10 @@ fn carrying_keys(edit app: App) {
 
 fn step_list(edit app: App) {
   title = if app.mode is :carrying(..) { "Move the step with ↑ and ↓" } else { "Sewing order" }
-  ui.panel(title, () => {
-    count = app.order.steps.size
+  ui.panel(title, width: :fixed(list_width), () => {
+    count = app.plan.order.steps.size
     selected = ui.table_list("steps", step_columns, count, app.selected, (position, column) => {
-      step_cell(app.order, position, column)
+      step_cell(app.plan.order, position, column)
     })
 
     app.select(selected)
@@ -56,6 +63,26 @@ fn step_cell(shown: Order, position: Size, column: Size) {
     0 => ui.label("{position + 1}", align: :right)
     1 if step.layer is :foundation => ui.label("{name} (foundation)", style: muted)
     1 => ui.label(name)
-    else => ui.label(shown.design.threads[shown.design.thread_of(step)].name)
+    else => thread_label(shown.design, shown.design.thread_of(step))
   }
+}
+
+fn thread_label(source: Design, thread: ThreadId) {
+  name = Run { text: " {source.threads[thread].name}" }
+  ui.styled_text([preview.swatch(source, thread), name], wraps: false)
+}
+
+fn preview_panel(app: App) {
+  changed = app.changed_cells()
+  ui.panel("Preview", width: :fill, () => {
+    ui.canvas((edit frame) => preview.draw(edit frame, app.plan, app.area, app.selected, changed))
+    if changed.is_empty() {
+      ui.label("Looks as designed", style: muted)
+    } else {
+      ui.label(
+        "!! {changed.size.with_noun("cell differs", "cells differ")} from the design",
+        style: warning,
+      )
+    }
+  })
 }

@@ -1,5 +1,5 @@
 // A Session runs the view with no terminal.
-import ./design_file
+import ./samples
 
 const up = "\x1b[A"
 const down = "\x1b[B"
@@ -22,8 +22,7 @@ const patches = """
 type Bench { app: App, session: ui.Session }
 
 fn Bench.new(text: Str = patches, size: (Int, Int) = (80, 24)) -> Bench {
-  first = Order.as_designed(Frozen.of(design_file.parse(text)))
-  Bench { app: App.new(first), session: ui.Session.new(size) }
+  Bench { app: App.new(samples.order_of(text)), session: ui.Session.new(size) }
 }
 
 // Types the keys, and returns the text on the screen.
@@ -39,12 +38,7 @@ fn Bench.frame(edit self) -> tui.Frame {
 // Types the keys, and returns the order, in which a foundation is marked with an underscore.
 fn Bench.order_after(edit self, keys: Str) -> Text {
   _ = @press(keys)
-  names = @app.order.steps.map(step => {
-    name = @app.order.design.shapes[step.shape].name
-    if step.layer is :top { name } else { "_{name}" }
-  })
-
-  names.join(" ")
+  samples.names(@app.plan.order)
 }
 
 test "the screen lists each layer of each shape" {
@@ -78,4 +72,25 @@ test "top stitching pushes its foundation along, and can't pass it" {
   expect bench.order_after("{down}{down} {up}") == "_spot spot left right"
   expect bench.press(up).contains("A foundation has to come before its top stitching.")
   expect bench.order_after(down) == "left _spot spot right"
+}
+
+test "the preview follows a move, and marks the cells that it changes" {
+  var bench = Bench()
+  before = bench.press("{down}{down}{down}")
+  expect before.contains("aabbaa  S  E") and before.contains("Looks as designed")
+
+  after = bench.press("{up}{up}{up} {down}{down}")
+  expect after.contains("S !!::  aaaa") and after.contains(":::: E")
+  expect after.contains("1 cell differs from the design")
+}
+
+test "a design that's larger than the preview is shrunk to fit" {
+  var bench = Bench(patches + "\nshape far blue at 67,0\n@")
+  screen = bench.press("")
+  expect screen.contains("1:4") and screen.contains("SEaa{" ".repeat(28)}bb")
+}
+
+test "a screen of any size can be drawn" {
+  var bench = Bench(size: (each(0, 1, 44, 45, 46, 300), each(0, 1, 5, 6, 100)))
+  expect bench.order_after(" {down} ") == "_spot left spot right"
 }

@@ -1,0 +1,51 @@
+// What the cloth looks like once an order has been sewn.
+import ./design { Design, Step, ThreadId }
+import ./grid { Cell }
+import ./order { Order }
+
+// The thread that shows in each cell. Bare cloth has no entry.
+pub type Picture = Map<Cell, ThreadId>
+
+pub spec fn covers(source: Design, step: Step, cell: Cell) -> Bool {
+  step.shape < source.shapes.size and source.shapes[step.shape].cells.has(cell)
+}
+
+pub spec fn thread_used(source: Design, step: Step) -> ThreadId? {
+  shape = try source.shapes.get(step.shape)
+  match step.layer {
+    :foundation => shape.foundation
+    :top => shape.thread
+  }
+}
+
+// Later steps cover earlier ones.
+pub spec fn visible_thread(source: Design, steps: [Step], cell: Cell) -> ThreadId? {
+  last = try steps.last()
+  if covers(source, last, cell) { return thread_used(source, last) }
+  visible_thread(source, steps[..steps.size - 1], cell)
+}
+
+pub fn paint(sewn: Order) -> Picture {
+  claim every cell: Cell {
+    result.get(cell) == visible_thread(sewn.design, sewn.steps, cell)
+  }
+
+  var cloth = Picture()
+  for position, step in sewn.steps {
+    invariant every cell: Cell {
+      cloth.get(cell) == visible_thread(sewn.design, sewn.steps[..position], cell)
+    }
+
+    fill(edit cloth, sewn.design.shapes[step.shape].cells, sewn.design.thread_of(step))
+  }
+
+  cloth
+}
+
+pub fn fill(edit values: Map<Cell, Size>, cells: Set<Cell>, value: Size) {
+  claim every cell: Cell {
+    values.get(cell) == if cells.has(cell) { some(value) } else { (old values).get(cell) }
+  }
+
+  for cell in cells { values[cell] = value }
+}

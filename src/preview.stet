@@ -1,0 +1,92 @@
+// Draws the cloth. A cell is two columns wide, which makes it about square.
+import extra/tui { Color, Frame, Style }
+import ./design { Design, Rgb, ThreadId }
+import ./grid { Area, Cell }
+import ./plan { Plan }
+
+const cloth = Rgb { red: 190, green: 180, blue: 160 }
+
+// Which cells are drawn where. A *tile* on the screen stands for `scale` by `scale` cells, and the
+// tile at the top left begins at the cell `left`, `top`, which may be off the grid.
+data Camera { left: Int, top: Int, scale: Int }
+
+// Shrinks `area` as little as it can to fit it in this many tiles, and centers it.
+fn Camera.fitting(area: Area, columns: Int, rows: Int) -> Camera {
+  scale = max(area.width.ceil_div(columns), area.height.ceil_div(rows))
+  Camera {
+    left: area.corner.x - (columns - area.width.ceil_div(scale)) / 2 * scale,
+    top: area.corner.y - (rows - area.height.ceil_div(scale)) / 2 * scale,
+    scale,
+  }
+}
+
+fn Camera.tile_of(self, cell: Cell) -> (Int, Int) {
+  ((cell.x - @left).floor_div(@scale), (cell.y - @top).floor_div(@scale))
+}
+
+// A frame that's being drawn on, and the thread that each of its tiles shows.
+type Canvas { camera: Camera, threads: Map<(Int, Int), ThreadId> }
+
+// Draws the plan's picture, and marks the step at `selected` and the cells in `changed`.
+pub fn draw(edit frame: Frame, shown: Plan, area: Area, selected: Size, changed: [Cell]) {
+  (columns, rows) = (frame.columns / 2, frame.rows)
+  if columns == 0 or rows == 0 { return }
+  source = shown.order.design
+  var canvas = Canvas { camera: Camera.fitting(area, columns, rows), threads: Map() }
+  canvas.draw_picture(edit frame, shown)
+
+  shape = source.shapes[shown.order.steps[selected].shape]
+  for cell in shape.cells { canvas.mark(edit frame, source, cell, "::") }
+  for cell in changed { canvas.mark(edit frame, source, cell, "!!") }
+  is_one_tile = canvas.camera.tile_of(shape.start) == canvas.camera.tile_of(shape.end)
+  canvas.mark(edit frame, source, shape.start, "S ")
+  canvas.mark(edit frame, source, shape.end, if is_one_tile { "SE" } else { " E" })
+  if canvas.camera.scale > 1 { frame.put(0, 0, "1:{canvas.camera.scale}", ink_on(cloth)) }
+}
+
+// A tile that stands for several cells shows the thread that most of its stitched cells have.
+fn Canvas.draw_picture(edit self, edit frame: Frame, shown: Plan) {
+  var votes = Map<(Int, Int), Map<ThreadId, Int>>()
+  for cell, thread in shown.picture {
+    votes.get_or_insert(@camera.tile_of(cell), Map()).increment(thread)
+  }
+
+  bare = " ".repeat(frame.columns)
+  for row in 0..frame.rows { frame.put(0, row, bare, ink_on(cloth)) }
+  for tile, counts in votes {
+    commonest = counts.entry_list().max_by(entry => entry.value) else panic("a tile has a cell")
+    @threads[tile] = commonest.key
+    sample = swatch(shown.order.design, commonest.key)
+    frame.put(2 * tile.0, tile.1, sample.text, sample.style)
+  }
+}
+
+// Writes on a cell's tile, and keeps its color.
+fn Canvas.mark(self, edit frame: Frame, source: Design, cell: Cell, text: Str) {
+  tile = @camera.tile_of(cell)
+  color = if @threads.get(tile) is some(thread) { source.threads[thread].color } else { cloth }
+  frame.put(2 * tile.0, tile.1, text, ink_on(color))
+}
+
+// A tile of a thread's color. Its two letters are in that same color, so they only show where
+// there are no colors, and tell the threads apart there.
+pub fn swatch(source: Design, thread: ThreadId) -> tui.Run {
+  color = terminal_color(source.threads[thread].color)
+  tui.Run {
+    text: "{letter(thread)}{letter(thread + thread / 26)}",
+    style: Style { color, background: color },
+  }
+}
+
+fn letter(index: Size) -> Char { Char(u8(index % 26) + 'a') }
+
+// Black or white, whichever is easier to read on this background.
+fn ink_on(background: Rgb) -> Style {
+  brightness = 3 * Int(background.red) + 6 * Int(background.green) + Int(background.blue)
+  Style {
+    color: if brightness > 1280 { :rgb(0, 0, 0) } else { :rgb(255, 255, 255) },
+    background: terminal_color(background),
+  }
+}
+
+fn terminal_color(color: Rgb) -> Color { :rgb(color.red, color.green, color.blue) }
