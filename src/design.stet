@@ -41,3 +41,14 @@ pub fn Design.thread_of(self, step: Step) -> ThreadId {
   shape = @shapes[step.shape]
   if step.layer is :foundation and shape.foundation is some(thread) { thread } else { shape.thread }
 }
+
+pub fn Design.start_of(self, step: Step) -> Cell { @shapes[step.shape].start }
+
+// A foundation comes back to the shape's start, so that its top stitching can carry straight on.
+pub fn Design.end_of(self, step: Step) -> Cell {
+  shape = @shapes[step.shape]
+  match step.layer {
+    :foundation => shape.start
+    :top => shape.end
+  }
+}

@@ -26,3 +26,54 @@ pub fn bounds(cells: [Cell]) -> Area? {
     height: (try rows.max()) - corner.y + 1,
   }
 }
+
+// A travel runs straight from the middle of one cell to the middle of another. Its path is every
+// cell that the line touches, even at a corner, and includes both ends. Those are the cells between
+// the ends that have a corner on the line, or corners on both sides of it.
+pub spec fn is_on_path(from: Cell, to: Cell, cell: Cell) -> Bool {
+  (dx, dy) = (to.x - from.x, to.y - from.y)
+  off_line = (cell.x - from.x) * dy - (cell.y - from.y) * dx
+  min(from.x, to.x) <= cell.x <= max(from.x, to.x)
+    and min(from.y, to.y) <= cell.y <= max(from.y, to.y)
+    and 2 * off_line.abs() <= dx.abs() + dy.abs()
+}
+
+// The first and last rows that the path has in column `x`.
+pub fn path_rows(from: Cell, to: Cell, x: Coordinate) -> (Coordinate, Coordinate) {
+  require min(from.x, to.x) <= x <= max(from.x, to.x)
+  claim every cell: Cell {
+    if cell.x == x {
+      is_on_path(from, to, cell) == (result.0 <= cell.y <= result.1)
+    }
+  }
+
+  (top, bottom) = (min(from.y, to.y), max(from.y, to.y))
+  if from.x == to.x { return (top, bottom) }
+
+  run = (to.x - from.x).abs()
+  rise = to.y - from.y
+  middle = 2 * (x - from.x).abs() * rise
+  reach = run + rise.abs()
+  first = from.y + (middle - reach).ceil_div(2 * run)
+  last = from.y + (middle + reach).floor_div(2 * run)
+  prove every cell: Cell {
+    (first <= cell.y <= last) == ((middle - 2 * run * (cell.y - from.y)).abs() <= reach)
+  } by {
+    within_reach(middle, reach, 2 * run, cell.y - from.y)
+  }
+
+  prove every cell: Cell {
+    2 * ((x - from.x) * rise - (cell.y - from.y) * (to.x - from.x)).abs()
+      == (middle - 2 * run * (cell.y - from.y)).abs()
+  } by {
+    cases from.x < to.x
+  }
+
+  (max(first, top), min(last, bottom))
+}
+
+proof fn within_reach(middle: Int, reach: Int, stride: Int, n: Int) {
+  require stride > 0
+  claim ((middle - reach).ceil_div(stride) <= n <= (middle + reach).floor_div(stride))
+    == ((middle - stride * n).abs() <= reach)
+}

@@ -3,16 +3,31 @@
 import ./grid { Cell }
 import ./order { Order }
 import ./picture { Picture }
+import ./travel { Counts, Link }
 
-pub type Plan { pub readonly order: Frozen<Order>, pub readonly picture: Picture }
+pub type Plan {
+  pub readonly order: Frozen<Order>,
+  pub readonly picture: Picture,
+  // How the needle arrives at each step.
+  pub readonly links: List<Link>,
+  pub readonly counts: Counts,
+}
   claim every cell: Cell {
     @picture.get(cell) == picture.visible_thread(@order.design, @order.steps, cell)
   }
+  claim @links.size == @order.steps.size
+  claim every position, link in @links {
+    link == travel.link_at(@order.design, @order.steps, position)
+  }
+  claim @counts.color_changes == @links.count(link => link is :color_change)
+  claim @counts.jumps == @links.count(link => link is :jump)
+  claim @counts.hidden_travels == @links.count(link => link is :hidden)
 
 pub fn Plan.new(take sewn: Frozen<Order>) -> Plan {
   claim identical(result.order, sewn)
 
-  Plan { picture: picture.paint(sewn), order: sewn }
+  links = travel.links(sewn)
+  Plan { picture: picture.paint(sewn), counts: travel.count(links), links, order: sewn }
 }
 
 // The cells whose color isn't what it is in `original`.

@@ -35,12 +35,14 @@ pub fn draw(edit frame: Frame, shown: Plan, area: Area, selected: Size, changed:
   var canvas = Canvas { camera: Camera.fitting(area, columns, rows), threads: Map() }
   canvas.draw_picture(edit frame, shown)
 
-  shape = source.shapes[shown.order.steps[selected].shape]
-  for cell in shape.cells { canvas.mark(edit frame, source, cell, "::") }
+  step = shown.order.steps[selected]
+  for cell in source.shapes[step.shape].cells { canvas.mark(edit frame, source, cell, "::") }
+  canvas.mark_travel(edit frame, shown, selected)
   for cell in changed { canvas.mark(edit frame, source, cell, "!!") }
-  is_one_tile = canvas.camera.tile_of(shape.start) == canvas.camera.tile_of(shape.end)
-  canvas.mark(edit frame, source, shape.start, "S ")
-  canvas.mark(edit frame, source, shape.end, if is_one_tile { "SE" } else { " E" })
+  (start, end) = (source.start_of(step), source.end_of(step))
+  is_one_tile = canvas.camera.tile_of(start) == canvas.camera.tile_of(end)
+  canvas.mark(edit frame, source, start, "S ")
+  canvas.mark(edit frame, source, end, if is_one_tile { "SE" } else { " E" })
   if canvas.camera.scale > 1 { frame.put(0, 0, "1:{canvas.camera.scale}", ink_on(cloth)) }
 }
 
@@ -61,9 +63,36 @@ fn Canvas.draw_picture(edit self, edit frame: Frame, shown: Plan) {
   }
 }
 
-// Writes on a cell's tile, and keeps its color.
+// Marks the path of the travel or the jump that leads to a step. That may be very long, so this
+// only looks at where it enters and leaves each column of tiles.
+fn Canvas.mark_travel(self, edit frame: Frame, shown: Plan, position: Size) {
+  text = match shown.links[position] {
+    :hidden => "~~"
+    :jump => "xx"
+    :first | :color_change | :direct => return
+  }
+
+  (source, steps) = (shown.order.design, shown.order.steps)
+  (from, to) = (source.end_of(steps[position - 1]), source.start_of(steps[position]))
+  for column in 0..frame.columns / 2 {
+    left = max(@camera.left + column * @camera.scale, min(from.x, to.x))
+    right = min(@camera.left + (column + 1) * @camera.scale - 1, max(from.x, to.x))
+    if left > right { continue }
+    (at_left, at_right) = (grid.path_rows(from, to, left), grid.path_rows(from, to, right))
+    (_, first) = @camera.tile_of(Cell { x: left, y: min(at_left.0, at_right.0) })
+    (_, last) = @camera.tile_of(Cell { x: left, y: max(at_left.1, at_right.1) })
+    for row in max(first, 0)..min(last + 1, frame.rows) {
+      @mark_tile(edit frame, source, (column, row), text)
+    }
+  }
+}
+
 fn Canvas.mark(self, edit frame: Frame, source: Design, cell: Cell, text: Str) {
-  tile = @camera.tile_of(cell)
+  @mark_tile(edit frame, source, @camera.tile_of(cell), text)
+}
+
+// Writes on a tile, and keeps its color.
+fn Canvas.mark_tile(self, edit frame: Frame, source: Design, tile: (Int, Int), text: Str) {
   color = if @threads.get(tile) is some(thread) { source.threads[thread].color } else { cloth }
   frame.put(2 * tile.0, tile.1, text, ink_on(color))
 }

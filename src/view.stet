@@ -3,8 +3,9 @@ import extra/term_ui as ui
 import extra/tui { Run, Style }
 import ./app { App }
 import ./design { Design, ThreadId }
-import ./order { Order }
+import ./plan { Plan }
 import ./preview
+import ./travel { Link }
 
 const list_width = 42
 const muted = Style { dim: true }
@@ -14,10 +15,19 @@ const step_columns = [
   ui.TableColumn { title: "#", width: :fit, align: :right },
   ui.TableColumn { title: "Shape" },
   ui.TableColumn { title: "Thread", width: :at_most(12) },
+  ui.TableColumn { title: "Via", width: :fixed(6) },
 ]
+
+table link_style(link: Link) -> Style {
+  :first or :direct => muted
+  :color_change     => Style { color: :yellow }
+  :hidden           => Style { color: :green }
+  :jump             => Style { color: :red }
+}
 
 // This runs again after every key, so the state only changes inside a handler.
 pub fn show(edit app: App) {
+  ui.label("{app.plan.counts}", style: Style { bold: true })
   ui.row(height: :fill, () => {
     step_list(edit app)
     preview_panel(app)
@@ -49,21 +59,22 @@ fn step_list(edit app: App) {
   ui.panel(title, width: :fixed(list_width), () => {
     count = app.plan.order.steps.size
     selected = ui.table_list("steps", step_columns, count, app.selected, (position, column) => {
-      step_cell(app.plan.order, position, column)
+      step_cell(app.plan, position, column)
     })
 
     app.select(selected)
   })
 }
 
-fn step_cell(shown: Order, position: Size, column: Size) {
-  step = shown.steps[position]
-  name = shown.design.shapes[step.shape].name
+fn step_cell(shown: Plan, position: Size, column: Size) {
+  (source, step) = (shown.order.design, shown.order.steps[position])
+  name = source.shapes[step.shape].name
   match column {
     0 => ui.label("{position + 1}", align: :right)
     1 if step.layer is :foundation => ui.label("{name} (foundation)", style: muted)
     1 => ui.label(name)
-    else => thread_label(shown.design, shown.design.thread_of(step))
+    2 => thread_label(source, source.thread_of(step))
+    else => ui.label(shown.links[position].title, style: link_style(shown.links[position]))
   }
 }
 

@@ -94,3 +94,19 @@ test "a screen of any size can be drawn" {
   var bench = Bench(size: (each(0, 1, 44, 45, 46, 300), each(0, 1, 5, 6, 100)))
   expect bench.order_after(" {down} ") == "_spot left spot right"
 }
+
+test "the counts follow a move, and the preview shows the jump that it makes" {
+  var bench = Bench()
+  expect bench.press("").contains("2 color changes, 2 thread cuts (0 jumps), 0 hidden travels")
+
+  screen = bench.press("{down}{down}{down} {up}{up}")
+  expect screen.contains("1 color change, 2 thread cuts (1 jump), 0 hidden travels")
+  expect screen.contains("aabbaaxxS  E") and screen.contains("aaaaxxxx")
+  expect ui.highlighted_text(bench.frame()).contains("jump")
+}
+
+test "the preview shows a hidden travel" {
+  var bench = Bench(patches + "\nshape lid blue at 2,0\nS##\n##E")
+  screen = bench.press("{down}{down}{down} {up}{up}")
+  expect screen.contains("1 hidden travel") and screen.contains("aabbbb~~S  E")
+}

@@ -1,0 +1,118 @@
+// How the needle gets from each step to the next, and what that costs.
+import ./design { Design, Step }
+import ./grid { Cell, is_on_path }
+import ./order { Order }
+import ./picture { covers, thread_used }
+
+// How the needle arrives at a step.
+pub table Link | title: Str {
+  first        | "start"
+  color_change | "change"
+  // The step begins where the one before it ended.
+  direct       | "direct"
+  // A travel stitch leads there, and later shapes cover all of it.
+  hidden       | "hidden"
+  // A travel stitch would show, so the thread is cut.
+  jump         | "jump"
+}
+
+pub data Counts { color_changes: Size, jumps: Size, hidden_travels: Size }
+
+// The thread is cut for a color change as well as for a jump.
+pub fn Counts.cuts(self) -> Int { @color_changes + @jumps }
+
+pub Counts is Shown {
+  fn text(self) -> Text {
+    changes = @color_changes.with_noun("color change", "color changes")
+    cuts = @cuts().with_noun("thread cut", "thread cuts")
+    jumps = @jumps.with_noun("jump", "jumps")
+    "{changes}, {cuts} ({jumps}), {@hidden_travels.with_noun("hidden travel", "hidden travels")}"
+  }
+}
+
+// Whether the step at `position`, or one after it, covers the cell.
+spec fn is_covered_from(source: Design, steps: [Step], position: Size, cell: Cell) -> Bool {
+  any later in position..steps.size { covers(source, steps[later], cell) }
+}
+
+// Whether a travel from the end of the step before `position` to the start of that step would be
+// covered, along its whole path, by what's sewn after it.
+pub spec fn is_hidden_later(source: Design, steps: [Step], position: Size) -> Bool {
+  every cell: Cell {
+    if is_on_path(source.end_of(steps[position - 1]), source.start_of(steps[position]), cell) {
+      is_covered_from(source, steps, position, cell)
+    }
+  }
+}
+
+pub spec fn link_at(source: Design, steps: [Step], position: Size) -> Link {
+  if position == 0 { return :first }
+  (before, step) = (steps[position - 1], steps[position])
+  if thread_used(source, before) != thread_used(source, step) { return :color_change }
+  if source.end_of(before) == source.start_of(step) { return :direct }
+  if is_hidden_later(source, steps, position) { :hidden } else { :jump }
+}
+
+// Returns the link that leads to each step.
+pub fn links(sewn: Order) -> List<Link> {
+  claim result.size == sewn.steps.size
+  claim every position, link in result { link == link_at(sewn.design, sewn.steps, position) }
+
+  // Working from the last step to the first, `covered` is all that's sewn from here on.
+  var found = List.filled(sewn.steps.size, Link.first), covered = Set<Cell>()
+  for position in reverse 1..sewn.steps.size {
+    invariant found.size == sewn.steps.size and (found.size == 0 or found[0] is :first)
+    invariant every cell: Cell {
+      covered.has(cell) == is_covered_from(sewn.design, sewn.steps, position, cell)
+    }
+
+    invariant every done in position..found.size {
+      found[done] == link_at(sewn.design, sewn.steps, done)
+    }
+
+    step = sewn.steps[position]
+    covered.add_all(sewn.design.shapes[step.shape].cells)
+    found[position] = link(sewn.design, sewn.steps[position - 1], step, covered)
+  }
+
+  found
+}
+
+// `covered` has the cells of `step` and of all that's sewn after it.
+fn link(source: Design, before: Step, step: Step, covered: Set<Cell>) -> Link {
+  if source.thread_of(before) != source.thread_of(step) { return :color_change }
+  (from, to) = (source.end_of(before), source.start_of(step))
+  if from == to { return :direct }
+  if is_path_within(from, to, covered) { :hidden } else { :jump }
+}
+
+pub fn is_path_within(from: Cell, to: Cell, covered: Set<Cell>) -> Bool {
+  claim result == every cell: Cell {
+    if is_on_path(from, to, cell) { covered.has(cell) }
+  }
+
+  for x in min(from.x, to.x)..max(from.x, to.x) + 1 {
+    invariant every cell: Cell {
+      if cell.x < x and is_on_path(from, to, cell) { covered.has(cell) }
+    }
+
+    (first, last) = grid.path_rows(from, to, x)
+    for y in first..last + 1 {
+      invariant every cell: Cell {
+        if cell.x == x and first <= cell.y < y { covered.has(cell) }
+      }
+
+      if not covered.has(Cell { x, y }) { return false }
+    }
+  }
+
+  true
+}
+
+pub fn count(all_links: [Link]) -> Counts {
+  Counts {
+    color_changes: all_links.count(each_link => each_link is :color_change),
+    jumps: all_links.count(each_link => each_link is :jump),
+    hidden_travels: all_links.count(each_link => each_link is :hidden),
+  }
+}
