@@ -24,10 +24,7 @@ pub data Shape {
 
 pub data Design { threads: List<Thread>, shapes: List<Shape> }
 
-pub table Layer | title: Str {
-  foundation    | "foundation"
-  top           | "top"
-}
+pub type Layer = foundation | top
 
 // One layer of one shape, which the machine sews without stopping. `shape` is a position in a
 // design's `shapes`.

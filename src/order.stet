@@ -1,6 +1,6 @@
 // A sewing order. Only this module can make one, so no order anywhere in the program leaves out a
 // shape or puts a foundation over its top stitching.
-import ./design { Design, Step }
+import ./design { Design, Step, ThreadId }
 
 pub type Order { pub readonly design: Frozen<Design>, pub readonly steps: List<Step> }
   claim is_sewable(@design, @steps)
@@ -55,6 +55,68 @@ pub fn Order.as_designed(take source: Frozen<Design>) -> Order {
   }
 
   Order { design: source, steps }
+}
+
+// Returns none unless these steps are a way to sew the design.
+pub fn Order.of(take source: Frozen<Design>, take steps: List<Step>) -> Order? {
+  claim (result is not none) == is_sewable(source, steps)
+  claim if result is some(made) { identical(made.design, source) and made.steps == steps }
+
+  var sewn = Set<Step>()
+  for position, step in steps {
+    invariant has_only_real_steps(source, steps[..position])
+      and has_foundations_first(steps[..position])
+    invariant every other: Step { sewn.has(other) == steps[..position].has(other) }
+
+    if not source.has_step(step) { return none }
+    if sewn.has(step) or sewn.has(Step { ..step, layer: :top }) { return none }
+    sewn.add(step)
+  }
+
+  for shape, details in source.shapes {
+    if not sewn.has(Step { shape, layer: :top }) { return none }
+    if details.foundation is not none and not sewn.has(Step { shape, layer: :foundation }) {
+      return none
+    }
+  }
+
+  Order { design: source, steps }
+}
+
+// The steps from `first` up to, but not including, `end`, which are sewn with one loading of a
+// thread.
+pub data Block { thread: ThreadId, first: Size, end: Size }
+
+pub fn Order.blocks(self) -> List<Block> { blocks_of(@design, @steps) }
+
+pub fn blocks_of(source: Design, steps: [Step]) -> List<Block> {
+  claim are_blocks_of(source, steps, result, steps.size)
+
+  var blocks = List<Block>()
+  for position, step in steps {
+    invariant are_blocks_of(source, steps, blocks, position)
+
+    thread = source.thread_of(step)
+    if edit blocks.last() is some(block) and block.thread == thread {
+      block.end = position + 1
+    } else {
+      blocks.push(Block { thread, first: position, end: position + 1 })
+    }
+  }
+
+  blocks
+}
+
+// Whether `blocks` divides the first `count` steps wherever the thread changes, and nowhere else.
+spec fn are_blocks_of(source: Design, steps: [Step], blocks: [Block], count: Size) -> Bool {
+  (blocks.last()?.end else 0) == count and every index, block in blocks {
+    block.first == (if index == 0 { 0 } else { blocks[index - 1].end })
+      and block.first < block.end <= count
+      and (index == 0 or blocks[index - 1].thread != block.thread)
+      and every position in block.first..block.end {
+        source.thread_of(steps[position]) == block.thread
+      }
+  }
 }
 
 // Moves the step at `from` to `to`, and returns where it ends up. If that would take it past its

@@ -1,0 +1,72 @@
+import ./samples
+
+const flag = """
+  thread red #cc2200
+  thread unused #000000
+  thread white #ffffff
+  shape field red
+    foundation
+    S##
+    ##E
+  shape star white at 1,0
+    foundation red
+    @
+  shape tassel red at 4,1
+    SE
+  """
+
+const flag_sheet = """
+  Sewing order
+  2 color changes, 3 thread cuts (1 jump), 0 hidden travels
+
+  Thread list
+  1  red    #cc2200  steps 1-3
+  2  white  #ffffff  step 4
+  3  red    #cc2200  step 5
+
+  Steps
+  1  field   foundation  red    start   from 0,0 to 0,0
+  2  field   top         red    direct  from 0,0 to 2,1
+  3  star    foundation  red    jump    from 1,0 to 1,0
+  4  star    top         white  change  from 1,0 to 1,0
+  5  tassel  top         red    change  from 4,1 to 5,1
+
+  """
+
+fn sheet_of(sewn: Order) -> Text { write(Plan(Frozen.of(sewn))) }
+
+fn read_flag(text: Str) -> Order { read(text, samples.order_of(flag).design) }
+
+test "a sheet has the counts, the threads in the order that they're loaded, and the steps" {
+  expect sheet_of(samples.order_of(flag)) == flag_sheet
+}
+
+test "a sheet reads back as the order that was saved" (sample: samples.Sample) {
+  sewn = sample.order()
+  expect read(sheet_of(sewn), sewn.design).steps == sewn.steps
+}
+
+test "any name that a design accepts reads back" {
+  name = each("Steps", "top", "花", "\u{5e2}\u{200f}", "a\x1bb", "a\u{a0}b")
+  sewn = samples.order_of("thread {name} #000000\nshape {name} {name}\n@")
+  expect read(sheet_of(sewn), sewn.design).steps == sewn.steps
+}
+
+test "another kind of file isn't read as a sheet" {
+  expect read_flag(each("", flag, "Sewing order\n")) fails Error.not_a_sheet
+}
+
+test "a sheet for another design is refused" {
+  expect read_flag(flag_sheet.replace("tassel", "fringe")) fails Error.unknown_step(line: 14)
+  expect read_flag(flag_sheet + "6 tassel foundation") fails Error.not_sewable
+}
+
+test "a sheet that was edited to lose, repeat or bury a step is refused" {
+  steps = each(
+    "1 field foundation\n2 field top\n3 star foundation\n4 star top",
+    "2 field top\n3 star foundation\n4 star top\n5 tassel top",
+    "1 field foundation\n2 field top\n3 star foundation\n4 star top\n5 tassel top\n6 tassel top",
+    "1 field top\n2 field foundation\n3 star foundation\n4 star top\n5 tassel top",
+  )
+  expect read_flag("Sewing order\nSteps\n{steps}") fails Error.not_sewable
+}
