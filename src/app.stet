@@ -1,13 +1,17 @@
 // The state of the interface, and what the digitizer can do to it. There are no ports here.
+import io
 import ./grid { Area, Cell }
 import ./order { Order }
 import ./picture { Picture }
 import ./plan { Plan }
+import ./sheet
 
 pub type Mode =
   | browsing
   // The selected step has been picked up from position `from` of the order `before`.
   | carrying(before: Frozen<Order>, from: Size)
+  // The digitizer has asked to quit, and has changes that aren't saved.
+  | leaving
 
 // An order that undo or redo can return to, and the step that was selected in it.
 data Version { order: Frozen<Order>, selected: Size }
@@ -22,14 +26,23 @@ pub type App {
   pub readonly mode: Mode = :browsing,
   // What the last action had to say.
   pub readonly notice: Text = "",
+  // The order as it was last saved, or else as it was at the start.
+  kept: Frozen<Order>,
+  // Whether the file has the sheet for `kept`.
+  has_sheet: Bool,
   past: List<Version> = [],
   future: List<Version> = [],
 }
 
-pub fn App.new(take first: Order) -> App {
-  as_designed = picture.paint(Order.as_designed(first.design))
+// `saved_sheet` is the text that `opening` was read from, if there is one.
+pub fn App.new(take opening: Order, saved_sheet: Str? = none) -> App {
+  as_designed = picture.paint(Order.as_designed(opening.design))
+  first = Plan(Frozen.of(opening))
   App {
-    plan: Frozen.of(Plan(Frozen.of(first))),
+    kept: first.order,
+    // If the design has been edited since, the sheet's colors and counts may be out of date.
+    has_sheet: saved_sheet is some(text) and text == sheet.write(first),
+    plan: Frozen.of(first),
     area: grid.bounds(as_designed.keys()) else panic("a design has a shape, and that has a cell"),
     as_designed: Frozen.of(as_designed),
   }
@@ -93,7 +106,34 @@ pub fn App.redo(edit self) {
   @restore(version)
 }
 
-fn App.browse(edit self) {
+pub fn App.has_changes(self) -> Bool { @plan.order.steps != @kept.steps }
+
+pub fn App.is_saved(self) -> Bool { @has_sheet and not @has_changes() }
+
+// Passes the sheet to `store`, and returns whether that worked.
+pub fn App.save(edit self, store: fn(Str) fails io.Error) -> Bool {
+  @browse()
+  store(sheet.write(@plan)) catch e {
+    // A save that fails late may have replaced the file all the same.
+    @has_sheet = false
+    @notice = "Couldn't save {e}"
+    return false
+  }
+
+  @kept = @plan.order
+  @has_sheet = true
+  @notice = "Saved the sewing order and its thread list."
+  true
+}
+
+// Returns true if there's nothing to lose by quitting, and otherwise asks what to do.
+pub fn App.ask_to_leave(edit self) -> Bool {
+  @put_down()
+  if @has_changes() { @mode = :leaving }
+  not @has_changes()
+}
+
+pub fn App.browse(edit self) {
   @mode = :browsing
   @notice.clear()
 }

@@ -1,4 +1,4 @@
-// sewing_order DESIGN
+// sewing_order DESIGN ORDER
 //
 // Loads an embroidery design, and shows its sewing order on the terminal until the user quits.
 import cli
@@ -10,12 +10,14 @@ import ./app { App }
 import ./design { Design }
 import ./design_file
 import ./order { Order }
+import ./sheet
 import ./view
 
-// Arranges the order in which the shapes of the embroidery design in DESIGN are sewn.
-data Options { design: cli.File }
+// Arranges the order in which the shapes of the embroidery design in DESIGN are sewn, and saves it
+// in ORDER. If ORDER was saved before, it carries on from there.
+data Options { design: cli.File, order: cli.File }
 
-Options is cli.Cli { design as "DESIGN" }
+Options is cli.Cli { design as "DESIGN", order as "ORDER" }
 
 type Failure { message: LogLine }
 
@@ -23,10 +25,10 @@ type Failure { message: LogLine }
 const time_to_stop = 5s
 
 // Takes over the terminal, runs the view until it ends, and then puts the terminal back.
-fn run_on_screen(edit app: App) -> ui.Ending {
+fn run_on_screen(edit app: App, sheet_path: Path) -> ui.Ending {
   (ending, received) = terminal.full_screen(time_to_stop, screen => with ScreenIo = screen.io() {
     ui.run(edit app, (edit draft, edit provider) => with ui.View = edit provider {
-      view.show(edit draft)
+      view.show(edit draft, text => io.save(sheet_path, text))
     })
   })
 
@@ -40,9 +42,27 @@ fn load_design(file: cli.File) -> Design {
   design_file.parse(text) catch e { fail Failure { message: "{file}: {e}" } }
 }
 
+// Whatever ORDER already holds has to be a sewing order for this design. So a slip on the command
+// line, such as naming the design twice, can't lead to another file being overwritten.
+fn load_app(options: Options) -> App {
+  source = Frozen.of(load_design(options.design))
+  saved_sheet = io.read_text(options.order.path()) catch e {
+    if e.reason is :missing { return App.new(Order.as_designed(source)) }
+    fail Failure { message: "can't read {e}" }
+  }
+
+  saved = sheet.read(saved_sheet, source) catch e {
+    fail Failure { message: "{options.order}: {e}. To start afresh, name a new file." }
+  }
+
+  App.new(saved, saved_sheet)
+}
+
 fn run(options: Options) -> ui.Ending {
-  var app = App.new(Order.as_designed(Frozen.of(load_design(options.design))))
-  run_on_screen(edit app) catch e { fail Failure { message: "can't use the terminal: {e}" } }
+  var app = load_app(options)
+  run_on_screen(edit app, options.order.path()) catch e {
+    fail Failure { message: "can't use the terminal: {e}" }
+  }
 }
 
 fn main() -> u8 {

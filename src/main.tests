@@ -1,4 +1,5 @@
 // These tests run the real main on a simulated machine.
+import tasks
 import extra/tui
 import server/scenarios { CommandResult, HostProcess, becomes_true, run_command, start_command }
 
@@ -30,7 +31,7 @@ fn press(process: HostProcess, keys: Str, expected: Str) {
 }
 
 fn open_dots() -> HostProcess {
-  process = start_command("dots.design", has_terminal: true)
+  process = start_command("dots.design dots.order", has_terminal: true)
   press(process, "", "middle")
   process
 }
@@ -53,13 +54,13 @@ test "Ctrl-C isn't a success" with scenarios {
 
 test "a design that's missing or has a mistake is refused" with scenarios {
   with_dots(() => {
-    expect run_command("other.design") == CommandResult {
+    expect run_command("other.design dots.order") == CommandResult {
       exit_code: 1,
       stderr: "sewing_order: can't read \"other.design\": no such file or folder\n",
     }
 
     scenarios.write_file("other.design", "\nshape a red")
-    expect run_command("other.design") == CommandResult {
+    expect run_command("other.design dots.order") == CommandResult {
       exit_code: 1,
       stderr: "sewing_order: other.design: line 2: no thread of that name is listed above this line\n",
     }
@@ -68,7 +69,87 @@ test "a design that's missing or has a mistake is refused" with scenarios {
 
 test "it says so if there's no terminal" with scenarios {
   with_dots(() => {
-    outcome = run_command("dots.design")
+    outcome = run_command("dots.design dots.order")
     expect outcome.exit_code == 1 and outcome.stderr.contains("can't use the terminal")
+  })
+}
+
+const move_down = " \x1b[B "
+
+// Makes these moves, saves and quits, and returns the sheet.
+fn saved_after(keys: Str) -> Text {
+  process = open_dots()
+  press(process, "{keys}s", "Saved")
+  process.type_text("q")
+  expect process.wait_for_exit(1s) == 0
+  scenarios.read_file("dots.order") else panic("nothing was saved")
+}
+
+test "the next run carries on from the saved order" with scenarios {
+  with_dots(() => {
+    expect saved_after(move_down)
+      .contains("1  blue  #2244cc  step 1\n2  red   #cc2200  steps 2-3\n")
+    shown = screen(open_dots())
+    expect shown.contains("1 middle") and not shown.contains("not saved")
+    expect scenarios.read_file("dots.design") == dots
+  })
+}
+
+test "a sheet isn't shown as saved once the design's colors have been edited" with scenarios {
+  with_dots(() => {
+    _ = saved_after(move_down)
+    scenarios.write_file("dots.design", dots.replace("#2244cc", "#000088"))
+    shown = screen(open_dots())
+    expect shown.contains("1 middle") and shown.contains("not saved")
+  })
+}
+
+test "the design can't be named as the file to save in" with scenarios {
+  with_dots(() => {
+    expect run_command("dots.design dots.design") == CommandResult {
+      exit_code: 1,
+      stderr: "sewing_order: dots.design: it isn't a saved sewing order. To start afresh, name a new file.\n",
+    }
+  })
+}
+
+test "whatever fails during a save, the file has the old order or the new one" with scenarios {
+  with_dots(() => {
+    before = saved_after("")
+    after = saved_after(move_down)
+    scenarios.write_file("dots.order", before)
+
+    process = open_dots()
+    simulate(() => {
+      process.type_text("{move_down}s")
+      scenarios.wait(2s)
+    })
+
+    was_told_saved = screen(process).contains("Saved")
+    scenarios.power_loss()
+    found = scenarios.read_file("dots.order")
+    expect found == after or (found == before and not was_told_saved)
+  })
+}
+
+test "two runs that save at once leave one whole order" with scenarios {
+  with_dots(() => {
+    sheets = [saved_after(""), saved_after(move_down)]
+    scenarios.remove_file("dots.order")
+    runs = [open_dots(), open_dots()]
+    _ = simulate(
+      only: [],
+      () => tasks.map_index(2, i => press(runs[i], ["s", "{move_down}s"][i], "Saved")),
+    )
+    expect sheets.has(scenarios.read_file("dots.order") else "")
+  })
+}
+
+test "a signal ends the program, and saves nothing" with scenarios {
+  with_dots(() => {
+    process = open_dots()
+    press(process, move_down, "1 middle")
+    process.signal(:term)
+    expect process.wait_for_exit(6s) == 143 and scenarios.read_file("dots.order") is none
   })
 }

@@ -1,4 +1,5 @@
 // What the screen shows, and what each key does.
+import io
 import extra/term_ui as ui
 import extra/tui { Run, Style }
 import ./app { App }
@@ -25,9 +26,14 @@ table link_style(link: Link) -> Style {
   :jump             => Style { color: :red }
 }
 
-// This runs again after every key, so the state only changes inside a handler.
-pub fn show(edit app: App) {
-  ui.label("{app.plan.counts}", style: Style { bold: true })
+// This runs again after every key, so the state only changes inside a handler. `store` saves a
+// sheet.
+pub fn show(edit app: App, store: fn(Str) fails io.Error) {
+  ui.row(gap: 1, () => {
+    ui.label("{app.plan.counts}", style: Style { bold: true }, width: :fill)
+    ui.label(if app.is_saved() { "saved" } else { "not saved" }, style: muted)
+  })
+
   ui.row(height: :fill, () => {
     step_list(edit app)
     preview_panel(app)
@@ -35,23 +41,37 @@ pub fn show(edit app: App) {
 
   ui.label(app.notice, style: warning)
   match app.mode {
-    :browsing => browsing_keys(edit app)
+    :browsing => browsing_keys(edit app, store)
     :carrying(..) => carrying_keys(edit app)
+    :leaving => leaving_dialog(edit app, store)
   }
 
+  // If there's nothing to lose, Ctrl-C is left to interrupt the program as usual.
+  if app.has_changes() and ui.is_pressed(:char('c'), mods: :ctrl) { _ = app.ask_to_leave() }
   ui.key_help()
 }
 
-fn browsing_keys(edit app: App) {
+fn browsing_keys(edit app: App, store: fn(Str) fails io.Error) {
   if ui.is_pressed(:char(' '), help: "pick up") { app.pick_up() }
   if ui.is_pressed(:char('u'), help: "undo") { app.undo() }
   if ui.is_pressed(:char('r'), help: "redo") { app.redo() }
-  if ui.is_pressed(:char('q'), help: "quit") { ui.quit() }
+  if ui.is_pressed(:char('s'), help: "save") { _ = app.save(store) }
+  if ui.is_pressed(:char('q'), help: "quit") and app.ask_to_leave() { ui.quit() }
 }
 
 fn carrying_keys(edit app: App) {
   if ui.is_pressed(:char(' '), help: "put down") or ui.is_pressed(:enter) { app.put_down() }
   if ui.is_pressed(:escape, help: "put back") { app.put_back() }
+}
+
+fn leaving_dialog(edit app: App, store: fn(Str) fails io.Error) {
+  ui.dialog("leaving", "Save before quitting?", width: :fixed(44), () => {
+    ui.text("Your changes to the order aren't saved.")
+    if ui.is_pressed(:char('y'), help: "save") and app.save(store) { ui.quit() }
+    if ui.is_pressed(:char('n'), help: "discard them") { ui.quit() }
+    if ui.is_pressed(:escape, help: "stay") { app.browse() }
+    ui.key_help()
+  })
 }
 
 fn step_list(edit app: App) {

@@ -19,7 +19,7 @@ const patches = """
     SE
   """
 
-type Bench { app: App, session: ui.Session }
+type Bench { app: App, session: ui.Session, sheets: List<Text> = [], is_disk_full: Bool = false }
 
 fn Bench.new(text: Str = patches, size: (Int, Int) = (80, 24)) -> Bench {
   Bench { app: App.new(samples.order_of(text)), session: ui.Session.new(size) }
@@ -32,7 +32,12 @@ fn Bench.press(edit self, keys: Str) -> Text {
 }
 
 fn Bench.frame(edit self) -> tui.Frame {
-  @session.render((edit provider) => with ui.View = edit provider { show(edit @app) })
+  @session.render((edit provider) => with ui.View = edit provider {
+    show(edit @app, text => {
+      if @is_disk_full { fail io.error("out.order", :full) }
+      @sheets.push(text)
+    })
+  })
 }
 
 // Types the keys, and returns the order, in which a foundation is marked with an underscore.
@@ -109,4 +114,33 @@ test "the preview shows a hidden travel" {
   var bench = Bench(patches + "\nshape lid blue at 2,0\nS##\n##E")
   screen = bench.press("{down}{down}{down} {up}{up}")
   expect screen.contains("1 hidden travel") and screen.contains("aabbbb~~S  E")
+}
+
+test "s saves the order on the screen, which is then shown as saved until it changes" {
+  var bench = Bench()
+  expect bench.press(" {down} ").contains("not saved")
+  expect not bench.press("s").contains("not saved")
+  [saved] = bench.sheets else panic("it should be saved once")
+  expect saved.contains("1  spot   foundation") and saved.contains("2  left   top")
+  expect bench.press("u").contains("not saved")
+  expect not bench.press("r").contains("not saved")
+}
+
+test "q and Ctrl-C ask before changes are lost" {
+  var bench = Bench()
+  expect bench.press(" {down}" + each(" q", " \x03", "\x03")).contains("Save before quitting?")
+  expect not bench.press(escape).contains("Save before quitting?") and not bench.session.has_quit()
+  expect bench.order_after("") == "_spot left spot right"
+
+  answer = each("y", "n")
+  _ = bench.press("q{answer}")
+  expect bench.session.has_quit() and bench.sheets.size == if answer == "y" { 1 } else { 0 }
+}
+
+test "a save that fails is reported, and doesn't quit" {
+  var bench = Bench()
+  bench.is_disk_full = true
+  screen = bench.press(" {down} " + each("s", "qy"))
+  expect screen.contains("Couldn't save") and screen.contains("not saved")
+  expect not bench.session.has_quit()
 }

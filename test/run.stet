@@ -27,10 +27,17 @@ fn main() {
   }
 
   io.save("dots.design", "thread red #cc2200\nshape dot red\n@\n")
-  :started(child) = exec.start("{program} dots.design", options) else panic("it didn't start")
+  :started(child) =
+    exec.start("{program} dots.design dots.order", options) else panic("it didn't start")
   terminal = Exec.stream(child, :input) else panic("it has no terminal")
   var screen = tui.Pane.new(80, 24, 0)
   wait_for(terminal, edit screen, "dot")
+  terminal.add("s".bytes)
+  wait_for(terminal, edit screen, "Saved")
+  if not io.read_text("dots.order").contains("1  red  #cc2200") {
+    panic("no thread list was saved")
+  }
+
   terminal.add("q".bytes)
 
   // Read to the end, since it can't end while the terminal's buffer is full.
