@@ -1,0 +1,67 @@
+import ./samples
+
+const threads = "thread red #cc2200\nthread blue #2244cc\nthread white #ffffff\n"
+
+fn proposals_for(shapes: Str) -> List<Proposal> {
+  propose(Plan(Frozen.of(samples.order_of(threads + shapes))))
+}
+
+fn offered(shapes: Str) -> List<Text> {
+  proposals_for(shapes).map(proposal => "{proposal.title}: {samples.names(proposal.plan.order)}")
+}
+
+test "a shape moves earlier to join its thread" {
+  expect offered("shape a red\nSE\nshape b blue\n@\nshape c red at 5,0\n@") == ["Gather red: a c b"]
+}
+
+test "a shape moves later if the other can't move earlier" {
+  expect offered("shape a red at 5,0\n@\nshape b blue\nSE\nshape c red\n@") == ["Gather red: b a c"]
+}
+
+test "nothing is proposed if the picture needs every color change" {
+  expect offered("shape a red\nS#E\nshape b blue\nSE\nshape c red\n@").is_empty()
+}
+
+test "shapes may trade places where a third covers their overlap" {
+  shapes =
+    "shape a red\nSE\nshape b blue at 1,0\nS#E\nshape c red at 3,0\nSE\nshape lid white at 1,0\n@"
+  expect offered(shapes) == ["Gather red: b a c lid"]
+}
+
+test "foundations are gathered ahead of their top stitching, and never behind it" {
+  shapes = "shape a red\nfoundation white\n@\nshape b blue at 5,0\nfoundation white\n@"
+  expect offered(shapes) == ["Gather white: _a _b a b"]
+}
+
+// Sews the steps onto a grid of thread names, and checks that each shape is sewn once, from the
+// bottom up.
+fn sewn_cloth(sewn: Order) -> List<Text> {
+  shapes = sewn.design.shapes
+  var cloth = List.filled(samples.side * samples.side, Text())
+  var layers = List.filled(shapes.size, Text())
+  for step in sewn.steps {
+    shape = shapes[step.shape]
+    layers[step.shape].add(step.layer.name)
+    thread = if step.layer is :top {
+      shape.thread
+    } else {
+      shape.foundation else panic("it has none")
+    }
+
+    for cell in shape.cells {
+      cloth[cell.y * samples.side + cell.x] = sewn.design.threads[thread].name
+    }
+  }
+
+  expect layers
+    == shapes.map(shape => Text(if shape.foundation is none { "top" } else { "foundationtop" }))
+  cloth
+}
+
+test "every proposal sews the same cloth, with no more color changes" (sample: samples.Sample) {
+  current = Plan(Frozen.of(sample.order()))
+  for proposal in propose(current) {
+    expect sewn_cloth(proposal.plan.order) == sewn_cloth(current.order)
+    expect proposal.plan.order.blocks().size <= current.order.blocks().size
+  }
+}
