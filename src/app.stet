@@ -4,12 +4,15 @@ import ./grid { Area, Cell }
 import ./order { Order }
 import ./picture { Picture }
 import ./plan { Plan }
+import ./proposals { Proposal, looks_the_same }
 import ./sheet
 
 pub type Mode =
   | browsing
   // The selected step has been picked up from position `from` of the order `before`.
   | carrying(before: Frozen<Order>, from: Size)
+  // The proposal at `chosen` is on the screen, and hasn't been accepted yet.
+  | choosing(offered: List<Proposal>, chosen: Size)
   // The digitizer has asked to quit, and has changes that aren't saved.
   | leaving
 
@@ -33,6 +36,11 @@ pub type App {
   past: List<Version> = [],
   future: List<Version> = [],
 }
+  // A proposal is never left on offer once the order that it was made for has changed.
+  claim if @mode is :choosing(offered, chosen) {
+    chosen < offered.size
+      and every proposal in offered { looks_the_same(proposal.plan.order, @plan.order) }
+  }
 
 // `saved_sheet` is the text that `opening` was read from, if there is one.
 pub fn App.new(take opening: Order, saved_sheet: Str? = none) -> App {
@@ -46,6 +54,13 @@ pub fn App.new(take opening: Order, saved_sheet: Str? = none) -> App {
     area: grid.bounds(as_designed.keys()) else panic("a design has a shape, and that has a cell"),
     as_designed: Frozen.of(as_designed),
   }
+}
+
+// The plan that's on the screen.
+pub fn App.shown(self) -> Frozen<Plan> {
+  claim looks_the_same(result.order, @plan.order)
+
+  if @mode is :choosing(offered, chosen) { offered[chosen].plan } else { @plan }
 }
 
 // The cells whose color isn't what the design gives them.
@@ -84,6 +99,36 @@ pub fn App.put_down(edit self) {
 
 pub fn App.put_back(edit self) {
   if @mode is :carrying(before, from) { @restore(Version { order: before, selected: from }) }
+}
+
+pub fn App.propose(edit self) {
+  claim identical(@plan, old @plan)
+
+  @browse()
+  offered = proposals.propose(@plan)
+  if offered.is_empty() {
+    @notice = "No better order was found that keeps this picture."
+  } else {
+    @mode = :choosing(offered, chosen: 0)
+  }
+}
+
+pub fn App.choose(edit self, index: Size) {
+  if @mode is :choosing(offered, chosen) and index != chosen and index < offered.size {
+    @mode = :choosing(offered, chosen: index)
+  }
+}
+
+pub fn App.accept(edit self) {
+  claim looks_the_same(@plan.order, (old @plan).order)
+  claim identical(@plan, (old self).shown())
+
+  :choosing(offered, chosen) = @mode else return
+  accepted = offered[chosen]
+  @remember(@version())
+  @browse()
+  @plan = accepted.plan
+  @notice = "{accepted.title}: done. Press u to undo it."
 }
 
 pub fn App.undo(edit self) {

@@ -6,7 +6,8 @@ import ./app { App }
 import ./design { Design, ThreadId }
 import ./plan { Plan }
 import ./preview
-import ./travel { Link }
+import ./proposals { Proposal }
+import ./travel { Counts, Link }
 
 const list_width = 42
 const muted = Style { dim: true }
@@ -17,6 +18,12 @@ const step_columns = [
   ui.TableColumn { title: "Shape" },
   ui.TableColumn { title: "Thread", width: :at_most(12) },
   ui.TableColumn { title: "Via", width: :fixed(6) },
+]
+
+const proposal_columns = [
+  ui.TableColumn { title: "Regrouping" },
+  ui.TableColumn { title: "Color changes", width: :fixed(16) },
+  ui.TableColumn { title: "Thread cuts", width: :fixed(16) },
 ]
 
 table link_style(link: Link) -> Style {
@@ -30,8 +37,8 @@ table link_style(link: Link) -> Style {
 // sheet.
 pub fn show(edit app: App, store: fn(Str) fails io.Error) {
   ui.row(gap: 1, () => {
-    ui.label("{app.plan.counts}", style: Style { bold: true }, width: :fill)
-    ui.label(if app.is_saved() { "saved" } else { "not saved" }, style: muted)
+    ui.label("{app.shown().counts}", style: Style { bold: true }, width: :fill)
+    ui.label(status(app), style: muted)
   })
 
   ui.row(height: :fill, () => {
@@ -39,10 +46,16 @@ pub fn show(edit app: App, store: fn(Str) fails io.Error) {
     preview_panel(app)
   })
 
-  ui.label(app.notice, style: warning)
+  if app.mode is :choosing(offered, chosen) {
+    app.choose(proposal_list(app.plan.counts, offered, chosen))
+  } else {
+    ui.label(app.notice, style: warning)
+  }
+
   match app.mode {
     :browsing => browsing_keys(edit app, store)
     :carrying(..) => carrying_keys(edit app)
+    :choosing(..) => choosing_keys(edit app)
     :leaving => leaving_dialog(edit app, store)
   }
 
@@ -51,8 +64,19 @@ pub fn show(edit app: App, store: fn(Str) fails io.Error) {
   ui.key_help()
 }
 
+fn status(app: App) -> Str {
+  if app.mode is :choosing(..) {
+    "proposed"
+  } else if app.is_saved() {
+    "saved"
+  } else {
+    "not saved"
+  }
+}
+
 fn browsing_keys(edit app: App, store: fn(Str) fails io.Error) {
   if ui.is_pressed(:char(' '), help: "pick up") { app.pick_up() }
+  if ui.is_pressed(:char('p'), help: "propose") { app.propose() }
   if ui.is_pressed(:char('u'), help: "undo") { app.undo() }
   if ui.is_pressed(:char('r'), help: "redo") { app.redo() }
   if ui.is_pressed(:char('s'), help: "save") { _ = app.save(store) }
@@ -62,6 +86,39 @@ fn browsing_keys(edit app: App, store: fn(Str) fails io.Error) {
 fn carrying_keys(edit app: App) {
   if ui.is_pressed(:char(' '), help: "put down") or ui.is_pressed(:enter) { app.put_down() }
   if ui.is_pressed(:escape, help: "put back") { app.put_back() }
+}
+
+fn choosing_keys(edit app: App) {
+  if ui.is_pressed(:enter, help: "accept") { app.accept() }
+  if ui.is_pressed(:escape, help: "keep my order") { app.browse() }
+}
+
+// Returns the proposal that's selected.
+fn proposal_list(now: Counts, offered: [Proposal], chosen: Size) -> Size {
+  var selected = chosen
+  ui.panel(
+    "Proposals (Tab goes to the steps and back)",
+    height: :fixed(min(offered.size, 5) + 3),
+    () => {
+      ui.autofocus("proposals")
+      selected = ui.table_list(
+        "proposals",
+        proposal_columns,
+        offered.size,
+        chosen,
+        (row, column) => {
+          counts = offered[row].plan.counts
+          ui.label(match column {
+            0 => offered[row].title
+            1 => "{now.color_changes} → {counts.color_changes}"
+            else => "{now.cuts()} → {counts.cuts()}"
+          })
+        },
+      )
+    },
+  )
+
+  selected
 }
 
 fn leaving_dialog(edit app: App, store: fn(Str) fails io.Error) {
@@ -75,11 +132,16 @@ fn leaving_dialog(edit app: App, store: fn(Str) fails io.Error) {
 }
 
 fn step_list(edit app: App) {
-  title = if app.mode is :carrying(..) { "Move the step with ↑ and ↓" } else { "Sewing order" }
+  title = match app.mode {
+    :browsing | :leaving => "Sewing order"
+    :carrying(..) => "Move the step with ↑ and ↓"
+    :choosing(..) => "Proposed order"
+  }
+
   ui.panel(title, width: :fixed(list_width), () => {
     count = app.plan.order.steps.size
     selected = ui.table_list("steps", step_columns, count, app.selected, (position, column) => {
-      step_cell(app.plan, position, column)
+      step_cell(app.shown(), position, column)
     })
 
     app.select(selected)
@@ -106,7 +168,9 @@ fn thread_label(source: Design, thread: ThreadId) {
 fn preview_panel(app: App) {
   changed = app.changed_cells()
   ui.panel("Preview", width: :fill, () => {
-    ui.canvas((edit frame) => preview.draw(edit frame, app.plan, app.area, app.selected, changed))
+    ui.canvas(
+      (edit frame) => preview.draw(edit frame, app.shown(), app.area, app.selected, changed)
+    )
     if changed.is_empty() {
       ui.label("Looks as designed", style: muted)
     } else {

@@ -1,5 +1,6 @@
 // A Session runs the view with no terminal.
 import ./samples
+import ./sheet
 
 const up = "\x1b[A"
 const down = "\x1b[B"
@@ -143,4 +144,62 @@ test "a save that fails is reported, and doesn't quit" {
   screen = bench.press(" {down} " + each("s", "qy"))
   expect screen.contains("Couldn't save") and screen.contains("not saved")
   expect not bench.session.has_quit()
+}
+
+const more_patches = patches + "\nshape dot blue at 7,0\n@"
+
+test "a proposal is shown first, and only changes the order once it's accepted" {
+  var bench = Bench()
+  screen = bench.press("p")
+  expect screen.contains("2 → 1")
+    and screen.contains("1 color change,")
+    and screen.contains("2 right")
+  expect bench.order_after(escape) == "left _spot spot right"
+  expect bench.press("").contains("2 color changes,")
+  expect bench.order_after("p\r") == "left right _spot spot"
+  expect bench.order_after("u") == "left _spot spot right"
+}
+
+test "the arrows choose a proposal, and afterwards go back to the steps" {
+  var bench = Bench(more_patches)
+  expect bench.press("p{down}\r").contains("Gather blue: done")
+  expect bench.order_after("") == "left _spot spot dot right"
+  _ = bench.press(down)
+  expect bench.app.selected == 1
+}
+
+test "a proposed order can be looked through, but not moved or saved" {
+  var bench = Bench()
+  expect bench.order_after("p\t {down}s") == "left _spot spot right" and bench.sheets.is_empty()
+  expect ui.highlighted_text(bench.frame()).contains("2 right")
+}
+
+test "a proposal keeps a picture that was changed by hand" {
+  var bench = Bench(more_patches)
+  screen = bench.press(" {down}{down} p\r")
+  expect screen.contains("done") and screen.contains("1 cell differs")
+}
+
+test "it says so when there's nothing to propose" {
+  var bench = Bench()
+  expect bench.press("p\rp").contains("No better order was found")
+}
+
+test "whatever is pressed, what's saved is what was on the screen" (
+  sample: samples.Sample,
+  choices: List<u8>,
+) {
+  var bench = Bench { app: App.new(sample.order()), session: ui.Session.new((80, 24)) }
+  _ = bench.frame()
+  for choice in choices.first_items(60) {
+    (before, sheet_count) = (bench.app.shown(), bench.sheets.size)
+    events = bench.session.active_events()
+    bench.session.send_event(events[choice % events.size])
+    _ = bench.frame()
+    if bench.sheets.size > sheet_count {
+      expect sheet.read(bench.sheets[sheet_count], before.order.design).steps == before.order.steps
+    }
+
+    if bench.session.has_quit() { return }
+  }
 }
