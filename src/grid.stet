@@ -12,6 +12,10 @@ pub Cell is Shown {
   fn text(self) -> Text { "{@x},{@y}" }
 }
 
+pub fn Cell.squared_distance(self, other: Cell) -> Int {
+  (@x - other.x) * (@x - other.x) + (@y - other.y) * (@y - other.y)
+}
+
 // A rectangle of cells.
 pub data Area { corner: Cell, width: Int, height: Int }
 

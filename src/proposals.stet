@@ -1,11 +1,14 @@
 // The regroupings that the digitizer is offered. The searches that find them aren't trusted: each
 // answer is sewn again here, cell by cell, before it's offered.
+import ./design { Step }
 import ./gather
 import ./grid { Cell }
-import ./layering { Layering, StepId }
+import ./layering { Layering }
 import ./order { Order }
 import ./picture { visible_thread }
 import ./plan { Plan }
+import ./regroup
+import ./route { route }
 import ./travel { Counts }
 
 pub data Proposal { title: Text, plan: Frozen<Plan> }
@@ -27,25 +30,36 @@ pub fn propose(current: Plan) -> List<Proposal> {
   claim every proposal in result { looks_the_same(proposal.plan.order, current.order) }
   claim every proposal in result { is_better(proposal.plan.counts, current.counts) }
 
+  (source, steps) = (current.order.design, current.order.steps)
   rules = Layering(current)
+
   var found = List<Proposal>()
-  for thread, details in current.order.design.threads {
-    offer(edit found, current, "Gather {details.name}", gather.gather(rules, thread))
+  rerouted = checked(current, "Reroute within each color", route(source, steps))
+  if is_better(rerouted.plan.counts, current.counts) { found.push(rerouted) }
+
+  for thread, details in source.threads {
+    joined = gather.gather(rules, thread).map(id => steps[id])
+    if joined == steps { continue }
+    gathered = checked(current, "Gather {details.name}", route(source, joined, only_thread: thread))
+    is_new = found.all(other => other.plan.order.steps != gathered.plan.order.steps)
+    if is_new and is_better(gathered.plan.counts, current.counts) { found.push(gathered) }
   }
+
+  // This one may move every step, so it's only worth offering if no smaller change does as well.
+  whole = regroup.regroup(rules).map(id => steps[id])
+  regrouped = checked(current, "Regroup every thread", route(source, whole))
+  is_best = found.all(other => is_better(regrouped.plan.counts, other.plan.counts))
+  if is_best and is_better(regrouped.plan.counts, current.counts) { found.push(regrouped) }
 
   found.sort_by(proposal => (proposal.plan.counts.color_changes, proposal.plan.counts.jumps))
   found
 }
 
-// Adds an arrangement to `found`, if it's an improvement that isn't there yet.
-fn offer(edit found: List<Proposal>, current: Plan, title: Str, arrangement: [StepId]) {
-  steps = arrangement.map(id => current.order.steps[id])
-  if steps == current.order.steps or found.any(other => other.plan.order.steps == steps) { return }
+fn checked(current: Plan, title: Str, take steps: List<Step>) -> Proposal {
+  claim looks_the_same(result.plan.order, current.order)
 
   reordered = Order.of(current.order.design, steps) else panic("a search broke the sewing order")
   proposed = Plan(Frozen.of(reordered))
   if proposed.picture != current.picture { panic("a search changed the picture") }
-  if is_better(proposed.counts, current.counts) {
-    found.push(Proposal { title, plan: Frozen.of(proposed) })
-  }
+  Proposal { title, plan: Frozen.of(proposed) }
 }

@@ -79,7 +79,7 @@ pub fn links(sewn: Order) -> List<Link> {
 }
 
 // `covered` has the cells of `step` and of all that's sewn after it.
-fn link(source: Design, before: Step, step: Step, covered: Set<Cell>) -> Link {
+pub fn link(source: Design, before: Step, step: Step, covered: Set<Cell>) -> Link {
   if source.thread_of(before) != source.thread_of(step) { return :color_change }
   (from, to) = (source.end_of(before), source.start_of(step))
   if from == to { return :direct }
