@@ -153,3 +153,7 @@ test "a signal ends the program, and saves nothing" with scenarios {
     expect process.wait_for_exit(6s) == 143 and scenarios.read_file("dots.order") is none
   })
 }
+
+test "a key that's typed right behind Esc isn't lost" with scenarios {
+  with_dots(() => press(open_dots(), " \x1b[B\x1bu", "nothing to undo"))
+}

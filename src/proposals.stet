@@ -34,7 +34,7 @@ pub fn propose(current: Plan) -> List<Proposal> {
   rules = Layering(current)
 
   var found = List<Proposal>()
-  rerouted = checked(current, "Reroute within each color", route(source, steps))
+  rerouted = checked(current, "Reroute only", route(source, steps))
   if is_better(rerouted.plan.counts, current.counts) { found.push(rerouted) }
 
   for thread, details in source.threads {
@@ -47,7 +47,7 @@ pub fn propose(current: Plan) -> List<Proposal> {
 
   // This one may move every step, so it's only worth offering if no smaller change does as well.
   whole = regroup.regroup(rules).map(id => steps[id])
-  regrouped = checked(current, "Regroup every thread", route(source, whole))
+  regrouped = checked(current, "Regroup all", route(source, whole))
   is_best = found.all(other => is_better(regrouped.plan.counts, other.plan.counts))
   if is_best and is_better(regrouped.plan.counts, current.counts) { found.push(regrouped) }
 

@@ -37,11 +37,11 @@ test "regrouping every thread comes first when it saves the most" {
   pair = "shape a1 red\nSE\nshape b1 blue\n@\nshape c1 white at 1,0\n@\n"
   apart = "shape a2 red at 5,0\nS#E\nshape b2 blue at 5,0\nSE\nshape c2 white at 5,0\n@"
   best = proposals_for(pair + apart)[0]
-  expect best.title == "Regroup every thread" and best.plan.counts.color_changes == 2
+  expect best.title == "Regroup all" and best.plan.counts.color_changes == 2
 }
 
 test "rerouting is proposed where it saves a cut" {
-  expect offered("shape b red at 1,0\nSE\nshape a red\nSE") == ["Reroute within each color: a b"]
+  expect offered("shape b red at 1,0\nSE\nshape a red\nSE") == ["Reroute only: a b"]
 }
 
 // Sews the steps onto a grid of thread names, and checks that each shape is sewn once, from the

@@ -22,9 +22,17 @@ const step_columns = [
 
 const proposal_columns = [
   ui.TableColumn { title: "Regrouping" },
-  ui.TableColumn { title: "Color changes", width: :fixed(16) },
-  ui.TableColumn { title: "Thread cuts", width: :fixed(16) },
+  ui.TableColumn { title: "Changes", width: :fit },
+  ui.TableColumn { title: "Cuts", width: :fit },
 ]
+
+table arrival(link: Link) -> Str {
+  :first        => "the design starts here"
+  :color_change => "the thread is changed first"
+  :direct       => "carries straight on from the step before"
+  :hidden       => "reached by a travel (~~) that's hidden later"
+  :jump         => "reached by a jump (xx), as a travel would show"
+}
 
 table link_style(link: Link) -> Style {
   :first or :direct => muted
@@ -42,12 +50,18 @@ pub fn show(edit app: App, store: fn(Str) fails io.Error) {
   })
 
   ui.row(height: :fill, () => {
-    step_list(edit app)
+    ui.column(width: :fixed(list_width), () => {
+      step_list(edit app)
+      if app.mode is :choosing(offered, chosen) {
+        app.choose(proposal_list(app.plan.counts, offered, chosen))
+      }
+    })
+
     preview_panel(app)
   })
 
-  if app.mode is :choosing(offered, chosen) {
-    app.choose(proposal_list(app.plan.counts, offered, chosen))
+  if app.notice.is_empty() {
+    ui.label(step_details(app.shown(), app.selected))
   } else {
     ui.label(app.notice, style: warning)
   }
@@ -96,27 +110,17 @@ fn choosing_keys(edit app: App) {
 // Returns the proposal that's selected.
 fn proposal_list(now: Counts, offered: [Proposal], chosen: Size) -> Size {
   var selected = chosen
-  ui.panel(
-    "Proposals (Tab goes to the steps and back)",
-    height: :fixed(min(offered.size, 5) + 3),
-    () => {
-      ui.autofocus("proposals")
-      selected = ui.table_list(
-        "proposals",
-        proposal_columns,
-        offered.size,
-        chosen,
-        (row, column) => {
-          counts = offered[row].plan.counts
-          ui.label(match column {
-            0 => offered[row].title
-            1 => "{now.color_changes} → {counts.color_changes}"
-            else => "{now.cuts()} → {counts.cuts()}"
-          })
-        },
-      )
-    },
-  )
+  ui.panel("Proposals (Tab switches lists)", height: :fixed(min(offered.size, 5) + 3), () => {
+    ui.autofocus("proposals")
+    selected = ui.table_list("proposals", proposal_columns, offered.size, chosen, (row, column) => {
+      counts = offered[row].plan.counts
+      ui.label(match column {
+        0 => offered[row].title
+        1 => "{now.color_changes}→{counts.color_changes}"
+        else => "{now.cuts()}→{counts.cuts()}"
+      })
+    })
+  })
 
   selected
 }
@@ -138,7 +142,7 @@ fn step_list(edit app: App) {
     :choosing(..) => "Proposed order"
   }
 
-  ui.panel(title, width: :fixed(list_width), () => {
+  ui.panel(title, () => {
     count = app.plan.order.steps.size
     selected = ui.table_list("steps", step_columns, count, app.selected, (position, column) => {
       step_cell(app.shown(), position, column)
@@ -153,11 +157,20 @@ fn step_cell(shown: Plan, position: Size, column: Size) {
   name = source.shapes[step.shape].name
   match column {
     0 => ui.label("{position + 1}", align: :right)
-    1 if step.layer is :foundation => ui.label("{name} (foundation)", style: muted)
+    1 if step.layer is :foundation => ui.row(gap: 1, style: muted, () => {
+      ui.label(name, width: :fill)
+      ui.label("(fdn)")
+    })
     1 => ui.label(name)
     2 => thread_label(source, source.thread_of(step))
     else => ui.label(shown.links[position].title, style: link_style(shown.links[position]))
   }
+}
+
+fn step_details(shown: Plan, position: Size) -> Text {
+  step = shown.order.steps[position]
+  layer = if step.layer is :foundation { "Foundation" } else { "Top stitching" }
+  "{layer} of {shown.order.design.shapes[step.shape].name}: {arrival(shown.links[position])}."
 }
 
 fn thread_label(source: Design, thread: ThreadId) {

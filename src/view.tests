@@ -28,7 +28,7 @@ fn Bench.new(text: Str = patches, size: (Int, Int) = (80, 24)) -> Bench {
 
 // Types the keys, and returns the text on the screen.
 fn Bench.press(edit self, keys: Str) -> Text {
-  @session.send_keys(keys)
+  @session.send_keys(keys, uses_alt: false)
   @frame().text()
 }
 
@@ -50,7 +50,8 @@ fn Bench.order_after(edit self, keys: Str) -> Text {
 test "the screen lists each layer of each shape" {
   var bench = Bench()
   expect bench.press(down).contains("1 left")
-  expect ui.highlighted_text(bench.frame()).contains("2 spot (foundation)")
+  expect ui.highlighted_text(bench.frame()).words().list().first_items(3) == ["2", "spot", "(fdn)"]
+  expect bench.press("").contains("Foundation of spot: the thread is changed first.")
 }
 
 test "a step is carried, and one undo takes back the whole move" {
@@ -151,7 +152,7 @@ const more_patches = patches + "\nshape dot blue at 7,0\n@"
 test "a proposal is shown first, and only changes the order once it's accepted" {
   var bench = Bench()
   screen = bench.press("p")
-  expect screen.contains("2 → 1")
+  expect screen.contains("2→1")
     and screen.contains("1 color change,")
     and screen.contains("2 right")
   expect bench.order_after(escape) == "left _spot spot right"
