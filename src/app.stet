@@ -24,6 +24,8 @@ pub type App {
   pub readonly plan: Frozen<Plan>,
   // The part of the grid that has shapes on it.
   pub readonly area: Area,
+  // While the preview is zoomed in, how far it's been panned from the selected step's start.
+  pub readonly pan: (Int, Int)? = none,
   as_designed: Frozen<Picture>,
   pub readonly selected: Size = 0,
   pub readonly mode: Mode = :browsing,
@@ -69,6 +71,7 @@ pub fn App.changed_cells(self) -> List<Cell> { @plan.changed_cells(@as_designed)
 // Moves the selection, and with it the step that's being carried.
 pub fn App.select(edit self, position: Size) {
   if position == @selected { return }
+  if @pan is not none { @pan = (0, 0) }
   @notice.clear()
   :carrying(before, from) = @mode else {
     @selected = position
@@ -82,6 +85,14 @@ pub fn App.select(edit self, position: Size) {
   if @selected != position {
     @notice = "A foundation has to come before its top stitching."
   }
+}
+
+pub fn App.toggle_zoom(edit self) {
+  @pan = if @pan is none { (0, 0) } else { none }
+}
+
+pub fn App.pan_by(edit self, columns: Int, rows: Int) {
+  if @pan is some((x, y)) { @pan = (x + columns, y + rows) }
 }
 
 pub fn App.pick_up(edit self) {

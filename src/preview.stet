@@ -6,6 +6,9 @@ import ./plan { Plan }
 
 const cloth = Rgb { red: 190, green: 180, blue: 160 }
 
+// What the preview takes in: all of an area, or else single cells around a point.
+pub type Framing = whole(Area) | around(x: Int, y: Int)
+
 // Which cells are drawn where. A *tile* on the screen stands for `scale` by `scale` cells, and the
 // tile at the top left begins at the cell `left`, `top`, which may be off the grid.
 data Camera { left: Int, top: Int, scale: Int }
@@ -20,6 +23,10 @@ fn Camera.fitting(area: Area, columns: Int, rows: Int) -> Camera {
   }
 }
 
+fn Camera.centered(x: Int, y: Int, columns: Int, rows: Int) -> Camera {
+  Camera { left: x - columns / 2, top: y - rows / 2, scale: 1 }
+}
+
 fn Camera.tile_of(self, cell: Cell) -> (Int, Int) {
   ((cell.x - @left).floor_div(@scale), (cell.y - @top).floor_div(@scale))
 }
@@ -28,11 +35,16 @@ fn Camera.tile_of(self, cell: Cell) -> (Int, Int) {
 type Canvas { camera: Camera, threads: Map<(Int, Int), ThreadId> }
 
 // Draws the plan's picture, and marks the step at `selected` and the cells in `changed`.
-pub fn draw(edit frame: Frame, shown: Plan, area: Area, selected: Size, changed: [Cell]) {
+pub fn draw(edit frame: Frame, shown: Plan, framing: Framing, selected: Size, changed: [Cell]) {
   (columns, rows) = (frame.columns / 2, frame.rows)
   if columns == 0 or rows == 0 { return }
   source = shown.order.design
-  var canvas = Canvas { camera: Camera.fitting(area, columns, rows), threads: Map() }
+  camera = match framing {
+    :whole(area) => Camera.fitting(area, columns, rows)
+    :around(x, y) => Camera.centered(x, y, columns, rows)
+  }
+
+  var canvas = Canvas { camera, threads: Map() }
   canvas.draw_picture(edit frame, shown)
 
   step = shown.order.steps[selected]
@@ -40,10 +52,10 @@ pub fn draw(edit frame: Frame, shown: Plan, area: Area, selected: Size, changed:
   canvas.mark_travel(edit frame, shown, selected)
   for cell in changed { canvas.mark(edit frame, source, cell, "!!") }
   (start, end) = (source.start_of(step), source.end_of(step))
-  is_one_tile = canvas.camera.tile_of(start) == canvas.camera.tile_of(end)
+  is_one_tile = camera.tile_of(start) == camera.tile_of(end)
   canvas.mark(edit frame, source, start, "S ")
   canvas.mark(edit frame, source, end, if is_one_tile { "SE" } else { " E" })
-  if canvas.camera.scale > 1 { frame.put(0, 0, "1:{canvas.camera.scale}", ink_on(cloth)) }
+  if camera.scale > 1 { frame.put(0, 0, "1:{camera.scale}", ink_on(cloth)) }
 }
 
 // A tile that stands for several cells shows the thread that most of its stitched cells have.

@@ -10,6 +10,7 @@ import ./proposals { Proposal }
 import ./travel { Counts, Link }
 
 const list_width = 42
+const pan_cells = 4
 const muted = Style { dim: true }
 const warning = Style { color: :yellow, bold: true }
 
@@ -73,6 +74,8 @@ pub fn show(edit app: App, store: fn(Str) fails io.Error) {
     :leaving => leaving_dialog(edit app, store)
   }
 
+  zoom_keys(edit app)
+
   // If there's nothing to lose, Ctrl-C is left to interrupt the program as usual.
   if app.has_changes() and ui.is_pressed(:char('c'), mods: :ctrl) { _ = app.ask_to_leave() }
   ui.key_help()
@@ -123,6 +126,14 @@ fn proposal_list(now: Counts, offered: [Proposal], chosen: Size) -> Size {
   })
 
   selected
+}
+
+fn zoom_keys(edit app: App) {
+  if ui.is_pressed(:char('z'), help: "zoom") { app.toggle_zoom() }
+  if ui.is_pressed(:char('h')) { app.pan_by(-pan_cells, 0) }
+  if ui.is_pressed(:char('j')) { app.pan_by(0, pan_cells) }
+  if ui.is_pressed(:char('k')) { app.pan_by(0, -pan_cells) }
+  if ui.is_pressed(:char('l')) { app.pan_by(pan_cells, 0) }
 }
 
 fn leaving_dialog(edit app: App, store: fn(Str) fails io.Error) {
@@ -178,11 +189,19 @@ fn thread_label(source: Design, thread: ThreadId) {
   ui.styled_text([preview.swatch(source, thread), name], wraps: false)
 }
 
+fn framing(app: App) -> preview.Framing {
+  (x, y) = app.pan else return :whole(app.area)
+  sewn = app.shown().order
+  start = sewn.design.start_of(sewn.steps[app.selected])
+  :around(x: start.x + x, y: start.y + y)
+}
+
 fn preview_panel(app: App) {
   changed = app.changed_cells()
-  ui.panel("Preview", width: :fill, () => {
+  title = if app.pan is none { "Preview" } else { "Preview, 1:1 (h j k l to pan)" }
+  ui.panel(title, width: :fill, () => {
     ui.canvas(
-      (edit frame) => preview.draw(edit frame, app.shown(), app.area, app.selected, changed)
+      (edit frame) => preview.draw(edit frame, app.shown(), framing(app), app.selected, changed)
     )
     if changed.is_empty() {
       ui.label("Looks as designed", style: muted)

@@ -97,6 +97,27 @@ test "a design that's larger than the preview is shrunk to fit" {
   expect screen.contains("1:4") and screen.contains("SEaa{" ".repeat(28)}bb")
 }
 
+test "z shows single cells around the selected step, and h, j, k and l pan" {
+  var bench = Bench(patches + "\nshape far blue at 67,0\n@")
+  expect bench.press("z").contains("│{" ".repeat(18)}S ::::  aaaa")
+  expect bench.press("ll").contains("│  S ::::  aaaa")
+  expect not bench.press("jjj").contains("S ::")
+  expect bench.press("kkkh").contains("│{" ".repeat(10)}S ::::  aaaa")
+  expect bench.press(down).contains("│{" ".repeat(16)}aaSEaa")
+  expect bench.press("z").contains("1:4")
+}
+
+test "a jump across the whole grid can be drawn" {
+  var bench = Bench(patches + "\nshape far red at 1000000000,1000000000\n@")
+  screen = bench.press(down.repeat(4) + each("", "z"))
+  expect screen.contains("reached by a jump")
+
+  // The line is a little steeper than a diagonal, so it comes into its last tile from above.
+  rows = screen.lines().map(line => line.cut_text("││").1 else "")
+  last = rows.find_where(row => row.contains("SE")) else panic("the step isn't marked")
+  expect rows[last - 1] == rows[last].replace("  SE", "xxxx")
+}
+
 test "a screen of any size can be drawn" {
   var bench = Bench(size: (each(0, 1, 44, 45, 46, 300), each(0, 1, 5, 6, 100)))
   expect bench.order_after(" {down} ") == "_spot left spot right"
