@@ -55,10 +55,11 @@ pub fn Layering.new(current: Plan) -> Layering {
   Layering { threads: steps.map(step => source.thread_of(step)), groups: group_ids.keys(), needs }
 }
 
-// For each cell, the top stitching there whose thread is the one that shows.
+// For each cell, the top stitching there whose thread is the one that shows. The latest comes
+// first, since it's the likeliest to end a search for one that's sewn after some other step.
 fn steps_of_visible_color(current: Plan) -> Map<Cell, List<StepId>> {
   var found = Map<Cell, List<StepId>>()
-  for id, step in current.order.steps {
+  for id, step in reverse current.order.steps {
     if step.layer is :foundation { continue }
     shape = current.order.design.shapes[step.shape]
     for cell in shape.cells {

@@ -63,8 +63,7 @@ fn best_route(source: Design, present: [Step], edit cover: Cover) -> List<Step> 
   best
 }
 
-// Ends the block with `choices[last]`. Before each step it puts the nearest one that needs no
-// jump, or else just the nearest.
+// Ends the block with `choices[last]`, and keeps choosing the step to sew before the rest.
 fn route_back(
   source: Design,
   choices: [Step],
@@ -80,16 +79,26 @@ fn route_back(
     if step.layer is :top and in_block.has(foundation) { chosen.push(foundation) }
 
     cover.add(source, step)
-    next = left.find_min_by(
-      before => (
-        travel.link(source, before, step, cover.cells) is :jump,
-        source.end_of(before).squared_distance(source.start_of(step)),
-      )
-    )
+    next = best_before(source, step, left, cover.cells)
   }
 
   cover.take_back()
   chosen
+}
+
+// Finds the nearest of `left` from which `step` is reached with no jump, or else just the nearest.
+fn best_before(source: Design, step: Step, left: [Step], covered: Set<Cell>) -> Size? {
+  var best: Size? = none, best_cost = (true, Int.max_value())
+  for at, before in left {
+    distance = source.end_of(before).squared_distance(source.start_of(step))
+
+    // Following the path is the slow part, so it's skipped if even a hidden travel wouldn't win.
+    if (false, distance) >= best_cost { continue }
+    cost = (travel.link(source, before, step, covered) is :jump, distance)
+    if cost < best_cost { (best, best_cost) = (at, cost) }
+  }
+
+  best
 }
 
 fn jumps_in(source: Design, backward: [Step], edit cover: Cover) -> Int {

@@ -1,0 +1,102 @@
+#!/usr/bin/env python3
+"""Regroups and saves a design of 2,000 shapes in the built program, and then checks the saved sheet
+against the rules, with nothing shared with the program's own code."""
+import fcntl, os, pty, random, select, struct, subprocess, termios, time
+from fractions import Fraction
+
+SIDE, SHAPES, THREADS = 200, 2000, 20
+
+
+def make_design():
+    rng, shapes = random.Random(1), {}
+    lines = [f"thread t{n} #{rng.randrange(1 << 24):06x}" for n in range(THREADS)]
+    for n in range(SHAPES):
+        width, height = rng.randint(2, 20), rng.randint(2, 20)
+        left, top = rng.randint(0, SIDE - width), rng.randint(0, SIDE - height)
+        cells = [(left + x, top + y) for y in range(height) for x in range(width)]
+        start, end = rng.sample(cells, 2)
+        threads = {"top": f"t{rng.randrange(THREADS)}"}
+        lines.append(f"shape s{n} {threads['top']} at {left},{top}")
+        if n % 2:
+            threads["foundation"] = rng.choice([threads["top"], "t0"])
+            lines.append(f"foundation {threads['foundation']}")
+        marks = "".join({start: "S", end: "E"}.get(cell, "#") for cell in cells)
+        lines += [marks[at : at + width] for at in range(0, len(marks), width)]
+        shapes[f"s{n}"] = dict(cells=cells, start=start, end=end, threads=threads)
+    with open("large.design", "w") as file:
+        file.write("\n".join(lines))
+    return shapes
+
+
+def regroup_and_save():
+    ours, theirs = pty.openpty()
+    fcntl.ioctl(theirs, termios.TIOCSWINSZ, struct.pack("HHHH", 40, 120, 0, 0))
+    command = [os.environ["PROGRAM"], "large.design", "large.order"]
+    child = subprocess.Popen(command, stdin=theirs, stdout=theirs, start_new_session=True)
+    try:
+        for keys, expected in [(b"", b"Preview"), (b"p", b"Regroup all"), (b"\rs", b"Saved")]:
+            os.write(ours, keys)
+            seen, deadline = b"", time.time() + 50
+            while expected not in seen:
+                assert time.time() < deadline, f"it didn't show {expected}"
+                if select.select([ours], [], [], 1)[0]:
+                    seen += os.read(ours, 1 << 16)
+        os.write(ours, b"q")
+        assert child.wait(10) == 0
+    finally:
+        child.kill()
+
+
+def touches(start, end, cell):
+    """Clips the line to the cell's square, and says whether any of it is left."""
+    low, high = 0, 1
+    for a, b, middle in zip(start, end, cell):
+        if a != b:
+            enters, leaves = sorted(Fraction(2 * (middle - a) + side, 2 * (b - a)) for side in (-1, 1))
+            low, high = max(low, enters), min(high, leaves)
+    return low <= high
+
+
+def path(start, end):
+    columns, rows = (range(min(a, b), max(a, b) + 1) for a, b in zip(start, end))
+    return ((x, y) for x in columns for y in rows if touches(start, end, (x, y)))
+
+
+shapes = make_design()
+regroup_and_save()
+with open("large.order") as file:
+    heading, thread_list, step_list = (part.splitlines()[1:] for part in file.read().split("\n\n"))
+steps = [line.split()[1:5] for line in step_list]
+
+# Each layer is sewn once, in its own thread, and each foundation before its top stitching.
+place = {(name, layer): at for at, (name, layer, _, _) in enumerate(steps)}
+assert len(place) == len(steps) == sum(len(shape["threads"]) for shape in shapes.values())
+assert all(shapes[name]["threads"][layer] == thread for name, layer, thread, _ in steps)
+assert all(at <= place[name, "top"] for (name, _), at in place.items())
+
+# Every cell has the color that the design gives it.
+last_cover = {cell: at for at, step in enumerate(steps) for cell in shapes[step[0]]["cells"]}
+designed = {cell: shape["threads"]["top"] for shape in shapes.values() for cell in shape["cells"]}
+assert {cell: steps[at][2] for cell, at in last_cover.items()} == designed
+
+# Each step is reached as the sheet says.
+links = ["start"]
+for at in range(1, len(steps)):
+    (before, layer, loaded, _), (name, _, thread, _) = steps[at - 1], steps[at]
+    here, there = shapes[before]["end" if layer == "top" else "start"], shapes[name]["start"]
+    if thread != loaded:
+        links.append("change")
+    elif here == there:
+        links.append("direct")
+    else:
+        is_hidden = all(last_cover.get(cell, -1) >= at for cell in path(here, there))
+        links.append("hidden" if is_hidden else "jump")
+assert links == [step[3] for step in steps]
+
+changes, jumps, hidden = (links.count(link) for link in ("change", "jump", "hidden"))
+counts = f"{changes:,} color changes, {changes + jumps:,} thread cuts ({jumps:,} jumps), {hidden:,} hidden travels"
+assert heading == [counts], heading
+assert [line.split()[1] for line in thread_list] == [step[2] for step in steps if step[3] in ("start", "change")]
+
+# As designed, there are over 2,000 color changes.
+assert changes < 200, changes
