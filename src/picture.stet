@@ -49,3 +49,12 @@ pub fn fill(edit values: Map<Cell, Size>, cells: Set<Cell>, value: Size) {
 
   for cell in cells { values[cell] = value }
 }
+
+// Foundation stitching never shows: whatever cell it's in, some top stitching is sewn there later.
+pub proof fn foundation_is_buried(sewn: Order, position: Size, cell: Cell) {
+  require position < sewn.steps.size and sewn.steps[position].layer is :foundation
+  require covers(sewn.design, sewn.steps[position], cell)
+  claim any later in position + 1..sewn.steps.size {
+    sewn.steps[later].layer is :top and covers(sewn.design, sewn.steps[later], cell)
+  }
+}

@@ -21,14 +21,18 @@ pub spec fn looks_the_same(a: Order, b: Order) -> Bool {
 }
 
 // A color change costs far more time than a jump, so it counts first.
-pub fn is_better(new: Counts, than: Counts) -> Bool {
+fn is_better(new: Counts, than: Counts) -> Bool {
   (new.color_changes, new.jumps) < (than.color_changes, than.jumps)
 }
 
 // Returns the best first.
 pub fn propose(current: Plan) -> List<Proposal> {
   claim every proposal in result { looks_the_same(proposal.plan.order, current.order) }
-  claim every proposal in result { is_better(proposal.plan.counts, current.counts) }
+  claim every proposal in result {
+    proposal.plan.counts.color_changes <= current.counts.color_changes
+      and (proposal.plan.counts.color_changes < current.counts.color_changes
+        or proposal.plan.counts.jumps < current.counts.jumps)
+  }
 
   (source, steps) = (current.order.design, current.order.steps)
   rules = Layering(current)

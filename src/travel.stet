@@ -2,7 +2,7 @@
 import ./design { Design, Step }
 import ./grid { Cell, is_on_path }
 import ./order { Order }
-import ./picture { covers, thread_used }
+import ./picture { covers, thread_used, visible_thread }
 
 // How the needle arrives at a step.
 pub table Link | title: Str {
@@ -114,5 +114,29 @@ pub fn count(all_links: [Link]) -> Counts {
     color_changes: all_links.count(each_link => each_link is :color_change),
     jumps: all_links.count(each_link => each_link is :jump),
     hidden_travels: all_links.count(each_link => each_link is :hidden),
+  }
+}
+
+// A hidden travel never shows: each cell that it crosses looks the same as if sewing had only begun
+// after the travel.
+pub proof fn hidden_travel_never_shows(sewn: Order, position: Size, cell: Cell) {
+  require 0 < position < sewn.steps.size and link_at(sewn.design, sewn.steps, position) is :hidden
+  require is_on_path(
+    sewn.design.end_of(sewn.steps[position - 1]),
+    sewn.design.start_of(sewn.steps[position]),
+    cell,
+  )
+  claim visible_thread(sewn.design, sewn.steps, cell)
+    == visible_thread(sewn.design, sewn.steps[position..], cell)
+
+  only_later_steps_show(sewn.design, sewn.steps, position, cell)
+}
+
+proof fn only_later_steps_show(source: Design, steps: [Step], position: Size, cell: Cell) {
+  require position < steps.size and is_covered_from(source, steps, position, cell)
+  claim visible_thread(source, steps, cell) == visible_thread(source, steps[position..], cell)
+
+  if not covers(source, steps[steps.size - 1], cell) {
+    only_later_steps_show(source, steps[..steps.size - 1], position, cell)
   }
 }
