@@ -22,3 +22,22 @@
 5. The preview and the counts are those of the order that I'm looking at.
 6. What's saved is the order on my screen, with the threads in the order that I'll load them.
 7. Saving never destroys my design, and never leaves half of a sewing order.
+
+## Other rules that a user would notice
+- A step that's moved past its shape's other layer pushes that layer along ahead of it.
+- Color changes count before cuts, so a proposal may trade a color change for more jumps. Its row
+  shows both numbers.
+- "Gather" joins up one thread's steps and leaves the others in their order. "Reroute only" keeps the
+  sequence of threads. "Regroup all" may move anything, and is only offered if it beats the others.
+- Two threads with different names are different colors, even if their `#rrggbb` is the same.
+- The thread list has a line for each time that a thread is loaded.
+- The design file is never written. If the order's file exists and isn't a sewing order for this
+  design, as after a shape has been added or renamed, the program refuses to start and leaves it alone.
+- Only the shape and layer of each step are read from a saved order, and not its number.
+- Nothing is saved until the digitizer asks. With unsaved changes, `q` and Ctrl-C ask first. A second
+  Ctrl-C, or a signal, discards them. If two runs save to one file, the last save wins.
+- A preview that doesn't fit is shrunk, and says by how much. Each tile then shows its commonest
+  color. On a terminal without colors, each thread is drawn as two letters.
+- Columns and rows go from 0 to 1,000,000,000, which only keeps the arithmetic from overflowing.
+- The exit code is 0 after a quit, 1 if a file or the terminal can't be used, 2 for a wrong command
+  line and 130 after Ctrl-C.

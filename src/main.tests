@@ -157,3 +157,12 @@ test "a signal ends the program, and saves nothing" with scenarios {
 test "a key that's typed right behind Esc isn't lost" with scenarios {
   with_dots(() => press(open_dots(), " \x1b[B\x1bu", "nothing to undo"))
 }
+
+test "a second Ctrl-C leaves without saving" with scenarios {
+  with_dots(() => {
+    process = open_dots()
+    press(process, "{move_down}\x03", "Save before quitting?")
+    process.type_text("\x03")
+    expect process.wait_for_exit(1s) == 130 and scenarios.read_file("dots.order") is none
+  })
+}

@@ -64,7 +64,7 @@ pub fn show(edit app: App, store: fn(Str) fails io.Error) {
   if app.notice.is_empty() {
     ui.label(step_details(app.shown(), app.selected))
   } else {
-    ui.label(app.notice, style: warning)
+    ui.text(app.notice, style: warning)
   }
 
   match app.mode {
@@ -76,8 +76,9 @@ pub fn show(edit app: App, store: fn(Str) fails io.Error) {
 
   zoom_keys(edit app)
 
-  // If there's nothing to lose, Ctrl-C is left to interrupt the program as usual.
-  if app.has_changes() and ui.is_pressed(:char('c'), mods: :ctrl) { _ = app.ask_to_leave() }
+  // If there's nothing to lose, or we've already asked, Ctrl-C interrupts the program as usual.
+  should_ask = app.has_changes() and app.mode is not :leaving
+  if should_ask and ui.is_pressed(:char('c'), mods: :ctrl) { _ = app.ask_to_leave() }
   ui.key_help()
 }
 

@@ -20,7 +20,7 @@ const patches = """
     SE
   """
 
-type Bench { app: App, session: ui.Session, sheets: List<Text> = [], is_disk_full: Bool = false }
+type Bench { app: App, session: ui.Session, sheets: List<Text> = [], is_read_only: Bool = false }
 
 fn Bench.new(text: Str = patches, size: (Int, Int) = (80, 24)) -> Bench {
   Bench { app: App.new(samples.order_of(text)), session: ui.Session.new(size) }
@@ -35,7 +35,13 @@ fn Bench.press(edit self, keys: Str) -> Text {
 fn Bench.frame(edit self) -> tui.Frame {
   @session.render((edit provider) => with ui.View = edit provider {
     show(edit @app, text => {
-      if @is_disk_full { fail io.error("out.order", :full) }
+      if @is_read_only {
+        fail io.error(
+          "a/long/way/down/in/the/folders/of/a/busy/embroidery/workshop/patches.order",
+          :denied,
+        )
+      }
+
       @sheets.push(text)
     })
   })
@@ -162,9 +168,11 @@ test "q and Ctrl-C ask before changes are lost" {
 
 test "a save that fails is reported, and doesn't quit" {
   var bench = Bench()
-  bench.is_disk_full = true
+  bench.is_read_only = true
   screen = bench.press(" {down} " + each("s", "qy"))
-  expect screen.contains("Couldn't save") and screen.contains("not saved")
+  expect screen.contains("Couldn't save")
+    and screen.contains("denied")
+    and screen.contains("not saved")
   expect not bench.session.has_quit()
 }
 
