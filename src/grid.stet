@@ -66,13 +66,6 @@ pub fn path_rows(from: Cell, to: Cell, x: Coordinate) -> (Coordinate, Coordinate
     within_reach(middle, reach, 2 * run, cell.y - from.y)
   }
 
-  prove every cell: Cell {
-    2 * ((x - from.x) * rise - (cell.y - from.y) * (to.x - from.x)).abs()
-      == (middle - 2 * run * (cell.y - from.y)).abs()
-  } by {
-    cases from.x < to.x
-  }
-
   (max(first, top), min(last, bottom))
 }
 

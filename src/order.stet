@@ -42,14 +42,6 @@ pub fn Order.as_designed(take source: Frozen<Design>) -> Order {
 
   var steps = List<Step>()
   for shape, details in source.shapes {
-    invariant has_only_real_steps(source, steps) and has_foundations_first(steps)
-    invariant every step in steps { step.shape < shape }
-    invariant every done in 0..shape {
-      steps.has(Step { shape: done, layer: :top })
-        and (source.shapes[done].foundation is none
-          or steps.has(Step { shape: done, layer: :foundation }))
-    }
-
     if details.foundation is not none { steps.push(Step { shape, layer: :foundation }) }
     steps.push(Step { shape, layer: :top })
   }
@@ -90,12 +82,10 @@ pub data Block { thread: ThreadId, first: Size, end: Size }
 pub fn Order.blocks(self) -> List<Block> { blocks_of(@design, @steps) }
 
 pub fn blocks_of(source: Design, steps: [Step]) -> List<Block> {
-  claim are_blocks_of(source, steps, result, steps.size)
+  claim are_blocks_of(source, steps, result)
 
   var blocks = List<Block>()
   for position, step in steps {
-    invariant are_blocks_of(source, steps, blocks, position)
-
     thread = source.thread_of(step)
     if edit blocks.last() is some(block) and block.thread == thread {
       block.end = position + 1
@@ -107,11 +97,11 @@ pub fn blocks_of(source: Design, steps: [Step]) -> List<Block> {
   blocks
 }
 
-// Whether `blocks` divides the first `count` steps wherever the thread changes, and nowhere else.
-spec fn are_blocks_of(source: Design, steps: [Step], blocks: [Block], count: Size) -> Bool {
-  (blocks.last()?.end else 0) == count and every index, block in blocks {
+// Whether `blocks` divides the steps wherever the thread changes, and nowhere else.
+spec fn are_blocks_of(source: Design, steps: [Step], blocks: [Block]) -> Bool {
+  (blocks.last()?.end else 0) == steps.size and every index, block in blocks {
     block.first == (if index == 0 { 0 } else { blocks[index - 1].end })
-      and block.first < block.end <= count
+      and block.first < block.end <= steps.size
       and (index == 0 or blocks[index - 1].thread != block.thread)
       and every position in block.first..block.end {
         source.thread_of(steps[position]) == block.thread

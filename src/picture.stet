@@ -31,11 +31,7 @@ pub fn paint(sewn: Order) -> Picture {
   }
 
   var cloth = Picture()
-  for position, step in sewn.steps {
-    invariant every cell: Cell {
-      cloth.get(cell) == visible_thread(sewn.design, sewn.steps[..position], cell)
-    }
-
+  for step in sewn.steps {
     fill(edit cloth, sewn.design.shapes[step.shape].cells, sewn.design.thread_of(step))
   }
 

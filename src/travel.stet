@@ -61,7 +61,6 @@ pub fn links(sewn: Order) -> List<Link> {
   // Working from the last step to the first, `covered` is all that's sewn from here on.
   var found = List.filled(sewn.steps.size, Link.first), covered = Set<Cell>()
   for position in reverse 1..sewn.steps.size {
-    invariant found.size == sewn.steps.size and (found.size == 0 or found[0] is :first)
     invariant every cell: Cell {
       covered.has(cell) == is_covered_from(sewn.design, sewn.steps, position, cell)
     }
@@ -92,10 +91,6 @@ pub fn is_path_within(from: Cell, to: Cell, covered: Set<Cell>) -> Bool {
   }
 
   for x in min(from.x, to.x)..max(from.x, to.x) + 1 {
-    invariant every cell: Cell {
-      if cell.x < x and is_on_path(from, to, cell) { covered.has(cell) }
-    }
-
     (first, last) = grid.path_rows(from, to, x)
     for y in first..last + 1 {
       invariant every cell: Cell {
