@@ -1,3 +1,5 @@
+import sim
+import tasks
 import ./samples
 
 const threads = "thread red #cc2200\nthread blue #2244cc\nthread white #ffffff\n"
@@ -48,7 +50,7 @@ test "rerouting is proposed where it saves a cut" {
 // bottom up.
 fn sewn_cloth(sewn: Order) -> List<Text> {
   shapes = sewn.design.shapes
-  var cloth = List.filled(samples.side * samples.side, Text())
+  var cloth = List.filled(samples.max_side * samples.max_side, Text())
   var layers = List.filled(shapes.size, Text())
   for step in sewn.steps {
     shape = shapes[step.shape]
@@ -60,7 +62,7 @@ fn sewn_cloth(sewn: Order) -> List<Text> {
     }
 
     for cell in shape.cells {
-      cloth[cell.y * samples.side + cell.x] = sewn.design.threads[thread].name
+      cloth[cell.y * samples.max_side + cell.x] = sewn.design.threads[thread].name
     }
   }
 
@@ -69,10 +71,30 @@ fn sewn_cloth(sewn: Order) -> List<Text> {
   cloth
 }
 
-test "every proposal sews the same cloth, with no more color changes" (sample: samples.Sample) {
-  current = Plan(Frozen.of(sample.order()))
-  for proposal in propose(current) {
-    expect sewn_cloth(proposal.plan.order) == sewn_cloth(current.order)
-    expect proposal.plan.order.blocks().size <= current.order.blocks().size
+fn check_proposals(sewn: Order) {
+  for proposal in propose(Plan(Frozen.of(sewn))) {
+    expect sewn_cloth(proposal.plan.order) == sewn_cloth(sewn)
+    expect proposal.plan.order.blocks().size <= sewn.blocks().size
   }
+}
+
+test "every proposal sews the same cloth, with no more color changes" (sample: samples.Sample) {
+  check_proposals(sample.order())
+}
+
+test "no search slips on a crowded design" (seed: u32) {
+  check_proposals(samples.crowded_order(seed))
+}
+
+test "a shape that shows through a hole may be sewn before or after the ring around it" {
+  ring = "shape ring blue\nS##\n#.#\n##E\n"
+  expect offered("shape a red\n@\n{ring}shape eye red at 1,1\n@") == ["Gather red: a eye ring"]
+  expect offered("shape a red\n@\n{ring}shape eye red at 1,1\nSE").is_empty()
+}
+
+test "a search's answer is stopped if it changes the picture or loses a step" {
+  current = Plan(Frozen.of(samples.order_of(threads + "shape a red\n@\nshape b blue\n@")))
+  steps = each(current.order.steps.reversed(), copy current.order.steps[1..])
+  sim.allow_panics(1)
+  expect tasks.isolated(() => checked(current, "Slip", steps).title) fails tasks.StopReport { .. }
 }

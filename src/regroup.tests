@@ -26,13 +26,13 @@ fn fewest_blocks(current: Order, edit steps: List<design.Step>, at: Int) -> Int 
   fewest
 }
 
-type Few = List<samples.Patch> where 1 <= it.size <= 6
-
-test "on a small design, no order of that picture has fewer color changes" (patches: Few) {
+test "on a small design, no order of that picture has fewer color changes" (
+  sample: samples.Sample,
+) {
   // Six steps have 720 orders, so this takes as many of the shapes as make up six.
-  var kept = copy patches[..]
+  var kept = copy sample.patches[..]
   while kept.size + kept.count(patch => patch.foundation is not none) > 6 { _ = kept.pop() }
-  current = samples.Sample { patches: kept, moves: [] }.order()
+  current = samples.Sample { ..sample, patches: kept }.order()
   var steps = copy current.steps
   expect regrouped(current).blocks().size == fewest_blocks(current, edit steps, 0)
 }

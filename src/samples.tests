@@ -1,5 +1,6 @@
 // Designs and orders for the tests of other modules.
-import ./design { Design, Rgb, Shape, Thread }
+import random
+import ./design { Design, Rgb, Shape, Thread, ThreadId }
 import ./design_file
 import ./grid { Cell }
 import ./order { Order }
@@ -16,38 +17,117 @@ pub fn names(listed: Order) -> Text {
   step_names.join(" ")
 }
 
-// The grid and the threads are few, so that shapes often overlap and share a thread.
-pub const side = 4
-pub type Place = Int where 0 <= it < side
-pub type Spool = Int where 0 <= it < 3
+// A sample has few cells and threads, so that shapes often overlap and share a thread.
+pub const max_side = 8
+const max_threads = 6
+pub type Side = Int where 2 <= it <= max_side
+pub type ThreadCount = Int where 1 <= it <= max_threads
+pub type Place = Int where 0 <= it < max_side
+pub type Spool = Int where 0 <= it < max_threads
 
-// A rectangle that's sewn from one corner to the opposite one.
-pub data Patch { start: (Place, Place), end: (Place, Place), thread: Spool, foundation: Spool? }
+// The cells that a shape has, besides its start and its end. Those may lie anywhere: at an edge,
+// inside, in a hole or apart from the rest.
+pub type Form =
+  // A rectangle that's sewn from one corner to the opposite one.
+  | corner_to_corner
+  | rectangle((Place, Place), (Place, Place))
+  // Just the edge of a rectangle.
+  | ring((Place, Place), (Place, Place))
+  // Cells chosen at random, which leave holes and gaps.
+  | speckled(seed: u32)
+
+pub data Patch {
+  form: Form,
+  start: (Place, Place),
+  end: (Place, Place),
+  thread: Spool,
+  foundation: Spool?,
+}
 
 pub type Patches = List<Patch> where 1 <= it.size <= 12
 
-// A design, and the moves by hand that have been made in its order.
-pub data Sample { patches: Patches, moves: List<(u8, u8)> }
+// A design, and the moves by hand that have been made in its order. Places wrap around at `side`,
+// and spools at `thread_count`.
+pub data Sample { side: Side, thread_count: ThreadCount, patches: Patches, moves: List<(u8, u8)> }
 
-pub fn Sample.order(self) -> Order {
-  threads =
-    List.filled_by(3, i => Thread { name: "t{i}", color: Rgb { red: u8(i), green: 0, blue: 0 } })
-  shapes = List.filled_by(@patches.size, i => @patches[i].shape("s{i}"))
+pub fn Sample.order(self) -> Order { order_from(@side, @thread_count, @patches, @moves) }
+
+// A design with more shapes than a Sample has, all drawn evenly.
+pub fn crowded_order(seed: u32) -> Order {
+  var rng = random.new(seed)
+  patches = List.filled_by(13 + rng.below(28), _ => random_patch(edit rng))
+  moves = List.filled_by(rng.below(10), _ => (u8(rng.below(256)), u8(rng.below(256))))
+  order_from(4 + rng.below(max_side - 3), 1 + rng.below(max_threads), patches, moves)
+}
+
+fn random_patch(edit rng: random.Rng) -> Patch {
+  Patch {
+    form: match rng.below(4) {
+      0 => :corner_to_corner
+      1 => :rectangle(random_place(edit rng), random_place(edit rng))
+      2 => :ring(random_place(edit rng), random_place(edit rng))
+      else => :speckled(seed: u32(rng.below(1 << 32)))
+    },
+    start: random_place(edit rng),
+    end: random_place(edit rng),
+    thread: rng.below(max_threads),
+    foundation: if rng.below(2) == 0 { rng.below(max_threads) } else { none },
+  }
+}
+
+fn random_place(edit rng: random.Rng) -> (Place, Place) {
+  (rng.below(max_side), rng.below(max_side))
+}
+
+fn order_from(side: Side, thread_count: ThreadCount, patches: [Patch], moves: [(u8, u8)]) -> Order {
+  threads = List.filled_by(thread_count, i => Thread {
+    name: "t{i}",
+    color: Rgb { red: u8(i), green: 0, blue: 0 },
+  })
+
+  shapes = List.filled_by(patches.size, i => patches[i].shape("s{i}", side, thread_count))
   var moved = Order.as_designed(Frozen.of(Design { threads, shapes }))
-  for (from, to) in @moves {
+  for (from, to) in moves {
     _ = moved.move_step(Int(from) % moved.steps.size, Int(to) % moved.steps.size)
   }
 
   moved
 }
 
-fn Patch.shape(self, name: Str) -> Shape {
-  start = Cell { x: @start.0, y: @start.1 }
-  end = Cell { x: @end.0, y: @end.1 }
-  var cells = Set<Cell>()
-  for x in min(start.x, end.x)..=max(start.x, end.x) {
-    for y in min(start.y, end.y)..=max(start.y, end.y) { cells.add(Cell { x, y }) }
+fn Patch.shape(self, name: Str, side: Side, thread_count: ThreadCount) -> Shape {
+  (start, end) = (cell_at(@start, side), cell_at(@end, side))
+  var cells = Set.of(match @form {
+    :corner_to_corner => cells_between(start, end)
+    :rectangle(a, b) => cells_between(cell_at(a, side), cell_at(b, side))
+    :ring(a, b) => ring_between(cell_at(a, side), cell_at(b, side))
+    :speckled(seed) => speckles(seed, side)
+  })
+
+  cells.extend([start, end])
+  foundation: ThreadId? = if @foundation is some(spool) { spool % thread_count } else { none }
+  Shape { name, thread: @thread % thread_count, foundation, cells, start, end }
+}
+
+fn cell_at(place: (Place, Place), side: Side) -> Cell {
+  Cell { x: place.0 % side, y: place.1 % side }
+}
+
+fn cells_between(a: Cell, b: Cell) -> List<Cell> {
+  var cells = List<Cell>()
+  for x in min(a.x, b.x)..=max(a.x, b.x) {
+    for y in min(a.y, b.y)..=max(a.y, b.y) { cells.push(Cell { x, y }) }
   }
 
-  Shape { name, thread: @thread, foundation: @foundation, cells, start, end }
+  cells
+}
+
+fn ring_between(a: Cell, b: Cell) -> List<Cell> {
+  cells_between(a, b).filter(cell => [a.x, b.x].has(cell.x) or [a.y, b.y].has(cell.y))
+}
+
+fn speckles(seed: u32, side: Side) -> List<Cell> {
+  var rng = random.new(seed)
+  eighths = 1 + rng.below(7)
+  whole_grid = cells_between(Cell { x: 0, y: 0 }, Cell { x: side - 1, y: side - 1 })
+  whole_grid.filter(_ => rng.below(8) < eighths)
 }
