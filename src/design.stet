@@ -12,14 +12,29 @@ pub data Thread { name: Text, color: Rgb }
 // A position in a design's `threads`.
 pub type ThreadId = Size
 
-pub data Shape {
-  name: Text,
-  thread: ThreadId,
+pub type Shape {
+  pub readonly name: Text,
+  pub readonly thread: ThreadId,
   // The thread of the foundation stitching, if the shape has any.
-  foundation: ThreadId? = none,
-  cells: Set<Cell>,
+  pub readonly foundation: ThreadId?,
+  pub readonly cells: Set<Cell>,
+  pub readonly start: Cell,
+  pub readonly end: Cell,
+}
+  // Sewing starts and ends on the shape, so no shape is empty.
+  claim @cells.has(@start) and @cells.has(@end)
+
+pub fn Shape.new(
+  take name: Text,
+  thread: ThreadId,
+  foundation: ThreadId?,
+  take cells: Set<Cell>,
   start: Cell,
   end: Cell,
+) -> Shape {
+  proved require cells.has(start) and cells.has(end)
+
+  Shape { name, thread, foundation, cells, start, end }
 }
 
 pub data Design { threads: List<Thread>, shapes: List<Shape> }

@@ -36,6 +36,8 @@ type Draft {
   starts: List<Cell> = [],
   ends: List<Cell> = [],
 }
+  claim every cell in @starts { @cells.has(cell) }
+  claim every cell in @ends { @cells.has(cell) }
 
 type Reader { threads: List<Thread> = [], drafts: List<Draft> = [], shape_names: Set<Text> = Set() }
 
@@ -111,7 +113,7 @@ fn finish(take draft: Draft) -> Shape {
   Draft { line, name, thread, foundation, cells, starts, ends, .. } = take draft
   [start] = starts else fail Error { line, problem: :needs_start_end }
   [end] = ends else fail Error { line, problem: :needs_start_end }
-  Shape { name, thread, foundation, cells, start, end }
+  Shape(name, thread, foundation, cells, start, end)
 }
 
 fn parse_color(text: Str) -> Rgb? {

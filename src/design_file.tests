@@ -1,3 +1,5 @@
+import ./samples
+
 const threads = "thread red #cc2200\nthread white #FFFFFF\n"
 
 test "a shape's marks become its cells, its start and its end" {
@@ -5,13 +7,14 @@ test "a shape's marks become its cells, its start and its end" {
   expect parsed.threads.map(thread => "{thread.name} {thread.color}")
     == ["red #cc2200", "white #ffffff"]
   expect parsed.shapes == [
-    Shape {
+    Shape(
       name: "petal",
       thread: 1,
+      foundation: none,
       cells: Set.of([Cell { x: 3, y: 4 }, Cell { x: 4, y: 4 }, Cell { x: 5, y: 5 }]),
       start: Cell { x: 3, y: 4 },
       end: Cell { x: 5, y: 5 },
-    },
+    ),
   ]
 }
 
@@ -41,6 +44,9 @@ test "a mistake is reported with its line" {
     ("thread red #000000", 3, :name_taken),
     ("shape a", 3, :bad_shape),
     ("shape a red at 3", 3, :bad_shape),
+    ("shape a red at x,3", 3, :bad_shape),
+    ("shape a red at 3,y", 3, :bad_shape),
+    ("shape a red at 0,1000000000\nS\nE", 5, :off_grid),
     ("shape a blue", 3, :unknown_thread),
     ("shape a red\n@\nshape a white\n@", 5, :name_taken),
     ("shape a red at -1,0", 3, :off_grid),
@@ -63,4 +69,34 @@ test "a mistake is reported with its line" {
 
 test "no text makes the reader panic" (text: Text) {
   _ = parse(threads + "shape a red " + text) catch _ { return }
+}
+
+// Draws a shape as README.md says to, in the smallest rectangle that holds it.
+fn drawing(shape: Shape, names: [Text]) -> Text {
+  area = grid.bounds(shape.cells.keys()) else panic("it has no cells")
+  var text = "shape {shape.name} {names[shape.thread]} at {area.corner}\n"
+  if shape.foundation is some(thread) { text.add("foundation {names[thread]}\n") }
+  for y in area.corner.y..area.corner.y + area.height {
+    for x in area.corner.x..area.corner.x + area.width { text.add(mark(shape, Cell { x, y })) }
+    text.add("\n")
+  }
+
+  text
+}
+
+fn mark(shape: Shape, cell: Cell) -> Str {
+  match (cell == shape.start, cell == shape.end) {
+    (true, true) => "@"
+    (true, false) => "S"
+    (false, true) => "E"
+    (false, false) => if shape.cells.has(cell) { "#" } else { "." }
+  }
+}
+
+test "any design that's drawn is read back" (sample: samples.Sample) {
+  drawn: Design = sample.order().design
+  names = drawn.threads.map(thread => thread.name)
+  lines = drawn.threads.map(thread => "thread {thread.name} {thread.color}")
+    + drawn.shapes.map(shape => drawing(shape, names))
+  expect parse(lines.join("\n")) == drawn
 }

@@ -105,7 +105,7 @@ fn Patch.shape(self, name: Str, side: Side, thread_count: ThreadCount) -> Shape 
 
   cells.extend([start, end])
   foundation: ThreadId? = if @foundation is some(spool) { spool % thread_count } else { none }
-  Shape { name, thread: @thread % thread_count, foundation, cells, start, end }
+  Shape(name, @thread % thread_count, foundation, cells, start, end)
 }
 
 fn cell_at(place: (Place, Place), side: Side) -> Cell {

@@ -35,11 +35,29 @@ spec fn is_covered_from(source: Design, steps: [Step], position: Size, cell: Cel
   any later in position..steps.size { covers(source, steps[later], cell) }
 }
 
-// Whether a travel from the end of the step before `position` to the start of that step would be
-// covered, along its whole path, by what's sewn after it.
+// Where the needle is as a step begins, and as it ends. The claims use these, and not the code's
+// `start_of` and `end_of`, so that a slip in those can't change both.
+pub spec fn needle_before(source: Design, step: Step) -> Cell { source.shapes[step.shape].start }
+
+pub spec fn needle_after(source: Design, step: Step) -> Cell {
+  if step.layer is :top { source.shapes[step.shape].end } else { source.shapes[step.shape].start }
+}
+
+// Whether the cell is on the way from the end of the step before `position` to the start of that
+// step.
+spec fn is_on_way_to(source: Design, steps: [Step], position: Size, cell: Cell) -> Bool {
+  is_on_path(
+    needle_after(source, steps[position - 1]),
+    needle_before(source, steps[position]),
+    cell,
+  )
+}
+
+// Whether a travel to the step at `position` would be covered, along its whole path, by what's sewn
+// after it.
 pub spec fn is_hidden_later(source: Design, steps: [Step], position: Size) -> Bool {
   every cell: Cell {
-    if is_on_path(source.end_of(steps[position - 1]), source.start_of(steps[position]), cell) {
+    if is_on_way_to(source, steps, position, cell) {
       is_covered_from(source, steps, position, cell)
     }
   }
@@ -49,7 +67,7 @@ pub spec fn link_at(source: Design, steps: [Step], position: Size) -> Link {
   if position == 0 { return :first }
   (before, step) = (steps[position - 1], steps[position])
   if thread_used(source, before) != thread_used(source, step) { return :color_change }
-  if source.end_of(before) == source.start_of(step) { return :direct }
+  if needle_after(source, before) == needle_before(source, step) { return :direct }
   if is_hidden_later(source, steps, position) { :hidden } else { :jump }
 }
 
@@ -112,15 +130,18 @@ pub fn count(all_links: [Link]) -> Counts {
   }
 }
 
+// The needle begins and ends each step on a cell that the step sews.
+pub proof fn needle_stays_on_shape(source: Design, step: Step) {
+  require step.shape < source.shapes.size
+  claim covers(source, step, needle_before(source, step))
+  claim covers(source, step, needle_after(source, step))
+}
+
 // A hidden travel never shows: each cell that it crosses looks the same as if sewing had only begun
 // after the travel.
 pub proof fn hidden_travel_never_shows(sewn: Order, position: Size, cell: Cell) {
   require 0 < position < sewn.steps.size and link_at(sewn.design, sewn.steps, position) is :hidden
-  require is_on_path(
-    sewn.design.end_of(sewn.steps[position - 1]),
-    sewn.design.start_of(sewn.steps[position]),
-    cell,
-  )
+  require is_on_way_to(sewn.design, sewn.steps, position, cell)
   claim visible_thread(sewn.design, sewn.steps, cell)
     == visible_thread(sewn.design, sewn.steps[position..], cell)
 
