@@ -109,6 +109,32 @@ spec fn are_blocks_of(source: Design, steps: [Step], blocks: [Block]) -> Bool {
   }
 }
 
+// Whether `after` is what a move by hand makes of `before`, if the step at `from` is sent to `to`
+// and lands at `landed`. Every other shape's steps keep their order. Its own shape's other layer
+// keeps its place among them too, unless it was in the way, and then it's right beside the step.
+pub spec fn is_moved(before: [Step], from: Size, to: Size, after: [Step], landed: Size) -> Bool {
+  if from >= before.size or to >= before.size or landed >= after.size { return false }
+  shape = before[from].shape
+  after[landed] == before[from]
+    and without_shape(after, shape) == without_shape(before, shape)
+    and if is_blocked(before, from, to) {
+      after.get(if from < to { landed + 1 } else { landed - 1 })?.shape == shape
+    } else {
+      landed == to and after.without(to) == before.without(from)
+    }
+}
+
+// Whether the step at `from` would meet its shape's other layer on the way to `to`.
+spec fn is_blocked(steps: [Step], from: Size, to: Size) -> Bool {
+  any other in min(from, to)..=max(from, to) {
+    other != from and steps[other].shape == steps[from].shape
+  }
+}
+
+spec fn without_shape(steps: [Step], shape: Size) -> [Step] {
+  steps.filter(step => step.shape != shape)
+}
+
 // Moves the step at `from` to `to`, and returns where it ends up. If that would take it past its
 // shape's other layer, it pushes that layer along ahead of it, and so stops one short of either
 // end.
@@ -117,9 +143,14 @@ pub fn Order.move_step(edit self, from: Size, to: Size) -> Size {
   claim identical(@design, old @design) and @steps.size == old @steps.size
   claim result < @steps.size and @steps[result] == (old @steps)[from]
   claim result == to or (to == 0 and result == 1) or (to == @steps.size - 1 and result == to - 1)
+  claim is_moved(old @steps, from, to, @steps, result)
 
+  spec before = @steps
   var at = from
   while at < to {
+    invariant from <= at and is_moved(before, from, at, @steps, at)
+    invariant every later in at + 2..@steps.size { @steps[later] == before[later] }
+
     if @steps[at + 1].shape == @steps[at].shape {
       if at + 2 == @steps.size { return at }
       @swap_with_next(at + 1)
@@ -130,6 +161,10 @@ pub fn Order.move_step(edit self, from: Size, to: Size) -> Size {
   }
 
   while at > to {
+    invariant is_moved(before, from, at, @steps, at)
+    invariant at == to
+      or (at <= from and every earlier in 0..at - 1 { @steps[earlier] == before[earlier] })
+
     if @steps[at - 1].shape == @steps[at].shape {
       if at == 1 { return at }
       @swap_with_next(at - 2)
@@ -145,6 +180,21 @@ pub fn Order.move_step(edit self, from: Size, to: Size) -> Size {
 fn Order.swap_with_next(edit self, at: Size) {
   proved require at + 1 < @steps.size and @steps[at].shape != @steps[at + 1].shape
   claim identical(@design, old @design) and @steps == (old @steps).swapped(at, at + 1)
+  claim every shape: Size {
+    if shape == @steps[at].shape or shape == @steps[at + 1].shape {
+      without_shape(@steps, shape) == without_shape(old @steps, shape)
+    }
+  } by {
+    swap_keeps_others(old @steps, at, shape)
+  }
 
   @steps.swap(at, at + 1)
+}
+
+proof fn swap_keeps_others(steps: [Step], at: Size, shape: Size) {
+  require at + 1 < steps.size and (steps[at].shape == shape or steps[at + 1].shape == shape)
+  claim without_shape(steps.swapped(at, at + 1), shape) == without_shape(steps, shape)
+
+  prove steps == steps[..at] + [steps[at], steps[at + 1]] + steps[at + 2..]
+  prove steps.swapped(at, at + 1) == steps[..at] + [steps[at + 1], steps[at]] + steps[at + 2..]
 }
