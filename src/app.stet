@@ -1,7 +1,9 @@
 // The state of the interface, and what the digitizer can do to it. There are no ports here.
+part proofs/undo
+
 import io
 import ./grid { Area, Cell }
-import ./order { Order }
+import ./order { Order, is_moved }
 import ./picture { Picture }
 import ./plan { Plan }
 import ./proposals { Proposal, looks_the_same }
@@ -43,6 +45,24 @@ pub type App {
     chosen < offered.size
       and every proposal in offered { looks_the_same(proposal.plan.order, @plan.order) }
   }
+  // Nothing else changes the order, or what undo and redo lead to.
+  claim every method except [
+    select,
+    put_down,
+    put_back,
+    accept,
+    undo,
+    redo,
+    ask_to_leave,
+    remember,
+    restore,
+  ] {
+    identical(@plan, old @plan) and has_same_history(self, old self)
+  }
+
+spec fn has_same_history(a: App, b: App) -> Bool {
+  identical(a.past, b.past) and identical(a.future, b.future)
+}
 
 // `saved_sheet` is the text that `opening` was read from, if there is one.
 pub fn App.new(take opening: Order, saved_sheet: Str? = none) -> App {
@@ -70,6 +90,13 @@ pub fn App.changed_cells(self) -> List<Cell> { @plan.changed_cells(@as_designed)
 
 // Moves the selection, and with it the step that's being carried.
 pub fn App.select(edit self, position: Size) {
+  claim identical(@mode, old @mode) and has_same_history(self, old self)
+  claim if position != old @selected and @mode is :carrying(before, from) {
+    is_moved(before.steps, from, position, @plan.order.steps, @selected)
+  } else {
+    identical(@plan, old @plan) and @selected == position
+  }
+
   if position == @selected { return }
   if @pan is not none { @pan = (0, 0) }
   @notice.clear()
@@ -101,6 +128,9 @@ pub fn App.pick_up(edit self) {
 }
 
 pub fn App.put_down(edit self) {
+  claim identical(@plan, old @plan)
+  claim (old @mode) is :carrying(..) or has_same_history(self, old self)
+
   if @mode is :carrying(before, from) and before.steps != @plan.order.steps {
     @remember(Version { order: before, selected: from })
   }
@@ -109,6 +139,8 @@ pub fn App.put_down(edit self) {
 }
 
 pub fn App.put_back(edit self) {
+  claim has_same_history(self, old self)
+
   if @mode is :carrying(before, from) { @restore(Version { order: before, selected: from }) }
 }
 
@@ -133,6 +165,7 @@ pub fn App.choose(edit self, index: Size) {
 pub fn App.accept(edit self) {
   claim looks_the_same(@plan.order, (old @plan).order)
   claim identical(@plan, (old self).shown())
+  claim (old @mode) is :choosing(..) or has_same_history(self, old self)
 
   :choosing(offered, chosen) = @mode else return
   accepted = offered[chosen]
@@ -143,6 +176,13 @@ pub fn App.accept(edit self) {
 }
 
 pub fn App.undo(edit self) {
+  claim if (old @past).is_empty() {
+    identical(@plan, old @plan) and has_same_history(self, old self)
+  } else {
+    identical(@past + [@version()], old @past)
+      and identical(@future, old @future + [(old self).version()])
+  }
+
   version = @past.pop() else {
     @notice = "There's nothing to undo."
     return
@@ -153,6 +193,13 @@ pub fn App.undo(edit self) {
 }
 
 pub fn App.redo(edit self) {
+  claim if (old @future).is_empty() {
+    identical(@plan, old @plan) and has_same_history(self, old self)
+  } else {
+    identical(@future + [@version()], old @future)
+      and identical(@past, old @past + [(old self).version()])
+  }
+
   version = @future.pop() else {
     @notice = "There's nothing to redo."
     return
@@ -184,6 +231,9 @@ pub fn App.save(edit self, store: fn(Str) fails io.Error) -> Bool {
 
 // Returns true if there's nothing to lose by quitting, and otherwise asks what to do.
 pub fn App.ask_to_leave(edit self) -> Bool {
+  claim identical(@plan, old @plan)
+  claim (old @mode) is :carrying(..) or has_same_history(self, old self)
+
   @put_down()
   if @has_changes() { @mode = :leaving }
   not @has_changes()
