@@ -4,7 +4,7 @@ part proofs/undo
 import io
 import ./grid { Area, Cell }
 import ./order { Order, is_moved }
-import ./picture { Picture }
+import ./picture { Picture, designed_thread, visible_thread }
 import ./plan { Plan }
 import ./proposals { Proposal, looks_the_same }
 import ./sheet
@@ -45,6 +45,12 @@ pub type App {
     chosen < offered.size
       and every proposal in offered { looks_the_same(proposal.plan.order, @plan.order) }
   }
+  claim every cell: Cell {
+    @as_designed.get(cell) == designed_thread(@plan.order.design.shapes, cell)
+  }
+  // Every order that can come back is for the same design.
+  claim every version in @past + @future { identical(version.order.design, @plan.order.design) }
+  claim if @mode is :carrying(before, _) { identical(before.design, @plan.order.design) }
   // Nothing else changes the order, or what undo and redo lead to.
   claim every method except [
     select,
@@ -66,7 +72,7 @@ spec fn has_same_history(a: App, b: App) -> Bool {
 
 // `saved_sheet` is the text that `opening` was read from, if there is one.
 pub fn App.new(take opening: Order, saved_sheet: Str? = none) -> App {
-  as_designed = picture.paint(Order.as_designed(opening.design))
+  as_designed = picture.paint_design(opening.design)
   first = Plan(Frozen.of(opening))
   App {
     kept: first.order,
@@ -86,7 +92,20 @@ pub fn App.shown(self) -> Frozen<Plan> {
 }
 
 // The cells whose color isn't what the design gives them.
-pub fn App.changed_cells(self) -> List<Cell> { @plan.changed_cells(@as_designed) }
+pub fn App.changed_cells(self) -> List<Cell> {
+  spec sewn = @shown().order
+  claim every cell: Cell {
+    result.has(cell)
+      == (visible_thread(sewn.design, sewn.steps, cell)
+        != designed_thread(sewn.design.shapes, cell))
+  } by {
+    picture.is_bare_only_by_design(@plan.order, cell)
+  }
+
+  claim result.all_distinct(cell => cell)
+
+  @plan.changed_cells(@as_designed)
+}
 
 // Moves the selection, and with it the step that's being carried.
 pub fn App.select(edit self, position: Size) {
@@ -247,11 +266,15 @@ pub fn App.browse(edit self) {
 fn App.version(self) -> Version { Version { order: @plan.order, selected: @selected } }
 
 fn App.remember(edit self, take version: Version) {
+  proved require identical(version.order.design, @plan.order.design)
+
   @past.push(version)
   @future.clear()
 }
 
 fn App.restore(edit self, take version: Version) {
+  proved require identical(version.order.design, @plan.order.design)
+
   @browse()
   @selected = version.selected
   @plan = Frozen.of(Plan(version.order))

@@ -1,6 +1,8 @@
 // A sewing order. Only this module can make one, so no order anywhere in the program leaves out a
 // shape or puts a foundation over its top stitching.
 import ./design { Design, Step, ThreadId }
+import ./grid { Cell }
+import ./picture { designed_thread, visible_thread }
 
 pub type Order { pub readonly design: Frozen<Design>, pub readonly steps: List<Step> }
   claim is_sewable(@design, @steps)
@@ -39,9 +41,16 @@ spec fn has_foundations_first(steps: [Step]) -> Bool {
 // The order that the design is written in, with each foundation just before its top stitching.
 pub fn Order.as_designed(take source: Frozen<Design>) -> Order {
   claim identical(result.design, source)
+  claim every cell: Cell {
+    visible_thread(source, result.steps, cell) == designed_thread(source.shapes, cell)
+  }
 
   var steps = List<Step>()
   for shape, details in source.shapes {
+    invariant every cell: Cell {
+      visible_thread(source, steps, cell) == designed_thread(source.shapes[..shape], cell)
+    }
+
     if details.foundation is not none { steps.push(Step { shape, layer: :foundation }) }
     steps.push(Step { shape, layer: :top })
   }

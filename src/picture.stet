@@ -1,5 +1,5 @@
 // What the cloth looks like once an order has been sewn.
-import ./design { Design, Step, ThreadId }
+import ./design { Design, Shape, Step, ThreadId }
 import ./grid { Cell }
 import ./order { Order }
 
@@ -25,6 +25,23 @@ pub spec fn visible_thread(source: Design, steps: [Step], cell: Cell) -> ThreadI
   visible_thread(source, steps[..steps.size - 1], cell)
 }
 
+// The color that the design gives a cell, which is that of the last shape there.
+pub spec fn designed_thread(shapes: [Shape], cell: Cell) -> ThreadId? {
+  claim (result is not none) == any shape in shapes { shape.cells.has(cell) }
+
+  last = try shapes.last()
+  if last.cells.has(cell) { return last.thread }
+  designed_thread(shapes[..shapes.size - 1], cell)
+}
+
+pub fn paint_design(source: Design) -> Picture {
+  claim every cell: Cell { result.get(cell) == designed_thread(source.shapes, cell) }
+
+  var cloth = Picture()
+  for shape in source.shapes { fill(edit cloth, shape.cells, shape.thread) }
+  cloth
+}
+
 pub fn paint(sewn: Order) -> Picture {
   claim every cell: Cell {
     result.get(cell) == visible_thread(sewn.design, sewn.steps, cell)
@@ -44,6 +61,25 @@ pub fn fill(edit values: Map<Cell, Size>, cells: Set<Cell>, value: Size) {
   }
 
   for cell in cells { values[cell] = value }
+}
+
+// Whatever the order, a cell is bare only if the design has no shape there.
+pub proof fn is_bare_only_by_design(sewn: Order, cell: Cell) {
+  claim if visible_thread(sewn.design, sewn.steps, cell) is none {
+    designed_thread(sewn.design.shapes, cell) is none
+  }
+
+  covered_cell_shows(sewn.design, sewn.steps, cell)
+  if sewn.design.shapes.find_where(shape => shape.cells.has(cell)) is some(shape) {
+    prove sewn.steps.has(Step { shape, layer: :top })
+  }
+}
+
+proof fn covered_cell_shows(source: Design, steps: [Step], cell: Cell) {
+  require every step in steps { thread_used(source, step) is not none }
+  claim if visible_thread(source, steps, cell) is none {
+    every step in steps { not covers(source, step, cell) }
+  }
 }
 
 // Foundation stitching never shows: whatever cell it's in, some top stitching is sewn there later.

@@ -16,3 +16,8 @@ test "a later shape covers an earlier one, and a foundation never shows" {
   _ = sewn.move_step(0, 2)
   expect List.filled_by(4, x => paint(sewn).get(Cell { x, y: 0 })) == [0, 0, 1, none]
 }
+
+test "a design's own picture is that of sewing it as it's written" (seed: u32) {
+  source = samples.crowded_order(seed).design
+  expect paint_design(source) == paint(Order.as_designed(source))
+}

@@ -30,7 +30,13 @@ pub fn Plan.new(take sewn: Frozen<Order>) -> Plan {
   Plan { picture: picture.paint(sewn), counts: travel.count(links), links, order: sewn }
 }
 
-// The cells whose color isn't what it is in `original`.
+// The stitched cells whose color isn't what it is in `original`, each once.
 pub fn Plan.changed_cells(self, original: Picture) -> List<Cell> {
+  claim every cell: Cell {
+    result.has(cell) == (@picture.has(cell) and @picture.get(cell) != original.get(cell))
+  }
+
+  claim result.all_distinct(cell => cell)
+
   @picture.filter_map((cell, thread) => if original.get(cell) == thread { none } else { cell })
 }
