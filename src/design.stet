@@ -1,5 +1,6 @@
 // An embroidery design: its threads, and its shapes from the bottom one to the top one.
 import ./grid { Cell }
+import ./layout { is_word }
 
 pub data Rgb { red: u8, green: u8, blue: u8 }
 
@@ -37,7 +38,27 @@ pub fn Shape.new(
   Shape { name, thread, foundation, cells, start, end }
 }
 
-pub data Design { threads: List<Thread>, shapes: List<Shape> }
+pub type Design { pub readonly threads: List<Thread>, pub readonly shapes: List<Shape> }
+  claim is_well_formed(@threads, @shapes)
+
+// Each name is one word, no two shapes or threads share one, and each shape's threads are listed.
+// A saved sheet refers to them by name.
+pub spec fn is_well_formed(threads: [Thread], shapes: [Shape]) -> Bool {
+  threads.all_distinct(thread => thread.name)
+    and shapes.all_distinct(shape => shape.name)
+    and (every thread in threads { is_word(thread.name) })
+    and every shape in shapes {
+      is_word(shape.name)
+        and shape.thread < threads.size
+        and (shape.foundation else 0) < threads.size
+    }
+}
+
+pub fn Design.new(take threads: List<Thread>, take shapes: List<Shape>) -> Design {
+  proved require is_well_formed(threads, shapes)
+
+  Design { threads, shapes }
+}
 
 pub type Layer = foundation | top
 

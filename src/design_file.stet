@@ -1,6 +1,7 @@
 // Reads a design from its text. README.md describes the format.
 import ./design { Design, Rgb, Shape, Thread, ThreadId }
 import ./grid { Cell, Coordinate }
+import ./layout { is_word }
 
 pub table Problem   | message: LogLine {
   unknown_line      | "expected thread, shape, foundation, or a row of the marks . # S E @"
@@ -40,6 +41,12 @@ type Draft {
   claim every cell in @ends { @cells.has(cell) }
 
 type Reader { threads: List<Thread> = [], drafts: List<Draft> = [], shape_names: Set<Text> = Set() }
+  claim @threads.all_distinct(thread => thread.name) and @drafts.all_distinct(draft => draft.name)
+  claim every thread in @threads { is_word(thread.name) }
+  claim every draft in @drafts { is_word(draft.name) and @shape_names.has(draft.name) }
+  claim every draft in @drafts {
+    draft.thread < @threads.size and (draft.foundation else 0) < @threads.size
+  }
 
 pub fn parse(text: Str) -> Design {
   lines = text.trim_prefix("\u{feff}").lines()
@@ -50,8 +57,16 @@ pub fn parse(text: Str) -> Design {
 
   if reader.drafts.is_empty() { fail Error { line: max(lines.size, 1), problem: :no_shapes } }
   var shapes = List<Shape>()
-  for draft in take reader.drafts { shapes.push(finish(draft)) }
-  Design { threads: reader.threads, shapes }
+  Reader { threads, drafts, .. } = take reader
+  spec as_read = drafts
+  for index, draft in take drafts {
+    invariant shapes.size == index
+      and every at, shape in shapes { is_made_from(shape, as_read[at]) }
+
+    shapes.push(finish(draft))
+  }
+
+  Design(threads, shapes)
 }
 
 fn Reader.read_line(edit self, line: Str, number: Int) {
@@ -76,17 +91,23 @@ fn Reader.find_thread(self, name: Str) -> ThreadId {
 }
 
 fn Reader.add_thread(edit self, name: Str, color: Str) {
+  proved require is_word(name)
+
   if @threads.any(thread => thread.name == name) { fail Problem.name_taken }
   @threads.push(Thread { name, color: parse_color(color) else fail Problem.bad_thread })
 }
 
 fn Reader.add_shape(edit self, line: Int, name: Str, thread: Str, corner: Cell) {
+  proved require is_word(name)
+
   if @shape_names.has(name) { fail Problem.name_taken }
   @shape_names.add(name)
   @drafts.push(Draft { line, name, thread: @find_thread(thread), corner })
 }
 
 fn Reader.add_foundation(edit self, own_thread: ThreadId?) {
+  proved require own_thread is none or (own_thread else 0) < @threads.size
+
   edit draft = @drafts.last() else fail Problem.outside_shape
   if draft.foundation is not none { fail Problem.second_foundation }
   draft.foundation = own_thread else draft.thread
@@ -107,6 +128,10 @@ fn Reader.add_row(edit self, row: Str) {
 
   draft.width = row.size
   draft.height += 1
+}
+
+spec fn is_made_from(shape: Shape, draft: Draft) -> Bool {
+  shape.name == draft.name and shape.thread == draft.thread and shape.foundation == draft.foundation
 }
 
 fn finish(take draft: Draft) -> Shape {

@@ -86,7 +86,7 @@ fn order_from(side: Side, thread_count: ThreadCount, patches: [Patch], moves: [(
   })
 
   shapes = List.filled_by(patches.size, i => patches[i].shape("s{i}", side, thread_count))
-  var moved = Order.as_designed(Frozen.of(Design { threads, shapes }))
+  var moved = Order.as_designed(Frozen.of(Design(threads, shapes)))
   for (from, to) in moves {
     _ = moved.move_step(Int(from) % moved.steps.size, Int(to) % moved.steps.size)
   }

@@ -1,11 +1,12 @@
 // The saved form of a sewing order: a sheet for whoever runs the machine, which this program can
 // also read back.
-import unicode
 import ./design { Design, Layer, Step }
-import ./order { Order }
+import ./layout { is_one_line }
+import ./order { Block, Order }
 import ./plan { Plan }
 
 const title = "Sewing order"
+const threads_heading = "Thread list"
 const steps_heading = "Steps"
 
 pub type Error = not_a_sheet | unknown_step(line: Int) | not_sewable
@@ -21,61 +22,51 @@ pub Error is Shown {
 }
 
 pub fn write(saved: Plan) -> Text {
-  "{title}\n{saved.counts}\n\nThread list\n{thread_list(saved.order)}\n{steps_heading}\n{step_list(saved)}"
+  var lines: List<Text> = [title, "{saved.counts}", "", threads_heading]
+  lines.append(thread_list(saved.order))
+  lines.append(["", steps_heading])
+  lines.append(step_list(saved))
+  layout.joined(lines)
 }
 
 // A thread is listed again each time that it has to be loaded again.
-fn thread_list(sewn: Order) -> Text {
+fn thread_list(sewn: Order) -> List<Text> {
   var rows = List<List<Text>>()
-  for index, block in sewn.blocks() {
-    thread = sewn.design.threads[block.thread]
-    steps = if block.end - block.first == 1 {
-      "step {block.end}"
-    } else {
-      "steps {block.first + 1}-{block.end}"
-    }
-
-    rows.push(["{index + 1}", thread.name, "{thread.color}", steps])
-  }
-
-  aligned(rows)
+  for index, block in sewn.blocks() { rows.push(thread_row(sewn.design, index, block)) }
+  layout.aligned(rows)
 }
 
-fn step_list(saved: Plan) -> Text {
-  source = saved.order.design
-  var rows = List<List<Text>>()
-  for position, step in saved.order.steps {
-    rows.push([
-      "{position + 1}",
-      source.shapes[step.shape].name,
-      step.layer.name,
-      source.threads[source.thread_of(step)].name,
-      saved.links[position].title,
-      "from {source.start_of(step)} to {source.end_of(step)}",
-    ])
+fn thread_row(source: Design, index: Size, block: Block) -> List<Text> {
+  claim every cell in result { is_one_line(cell) }
+
+  thread = source.threads[block.thread]
+  steps = if block.end - block.first == 1 {
+    "step {block.end}"
+  } else {
+    "steps {block.first + 1}-{block.end}"
   }
 
-  aligned(rows)
+  ["{index + 1}", thread.name, "{thread.color}", steps]
 }
 
-// `unicode.format_table` would drop or replace some characters, and then a name wouldn't read back.
-fn aligned(rows: [List<Text>]) -> Text {
-  var widths = List<Int>(), text = ""
-  for row in rows {
-    widths.grow_to(row.size, 0)
-    for column, cell in row {
-      widths[column] = max(widths[column], unicode.display_width(cell))
-    }
-  }
+fn step_list(saved: Plan) -> List<Text> {
+  var rows = List<List<Text>>()
+  for position in 0..saved.order.steps.size { rows.push(step_row(saved, position)) }
+  layout.aligned(rows)
+}
 
-  for row in rows {
-    for column, cell in row {
-      is_last = column + 1 == row.size
-      text.add(if is_last { "{cell}\n" } else { unicode.pad_end(cell, widths[column] + 2) })
-    }
-  }
+fn step_row(saved: Plan, position: Size) -> List<Text> {
+  claim every cell in result { is_one_line(cell) }
 
-  text
+  (source, step) = (saved.order.design, saved.order.steps[position])
+  [
+    "{position + 1}",
+    source.shapes[step.shape].name,
+    step.layer.name,
+    source.threads[source.thread_of(step)].name,
+    saved.links[position].title,
+    "from {source.start_of(step)} to {source.end_of(step)}",
+  ]
 }
 
 // Only the shape and the layer of each step are read. The rest follows from the design.
