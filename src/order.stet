@@ -2,7 +2,7 @@
 // shape or puts a foundation over its top stitching.
 import ./design { Design, Step, ThreadId }
 import ./grid { Cell }
-import ./picture { designed_thread, visible_thread }
+import ./picture { designed_thread, thread_used, visible_thread }
 
 pub type Order { pub readonly design: Frozen<Design>, pub readonly steps: List<Step> }
   claim is_sewable(@design, @steps)
@@ -88,13 +88,38 @@ pub fn Order.of(take source: Frozen<Design>, take steps: List<Step>) -> Order? {
 // thread.
 pub data Block { thread: ThreadId, first: Size, end: Size }
 
-pub fn Order.blocks(self) -> List<Block> { blocks_of(@design, @steps) }
+// The positions of the steps for which a thread has to be loaded.
+pub spec fn loadings(source: Design, steps: [Step]) -> [Int] {
+  range_list(0, steps.size).filter(position => is_loading(source, steps, position))
+}
+
+spec fn is_loading(source: Design, steps: [Step], position: Int) -> Bool {
+  position == 0
+    or (0 < position < steps.size
+      and thread_used(source, steps[position - 1]) != thread_used(source, steps[position]))
+}
+
+pub fn Order.blocks(self) -> List<Block> {
+  claim are_blocks_of(@design, @steps, result)
+  claim result.map(block => Int(block.first)) == loadings(@design, @steps)
+
+  blocks_of(@design, @steps)
+}
 
 pub fn blocks_of(source: Design, steps: [Step]) -> List<Block> {
-  claim are_blocks_of(source, steps, result)
+  claim if has_only_real_steps(source, steps) { are_blocks_of(source, steps, result) }
+  claim if has_only_real_steps(source, steps) {
+    result.map(block => Int(block.first)) == loadings(source, steps)
+  }
 
   var blocks = List<Block>()
   for position, step in steps {
+    invariant if has_only_real_steps(source, steps) {
+      are_blocks_of(source, steps[..position], blocks)
+        and blocks.map(block => Int(block.first))
+          == range_list(0, position).filter(at => is_loading(source, steps, at))
+    }
+
     thread = source.thread_of(step)
     if edit blocks.last() is some(block) and block.thread == thread {
       block.end = position + 1
@@ -113,7 +138,7 @@ spec fn are_blocks_of(source: Design, steps: [Step], blocks: [Block]) -> Bool {
       and block.first < block.end <= steps.size
       and (index == 0 or blocks[index - 1].thread != block.thread)
       and every position in block.first..block.end {
-        source.thread_of(steps[position]) == block.thread
+        thread_used(source, steps[position]) == block.thread
       }
   }
 }

@@ -1,9 +1,12 @@
 // The saved form of a sewing order: a sheet for whoever runs the machine, which this program can
 // also read back.
-import ./design { Design, Layer, Step }
-import ./layout { is_one_line }
-import ./order { Block, Order }
+import ./design { Design, Layer, Step, Thread }
+import ./grid { Cell }
+import ./layout { is_one_line, reads_as }
+import ./order { Block, Order, loadings }
+import ./picture { thread_used }
 import ./plan { Plan }
+import ./travel { link_at, needle_after, needle_before }
 
 const title = "Sewing order"
 const threads_heading = "Thread list"
@@ -21,7 +24,75 @@ pub Error is Shown {
   }
 }
 
+// Whether a text is the sheet for a plan: its counts, each thread as it's loaded, each step as it's
+// sewn, and nothing else.
+pub spec fn is_sheet_of(text: [u8], saved: Plan) -> Bool {
+  lines = text.line_list()
+  gap = 4 + loadings(saved.order.design, saved.order.steps).size
+  lines.size >= gap + 2
+    and lines[0] == title
+    and lines[1] == "{saved.counts}"
+    and lines[2] == ""
+    and lines[3] == threads_heading
+    and lists_threads(lines[4..gap], saved.order)
+    and lines[gap] == ""
+    and lines[gap + 1] == steps_heading
+    and lists_steps(lines[gap + 2..], saved.order)
+}
+
+spec fn lists_threads(lines: [[u8]], sewn: Order) -> Bool {
+  firsts = loadings(sewn.design, sewn.steps)
+  lines.size == firsts.size and every index, line in lines {
+    reads_as(
+      line,
+      loading_cells(sewn, index, firsts[index], firsts.get(index + 1) else sewn.steps.size),
+    )
+  }
+}
+
+// A loading that's used from the step at `first` up to, but not including, `end`.
+spec fn loading_cells(sewn: Order, index: Int, first: Int, end: Int) -> [[u8]] {
+  step = sewn.steps.get(first) else return []
+  thread = thread_for(sewn.design, step) else return []
+  span = if first + 1 == end {
+    "step " + signed_decimal(end)
+  } else {
+    "steps " + signed_decimal(first + 1) + "-" + signed_decimal(end)
+  }
+
+  [signed_decimal(index + 1), thread.name.bytes, "{thread.color}".bytes, span]
+}
+
+spec fn lists_steps(lines: [[u8]], sewn: Order) -> Bool {
+  lines.size == sewn.steps.size
+    and every position, line in lines { reads_as(line, step_cells(sewn, position)) }
+}
+
+spec fn step_cells(sewn: Order, position: Size) -> [[u8]] {
+  step = sewn.steps.get(position) else return []
+  thread = thread_for(sewn.design, step) else return []
+  [
+    signed_decimal(position + 1),
+    sewn.design.shapes[step.shape].name.bytes,
+    step.layer.name.bytes,
+    thread.name.bytes,
+    link_at(sewn.design, sewn.steps, position).title.bytes,
+    "from "
+      + place(needle_before(sewn.design, step))
+      + " to "
+      + place(needle_after(sewn.design, step)),
+  ]
+}
+
+spec fn place(cell: Cell) -> [u8] { signed_decimal(cell.x) + "," + signed_decimal(cell.y) }
+
+spec fn thread_for(source: Design, step: Step) -> Thread? {
+  source.threads.get(try thread_used(source, step))
+}
+
 pub fn write(saved: Plan) -> Text {
+  claim is_sheet_of(result, saved)
+
   var lines: List<Text> = [title, "{saved.counts}", "", threads_heading]
   lines.append(thread_list(saved.order))
   lines.append(["", steps_heading])
@@ -31,15 +102,20 @@ pub fn write(saved: Plan) -> Text {
 
 // A thread is listed again each time that it has to be loaded again.
 fn thread_list(sewn: Order) -> List<Text> {
+  claim lists_threads(result, sewn) and every line in result { is_one_line(line) }
+
   var rows = List<List<Text>>()
-  for index, block in sewn.blocks() { rows.push(thread_row(sewn.design, index, block)) }
+  for index, block in sewn.blocks() { rows.push(thread_row(sewn, index, block)) }
   layout.aligned(rows)
 }
 
-fn thread_row(source: Design, index: Size, block: Block) -> List<Text> {
+fn thread_row(sewn: Order, index: Size, block: Block) -> List<Text> {
+  proved require block.first < sewn.steps.size
+    and thread_used(sewn.design, sewn.steps[block.first]) == block.thread
+  claim result == loading_cells(sewn, index, block.first, block.end)
   claim every cell in result { is_one_line(cell) }
 
-  thread = source.threads[block.thread]
+  thread = sewn.design.threads[block.thread]
   steps = if block.end - block.first == 1 {
     "step {block.end}"
   } else {
@@ -50,12 +126,15 @@ fn thread_row(source: Design, index: Size, block: Block) -> List<Text> {
 }
 
 fn step_list(saved: Plan) -> List<Text> {
+  claim lists_steps(result, saved.order) and every line in result { is_one_line(line) }
+
   var rows = List<List<Text>>()
   for position in 0..saved.order.steps.size { rows.push(step_row(saved, position)) }
   layout.aligned(rows)
 }
 
 fn step_row(saved: Plan, position: Size) -> List<Text> {
+  claim result == step_cells(saved.order, position)
   claim every cell in result { is_one_line(cell) }
 
   (source, step) = (saved.order.design, saved.order.steps[position])
