@@ -1,8 +1,10 @@
 // The saved form of a sewing order: a sheet for whoever runs the machine, which this program can
 // also read back.
+part proofs/sheet
+
 import ./design { Design, Layer, Step, Thread }
 import ./grid { Cell }
-import ./layout { is_one_line, reads_as }
+import ./layout { is_one_line, is_word, reads_as }
 import ./order { Block, Order, loadings }
 import ./picture { thread_used }
 import ./plan { Plan }
@@ -150,19 +152,67 @@ fn step_row(saved: Plan, position: Size) -> List<Text> {
 
 // Only the shape and the layer of each step are read. The rest follows from the design.
 pub fn read(text: Str, source: Frozen<Design>) -> Order {
-  lines = text.trim_prefix("\u{feff}").lines()
-  if lines.first() != title { fail Error.not_a_sheet }
-  heading = lines.find(steps_heading) else fail Error.not_a_sheet
-
-  var shapes = Map<Text, Size>(), steps = List<Step>()
-  for index, shape in source.shapes { shapes[shape.name] = index }
-  for index in heading + 1..lines.size {
-    if lines[index].is_blank() { continue }
-    step = read_step(lines[index], shapes) else fail Error.unknown_step(line: index + 1)
-    steps.push(step)
+  claim every saved: Plan {
+    if identical(saved.order.design, source) and is_sheet_of(text, saved) {
+      succeeds and result.steps == saved.order.steps
+    }
   }
 
+  lines = text.trim_prefix("\u{feff}").lines()
+  prove every saved: Plan {
+    if is_sheet_of(text, saved) {
+      lines == text.line_list()
+        and lines.find(steps_heading) is some(at)
+        and lists_steps(lines[at + 1..], saved.order)
+    }
+  } by {
+    steps_follow_heading(text, saved)
+  }
+
+  if lines.first() != title { fail Error.not_a_sheet }
+  heading = lines.find(steps_heading) else fail Error.not_a_sheet
+  steps = read_steps(lines[heading + 1..], heading + 2, source)
   Order.of(source, steps) else fail Error.not_sewable
+}
+
+// `first_number` is the number of the first of these lines in the file.
+fn read_steps(lines: [Str], first_number: Int, source: Design) -> List<Step> {
+  claim every sewn: Order {
+    if identical(sewn.design, source) and lists_steps(lines, sewn) {
+      succeeds and result == sewn.steps
+    }
+  }
+
+  shapes = shapes_by_name(source)
+  var steps = List<Step>()
+  for index, line in lines {
+    invariant every sewn: Order {
+      if identical(sewn.design, source) and lists_steps(lines, sewn) {
+        steps == sewn.steps[..index]
+      }
+    }
+
+    prove every sewn: Order {
+      if identical(sewn.design, source) and lists_steps(lines, sewn) {
+        not line.is_blank() and read_step(line, shapes) == sewn.steps[index]
+      }
+    } by {
+      step_line_names_its_step(line, sewn, index)
+    }
+
+    if line.is_blank() { continue }
+    steps.push(read_step(line, shapes) else fail Error.unknown_step(line: first_number + index))
+  }
+
+  steps
+}
+
+fn shapes_by_name(source: Design) -> Map<Text, Size> {
+  claim every index, shape in source.shapes { result.get(shape.name) == index }
+
+  var shapes = Map<Text, Size>()
+  for index, shape in source.shapes { shapes[shape.name] = index }
+  shapes
 }
 
 fn read_step(line: Str, shapes: Map<Text, Size>) -> Step? {

@@ -56,6 +56,11 @@ test "another kind of file isn't read as a sheet" {
   expect read_flag(each("", flag, "Sewing order\n")) fails Error.not_a_sheet
 }
 
+test "blank lines are skipped, and a line that's cut short is refused" {
+  expect read_flag(flag_sheet.replace("\n3  star", "\n \n3  star")).steps.size == 5
+  expect read_flag(flag_sheet + "6 tassel") fails Error.unknown_step(line: 15)
+}
+
 test "a sheet for another design is refused" {
   expect read_flag(flag_sheet.replace("tassel", "fringe")) fails Error.unknown_step(line: 14)
   expect read_flag(flag_sheet + "6 tassel foundation") fails Error.not_sewable

@@ -53,3 +53,30 @@ proof fn ended_lines_split(lines: [[u8]]) {
     ended_lines_split(lines[1..])
   }
 }
+
+pub proof fn first_cells_are_first_words(line: [u8], cells: [[u8]], count: Size) {
+  require reads_as(line, cells) and count <= cells.size
+  require every cell in cells[..count] { is_word(cell) }
+  claim cells[..count].is_prefix_of(line.word_list())
+
+  words_are_whole(cells[..count])
+  prove cells == cells[..count] + cells[count..]
+}
+
+proof fn words_are_whole(words: [[u8]]) {
+  require every word in words { is_word(word) }
+  claim words.flat_map(word => word.word_list()) == words
+
+  if words.size > 0 {
+    word_is_whole(words[0])
+    words_are_whole(words[1..])
+  }
+}
+
+pub proof fn number_is_not_blank(line: Str) {
+  require line.word_list().size > 0 and line.word_list()[0][0].is_digit()
+  claim not line.is_blank()
+
+  at = line.word_start(0)
+  prove line[at].is_digit()
+}
