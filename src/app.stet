@@ -7,7 +7,7 @@ import ./order { Order, is_moved }
 import ./picture { Picture, designed_thread, visible_thread }
 import ./plan { Plan }
 import ./proposals { Proposal, looks_the_same }
-import ./sheet
+import ./sheet { is_sheet_of }
 
 pub type Mode =
   | browsing
@@ -65,6 +65,8 @@ pub type App {
   ] {
     identical(@plan, old @plan) and has_same_history(self, old self)
   }
+  // Only saving makes an order count as saved.
+  claim every method except [save] { identical(@kept, old @kept) and @has_sheet == old @has_sheet }
 
 spec fn has_same_history(a: App, b: App) -> Bool {
   identical(a.past, b.past) and identical(a.future, b.future)
@@ -234,8 +236,12 @@ pub fn App.is_saved(self) -> Bool { @has_sheet and not @has_changes() }
 
 // Passes the sheet to `store`, and returns whether that worked.
 pub fn App.save(edit self, store: fn(Str) fails io.Error) -> Bool {
+  require @mode is not :choosing(..)  // A proposal is on the screen, and isn't the order yet.
+  claim before pass_on(text, _) { is_sheet_of(text, (old self).shown()) }
+  claim result == (pass_on returned _) and result == @is_saved()
+
   @browse()
-  store(sheet.write(@plan)) catch e {
+  pass_on(sheet.write(@plan), store) catch e {
     // A save that fails late may have replaced the file all the same.
     @has_sheet = false
     @notice = "Couldn't save {e}"
@@ -247,6 +253,9 @@ pub fn App.save(edit self, store: fn(Str) fails io.Error) -> Bool {
   @notice = "Saved the sewing order and its thread list."
   true
 }
+
+// A claim can name the calls of a function, but not those of a parameter.
+fn pass_on(text: Str, store: fn(Str) fails io.Error) { store(text) }
 
 // Returns true if there's nothing to lose by quitting, and otherwise asks what to do.
 pub fn App.ask_to_leave(edit self) -> Bool {

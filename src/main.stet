@@ -19,6 +19,13 @@ data Options { design: cli.File, order: cli.File }
 
 Options is cli.Cli { design as "DESIGN", order as "ORDER" }
 
+// Nothing is written but a whole sheet, by a save that leaves either the old file or the new one.
+claim never uses files except [files.read, io.save]
+
+claim before io.save(_, bytes, durable) {
+  durable and any sheet.write(_) returned text { bytes == text.bytes }
+}
+
 type Failure { message: LogLine }
 
 // How long the program has to finish after a signal such as SIGTERM.
