@@ -36,6 +36,8 @@
 - Only the shape and layer of each step are read from a saved order, and not its number.
 - Nothing is saved until the digitizer asks. With unsaved changes, `q` and Ctrl-C ask first. A second
   Ctrl-C, or a signal, discards them. If two runs save to one file, the last save wins.
+- A save that fails may still have replaced the file. So once saving a changed order has failed, `q`
+  asks until a save succeeds, even if the changes have been undone.
 - A preview that doesn't fit is shrunk, and says by how much. Each tile then shows its commonest
   color. On a terminal without colors, each thread is drawn as two letters.
 - Columns and rows go from 0 to 1,000,000,000, which only keeps the arithmetic from overflowing.

@@ -33,8 +33,9 @@ pub type App {
   pub readonly mode: Mode = :browsing,
   // What the last action had to say.
   pub readonly notice: Text = "",
-  // The order as it was last saved, or else as it was at the start.
-  kept: Frozen<Order>,
+  // The order as it was last saved, or else as it was at the start. It's none if a failed save
+  // has left it unknown which of two orders the file has.
+  kept: Frozen<Order>?,
   // Whether the file has the sheet for `kept`.
   has_sheet: Bool,
   past: List<Version> = [],
@@ -230,7 +231,10 @@ pub fn App.redo(edit self) {
   @restore(version)
 }
 
-pub fn App.has_changes(self) -> Bool { @plan.order.steps != @kept.steps }
+pub fn App.has_changes(self) -> Bool {
+  kept = @kept else return true
+  @plan.order.steps != kept.steps
+}
 
 pub fn App.is_saved(self) -> Bool { @has_sheet and not @has_changes() }
 
@@ -240,9 +244,13 @@ pub fn App.save(edit self, store: fn(Str) fails io.Error) -> Bool {
   claim before pass_on(text, _) { is_sheet_of(text, (old self).shown()) }
   claim result == (pass_on returned _) and result == @is_saved()
 
+  // The file may now have this order, so no other one is safe to quit from.
+  claim if @kept is some(kept) { kept.steps == @plan.order.steps }
+
   @browse()
   pass_on(sheet.write(@plan), store) catch e {
     // A save that fails late may have replaced the file all the same.
+    if @has_changes() { @kept = none }
     @has_sheet = false
     @notice = "Couldn't save {e}"
     return false
@@ -259,6 +267,7 @@ fn pass_on(text: Str, store: fn(Str) fails io.Error) { store(text) }
 
 // Returns true if there's nothing to lose by quitting, and otherwise asks what to do.
 pub fn App.ask_to_leave(edit self) -> Bool {
+  claim result == (@kept is some(kept) and kept.steps == @plan.order.steps)
   claim identical(@plan, old @plan)
   claim (old @mode) is :carrying(..) or has_same_history(self, old self)
 

@@ -176,6 +176,20 @@ test "a save that fails is reported, and doesn't quit" {
   expect not bench.session.has_quit()
 }
 
+test "q asks after a failed save is undone, since the file may have the order that was undone" {
+  var bench = Bench()
+  _ = bench.press("s {down} ")
+  bench.is_read_only = true
+  expect bench.press("suq").contains("Save before quitting?") and not bench.session.has_quit()
+}
+
+test "q doesn't ask after a failed save of an order that never changed" {
+  var bench = Bench()
+  bench.is_read_only = true
+  _ = bench.press("sq")
+  expect bench.session.has_quit()
+}
+
 const more_patches = patches + "\nshape dot blue at 7,0\n@"
 
 test "a proposal is shown first, and only changes the order once it's accepted" {
