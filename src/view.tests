@@ -1,5 +1,7 @@
 // A Session runs the view with no terminal.
+import random
 import ./samples
+import ./screen_model { Row, check_screen, check_sheet, picture_of, rows_on }
 import ./sheet
 
 const up = "\x1b[A"
@@ -245,5 +247,84 @@ test "whatever is pressed, what's saved is what was on the screen" (
     }
 
     if bench.session.has_quit() { return }
+  }
+}
+
+// What a digitizer expects of the keys, in terms of the rows on the screen.
+type Expectations {
+  // The order that was last put down, accepted or returned to.
+  settled: List<Row>,
+  past: List<List<Row>> = [],
+  future: List<List<Row>> = [],
+}
+
+fn Expectations.settle(edit self, rows: [Row]) {
+  if rows == @settled { return }
+  @past.push(replace(edit @settled, rows))
+  @future.clear()
+}
+
+fn Expectations.follow(edit self, before: tui.Frame, key: Str) {
+  is_browsing = before.text().contains("Sewing order")
+  is_carrying = before.text().contains("Move the step")
+  match key {
+    "u" if is_browsing => if @past.pop() is some(rows) {
+      @future.push(replace(edit @settled, rows))
+    }
+    "r" if is_browsing => if @future.pop() is some(rows) {
+      @past.push(replace(edit @settled, rows))
+    }
+    " " if is_carrying => @settle(rows_on(before))
+    "\r" => @settle(rows_on(before))
+    else => {}
+  }
+}
+
+// Arrows and Space come up most often, so that steps get carried some way.
+const story_keys: List<Text> = [
+  up,
+  up,
+  down,
+  down,
+  down,
+  "\x1b[H",
+  "\x1b[F",
+  " ",
+  " ",
+  " ",
+  "\r",
+  escape,
+  "\t",
+  "p",
+  "u",
+  "u",
+  "r",
+  "s",
+  "z",
+]
+
+test "whatever is pressed, the screen and the sheet agree with a plain model" (
+  sample: samples.Sample,
+  seed: u32,
+) {
+  source = sample.order().design
+  var bench = Bench { app: App.new(sample.order()), session: ui.Session.new(screen_model.size) }
+  var rng = random.new(seed), before = bench.frame()
+  var expected = Expectations { settled: rows_on(before) }
+  for _ in 0..40 {
+    key = story_keys[rng.below(story_keys.size)]
+    _ = bench.press(key)
+    after = bench.frame()
+    check_screen(after, source)
+    expect bench.sheets.size == Int(key == "s" and before.text().contains("Sewing order"))
+    if bench.sheets.pop() is some(saved) { check_sheet(saved, rows_on(before)) }
+
+    expected.follow(before, key)
+    if after.text().contains("Sewing order") { expect rows_on(after) == expected.settled }
+    if after.text().contains("Proposed order") {
+      expect picture_of(source, rows_on(after)) == picture_of(source, expected.settled)
+    }
+
+    before = after
   }
 }

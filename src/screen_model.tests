@@ -1,0 +1,179 @@
+// Reads a screen as a digitizer would, and checks it against a plain model of the sewing. The model
+// shares no code with the program, and takes the order from the list of steps on the screen.
+import extra/tui { Color, Frame }
+import ./design { Design, Shape }
+
+// Large enough for all of a Sample's steps and proposals, and for its cloth at full size.
+pub const size = (90, 44)
+const preview_left = 43
+const cloth: Color = :rgb(190, 180, 160)
+
+type Point = (Int, Int)
+
+// A row in the list of steps.
+pub data Row { shape: Text, layer: Text, thread: Text, via: Text }
+
+pub fn Row.step(self) -> Text { "{@shape} {@layer}" }
+
+pub fn rows_on(frame: Frame) -> List<Row> {
+  var rows = List<Row>()
+  for line in frame.text().lines()[3..] {
+    words = line.split_text("│").get(1)?.words().list() else break
+    [number, shape, .., thread, via] = words else break
+    expect number == "{rows.size + 1}"
+    rows.push(Row {
+      shape,
+      layer: if words.has("(fdn)") { "foundation" } else { "top" },
+      thread,
+      via,
+    })
+  }
+
+  rows
+}
+
+// Checks the list, the counts and the preview.
+pub fn check_screen(frame: Frame, source: Design) {
+  rows = rows_on(frame)
+  expect rows == sewn_rows(source, rows)
+  for shape in source.shapes {
+    layers = rows.filter(row => row.shape == shape.name).map(row => row.layer).join(" ")
+    expect layers == if shape.foundation is none { "top" } else { "foundation top" }
+  }
+
+  expect frame.text().starts_with(counts_of(rows))
+
+  sewn = picture_of(source, rows)
+  expect at_origin(preview_colors(frame)) == at_origin(sewn)
+
+  var designed = Map<Point, Color>()
+  for shape in source.shapes {
+    for point in points(shape) {
+      designed[point] = color_of(source, source.threads[shape.thread].name)
+    }
+  }
+
+  changed = sewn.count((point, color) => designed.get(point) != color)
+  expect frame.text().contains(match changed {
+    0 => "Looks as designed"
+    1 => "!! 1 cell differs"
+    else => "!! {changed} cells differ"
+  })
+}
+
+// Checks that a sheet says what the rows do, with a thread for each time that one is loaded.
+pub fn check_sheet(text: Str, rows: [Row]) {
+  [heading, threads, steps] = text.split_text("\n\n").map(part => part.lines()) else {
+    panic("a sheet has three parts")
+  }
+
+  expect heading[1] == counts_of(rows)
+  expect threads[1..].map(line => Text(line.words().list()[1]))
+    == rows.filter(row => row.via is "start" | "change").map(row => row.thread)
+  expect steps[1..].map(line => line.words().list()[1..5].join(" "))
+    == rows.map(row => "{row.step()} {row.thread} {row.via}")
+}
+
+pub fn picture_of(source: Design, rows: [Row]) -> Map<Point, Color> {
+  var colors = Map<Point, Color>()
+  for row in rows {
+    for point in points(shape_of(source, row)) { colors[point] = color_of(source, row.thread) }
+  }
+
+  colors
+}
+
+// Works out each row's thread and link afresh, from just the shapes and layers.
+fn sewn_rows(source: Design, rows: [Row]) -> List<Row> {
+  var sewn = List<Row>(), needle: Point = (0, 0)
+  for position, row in rows {
+    shape = shape_of(source, row)
+    spool = if row.layer == "top" {
+      shape.thread
+    } else {
+      shape.foundation else panic("it has none")
+    }
+
+    thread = source.threads[spool].name
+    start: Point = (shape.start.x, shape.start.y)
+    later = rows[position..].flat_map(other => points(shape_of(source, other)))
+    via = if position == 0 {
+      "start"
+    } else if thread != sewn[position - 1].thread {
+      "change"
+    } else if needle == start {
+      "direct"
+    } else if path(needle, start).all(point => later.has(point)) {
+      "hidden"
+    } else {
+      "jump"
+    }
+
+    sewn.push(Row { ..row, thread, via })
+    needle = if row.layer == "top" { (shape.end.x, shape.end.y) } else { start }
+  }
+
+  sewn
+}
+
+// Walks along the line in steps so fine that one lands on each edge that it crosses.
+fn path(from: Point, to: Point) -> Set<Point> {
+  steps = 2 * max((to.0 - from.0).abs(), 1) * max((to.1 - from.1).abs(), 1)
+  var passed = Set<Point>()
+  for step in 0..=steps {
+    x = from.0 * (steps - step) + to.0 * step
+    y = from.1 * (steps - step) + to.1 * step
+    for column in (x - steps / 2).ceil_div(steps)..=(x + steps / 2) / steps {
+      for row in (y - steps / 2).ceil_div(steps)..=(y + steps / 2) / steps {
+        passed.add((column, row))
+      }
+    }
+  }
+
+  passed
+}
+
+fn counts_of(rows: [Row]) -> Text {
+  changes = rows.count(row => row.via == "change")
+  jumps = rows.count(row => row.via == "jump")
+  hidden = rows.count(row => row.via == "hidden")
+  cuts = "{(changes + jumps).with_noun("thread cut")} ({jumps.with_noun("jump")})"
+  "{changes.with_noun("color change")}, {cuts}, {hidden.with_noun("hidden travel")}"
+}
+
+// The background of each tile of the preview that isn't bare cloth.
+fn preview_colors(frame: Frame) -> Map<Point, Color> {
+  var colors = Map<Point, Color>()
+  for y, runs in frame.runs() {
+    var column = -preview_left
+    for run in runs {
+      color = run.style.background
+      for _ in run.text.chars {
+        if column >= 0 and color is :rgb(..) and color != cloth { colors[(column / 2, y)] = color }
+        column += 1
+      }
+    }
+  }
+
+  colors
+}
+
+fn at_origin(colors: Map<Point, Color>) -> Map<Point, Color> {
+  left = colors.keys().map(point => point.0).min() else return colors
+  top = colors.keys().map(point => point.1).min() else return colors
+  Map.of_pairs(colors.map((point, color) => ((point.0 - left, point.1 - top), color)))
+}
+
+fn shape_of(source: Design, row: Row) -> read Shape {
+  source.shapes.first_where(shape => shape.name == row.shape) else panic("there's no such shape")
+}
+
+fn points(shape: Shape) -> List<Point> {
+  shape.cells.keys().map(cell => (Int(cell.x), Int(cell.y)))
+}
+
+fn color_of(source: Design, name: Str) -> Color {
+  thread =
+    source.threads.first_where(each_thread => each_thread.name == name) else panic("no such thread")
+  :rgb(thread.color.red, thread.color.green, thread.color.blue)
+}
