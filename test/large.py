@@ -1,13 +1,13 @@
 #!/usr/bin/env python3
-"""Regroups and saves a design of 2,000 shapes in the built program, and then checks the saved sheet
-against the rules, with nothing shared with the program's own code."""
+"""Regroups and saves two designs of 2,000 shapes in the built program, and then checks each saved
+sheet against the rules, with nothing shared with the program's own code."""
 import fcntl, os, pty, random, select, struct, subprocess, termios, time
 from fractions import Fraction
 
 SIDE, SHAPES, THREADS = 200, 2000, 20
 
 
-def make_design():
+def make_design(has_holes):
     rng, shapes = random.Random(1), {}
     lines = [f"thread t{n} #{rng.randrange(1 << 24):06x}" for n in range(THREADS)]
     for n in range(SHAPES):
@@ -20,9 +20,10 @@ def make_design():
         if n % 2:
             threads["foundation"] = rng.choice([threads["top"], "t0"])
             lines.append(f"foundation {threads['foundation']}")
-        marks = "".join({start: "S", end: "E"}.get(cell, "#") for cell in cells)
+        holes = {cell for cell in cells if has_holes and rng.random() < 0.3} - {start, end}
+        marks = "".join({start: "S", end: "E"}.get(cell, "." if cell in holes else "#") for cell in cells)
         lines += [marks[at : at + width] for at in range(0, len(marks), width)]
-        shapes[f"s{n}"] = dict(cells=cells, start=start, end=end, threads=threads)
+        shapes[f"s{n}"] = dict(cells=set(cells) - holes, start=start, end=end, threads=threads)
     with open("large.design", "w") as file:
         file.write("\n".join(lines))
     return shapes
@@ -62,41 +63,49 @@ def path(start, end):
     return ((x, y) for x in columns for y in rows if touches(start, end, (x, y)))
 
 
-shapes = make_design()
-regroup_and_save()
-with open("large.order") as file:
-    heading, thread_list, step_list = (part.splitlines()[1:] for part in file.read().split("\n\n"))
-steps = [line.split()[1:5] for line in step_list]
+def check_sheet(shapes):
+    """Returns the numbers of color changes and jumps."""
+    with open("large.order") as file:
+        heading, thread_list, step_list = (part.splitlines()[1:] for part in file.read().split("\n\n"))
+    steps = [line.split()[1:5] for line in step_list]
 
-# Each layer is sewn once, in its own thread, and each foundation before its top stitching.
-place = {(name, layer): at for at, (name, layer, _, _) in enumerate(steps)}
-assert len(place) == len(steps) == sum(len(shape["threads"]) for shape in shapes.values())
-assert all(shapes[name]["threads"][layer] == thread for name, layer, thread, _ in steps)
-assert all(at <= place[name, "top"] for (name, _), at in place.items())
+    # Each layer is sewn once, in its own thread, and each foundation before its top stitching.
+    place = {(name, layer): at for at, (name, layer, _, _) in enumerate(steps)}
+    assert len(place) == len(steps) == sum(len(shape["threads"]) for shape in shapes.values())
+    assert all(shapes[name]["threads"][layer] == thread for name, layer, thread, _ in steps)
+    assert all(at <= place[name, "top"] for (name, _), at in place.items())
 
-# Every cell has the color that the design gives it.
-last_cover = {cell: at for at, step in enumerate(steps) for cell in shapes[step[0]]["cells"]}
-designed = {cell: shape["threads"]["top"] for shape in shapes.values() for cell in shape["cells"]}
-assert {cell: steps[at][2] for cell, at in last_cover.items()} == designed
+    # Every cell has the color that the design gives it.
+    last_cover = {cell: at for at, step in enumerate(steps) for cell in shapes[step[0]]["cells"]}
+    designed = {cell: shape["threads"]["top"] for shape in shapes.values() for cell in shape["cells"]}
+    assert {cell: steps[at][2] for cell, at in last_cover.items()} == designed
 
-# Each step is reached as the sheet says.
-links = ["start"]
-for at in range(1, len(steps)):
-    (before, layer, loaded, _), (name, _, thread, _) = steps[at - 1], steps[at]
-    here, there = shapes[before]["end" if layer == "top" else "start"], shapes[name]["start"]
-    if thread != loaded:
-        links.append("change")
-    elif here == there:
-        links.append("direct")
-    else:
-        is_hidden = all(last_cover.get(cell, -1) >= at for cell in path(here, there))
-        links.append("hidden" if is_hidden else "jump")
-assert links == [step[3] for step in steps]
+    # Each step is reached as the sheet says.
+    links = ["start"]
+    for at in range(1, len(steps)):
+        (before, layer, loaded, _), (name, _, thread, _) = steps[at - 1], steps[at]
+        here, there = shapes[before]["end" if layer == "top" else "start"], shapes[name]["start"]
+        if thread != loaded:
+            links.append("change")
+        elif here == there:
+            links.append("direct")
+        else:
+            is_hidden = all(last_cover.get(cell, -1) >= at for cell in path(here, there))
+            links.append("hidden" if is_hidden else "jump")
+    assert links == [step[3] for step in steps]
 
-changes, jumps, hidden = (links.count(link) for link in ("change", "jump", "hidden"))
-counts = f"{changes:,} color changes, {changes + jumps:,} thread cuts ({jumps:,} jumps), {hidden:,} hidden travels"
-assert heading == [counts], heading
-assert [line.split()[1] for line in thread_list] == [step[2] for step in steps if step[3] in ("start", "change")]
+    changes, jumps, hidden = (links.count(link) for link in ("change", "jump", "hidden"))
+    counts = f"{changes:,} color changes, {changes + jumps:,} thread cuts ({jumps:,} jumps), {hidden:,} hidden travels"
+    assert heading == [counts], heading
+    assert [line.split()[1] for line in thread_list] == [step[2] for step in steps if step[3] in ("start", "change")]
+    return changes, jumps
 
-# As designed, there are over 2,000 color changes.
-assert changes < 200, changes
+
+# As designed, each has over 2,000 color changes. The searches leave 163 with 826 jumps, and 232 with
+# 1,402, and these bounds allow 5% more. With no rerouting, there would be 1,731 and 1,994 jumps.
+for has_holes, most_changes, most_jumps in [(False, 171, 867), (True, 243, 1472)]:
+    shapes = make_design(has_holes)
+    regroup_and_save()
+    changes, jumps = check_sheet(shapes)
+    assert changes <= most_changes and jumps <= most_jumps, (has_holes, changes, jumps)
+    os.remove("large.order")
