@@ -34,11 +34,12 @@ const time_to_stop = 5s
 // No key here uses Alt, so Esc and a quick second key are two keys.
 const screen_options = ui.Options { uses_alt: false }
 
-// Takes over the terminal, runs the view until it ends, and then puts the terminal back.
-fn run_on_screen(edit app: App, sheet_path: Path) -> ui.Ending {
+// Takes over the terminal, runs the view until it ends, and then puts the terminal back. If a key
+// leads to a panic, as a search that slips does, `ui.run` takes back that key and carries on.
+fn run_on_screen(edit app: App, store: concurrent fn(Str) fails io.Error) -> ui.Ending {
   (ending, received) = terminal.full_screen(time_to_stop, screen => with ScreenIo = screen.io() {
     ui.run(edit app, screen_options, (edit draft, edit provider) => with ui.View = edit provider {
-      view.show(edit draft, text => io.save(sheet_path, text))
+      view.show(edit draft, store)
     })
   })
 
@@ -70,7 +71,8 @@ fn load_app(options: Options) -> App {
 
 fn run(options: Options) -> ui.Ending {
   var app = load_app(options)
-  run_on_screen(edit app, options.order.path()) catch e {
+  sheet_path = options.order.path()
+  run_on_screen(edit app, text => io.save(sheet_path, text)) catch e {
     fail Failure { message: "can't use the terminal: {e}" }
   }
 }

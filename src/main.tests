@@ -1,7 +1,9 @@
 // These tests run the real main on a simulated machine.
+import sim
 import tasks
 import extra/tui
 import server/scenarios { CommandResult, HostProcess, becomes_true, run_command, start_command }
+import ./samples
 
 const dots = """
   thread red #cc2200
@@ -165,4 +167,55 @@ test "a second Ctrl-C leaves without saving" with scenarios {
     process.type_text("\x03")
     expect process.wait_for_exit(1s) == 130 and scenarios.read_file("dots.order") is none
   })
+}
+
+// No known design makes a search slip, so this has a bug of its own: it can't save blue first.
+fn main_with_a_bug() -> u8 {
+  var app = App.new(samples.order_of(dots) catch _ { return 1 })
+  _ = run_on_screen(edit app, text => {
+    if text.contains("1  blue") { panic("a planted bug") }
+    io.save("dots.order", text)
+  }) catch _ {
+    return 1
+  }
+
+  0
+}
+
+test "a panic doesn't end the program, or lose the unsaved order" with scenarios {
+  sim.allow_panics(1)
+  scenarios.run(main_with_a_bug, autostart: false, () => {
+    process = open_dots()
+    press(process, "{move_down}s", "A bug stopped the last change")
+    expect screen(process).contains("1 middle") and screen(process).contains("not saved")
+
+    press(process, " \x1b[B\x1b[B \x1b[H \x1b[B s", "Saved")
+    saved = scenarios.read_file("dots.order") else panic("nothing was saved")
+    expect saved.contains("1  right") and saved.contains("2  middle") and saved.contains("3  left")
+  })
+}
+
+test "a saved order that doesn't fit the design is refused, and left alone" with scenarios {
+  with_dots(() => {
+    saved = saved_after("")
+    scenarios.write_file("dots.design", dots + "\nshape new red\n@")
+    expect run_command("dots.design dots.order") == CommandResult {
+      exit_code: 1,
+      stderr: "sewing_order: dots.order: it doesn't sew each of this design's shapes once, foundation first. To start afresh, name a new file.\n",
+    }
+
+    expect scenarios.read_file("dots.order") == saved
+  })
+}
+
+test "an order's file that can't be read isn't taken for a missing one" with scenarios {
+  with_dots(() => {
+    scenarios.write_file("dots.order", [u8(0xff)])
+    outcome = run_command("dots.design dots.order")
+    expect outcome.exit_code == 1 and outcome.stderr.contains("can't read \"dots.order\"")
+  })
+}
+
+test "a wrong command line exits with 2" with scenarios {
+  with_dots(() => expect run_command("dots.design").exit_code == 2)
 }
