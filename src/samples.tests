@@ -52,10 +52,11 @@ pub data Sample { side: Side, thread_count: ThreadCount, patches: Patches, moves
 
 pub fn Sample.order(self) -> Order { order_from(@side, @thread_count, @patches, @moves) }
 
-// A design with more shapes than a Sample has, all drawn evenly.
-pub fn crowded_order(seed: u32) -> Order {
+// A generated Sample leans toward small numbers, and this is drawn evenly. Unless told how many
+// shapes to have, it has more than a Sample can.
+pub fn crowded_order(seed: u32, shape_count: Size? = none) -> Order {
   var rng = random.new(seed)
-  patches = List.filled_by(13 + rng.below(28), _ => random_patch(edit rng))
+  patches = List.filled_by(shape_count else (13 + rng.below(28)), _ => random_patch(edit rng))
   moves = List.filled_by(rng.below(10), _ => (u8(rng.below(256)), u8(rng.below(256))))
   order_from(4 + rng.below(max_side - 3), 1 + rng.below(max_threads), patches, moves)
 }

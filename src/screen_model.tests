@@ -46,6 +46,8 @@ pub fn check_screen(frame: Frame, source: Design) {
   sewn = picture_of(source, rows)
   expect at_origin(preview_colors(frame)) == at_origin(sewn)
 
+  check_marks(frame, source, rows)
+
   var designed = Map<Point, Color>()
   for shape in source.shapes {
     for point in points(shape) {
@@ -59,6 +61,27 @@ pub fn check_screen(frame: Frame, source: Design) {
     1 => "!! 1 cell differs"
     else => "!! {changed} cells differ"
   })
+}
+
+// S and E have to be on the two points of the step that's described below the list.
+fn check_marks(frame: Frame, source: Design, rows: [Row]) {
+  text = frame.text()
+  row = rows.first_where(each_row => {
+    text.contains(
+      "{if each_row.layer == "top" { "Top stitching" } else { "Foundation" }} of {each_row.shape}:"
+    )
+  }) else return
+
+  shape = shape_of(source, row)
+  (screen_left, screen_top) = corner_of(preview_colors(frame))
+  (left, top) = corner_of(picture_of(source, rows))
+  for (mark, half, cell) in [
+    ('S', 0, shape.start),
+    ('E', 1, if row.layer == "top" { shape.end } else { shape.start }),
+  ] {
+    line = text.lines()[cell.y - top + screen_top].char_list()
+    expect line[preview_left + 2 * (cell.x - left + screen_left) + half] == Char(mark)
+  }
 }
 
 // Checks that a sheet says what the rows do, with a thread for each time that one is loaded.
@@ -158,9 +181,14 @@ fn preview_colors(frame: Frame) -> Map<Point, Color> {
   colors
 }
 
+fn corner_of(colors: Map<Point, Color>) -> Point {
+  left = colors.keys().map(point => point.0).min() else panic("nothing is sewn")
+  top = colors.keys().map(point => point.1).min() else panic("nothing is sewn")
+  (left, top)
+}
+
 fn at_origin(colors: Map<Point, Color>) -> Map<Point, Color> {
-  left = colors.keys().map(point => point.0).min() else return colors
-  top = colors.keys().map(point => point.1).min() else return colors
+  (left, top) = corner_of(colors)
   Map.of_pairs(colors.map((point, color) => ((point.0 - left, point.1 - top), color)))
 }
 

@@ -1,5 +1,6 @@
 // A Session runs the view with no terminal.
 import random
+import ./order { Order }
 import ./samples
 import ./screen_model { Row, check_screen, check_sheet, picture_of, rows_on }
 import ./sheet
@@ -303,12 +304,9 @@ const story_keys: List<Text> = [
   "z",
 ]
 
-test "whatever is pressed, the screen and the sheet agree with a plain model" (
-  sample: samples.Sample,
-  seed: u32,
-) {
-  source = sample.order().design
-  var bench = Bench { app: App.new(sample.order()), session: ui.Session.new(screen_model.size) }
+fn check_story(opening: Order, seed: u32) {
+  source = opening.design
+  var bench = Bench { app: App.new(opening), session: ui.Session.new(screen_model.size) }
   var rng = random.new(seed), before = bench.frame()
   var expected = Expectations { settled: rows_on(before) }
   for _ in 0..40 {
@@ -327,4 +325,25 @@ test "whatever is pressed, the screen and the sheet agree with a plain model" (
 
     before = after
   }
+}
+
+test "whatever is pressed, the screen and the sheet agree with a plain model" (
+  sample: samples.Sample,
+  seed: u32,
+) {
+  check_story(sample.order(), seed)
+}
+
+test "they agree on busy designs too" {
+  seed = u32(each(0..24))
+  check_story(samples.crowded_order(seed, shape_count: 8), seed)
+}
+
+test "undo and redo can go back and forth, and a resumed order is compared with the design" {
+  var moved = samples.order_of(patches)
+  _ = moved.move_step(0, 2)
+  var bench = Bench { app: App.new(moved), session: ui.Session.new((80, 24)) }
+  expect bench.press("").contains("1 cell differs")
+  expect bench.order_after("{down}{down}{down} {up} urur") == "_spot spot right left"
+  expect bench.order_after("u") == "_spot spot left right"
 }
