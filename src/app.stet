@@ -75,6 +75,9 @@ spec fn has_same_history(a: App, b: App) -> Bool {
 
 // `saved_sheet` is the text that `opening` was read from, if there is one.
 pub fn App.new(take opening: Order, saved_sheet: Str? = none) -> App {
+  claim result.plan.order.steps == opening.steps and result.mode is :browsing
+  claim if result.is_saved() { saved_sheet is some(text) and is_sheet_of(text, result.plan) }
+
   as_designed = picture.paint_design(opening.design)
   first = Plan(Frozen.of(opening))
   App {
