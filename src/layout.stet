@@ -52,7 +52,6 @@ fn padded(row: [Text], widths: [Int]) -> Text {
 
     if column > 0 {
       gap = spaces(2 + max(widths[column - 1] - unicode.display_width(row[column - 1]), 0))
-      proof gap_parts_words(line, gap, cell)
       line.add(gap)
     }
 

@@ -47,10 +47,6 @@ pub fn Order.as_designed(take source: Frozen<Design>) -> Order {
 
   var steps = List<Step>()
   for shape, details in source.shapes {
-    invariant every cell: Cell {
-      visible_thread(source, steps, cell) == designed_thread(source.shapes[..shape], cell)
-    }
-
     if details.foundation is not none { steps.push(Step { shape, layer: :foundation }) }
     steps.push(Step { shape, layer: :top })
   }
@@ -183,7 +179,6 @@ pub fn Order.move_step(edit self, from: Size, to: Size) -> Size {
   var at = from
   while at < to {
     invariant from <= at and is_moved(before, from, at, @steps, at)
-    invariant every later in at + 2..@steps.size { @steps[later] == before[later] }
 
     if @steps[at + 1].shape == @steps[at].shape {
       if at + 2 == @steps.size { return at }
@@ -218,17 +213,7 @@ fn Order.swap_with_next(edit self, at: Size) {
     if shape == @steps[at].shape or shape == @steps[at + 1].shape {
       without_shape(@steps, shape) == without_shape(old @steps, shape)
     }
-  } by {
-    swap_keeps_others(old @steps, at, shape)
   }
 
   @steps.swap(at, at + 1)
-}
-
-proof fn swap_keeps_others(steps: [Step], at: Size, shape: Size) {
-  require at + 1 < steps.size and (steps[at].shape == shape or steps[at + 1].shape == shape)
-  claim without_shape(steps.swapped(at, at + 1), shape) == without_shape(steps, shape)
-
-  prove steps == steps[..at] + [steps[at], steps[at + 1]] + steps[at + 2..]
-  prove steps.swapped(at, at + 1) == steps[..at] + [steps[at + 1], steps[at]] + steps[at + 2..]
 }

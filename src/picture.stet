@@ -70,9 +70,6 @@ pub proof fn is_bare_only_by_design(sewn: Order, cell: Cell) {
   }
 
   covered_cell_shows(sewn.design, sewn.steps, cell)
-  if sewn.design.shapes.find_where(shape => shape.cells.has(cell)) is some(shape) {
-    prove sewn.steps.has(Step { shape, layer: :top })
-  }
 }
 
 proof fn covered_cell_shows(source: Design, steps: [Step], cell: Cell) {

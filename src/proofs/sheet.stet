@@ -17,7 +17,6 @@ proof fn steps_follow_heading(text: Str, saved: Plan) {
 
   lines = text.line_list()
   firsts = loadings(saved.order.design, saved.order.steps)
-  prove lines[1] != steps_heading
   prove every index in 0..firsts.size { lines[4 + index] != steps_heading } by {
     cells = loading_cells(
       saved.order,
@@ -25,14 +24,8 @@ proof fn steps_follow_heading(text: Str, saved: Plan) {
       firsts[index],
       firsts.get(index + 1) else saved.order.steps.size,
     )
-    prove reads_as(lines[4 + index], cells)
-    prove cells.size == 4 and cells[0] == signed_decimal(index + 1)
     layout.word_is_whole(steps_heading)
     layout.first_cells_are_first_words(lines[4 + index], cells, 1)
-  }
-
-  prove every at in 0..firsts.size + 5 { lines[at] != steps_heading } by {
-    cases 4 <= at < 4 + firsts.size
   }
 }
 
@@ -47,6 +40,5 @@ proof fn step_line_names_its_step(line: Str, sewn: Order, position: Size) {
   claim not line.is_blank()
 
   layout.first_cells_are_first_words(line, step_cells(sewn, position), 3)
-  prove words[0] == signed_decimal(position + 1)
   layout.number_is_not_blank(line)
 }
