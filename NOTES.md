@@ -38,6 +38,8 @@
   Ctrl-C, or a signal, discards them. If two runs save to one file, the last save wins.
 - A save that fails may still have replaced the file. So once saving a changed order has failed, `q`
   asks until a save succeeds, even if the changes have been undone.
+- If a key runs into a bug, the program takes back that key, says so and carries on with the order as
+  it was. The details are printed when it quits.
 - A preview that doesn't fit is shrunk, and says by how much. Each tile then shows its commonest
   color. On a terminal without colors, each thread is drawn as two letters.
 - Columns and rows go from 0 to 1,000,000,000, which only keeps the arithmetic from overflowing.

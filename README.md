@@ -52,24 +52,50 @@ sewing starts and ends, and `@` is both. A shape's rows all have the same width.
 top of earlier ones.
 
 ## How sure it is
-Proved, for every design:
+Proved, for every design. These say what happens when an action finishes, and not that it can't panic.
 - Every order has each shape's top stitching once, and its foundation, if it has one, once and
   earlier. That includes orders that were moved by hand or read from a file. So a foundation is
   always covered.
-- The colors that are worked out for the preview are those of the last step sewn in each cell.
-- A travel is counted as hidden exactly if later steps cover every cell of its path. The numbers of
-  color changes, jumps and hidden travels are those of the order that they're kept with. Looking up
-  a step's start and end points is only tested.
+- A shape starts and ends on its own cells. That the reader puts each mark of a drawing in the right
+  cell is only tested.
+- The colors that are worked out for the preview are those of the last step sewn in each cell. The
+  cells that are listed as changed are exactly those where that isn't the color of the design's last
+  shape, and a design that's sewn as written has none. Drawing all this is only tested.
+- A travel is counted as hidden exactly if later steps cover every cell of its path, from where one
+  step ends to where the next starts. The numbers of color changes, jumps and hidden travels are
+  those of the order that they're kept with. Adding the first two up as cuts is only tested.
+- A move by hand leaves every other shape's steps in their order. Its own shape's other layer stays
+  where it was too, unless it's in the way, and then it's pushed along right beside the step.
+- Putting a step back, or undoing a move or an accepted proposal, brings back the very order that was
+  there, and redo reverses an undo. No other action changes the order or what undo and redo lead to.
+  Which key does which action is only tested, and so is that a new move leaves nothing to redo.
 - A proposal has fewer color changes than your order, or as many and fewer jumps.
+- The text that's saved is the sheet of the order that's being shown. It has a line for each step, in
+  order, and a line for each loading of a thread, in the order of loading, with the steps that it
+  sews. That text reads back as the same order. The proof is about each line's words, so lining up the
+  columns is only tested, as is the spelling of the counts, the colors and the Via words.
+- An order only counts as saved once its save has succeeded, or if the run opened with its sheet. The
+  program writes nothing but whole sheets, and only by the standard library's all-or-nothing save.
+  That this survives a crash or a failing disk is only tested.
 
-Checked at run time, on every proposal: that it leaves each cell its color, and sews each step once,
-foundation first. The searches themselves aren't proved. It's proved that no proposal can be shown or
-accepted without passing that check against the current order.
+Checked at run time:
+- On every proposal, that it leaves each cell its color, and sews each step once, foundation first.
+  The searches themselves aren't proved. It's proved that no proposal can be shown or accepted without
+  passing that check against the current order. If one fails it, that's a panic, which takes back the
+  key and shows a message. It's tested that a panic keeps the program and your unsaved order.
+- On every save, that no proposal is still on the screen.
+- On every write, that it's to the file named as ORDER. It's only tested that the design can't be
+  named as that file.
 
-Only tested: reading a design, drawing the screen, the keys, undo, the text of the saved order and
-its thread list, and that a save survives a crash or a failing disk. It's also only tested that the
-searches find good orders. They matched the fewest color changes possible on random designs of up to
-six steps, but on a larger one a better order may exist.
+Only tested, besides those:
+- The screen and the keys. Random keys are pressed on random designs, and a plain model checks the
+  list, the counts, the preview's colors, undo and the saved sheet after each. A preview that's shrunk
+  or panned has only example tests.
+- That the searches pass their check, on random designs of up to 40 shapes with holes and gaps, and
+  starts and ends anywhere.
+- That they find good orders. They matched the fewest color changes possible on random designs of up
+  to six steps, but on a larger one a better order may exist. On two designs of 2,000 shapes,
+  test/large.py bounds the color changes and the jumps at 5% above what they leave today.
 
 Proposing takes about a second for 2,000 shapes in 20 threads, and 6 seconds for 5,000 in 40. The
 screen waits meanwhile.
