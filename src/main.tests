@@ -219,3 +219,15 @@ test "an order's file that can't be read isn't taken for a missing one" with sce
 test "a wrong command line exits with 2" with scenarios {
   with_dots(() => expect run_command("dots.design").exit_code == 2)
 }
+
+test "a save leaves the design alone, if it's been moved to ORDER since the start" with scenarios {
+  with_dots(() => {
+    process = open_dots()
+    scenarios.remove_file("dots.design")
+    scenarios.write_file("dots.order", dots)
+    process.type_text("s")
+    scenarios.wait(1s)
+    expect scenarios.read_file("dots.order") == dots
+    expect screen(process).contains("Couldn't save") and screen(process).contains("not saved")
+  })
+}
