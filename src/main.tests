@@ -3,6 +3,7 @@ import sim
 import tasks
 import extra/tui
 import server/scenarios { CommandResult, HostProcess, becomes_true, run_command, start_command }
+import ./plan { Plan }
 import ./samples
 
 const dots = """
@@ -229,5 +230,75 @@ test "a save leaves the design alone, if it's been moved to ORDER since the star
     scenarios.wait(1s)
     expect scenarios.read_file("dots.order") == dots
     expect screen(process).contains("Couldn't save") and screen(process).contains("not saved")
+  })
+}
+
+type LostLines = Int where 1 <= it <= 3
+
+// What someone else may leave at ORDER. Only the last is a sewing order for the dots.
+type Stray =
+  | bytes(List<u8>)
+  | the_design
+  | other_designs_order(samples.Sample)
+  | order_cut_short(lost_lines: LostLines)
+  | order_of_the_dots
+
+fn Stray.contents(self) -> List<u8> {
+  sheet_of_dots = sheet.write(Plan(Frozen.of(samples.order_of(dots))))
+  match self {
+    :bytes(any_bytes) => any_bytes
+    :the_design => dots.bytes
+    :other_designs_order(sample) => sheet.write(Plan(Frozen.of(sample.order()))).into_bytes()
+    :order_cut_short(lost_lines) => {
+      lines = sheet_of_dots.lines()
+      lines[..lines.size - lost_lines].join("\n").into_bytes()
+    }
+    :order_of_the_dots => sheet_of_dots.into_bytes()
+  }
+}
+
+test "whenever a file turns up at ORDER, it's only replaced if it's this design's order" (
+  stray: Stray,
+  opens_saved: Bool,
+  saves_first: Bool,
+  is_quitting: Bool,
+) with scenarios {
+  contents = stray.contents()
+  with_dots(() => {
+    if opens_saved { _ = saved_after("") }
+    process = open_dots()
+    if saves_first { press(process, "s", "Saved") }
+    press(process, move_down, "1 middle")
+    scenarios.write_file("dots.order", contents)
+    process.type_text(if is_quitting { "qy" } else { "s" })
+    scenarios.wait(1s)
+
+    if stray is not :order_of_the_dots {
+      expect scenarios.read_file_bytes("dots.order") == contents
+      expect screen(process).contains("Couldn't save") and screen(process).contains("not saved")
+
+      // The order is still there to be saved, once the file is out of the way.
+      scenarios.remove_file("dots.order")
+      press(process, "s", "Saved")
+    }
+
+    expect (scenarios.read_file("dots.order") else "").contains("1  middle")
+  })
+}
+
+test "of two designs that are saved in one new file at once, one is refused" with scenarios {
+  with_dots(() => {
+    scenarios.write_file("other.design", dots.replace("left", "west"))
+    other = start_command("other.design dots.order", has_terminal: true)
+    press(other, "", "west")
+    runs = [open_dots(), other]
+    simulate(only: [], () => {
+      for process in runs { process.type_text("s") }
+      scenarios.wait(2s)
+    })
+
+    saved = scenarios.read_file("dots.order") else panic("nothing was saved")
+    expect screen(runs[0]).contains("Saved") == saved.contains("left")
+    expect screen(runs[1]).contains("Saved") == saved.contains("west")
   })
 }
