@@ -33,9 +33,10 @@
 - The thread list has a line for each time that a thread is loaded.
 - The design file is never written. If the order's file exists and isn't a sewing order for this
   design, as after a shape has been added or renamed, the program refuses to start and leaves it alone.
+  If such a file turns up during a run, a save is refused until it's been moved away.
 - Only the shape and layer of each step are read from a saved order, and not its number.
 - Nothing is saved until the digitizer asks. With unsaved changes, `q` and Ctrl-C ask first. A second
-  Ctrl-C, or a signal, discards them. If two runs save to one file, the last save wins.
+  Ctrl-C, or a signal, discards them. If two runs of one design save to one file, the last save wins.
 - A save that fails may still have replaced the file. So once saving a changed order has failed, `q`
   asks until a save succeeds, even if the changes have been undone.
 - If a key runs into a bug, the program takes back that key, says so and carries on with the order as

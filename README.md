@@ -75,8 +75,10 @@ Proved, for every design. These say what happens when an action finishes, and no
   sews. That text reads back as the same order. The proof is about each line's words, so lining up the
   columns is only tested, as is the spelling of the counts, the colors and the Via words.
 - An order only counts as saved once its save has succeeded, or if the run opened with its sheet. The
-  program writes nothing but whole sheets, and only by the standard library's all-or-nothing save.
+  program writes nothing but whole sheets, and only by the standard library's all-or-nothing update.
   That this survives a crash or a failing disk is only tested.
+- A save only replaces a file that reads, at that moment, as a sewing order for the design. That a
+  design file never reads as one is only tested.
 
 Checked at run time:
 - On every proposal, that it leaves each cell its color, and sews each step once, foundation first.
@@ -84,8 +86,7 @@ Checked at run time:
   passing that check against the current order. If one fails it, that's a panic, which takes back the
   key and shows a message. It's tested that a panic keeps the program and your unsaved order.
 - On every save, that no proposal is still on the screen.
-- On every write, that it's to the file named as ORDER. It's only tested that the design can't be
-  named as that file.
+- On every write, that it's to the file named as ORDER.
 
 Only tested, besides those:
 - The screen and the keys. Random keys are pressed on random designs, and a plain model checks the

@@ -241,8 +241,9 @@ pub fn App.has_changes(self) -> Bool {
 
 pub fn App.is_saved(self) -> Bool { @has_sheet and not @has_changes() }
 
-// Passes the sheet to `store`, and returns whether that worked.
-pub fn App.save(edit self, store: fn(Str) fails io.Error) -> Bool {
+// Passes the sheet to `store`, and returns whether that worked. `store` fails with a `sheet.Error`
+// if it won't replace what the file now has.
+pub fn App.save(edit self, store: fn(Str) fails io.Error | sheet.Error) -> Bool {
   require @mode is not :choosing(..)  // A proposal is on the screen, and isn't the order yet.
   claim before pass_on(text, _) { is_sheet_of(text, (old self).shown()) }
   claim result == (pass_on returned _) and result == @is_saved()
@@ -255,7 +256,11 @@ pub fn App.save(edit self, store: fn(Str) fails io.Error) -> Bool {
     // A save that fails late may have replaced the file all the same.
     if @has_changes() { @kept = none }
     @has_sheet = false
-    @notice = "Couldn't save {e}"
+    @notice = match e {
+      io.Error(problem) => "Couldn't save {problem}"
+      sheet.Error(problem) => "Couldn't save over the file: {problem}. Move that file away first."
+    }
+
     return false
   }
 
@@ -266,7 +271,7 @@ pub fn App.save(edit self, store: fn(Str) fails io.Error) -> Bool {
 }
 
 // A claim can name the calls of a function, but not those of a parameter.
-fn pass_on(text: Str, store: fn(Str) fails io.Error) { store(text) }
+fn pass_on(text: Str, store: fn(Str) fails io.Error | sheet.Error) { store(text) }
 
 // Returns true if there's nothing to lose by quitting, and otherwise asks what to do.
 pub fn App.ask_to_leave(edit self) -> Bool {

@@ -19,11 +19,11 @@ data Options { design: cli.File, order: cli.File }
 
 Options is cli.Cli { design as "DESIGN", order as "ORDER" }
 
-// Nothing is written but a whole sheet, by a save that leaves either the old file or the new one.
-claim never uses files except [files.read, io.save]
+// Nothing is written but a whole sheet, and only by `store_sheet`.
+claim never uses files except [files.read, store_sheet]
 
-claim before io.save(_, bytes, durable) {
-  durable and any sheet.write(_) returned text { bytes == text.bytes }
+claim before store_sheet(_, _, text) {
+  any sheet.write(_) returned written { text == written }
 }
 
 type Failure { message: LogLine }
@@ -31,12 +31,18 @@ type Failure { message: LogLine }
 // How long the program has to finish after a signal such as SIGTERM.
 const time_to_stop = 5s
 
+// How long a save waits for another run's save of the same file.
+const time_to_wait = 5s
+
 // No key here uses Alt, so Esc and a quick second key are two keys.
 const screen_options = ui.Options { uses_alt: false }
 
 // Takes over the terminal, runs the view until it ends, and then puts the terminal back. If a key
 // leads to a panic, as a search that slips does, `ui.run` takes back that key and carries on.
-fn run_on_screen(edit app: App, store: concurrent fn(Str) fails io.Error) -> ui.Ending {
+fn run_on_screen(
+  edit app: App,
+  store: concurrent fn(Str) fails io.Error | sheet.Error,
+) -> ui.Ending {
   (ending, received) = terminal.full_screen(time_to_stop, screen => with ScreenIo = screen.io() {
     ui.run(edit app, screen_options, (edit draft, edit provider) => with ui.View = edit provider {
       view.show(edit draft, store)
@@ -69,10 +75,32 @@ fn load_app(options: Options) -> App {
   App.new(saved, saved_sheet)
 }
 
+// Leaves either the old file or the new one. Anything may have been put at `path` since the program
+// started, so this too only replaces a sewing order for `source`.
+fn store_sheet(path: Path, source: Frozen<Design>, text: Str) {
+  claim never uses files except [io.update]
+  claim io.update.calls.size <= 1
+
+  io.update(path, wait: time_to_wait, had => {
+    claim if succeeds { result == text.bytes }
+    claim if succeeds and had is some(bytes) {
+      any sheet.read(old_text, read_for) returned _ {
+        old_text.bytes == bytes and identical(read_for, source)
+      }
+    }
+
+    if had is some(bytes) {
+      _ = sheet.read(bytes.utf8() else fail sheet.Error.not_a_sheet, source)
+    }
+
+    copy text.bytes
+  })
+}
+
 fn run(options: Options) -> ui.Ending {
   var app = load_app(options)
-  sheet_path = options.order.path()
-  run_on_screen(edit app, text => io.save(sheet_path, text)) catch e {
+  (sheet_path, source) = (options.order.path(), app.plan.order.design)
+  run_on_screen(edit app, text => store_sheet(sheet_path, source, text)) catch e {
     fail Failure { message: "can't use the terminal: {e}" }
   }
 }

@@ -7,6 +7,7 @@ import ./design { Design, ThreadId }
 import ./plan { Plan }
 import ./preview
 import ./proposals { Proposal }
+import ./sheet
 import ./travel { Counts, Link }
 
 const list_width = 42
@@ -43,8 +44,8 @@ table link_style(link: Link) -> Style {
 }
 
 // This runs again after every key, so the state only changes inside a handler. `store` saves a
-// sheet.
-pub fn show(edit app: App, store: fn(Str) fails io.Error) {
+// sheet, as `App.save` describes.
+pub fn show(edit app: App, store: fn(Str) fails io.Error | sheet.Error) {
   ui.row(gap: 1, () => {
     ui.label("{app.shown().counts}", style: Style { bold: true }, width: :fill)
     ui.label(status(app), style: muted)
@@ -92,7 +93,7 @@ fn status(app: App) -> Str {
   }
 }
 
-fn browsing_keys(edit app: App, store: fn(Str) fails io.Error) {
+fn browsing_keys(edit app: App, store: fn(Str) fails io.Error | sheet.Error) {
   if ui.is_pressed(:char(' '), help: "pick up") { app.pick_up() }
   if ui.is_pressed(:char('p'), help: "propose") { app.propose() }
   if ui.is_pressed(:char('u'), help: "undo") { app.undo() }
@@ -137,7 +138,7 @@ fn zoom_keys(edit app: App) {
   if ui.is_pressed(:char('l')) { app.pan_by(pan_cells, 0) }
 }
 
-fn leaving_dialog(edit app: App, store: fn(Str) fails io.Error) {
+fn leaving_dialog(edit app: App, store: fn(Str) fails io.Error | sheet.Error) {
   ui.dialog("leaving", "Save before quitting?", width: :fixed(44), () => {
     ui.text("Your changes to the order aren't saved.")
     if ui.is_pressed(:char('y'), help: "save") and app.save(store) { ui.quit() }

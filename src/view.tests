@@ -3,7 +3,6 @@ import random
 import ./order { Order }
 import ./samples
 import ./screen_model { Row, check_screen, check_sheet, picture_of, rows_on }
-import ./sheet
 
 const up = "\x1b[A"
 const down = "\x1b[B"
