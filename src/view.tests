@@ -226,6 +226,24 @@ test "a proposal keeps a picture that was changed by hand" {
   expect screen.contains("done") and screen.contains("1 cell differs")
 }
 
+test "a proposal doesn't recolor a shrunk preview where two threads share a tile evenly" {
+  var bench = Bench("""
+    thread red #cc2200
+    thread blue #2244cc
+    shape far red at 30,0
+      @
+    shape left blue at 10,0
+      @
+    shape right red at 11,0
+      @
+    shape corner blue
+      @
+    """)
+  before = bench.press("")
+  expect bench.order_after("p\r") == "far right left corner" and before.contains("1:2")
+  expect bench.press("").contains("bb        aa") == before.contains("bb        aa")
+}
+
 test "it says so when there's nothing to propose" {
   var bench = Bench()
   expect bench.press("p\rp").contains("No better order was found")
