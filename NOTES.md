@@ -42,7 +42,8 @@
 - If a key runs into a bug, the program takes back that key, says so and carries on with the order as
   it was. The details are printed when it quits.
 - A preview that doesn't fit is shrunk, and says by how much. Each tile then shows its commonest
-  color. On a terminal without colors, each thread is drawn as two letters.
+  thread, and in a tie the one that the design lists last. On a terminal without colors, each thread
+  is drawn as two letters.
 - Columns and rows go from 0 to 1,000,000,000, which only keeps the arithmetic from overflowing.
 - The exit code is 0 after a quit, 1 if a file or the terminal can't be used, 2 for a wrong command
   line and 130 after Ctrl-C.

@@ -58,7 +58,8 @@ pub fn draw(edit frame: Frame, shown: Plan, framing: Framing, selected: Size, ch
   if camera.scale > 1 { frame.put(0, 0, "1:{camera.scale}", ink_on(cloth)) }
 }
 
-// A tile that stands for several cells shows the thread that most of its stitched cells have.
+// A tile that stands for several cells shows the thread that most of its stitched cells have. A
+// tie goes to the thread that's listed last, so that it doesn't depend on the sewing order.
 fn Canvas.draw_picture(edit self, edit frame: Frame, shown: Plan) {
   var votes = Map<(Int, Int), Map<ThreadId, Int>>()
   for cell, thread in shown.picture {
@@ -68,7 +69,8 @@ fn Canvas.draw_picture(edit self, edit frame: Frame, shown: Plan) {
   bare = " ".repeat(frame.columns)
   for row in 0..frame.rows { frame.put(0, row, bare, ink_on(cloth)) }
   for tile, counts in votes {
-    commonest = counts.entry_list().max_by(entry => entry.value) else panic("a tile has a cell")
+    commonest =
+      counts.entry_list().max_by(entry => (entry.value, entry.key)) else panic("a tile has a cell")
     @threads[tile] = commonest.key
     sample = swatch(shown.order.design, commonest.key)
     frame.put(2 * tile.0, tile.1, sample.text, sample.style)
