@@ -105,6 +105,12 @@ test "a design that's larger than the preview is shrunk to fit" {
   expect screen.contains("1:4") and screen.contains("SEaa{" ".repeat(28)}bb")
 }
 
+test "the scale of a shrunk preview doesn't cover a start in its top left corner" {
+  var bench = Bench("thread red #cc2200\nshape near red\n@\nshape far red at 35,35\n@")
+  screen = bench.press("")
+  expect screen.contains("│1:") and screen.contains("SE")
+}
+
 test "z shows single cells around the selected step, and h, j, k and l pan" {
   var bench = Bench(patches + "\nshape far blue at 67,0\n@")
   expect bench.press("z").contains("│{" ".repeat(18)}S ::::  aaaa")
