@@ -90,8 +90,9 @@ Checked at run time:
 
 Only tested, besides those:
 - The screen and the keys. Random keys are pressed on random designs, and a plain model checks the
-  list, the counts, the preview's colors, undo and the saved sheet after each. A preview that's shrunk
-  or panned has only example tests.
+  list, the counts, the preview's colors, undo and the saved sheet after each. Another checks the colors,
+  start and end in a shrunk preview, and it's tested that no proposal changes a color there. A preview
+  that's panned has only example tests.
 - That the searches pass their check, on random designs of up to 40 shapes with holes and gaps, and
   starts and ends anywhere.
 - That they find good orders. They matched the fewest color changes possible on random designs of up

@@ -13,12 +13,15 @@ pub type Framing = whole(Area) | around(x: Int, y: Int)
 // tile at the top left begins at the cell `left`, `top`, which may be off the grid.
 data Camera { left: Int, top: Int, scale: Int }
 
-// Shrinks `area` as little as it can to fit it in this many tiles, and centers it.
+// Shrinks `area` as little as it can to fit it in this many tiles, and centers it. If it has to
+// shrink, the top row is left free for the scale, even if that's the only row.
 fn Camera.fitting(area: Area, columns: Int, rows: Int) -> Camera {
-  scale = max(area.width.ceil_div(columns), area.height.ceil_div(rows))
+  free_rows = if area.width <= columns and area.height <= rows { 0 } else { 1 }
+  room = max(rows - free_rows, 1)
+  scale = max(area.width.ceil_div(columns), area.height.ceil_div(room))
   Camera {
     left: area.corner.x - (columns - area.width.ceil_div(scale)) / 2 * scale,
-    top: area.corner.y - (rows - area.height.ceil_div(scale)) / 2 * scale,
+    top: area.corner.y - (free_rows + (room - area.height.ceil_div(scale)) / 2) * scale,
     scale,
   }
 }
