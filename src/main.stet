@@ -80,6 +80,7 @@ fn load_app(options: Options) -> App {
 fn store_sheet(path: Path, source: Frozen<Design>, text: Str) {
   claim never uses files except [io.update]
   claim io.update.calls.size <= 1
+  claim if succeeds { io.update returned _ }
 
   io.update(path, wait: time_to_wait, had => {
     claim if succeeds { result == text.bytes }
