@@ -286,6 +286,10 @@ test "whenever a file turns up at ORDER, it's only replaced if it's this design'
   })
 }
 
+fn has_answered_save(process: HostProcess) -> Bool {
+  screen(process).contains("Saved") or screen(process).contains("Couldn't save")
+}
+
 test "of two designs that are saved in one new file at once, one is refused" with scenarios {
   with_dots(() => {
     scenarios.write_file("other.design", dots.replace("left", "west"))
@@ -294,7 +298,7 @@ test "of two designs that are saved in one new file at once, one is refused" wit
     runs = [open_dots(), other]
     simulate(only: [], () => {
       for process in runs { process.type_text("s") }
-      scenarios.wait(2s)
+      expect becomes_true(30s, () => runs.all(process => has_answered_save(process)))
     })
 
     saved = scenarios.read_file("dots.order") else panic("nothing was saved")
