@@ -140,6 +140,9 @@ test "two runs that save at once leave one whole order" with scenarios {
     sheets = [saved_after(""), saved_after(move_down)]
     scenarios.remove_file("dots.order")
     runs = [open_dots(), open_dots()]
+
+    // Otherwise the simulator may hold up a save for longer than `press` waits.
+    sim.set_max_delay(100ms)
     _ = simulate(
       only: [],
       () => tasks.map_index(2, i => press(runs[i], ["s", "{move_down}s"][i], "Saved")),
