@@ -13,6 +13,18 @@
   proposals to it. The screen says how many cells then differ from the design, and a proposal keeps
   the picture as it is at that moment.
 - **Is a color change also a thread cut?** Here it is. The cut after the last step isn't counted.
+- **Should `q` ask if the saved sheet is out of date?** Here it only asks if the order has changed.
+  After a thread is changed in the design, the screen says "not saved", but `q` quits at once, and
+  the file keeps the old thread list.
+- **Should the program refuse to start if ORDER can't be saved?** Here that only comes out on saving.
+  A missing folder can be made then, but there's no saving under another name, so the work is lost
+  if ORDER is a name such as `new/`.
+- **Should a proposal be stoppable?** Here keys wait until it's ready. So two Ctrl-Cs during a long
+  one discard unsaved changes, before the question could be read.
+- **Should a save keep what was typed into the sheet?** Here a note above "Steps" is accepted on
+  opening, and dropped by the next save.
+- **Should long names be shown whole?** Here the list cuts a thread's name short at any screen size,
+  so `Madeira-Rayon-1147` and `Madeira-Rayon-1148` differ there only by their swatches.
 
 ## Rules that must always hold
 1. A proposed reordering never changes the color that I see in any cell.

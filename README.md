@@ -28,7 +28,7 @@ needle gets there:
 | change | The thread is changed | yes |
 | direct | The step starts where the one before it ended | no |
 | hidden | By a straight travel stitch that later shapes cover, shown as `~~` | no |
-| jump | A travel stitch would show, along the cells marked `xx` | yes |
+| jump | Some of a travel stitch would show. Its whole path is marked `xx` | yes |
 
 The preview marks the selected step with `::`, its start with `S` and its end with `E`. `!!` marks a
 cell whose color you've changed by moving a step.
@@ -77,8 +77,8 @@ Proved, for every design. These say what happens when an action finishes, and no
 - An order only counts as saved once its save has succeeded, or if the run opened with its sheet. The
   program writes nothing but whole sheets, and only by the standard library's all-or-nothing update.
   That this survives a crash or a failing disk is only tested.
-- A save only replaces a file that reads, at that moment, as a sewing order for the design. That a
-  design file never reads as one is only tested.
+- A save only replaces a file that it has just read as a sewing order for the design. That no other
+  file, such as the design itself, reads as one is only tested.
 
 Checked at run time:
 - On every proposal, that it leaves each cell its color, and sews each step once, foundation first.
@@ -90,14 +90,15 @@ Checked at run time:
 
 Only tested, besides those:
 - The screen and the keys. Random keys are pressed on random designs, and a plain model checks the
-  list, the counts, the preview's colors, undo and the saved sheet after each. Another checks the colors,
-  start and end in a shrunk preview, and it's tested that no proposal changes a color there. A preview
-  that's panned has only example tests.
+  list, the counts, the preview's colors, undo and the saved sheet after each. Another model checks
+  a shrunk preview's colors, start and end, and it's tested that no proposal changes a color there.
+  A preview that's panned has only example tests.
 - That the searches pass their check, on random designs of up to 40 shapes with holes and gaps, and
   starts and ends anywhere.
 - That they find good orders. They matched the fewest color changes possible on random designs of up
-  to six steps, but on a larger one a better order may exist. On two designs of 2,000 shapes,
-  test/large.py bounds the color changes and the jumps at 5% above what they leave today.
+  to six steps, but on a larger one a better order may exist. Even on a small one, there may be an
+  order with fewer jumps. On two designs of 2,000 shapes, test/large.py bounds the color changes and
+  the jumps at 5% above what they leave today.
 
-Proposing takes about a second for 2,000 shapes in 20 threads, and 6 seconds for 5,000 in 40. The
-screen waits meanwhile.
+Proposing takes about a second for 2,000 shapes in 20 threads, 6 seconds for 5,000 in 40, and 10
+for 2,000 in 100. The screen waits meanwhile.
