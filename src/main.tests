@@ -309,3 +309,73 @@ test "of two designs that are saved in one new file at once, one is refused" wit
     expect screen(runs[1]).contains("Saved") == saved.contains("west")
   })
 }
+
+const bars = """
+  thread red #ff0000
+  thread blue #0000ff
+  shape a red
+  SE
+  shape b blue at 3,0
+  SE
+  shape c red at 6,0
+  SE
+  """
+
+const question = "Save before quitting?"
+const regrouped_counts = "1 color change, 2 thread cuts (1 jump), 0 hidden travels"
+
+fn with_bars(story: fn()) {
+  scenarios.run(main, autostart: false, files: [("a.design", bars)], story)
+}
+
+fn open_bars() -> HostProcess {
+  process = start_command("a.design a.order", has_terminal: true)
+  press(process, "", "Preview")
+  process
+}
+
+fn exit_code_after(process: HostProcess, keys: Str) -> Int? {
+  process.type_text(keys)
+  process.wait_for_exit(1s)
+}
+
+fn sheet_of_bars() -> Text {
+  scenarios.read_file("a.order") else panic("nothing was saved")
+}
+
+test "q and Ctrl-C ask about a sheet that has a shape's old thread, and y replaces it"
+    with scenarios {
+  with_bars(() => {
+    expect exit_code_after(open_bars(), "sq") == 0
+    scenarios.write_file("a.design", bars.replace("c red", "c blue"))
+    process = open_bars()
+    press(process, "q", "saved sheet differs")
+    expect screen(process).contains("Saving replaces it")
+
+    process.type_text("\x1b")
+    expect becomes_true(5s, () => not screen(process).contains(question))
+    press(process, "\x03", "saved sheet differs")
+    expect exit_code_after(process, "y") == 0
+    expect sheet_of_bars().contains(regrouped_counts)
+    expect sheet_of_bars().contains("1  red   #ff0000  step 1\n2  blue  #0000ff  steps 2-3\n")
+    expect exit_code_after(open_bars(), "q") == 0
+  })
+}
+
+test "q asks about an out-of-date sheet after a move is undone, and n leaves it" with scenarios {
+  with_bars(() => {
+    expect exit_code_after(open_bars(), "sq") == 0
+    before = sheet_of_bars()
+    scenarios.write_file("a.design", bars.replace("#ff0000", "#cc0000"))
+    process = open_bars()
+    press(process, "{move_down}uq", "saved sheet differs")
+    expect exit_code_after(process, "n") == 0 and sheet_of_bars() == before
+  })
+}
+
+test "with no sheet yet and no change, q and Ctrl-C end the run and make no file" with scenarios {
+  with_bars(() => {
+    expect exit_code_after(open_bars(), "q") == 0 and exit_code_after(open_bars(), "\x03") == 130
+    expect scenarios.read_file("a.order") is none
+  })
+}
