@@ -198,6 +198,66 @@ test "q doesn't ask after a failed save of an order that never changed" {
   expect bench.session.has_quit()
 }
 
+table Deed    | keys: Str {
+  move_down   | " \x1b[B "
+  move_up     | " \x1b[A "
+  regroup     | "p\r"
+  undo        | "u"
+  redo        | "r"
+  save        | "s"
+  failed_save | "s"
+}
+
+fn Bench.carry_out(edit self, deeds: [Deed]) {
+  for deed in deeds {
+    @is_read_only = deed is :failed_save
+    _ = @press(deed.keys)
+  }
+}
+
+// `found` is what the run finds at ORDER.
+fn check_quitting(found: Str?, deeds: [Deed], key: Str) {
+  opening = samples.order_of(patches)
+  var bench = Bench { app: App.new(opening, found), session: ui.Session.new((80, 24)) }
+  bench.carry_out(deeds)
+  is_unchanged = bench.app.plan.order.steps == opening.steps
+  on_file: Text? = if bench.sheets.last() is some(saved) { saved } else { found }
+  is_right = if on_file is some(text) { text == sheet.write(bench.app.plan) } else { is_unchanged }
+
+  screen = bench.press(key)
+  if is_right {
+    expect bench.session.has_quit() or deeds.has(:failed_save)
+  } else {
+    expect screen.contains("Save before quitting?") and not bench.session.has_quit()
+    expect screen.contains("saved sheet differs") == (is_unchanged and bench.sheets.is_empty())
+  }
+}
+
+fn sheet_of_patches() -> Text { sheet.write(Plan(Frozen.of(samples.order_of(patches)))) }
+
+// An edited design, a note and another editor's line ends all come to a difference in some byte.
+test "q and Ctrl-C never leave a wrong sheet unasked, and don't ask about the right one" (
+  deeds: List<Deed>,
+  place: u16,
+) {
+  right = sheet_of_patches()
+  at = Int(place) % right.size
+  (added, changed) = ("{right[..at]} {right[at..]}", "{right[..at]}?{right[at + 1..]}")
+  sheets: List<Text?> = [none, right, added, changed]
+  for found in sheets {
+    for key in ["q", "\x03"] { check_quitting(found, deeds.first_items(8), key) }
+  }
+}
+
+test "q asks about an out-of-date sheet until a save succeeds, whichever two things are done" {
+  deeds = [each(Deed.all), each(Deed.all)]
+  check_quitting(sheet_of_patches().replace("\n", "\r\n"), deeds, "q")
+}
+
+test "q still says that the sheet differs, once a move that couldn't be saved is undone" {
+  check_quitting(sheet_of_patches() + "\n", [:move_down, :failed_save, :undo], "q")
+}
+
 const more_patches = patches + "\nshape dot blue at 7,0\n@"
 
 test "a proposal is shown first, and only changes the order once it's accepted" {
