@@ -13,9 +13,6 @@
   proposals to it. The screen says how many cells then differ from the design, and a proposal keeps
   the picture as it is at that moment.
 - **Is a color change also a thread cut?** Here it is. The cut after the last step isn't counted.
-- **Should `q` ask if the saved sheet is out of date?** Here it only asks if the order has changed.
-  After a thread is changed in the design, the screen says "not saved", but `q` quits at once, and
-  the file keeps the old thread list.
 - **Should the program refuse to start if ORDER can't be saved?** Here that only comes out on saving.
   A missing folder can be made then, but there's no saving under another name, so the work is lost
   if ORDER is a name such as `new/`.
@@ -49,6 +46,9 @@
 - Only the shape and layer of each step are read from a saved order, and not its number.
 - Nothing is saved until the digitizer asks. With unsaved changes, `q` and Ctrl-C ask first. A second
   Ctrl-C, or a signal, discards them. If two runs of one design save to one file, the last save wins.
+- If a run opens with a file that isn't byte for byte what `s` would write, `q` and Ctrl-C ask until a
+  save succeeds. While the order is unchanged, the question says that the saved sheet differs, and
+  `n` leaves the file as it was. With no file yet and no change, they don't ask.
 - A save that fails may still have replaced the file. So once saving a changed order has failed, `q`
   asks until a save succeeds, even if the changes have been undone.
 - If a key runs into a bug, the program takes back that key, says so and carries on with the order as

@@ -8,7 +8,8 @@ regroupings that keep the picture, and saves the sewing order with its thread li
     tmp/main examples/tulips.design tmp/tulips.order
 
 Press `p`, Enter and `s`: the tulips go from 13 color changes to 6, and are saved in the second
-file. If that file is already there, the program carries on from it.
+file. If that file is already there, the program carries on from it. If its sheet is out of
+date, as after you've changed a thread in the design, quitting asks whether to replace it.
 
 ## Keys
 | Key | What it does |

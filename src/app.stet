@@ -15,11 +15,21 @@ pub type Mode =
   | carrying(before: Frozen<Order>, from: Size)
   // The proposal at `chosen` is on the screen, and hasn't been accepted yet.
   | choosing(offered: List<Proposal>, chosen: Size)
-  // The digitizer has asked to quit, and has changes that aren't saved.
+  // The digitizer has asked to quit, and it isn't safe to.
   | leaving
 
 // An order that undo or redo can return to, and the step that was selected in it.
 data Version { order: Frozen<Order>, selected: Size }
+
+// What a run knows of the order's file, beside the order that it last saved or else opened with.
+type OnFile =
+  | right_sheet
+  // The run opened with a sheet that isn't the one it would write, and no save has succeeded since.
+  | outdated_sheet
+  // There's no file yet, or saving that same order has failed.
+  | maybe_nothing
+  // Saving another order has failed, which may have replaced the file all the same.
+  | maybe_another_order
 
 // The state is copied for each key, so whatever is large is Frozen.
 pub type App {
@@ -33,11 +43,9 @@ pub type App {
   pub readonly mode: Mode = :browsing,
   // What the last action had to say.
   pub readonly notice: Text = "",
-  // The order as it was last saved, or else as it was at the start. It's none if a failed save
-  // has left it unknown which of two orders the file has.
-  kept: Frozen<Order>?,
-  // Whether the file has the sheet for `kept`.
-  has_sheet: Bool,
+  // The order as it was last saved, or else as it was at the start.
+  kept: Frozen<Order>,
+  on_file: OnFile,
   past: List<Version> = [],
   future: List<Version> = [],
 }
@@ -67,7 +75,7 @@ pub type App {
     identical(@plan, old @plan) and has_same_history(self, old self)
   }
   // Only saving makes an order count as saved.
-  claim every method except [save] { identical(@kept, old @kept) and @has_sheet == old @has_sheet }
+  claim every method except [save] { identical(@kept, old @kept) and @on_file == old @on_file }
 
 spec fn has_same_history(a: App, b: App) -> Bool {
   identical(a.past, b.past) and identical(a.future, b.future)
@@ -77,13 +85,18 @@ spec fn has_same_history(a: App, b: App) -> Bool {
 pub fn App.new(take opening: Order, saved_sheet: Str? = none) -> App {
   claim result.plan.order.steps == opening.steps and result.mode is :browsing
   claim if result.is_saved() { saved_sheet is some(text) and is_sheet_of(text, result.plan) }
+  claim result.is_safe_to_quit() == (saved_sheet is none or result.is_saved())
+  claim (result.on_file is :outdated_sheet) == not result.is_safe_to_quit()
 
   as_designed = picture.paint_design(opening.design)
   first = Plan(Frozen.of(opening))
   App {
     kept: first.order,
-    // If the design has been edited since, the sheet's colors and counts may be out of date.
-    has_sheet: saved_sheet is some(text) and text == sheet.write(first),
+    on_file: match saved_sheet {
+      none => :maybe_nothing
+      some(text) if text == sheet.write(first) => :right_sheet
+      else => :outdated_sheet
+    },
     plan: Frozen.of(first),
     area: grid.bounds(as_designed.keys()) else panic("a design has a shape, and that has a cell"),
     as_designed: Frozen.of(as_designed),
@@ -234,12 +247,18 @@ pub fn App.redo(edit self) {
   @restore(version)
 }
 
-pub fn App.has_changes(self) -> Bool {
-  kept = @kept else return true
-  @plan.order.steps != kept.steps
+fn App.has_changes(self) -> Bool { @plan.order.steps != @kept.steps }
+
+pub fn App.is_saved(self) -> Bool { @on_file is :right_sheet and not @has_changes() }
+
+// Whether quitting now would lose no work, and leave no sheet that could mislead.
+pub fn App.is_safe_to_quit(self) -> Bool {
+  @on_file is :right_sheet | :maybe_nothing and not @has_changes()
 }
 
-pub fn App.is_saved(self) -> Bool { @has_sheet and not @has_changes() }
+pub fn App.has_only_an_outdated_sheet(self) -> Bool {
+  @on_file is :outdated_sheet and not @has_changes()
+}
 
 // Passes the sheet to `store`, and returns whether that worked. `store` fails with a `sheet.Error`
 // if it won't replace what the file now has.
@@ -249,13 +268,19 @@ pub fn App.save(edit self, store: fn(Str) fails io.Error | sheet.Error) -> Bool 
   claim result == (pass_on returned _) and result == @is_saved()
 
   // The file may now have this order, so no other one is safe to quit from.
-  claim if @kept is some(kept) { kept.steps == @plan.order.steps }
+  claim if @on_file is :right_sheet | :maybe_nothing { @kept.steps == @plan.order.steps }
+
+  // A save that fails settles nothing.
+  claim @is_safe_to_quit() == (result or (old self).is_safe_to_quit())
+  claim (@on_file is :outdated_sheet) == ((old @on_file) is :outdated_sheet and not result)
 
   @browse()
   pass_on(sheet.write(@plan), store) catch e {
     // A save that fails late may have replaced the file all the same.
-    if @has_changes() { @kept = none }
-    @has_sheet = false
+    if @on_file is not :outdated_sheet {
+      @on_file = if @is_safe_to_quit() { :maybe_nothing } else { :maybe_another_order }
+    }
+
     @notice = match e {
       io.Error(problem) => "Couldn't save {problem}"
       sheet.Error(problem) => "Couldn't save over the file: {problem}. Move that file away first."
@@ -265,7 +290,7 @@ pub fn App.save(edit self, store: fn(Str) fails io.Error | sheet.Error) -> Bool 
   }
 
   @kept = @plan.order
-  @has_sheet = true
+  @on_file = :right_sheet
   @notice = "Saved the sewing order and its thread list."
   true
 }
@@ -273,15 +298,16 @@ pub fn App.save(edit self, store: fn(Str) fails io.Error | sheet.Error) -> Bool 
 // A claim can name the calls of a function, but not those of a parameter.
 fn pass_on(text: Str, store: fn(Str) fails io.Error | sheet.Error) { store(text) }
 
-// Returns true if there's nothing to lose by quitting, and otherwise asks what to do.
+// Returns true if it's safe to quit, and otherwise asks what to do.
 pub fn App.ask_to_leave(edit self) -> Bool {
-  claim result == (@kept is some(kept) and kept.steps == @plan.order.steps)
+  claim result == (@on_file is :right_sheet | :maybe_nothing and @kept.steps == @plan.order.steps)
+  claim result == (@mode is not :leaving)
   claim identical(@plan, old @plan)
   claim (old @mode) is :carrying(..) or has_same_history(self, old self)
 
   @put_down()
-  if @has_changes() { @mode = :leaving }
-  not @has_changes()
+  if not @is_safe_to_quit() { @mode = :leaving }
+  @is_safe_to_quit()
 }
 
 pub fn App.browse(edit self) {

@@ -78,7 +78,7 @@ pub fn show(edit app: App, store: fn(Str) fails io.Error | sheet.Error) {
   zoom_keys(edit app)
 
   // If there's nothing to lose, or we've already asked, Ctrl-C interrupts the program as usual.
-  should_ask = app.has_changes() and app.mode is not :leaving
+  should_ask = not app.is_safe_to_quit() and app.mode is not :leaving
   if should_ask and ui.is_pressed(:char('c'), mods: :ctrl) { _ = app.ask_to_leave() }
   ui.key_help()
 }
@@ -140,9 +140,15 @@ fn zoom_keys(edit app: App) {
 
 fn leaving_dialog(edit app: App, store: fn(Str) fails io.Error | sheet.Error) {
   ui.dialog("leaving", "Save before quitting?", width: :fixed(44), () => {
-    ui.text("Your changes to the order aren't saved.")
+    (reason, refusal) = if app.has_only_an_outdated_sheet() {
+      ("The saved sheet differs from this one.\nSaving replaces it.", "leave it")
+    } else {
+      ("Your changes to the order aren't saved.", "discard them")
+    }
+
+    ui.text(reason)
     if ui.is_pressed(:char('y'), help: "save") and app.save(store) { ui.quit() }
-    if ui.is_pressed(:char('n'), help: "discard them") { ui.quit() }
+    if ui.is_pressed(:char('n'), help: refusal) { ui.quit() }
     if ui.is_pressed(:escape, help: "stay") { app.browse() }
     ui.key_help()
   })
