@@ -155,6 +155,7 @@ test "a signal ends the program, and saves nothing" with scenarios {
   with_dots(() => {
     process = open_dots()
     press(process, move_down, "1 middle")
+    if each(false, true) { press(process, "\x03\x03", question) }
     process.signal(:term)
     expect process.wait_for_exit(6s) == 143 and scenarios.read_file("dots.order") is none
   })
@@ -162,15 +163,6 @@ test "a signal ends the program, and saves nothing" with scenarios {
 
 test "a key that's typed right behind Esc isn't lost" with scenarios {
   with_dots(() => press(open_dots(), " \x1b[B\x1bu", "nothing to undo"))
-}
-
-test "a second Ctrl-C leaves without saving" with scenarios {
-  with_dots(() => {
-    process = open_dots()
-    press(process, "{move_down}\x03", "Save before quitting?")
-    process.type_text("\x03")
-    expect process.wait_for_exit(1s) == 130 and scenarios.read_file("dots.order") is none
-  })
 }
 
 // No known design makes a search slip, so this has a bug of its own: it can't save blue first.
@@ -377,5 +369,15 @@ test "with no sheet yet and no change, q and Ctrl-C end the run and make no file
   with_bars(() => {
     expect exit_code_after(open_bars(), "q") == 0 and exit_code_after(open_bars(), "\x03") == 130
     expect scenarios.read_file("a.order") is none
+  })
+}
+
+test "Ctrl-Cs that are typed behind p leave the question up, and y saves the move" with scenarios {
+  with_bars(() => {
+    process = open_bars()
+    press(process, move_down, "1 b")
+    expect exit_code_after(process, "p\x03\x03\x03") is none and screen(process).contains(question)
+    expect exit_code_after(process, "y") == 0
+    expect ["1  b  top", "2  a  top", "3  c  top"].all(step => sheet_of_bars().contains(step))
   })
 }
