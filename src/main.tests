@@ -191,6 +191,15 @@ test "a panic doesn't end the program, or lose the unsaved order" with scenarios
   })
 }
 
+test "Ctrl-Cs that are typed behind a key that panics still only ask" with scenarios {
+  sim.allow_panics(1)
+  scenarios.run(main_with_a_bug, autostart: false, () => {
+    process = open_dots()
+    expect exit_code_after(process, "{move_down}s\x03\x03") is none
+    expect screen(process).contains(question)
+  })
+}
+
 test "a saved order that doesn't fit the design is refused, and left alone" with scenarios {
   with_dots(() => {
     saved = saved_after("")

@@ -258,6 +258,43 @@ test "q still says that the sheet differs, once a move that couldn't be saved is
   check_quitting(sheet_of_patches() + "\n", [:move_down, :failed_save, :undo], "q")
 }
 
+// Each has something to lose, whichever keys come next, as long as they don't undo or save.
+fn bench_at_risk(is_outdated: Bool, size: (Int, Int) = (80, 24)) -> Bench {
+  found: Text? = if is_outdated { sheet_of_patches() + "\n" } else { none }
+  var bench = Bench {
+    app: App.new(samples.order_of(patches), found),
+    session: ui.Session.new(size),
+  }
+
+  if not is_outdated { bench.carry_out([:move_down]) }
+  bench.is_read_only = true
+  bench
+}
+
+test "at the question, no key but n ends the run unsaved" {
+  var bench = bench_at_risk(is_outdated: each(false, true))
+  key = u8(each(0..128))
+  _ = bench.press("q{Char(key)}")
+  expect bench.session.has_quit() == (key == 'n')
+}
+
+test "Ctrl-C does nothing at the question, wherever it was raised and on a screen of any size" {
+  var bench = bench_at_risk(is_outdated: each(false, true), size: each((80, 24), (10, 3), (0, 0)))
+  asked = bench.press(each("", " ", "p", "p\t", "z", "s") + "\x03")
+  expect bench.press("\x03\x03") == asked and not bench.session.has_quit()
+  _ = bench.press("n")
+  expect bench.session.has_quit()
+}
+
+const leaving_keys: List<Text> = ["\x03", "\x03", "q", "y", "p", " ", down, "\r", "\t", escape, "s"]
+
+test "no burst of keys without an n ends a run that has something to lose" (choices: List<u8>) {
+  burst = choices.first_items(30).map(choice => leaving_keys[choice % leaving_keys.size]).join("")
+  var bench = bench_at_risk(is_outdated: true)
+  _ = bench.press(burst)
+  expect not bench.session.has_quit()
+}
+
 const more_patches = patches + "\nshape dot blue at 7,0\n@"
 
 test "a proposal is shown first, and only changes the order once it's accepted" {
