@@ -16,8 +16,6 @@
 - **Should the program refuse to start if ORDER can't be saved?** Here that only comes out on saving.
   A missing folder can be made then, but there's no saving under another name, so the work is lost
   if ORDER is a name such as `new/`.
-- **Should a proposal be stoppable?** Here keys wait until it's ready. So two Ctrl-Cs during a long
-  one discard unsaved changes, before the question could be read.
 - **Should a save keep what was typed into the sheet?** Here a note above "Steps" is accepted on
   opening, and dropped by the next save.
 - **Should long names be shown whole?** Here the list cuts a thread's name short at any screen size,
@@ -31,6 +29,9 @@
 5. The preview and the counts are those of the order that I'm looking at.
 6. What's saved is the order on my screen, with the threads in the order that I'll load them.
 7. Saving never destroys my design, and never leaves half of a sewing order.
+8. No key but `n` at the question ends a run that has unsaved changes, or that opened with an
+   out-of-date sheet and hasn't replaced it.
+9. Nothing is written until I ask for a save.
 
 ## Other rules that a user would notice
 - A step that's moved past its shape's other layer pushes that layer along ahead of it.
@@ -44,8 +45,9 @@
   design, as after a shape has been added or renamed, the program refuses to start and leaves it alone.
   If such a file turns up during a run, a save is refused until it's been moved away.
 - Only the shape and layer of each step are read from a saved order, and not its number.
-- Nothing is saved until the digitizer asks. With unsaved changes, `q` and Ctrl-C ask first. A second
-  Ctrl-C, or a signal, discards them. If two runs of one design save to one file, the last save wins.
+- With unsaved changes, `q` and Ctrl-C ask first, and Ctrl-C does nothing while the question is up.
+  A signal ends the program without asking or saving.
+- If two runs of one design save to one file, the last save wins.
 - If a run opens with a file that isn't byte for byte what `s` would write, `q` and Ctrl-C ask until a
   save succeeds. While the order is unchanged, the question says that the saved sheet differs, and
   `n` leaves the file as it was. With no file yet and no change, they don't ask.

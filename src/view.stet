@@ -46,6 +46,12 @@ table link_style(link: Link) -> Style {
 // This runs again after every key, so the state only changes inside a handler. `store` saves a
 // sheet, as `App.save` describes.
 pub fn show(edit app: App, store: fn(Str) fails io.Error | sheet.Error) {
+  claim before ui.quit() {
+    last App.ask_to_leave returned true
+      or last App.save returned true
+      or ((old app).mode is :leaving and last ui.is_pressed(key: :char('n')) returned true)
+  }
+
   ui.row(gap: 1, () => {
     ui.label("{app.shown().counts}", style: Style { bold: true }, width: :fill)
     ui.label(status(app), style: muted)
@@ -77,9 +83,8 @@ pub fn show(edit app: App, store: fn(Str) fails io.Error | sheet.Error) {
 
   zoom_keys(edit app)
 
-  // If there's nothing to lose, or we've already asked, Ctrl-C interrupts the program as usual.
-  should_ask = not app.is_safe_to_quit() and app.mode is not :leaving
-  if should_ask and ui.is_pressed(:char('c'), mods: :ctrl) { _ = app.ask_to_leave() }
+  // If there's nothing to ask about, Ctrl-C interrupts the program as usual.
+  if not app.is_safe_to_quit() and ui.is_pressed(:char('c'), mods: :ctrl) { _ = app.ask_to_leave() }
   ui.key_help()
 }
 
@@ -150,6 +155,9 @@ fn leaving_dialog(edit app: App, store: fn(Str) fails io.Error | sheet.Error) {
     if ui.is_pressed(:char('y'), help: "save") and app.save(store) { ui.quit() }
     if ui.is_pressed(:char('n'), help: refusal) { ui.quit() }
     if ui.is_pressed(:escape, help: "stay") { app.browse() }
+
+    // A dialog only has the keys that it checks for, and Ctrl-C would otherwise end the program.
+    _ = ui.is_pressed(:char('c'), mods: :ctrl)
     ui.key_help()
   })
 }
