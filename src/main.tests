@@ -21,9 +21,11 @@ fn with_dots(story: fn()) {
   scenarios.run(main, autostart: false, files: [("dots.design", dots)], story)
 }
 
-fn screen(process: HostProcess) -> Text {
+fn screen(process: HostProcess) -> Text { screen_after(process.terminal_output()) }
+
+fn screen_after(output: Str) -> Text {
   var pane = tui.Pane.new(80, 24, 0)
-  _ = pane.push(process.terminal_output().bytes)
+  _ = pane.push(output.bytes)
   pane.frame(0).text()
 }
 
@@ -388,5 +390,25 @@ test "Ctrl-Cs that are typed behind p leave the question up, and y saves the mov
     expect exit_code_after(process, "p\x03\x03\x03") is none and screen(process).contains(question)
     expect exit_code_after(process, "y") == 0
     expect ["1  b  top", "2  a  top", "3  c  top"].all(step => sheet_of_bars().contains(step))
+  })
+}
+
+const working = "Working out proposals…"
+
+test "the screen says that proposals are being worked out, until they're there" with scenarios {
+  with_bars(() => {
+    process = open_bars()
+    press(process, "p", "Proposed order")
+    output = process.terminal_output()
+    (before, after) = output.cut_text(working)
+    expect after is not none and screen_after(before + working).contains(working)
+    expect not before.contains("Proposed order") and not screen(process).contains("Working")
+  })
+}
+
+test "keys that are typed behind p take effect afterwards" with scenarios {
+  with_bars(() => {
+    press(open_bars(), "p\rs", "Saved")
+    expect sheet_of_bars().contains(regrouped_counts)
   })
 }

@@ -5,6 +5,7 @@ import fcntl, os, pty, random, select, struct, subprocess, termios, time
 from fractions import Fraction
 
 SIDE, SHAPES, THREADS = 200, 2000, 20
+WORKING = "Working out proposals…".encode()
 
 
 def make_design(has_holes):
@@ -35,13 +36,16 @@ def regroup_and_save():
     command = [os.environ["PROGRAM"], "large.design", "large.order"]
     child = subprocess.Popen(command, stdin=theirs, stdout=theirs, start_new_session=True)
     try:
-        for keys, expected in [(b"", b"Preview"), (b"p", b"Regroup all"), (b"\rs", b"Saved")]:
+        seen, waits = b"", {}
+        for keys, expected in [(b"", b"Preview"), (b"p", WORKING), (b"", b"Regroup all"), (b"\rs", b"Saved")]:
             os.write(ours, keys)
-            seen, deadline = b"", time.time() + 50
+            began = time.time()
             while expected not in seen:
-                assert time.time() < deadline, f"it didn't show {expected}"
+                assert time.time() < began + 50, f"it didn't show {expected}"
                 if select.select([ours], [], [], 1)[0]:
                     seen += os.read(ours, 1 << 16)
+            seen, waits[expected] = seen.partition(expected)[2], time.time() - began
+        assert waits[WORKING] < waits[b"Regroup all"], "the message has to come before the search"
         os.write(ours, b"q")
         assert child.wait(10) == 0
     finally:
