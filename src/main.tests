@@ -412,3 +412,29 @@ test "keys that are typed behind p take effect afterwards" with scenarios {
     expect sheet_of_bars().contains(regrouped_counts)
   })
 }
+
+const burst_keys: List<Text> = ["p", "p", "\r", "\x1b", "\t", " ", "\x1b[B", "u", "s", "\x03", "z"]
+
+test "each search is announced, and a burst of keys ends as if each had waited its turn" (
+  choices: List<u8>,
+) with scenarios {
+  keys = choices.first_items(8).map(choice => burst_keys[choice % burst_keys.size])
+  with_bars(() => {
+    patient = start_command("a.design patient.order", has_terminal: true)
+    press(patient, "", "Preview")
+    var searches = 0
+    for key in ["p"] + keys {
+      if key == "p" and screen(patient).contains("p propose") { searches += 1 }
+      patient.type_text(key)
+      scenarios.wait(1s)
+      expect not screen(patient).contains("Working")
+    }
+
+    hasty = open_bars()
+    hasty.type_text("p{keys.join("")}")
+    scenarios.wait(5s)
+    expect screen(hasty) == screen(patient) and hasty.exit_code() == patient.exit_code()
+    expect scenarios.read_file("a.order") == scenarios.read_file("patient.order")
+    expect [patient, hasty].all(process => process.terminal_output().count(working) == searches)
+  })
+}
