@@ -102,4 +102,5 @@ Only tested, besides those:
   the jumps at 5% above what they leave today.
 
 Proposing takes about a second for 2,000 shapes in 20 threads, 6 seconds for 5,000 in 40, and 10
-for 2,000 in 100. The screen waits meanwhile.
+for 2,000 in 100. The screen says "Working out proposals…" meanwhile. The search can't be stopped,
+and keys that you press during it take effect afterwards, in order.

@@ -6,6 +6,7 @@ import io
 import screen_io { ScreenIo }
 import terminal
 import extra/term_ui as ui
+import extra/tui
 import ./app { App }
 import ./design { Design }
 import ./design_file
@@ -45,13 +46,20 @@ fn run_on_screen(
 ) -> ui.Ending {
   (ending, received) = terminal.full_screen(time_to_stop, screen => with ScreenIo = screen.io() {
     ui.run(edit app, screen_options, (edit draft, edit provider) => with ui.View = edit provider {
-      view.show(edit draft, store)
+      view.show(edit draft, store, message => draw_on_last_row(message))
     })
   })
 
   // If a signal stopped the program, it exits by that signal once main has returned.
   if received is some(signal) { Signals.exit_with_signal(signal) }
   ending
+}
+
+// This covers the list of keys, until the view next repaints the screen.
+fn draw_on_last_row(message: tui.Run) {
+  (_, rows) = ScreenIo.size()
+  go_to_last_row_and_erase = "\x1b[{rows};1H\x1b[0m\x1b[2K"
+  _ = ScreenIo.draw(go_to_last_row_and_erase + tui.format_runs([message], ScreenIo.palette()))
 }
 
 fn load_design(file: cli.File) -> Design {

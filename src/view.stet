@@ -44,8 +44,9 @@ table link_style(link: Link) -> Style {
 }
 
 // This runs again after every key, so the state only changes inside a handler. `store` saves a
-// sheet, as `App.save` describes.
-pub fn show(edit app: App, store: fn(Str) fails io.Error | sheet.Error) {
+// sheet, as `App.save` describes. `announce` puts a message straight on the terminal, since a frame
+// is only drawn once a key's work is over.
+pub fn show(edit app: App, store: fn(Str) fails io.Error | sheet.Error, announce: fn(Run)) {
   claim before ui.quit() {
     last App.ask_to_leave returned true
       or last App.save returned true
@@ -75,7 +76,7 @@ pub fn show(edit app: App, store: fn(Str) fails io.Error | sheet.Error) {
   }
 
   match app.mode {
-    :browsing => browsing_keys(edit app, store)
+    :browsing => browsing_keys(edit app, store, announce)
     :carrying(..) => carrying_keys(edit app)
     :choosing(..) => choosing_keys(edit app)
     :leaving => leaving_dialog(edit app, store)
@@ -98,9 +99,14 @@ fn status(app: App) -> Str {
   }
 }
 
-fn browsing_keys(edit app: App, store: fn(Str) fails io.Error | sheet.Error) {
+fn browsing_keys(edit app: App, store: fn(Str) fails io.Error | sheet.Error, announce: fn(Run)) {
   if ui.is_pressed(:char(' '), help: "pick up") { app.pick_up() }
-  if ui.is_pressed(:char('p'), help: "propose") { app.propose() }
+  if ui.is_pressed(:char('p'), help: "propose") {
+    announce(Run { text: "Working out proposals…", style: warning })
+    app.propose()
+    ui.repaint()
+  }
+
   if ui.is_pressed(:char('u'), help: "undo") { app.undo() }
   if ui.is_pressed(:char('r'), help: "redo") { app.redo() }
   if ui.is_pressed(:char('s'), help: "save") { _ = app.save(store) }

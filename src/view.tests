@@ -36,16 +36,20 @@ fn Bench.press(edit self, keys: Str) -> Text {
 
 fn Bench.frame(edit self) -> tui.Frame {
   @session.render((edit provider) => with ui.View = edit provider {
-    show(edit @app, text => {
-      if @is_read_only {
-        fail io.error(
-          "a/long/way/down/in/the/folders/of/a/busy/embroidery/workshop/patches.order",
-          :denied,
-        )
-      }
+    show(
+      edit @app,
+      text => {
+        if @is_read_only {
+          fail io.error(
+            "a/long/way/down/in/the/folders/of/a/busy/embroidery/workshop/patches.order",
+            :denied,
+          )
+        }
 
-      @sheets.push(text)
-    })
+        @sheets.push(text)
+      },
+      _ => {},
+    )
   })
 }
 
