@@ -438,3 +438,16 @@ test "each search is announced, and a burst of keys ends as if each had waited i
     expect [patient, hasty].all(process => process.terminal_output().count(working) == searches)
   })
 }
+
+test "an ORDER that ends in a slash or has no folder is refused" with scenarios {
+  with_bars(() => {
+    for (name, reason) in [
+      ("new/", "ORDER has to name a file, and can't end in a slash"),
+      ("missing/a.order", "ORDER is in a folder that doesn't exist"),
+    ] {
+      process = start_command("a.design {name}", has_terminal: true)
+      expect process.wait_for_exit(1s) == 1
+      expect process.terminal_output().trim() == "sewing_order: {name}: {reason}"
+    }
+  })
+}
