@@ -451,3 +451,29 @@ test "an ORDER that ends in a slash or has no folder is refused" with scenarios 
     }
   })
 }
+
+fn changes_to_disk() -> Int { scenarios.main_host().edit_disk(disk => disk.changes_tried) }
+
+test "however ORDER is spelled, a run only starts if it can save, and writes nothing till then"
+    with scenarios {
+  good_folders = ["", "./", "work/", "work//", "work/../", "/tmp/"]
+  bad_folders = ["missing/", "work/missing/", "missing/../", "a.design/", "/missing/"]
+  folder = each(good_folders[..] + bad_folders[..])
+  name = each("a.order", "new/", "new//", "new/.", "new/..", "./")
+  with_bars(() => {
+    scenarios.write_file("work/other", "")
+    changes = changes_to_disk()
+    process = start_command("a.design {folder}{name}", has_terminal: true)
+    exit_code = process.wait_for_exit(1s)
+    expect changes_to_disk() == changes
+
+    if good_folders.has(folder) and name == "a.order" {
+      press(process, "p\ru{move_down}q", question)
+      expect changes_to_disk() == changes
+      expect exit_code_after(process, "y") == 0 and changes_to_disk() > changes
+    } else {
+      output = process.terminal_output()
+      expect exit_code == 1 and output.contains("{folder}{name}") and not output.contains("\x1b")
+    }
+  })
+}
