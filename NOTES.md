@@ -13,9 +13,6 @@
   proposals to it. The screen says how many cells then differ from the design, and a proposal keeps
   the picture as it is at that moment.
 - **Is a color change also a thread cut?** Here it is. The cut after the last step isn't counted.
-- **Should the program refuse to start if ORDER can't be saved?** Here that only comes out on saving.
-  A missing folder can be made then, but there's no saving under another name, so the work is lost
-  if ORDER is a name such as `new/`.
 - **Should a save keep what was typed into the sheet?** Here a note above "Steps" is accepted on
   opening, and dropped by the next save.
 - **Should long names be shown whole?** Here the list cuts a thread's name short at any screen size,

@@ -11,6 +11,10 @@ Press `p`, Enter and `s`: the tulips go from 13 color changes to 6, and are save
 file. If that file is already there, the program carries on from it. If its sheet is out of
 date, as after you've changed a thread in the design, quitting asks whether to replace it.
 
+The program refuses to start if the second name ends in a slash, or its folder doesn't exist. Other
+failures, such as a full disk or a folder that you may not write in, only come out on saving. There's
+no "save as", so you then have to mend the cause and save again before you quit.
+
 ## Keys
 | Key | What it does |
 |-|-|

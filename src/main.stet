@@ -5,6 +5,7 @@ import cli
 import io
 import screen_io { ScreenIo }
 import terminal
+import unix { FileInfo }
 import extra/term_ui as ui
 import extra/tui
 import ./app { App }
@@ -67,10 +68,23 @@ fn load_design(file: cli.File) -> Design {
   design_file.parse(text) catch e { fail Failure { message: "{file}: {e}" } }
 }
 
+// Refuses a name that no save could work with. Any other trouble is left for a save to report.
+fn check_order_name(file: cli.File) {
+  if file.text().ends_with("/") {
+    fail Failure { message: "{file}: ORDER has to name a file, and can't end in a slash" }
+  }
+
+  // Unlike `io.stat` of the folder, this is within limits that list only the file.
+  if FileInfo.open_parent(file.path(), :read) is :failed(:missing | :not_folder) {
+    fail Failure { message: "{file}: ORDER is in a folder that doesn't exist" }
+  }
+}
+
 // Whatever ORDER already holds has to be a sewing order for this design. So a slip on the command
 // line, such as naming the design twice, can't lead to another file being overwritten.
 fn load_app(options: Options) -> App {
   source = Frozen.of(load_design(options.design))
+  check_order_name(options.order)
   saved_sheet = io.read_text(options.order.path()) catch e {
     if e.reason is :missing { return App.new(Order.as_designed(source)) }
     fail Failure { message: "can't read {e}" }
