@@ -471,3 +471,49 @@ test "undo and redo can go back and forth, and a resumed order is compared with 
   expect bench.order_after("{down}{down}{down} {up} urur") == "_spot spot right left"
   expect bench.order_after("u") == "_spot spot left right"
 }
+
+const sleeve = """
+  thread Madeira-Rayon-1147 #cc2200
+  thread Madeira-Rayon-1148 #cc2211
+  shape left-sleeve-rose-petal-outer-1 Madeira-Rayon-1147
+    foundation
+    SE
+  shape left-sleeve-rose-petal-outer-2 Madeira-Rayon-1148 at 3,0
+    SE
+  """
+
+// With its borders.
+fn width_of_list(screen: Str) -> Int { tui.display_width(screen.lines()[1].cut_text("╮").0) + 1 }
+
+test "on a wide screen, the list widens to show long names whole" {
+  var bench = Bench(sleeve, size: (160, 24))
+  expect rows_on(bench.frame()).map(row => "{row.step()} {row.thread}") == [
+    "left-sleeve-rose-petal-outer-1 foundation Madeira-Rayon-1147",
+    "left-sleeve-rose-petal-outer-1 top Madeira-Rayon-1147",
+    "left-sleeve-rose-petal-outer-2 top Madeira-Rayon-1148",
+  ]
+}
+
+test "at 80 columns, the list is no wider, and long names keep their ends" {
+  var bench = Bench(sleeve)
+  expect width_of_list(bench.press("")) == 42
+  ends = rows_on(bench.frame()).map(row => {
+    "{row.shape.last_bytes(4)} {row.layer} {row.thread.last_bytes(4)} {row.via}"
+  })
+
+  expect ends == ["er-1 foundation 1147 start", "er-1 top 1147 direct", "er-2 top 1148 change"]
+}
+
+test "a proposal's title keeps the end of its thread's name" {
+  var bench = Bench(
+    sleeve.replace("Rayon", "Classic-Rayon") + "\nshape leaf Madeira-Classic-Rayon-1147 at 6,0\n@"
+  )
+  title = bench.press("p").lines().first_where(line => line.starts_with("│Gather")) else ""
+  expect title.contains("…") and title.contains("-1147 ")
+}
+
+test "the line that describes a step keeps the end of a very long name" {
+  var bench = Bench(sleeve.replace("rose", "rose".repeat(20)))
+  details = bench.press("").lines()[22]
+  expect details.starts_with("Foundation of left-sleeve") and details.contains("outer-1:")
+}
