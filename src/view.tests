@@ -1,5 +1,6 @@
 // A Session runs the view with no terminal.
 import random
+import unicode
 import ./order { Order }
 import ./samples
 import ./screen_model { Row, check_screen, check_sheet, picture_of, rows_on }
@@ -516,4 +517,87 @@ test "the line that describes a step keeps the end of a very long name" {
   var bench = Bench(sleeve.replace("rose", "rose".repeat(20)))
   details = bench.press("").lines()[22]
   expect details.starts_with("Foundation of left-sleeve") and details.contains("outer-1:")
+}
+
+table Script | letters: Str                            | columns: Int {
+  latin      | "abcdefghijklmnopqrstuvwxyz-0123456789" | 1
+  accented   | "a\u{301}e\u{300}i\u{302}o\u{308}u\u{303}n\u{303}c\u{327}" | 1
+  wide       | "左袖薔薇花弁外側赤青糸"                | 2
+}
+
+type NameLength = Int where 3 <= it <= 70
+type ScreenWidth = Int where 80 <= it <= 240
+data Name { script: Script, length: NameLength }
+
+fn Name.characters(self) -> List<Text> {
+  letters = unicode.graphemes(@script.letters).list()
+  List.filled_by(@length, i => Text(letters[i % letters.size]))
+}
+
+fn Name.text(self) -> Text { @characters().join("") }
+
+fn Name.width(self) -> Int { @length * @script.columns }
+
+// A name is whole, or else it's its beginning, an ellipsis and at least its last four characters.
+fn Name.check_shown(self, shown: Str, has_room: Bool) {
+  if shown == @text() { return }
+  (start, end) = shown.cut_text("…")
+  expect not has_room
+    and end is some(kept)
+    and @text().starts_with(start)
+    and @text().ends_with(kept)
+  expect shown.ends_with(@characters().last_items(4).join(""))
+  expect not start.is_empty() or @script is :wide
+}
+
+// The shape with these names comes last, so that it starts out of sight in a long list.
+fn check_names(shape: Name, thread: Name, has_foundation: Bool, others: Size, columns: Int) {
+  var text =
+    "thread t #000000\nthread {thread.text()} #ffffff\nthread {"unused".repeat(20)} #ff0000\n"
+  for n in 0..others { text.add("shape {n} t\n@\n") }
+  text.add(
+    "shape {shape.text()} {thread.text()}\n{if has_foundation { "foundation" } else { "" }}\n@"
+  )
+  layers = if has_foundation { 2 } else { 1 }
+  shape_cell = shape.width() + if has_foundation { " (fdn)".size } else { 0 }
+  longest = "{others + layers}".size + max(shape_cell, "Shape".size) + "aa ".size + thread.width()
+  needed = longest + "│   change┃│".char_count()
+  width = max(42, min(needed, columns / 2))
+
+  var bench = Bench(text, size: (columns, 12))
+  for keys in ["", "\x1b[F", " \x1b[H ", "u"] { expect width_of_list(bench.press(keys)) == width }
+
+  rows = bench.press("").lines()[3..9].filter_map(line => {
+    words = (try line.split_text("│").get(1)).replace("(fdn)", " (fdn)").replace("┃", "")
+    if (try words.words().first()?.to_int()) > others { words } else { none }
+  })
+
+  expect rows.size == layers and rows[0].contains("(fdn)") == has_foundation
+  for row in rows {
+    [_, shown_shape, .., _swatch, shown_thread, via] =
+      row.words().list() else panic("it's cut short")
+    shape.check_shown(shown_shape, has_room: needed <= width)
+    thread.check_shown(shown_thread, has_room: needed <= width)
+    expect via is "start" | "change" | "direct"
+  }
+}
+
+test "the list is as wide as any names need and may have, and they're whole or keep their ends" (
+  shape: Name,
+  thread: Name,
+  has_foundation: Bool,
+  others: u8,
+  columns: ScreenWidth,
+) {
+  check_names(shape, thread, has_foundation, others % 16, columns)
+}
+
+test "names keep their ends at 80 columns, in any script and beside any step number" {
+  long = Name { script: each(Script.all), length: 30 }
+  check_names(long, long, has_foundation: true, others: each(0, 20, 1200), columns: 80)
+}
+
+test "the list grows with the screen, a column at a time, until the names fit" {
+  name = Name { script: :latin, length: 12 }
+  check_names(name, name, has_foundation: each(false, true), others: 9, columns: each(80..98))
 }
