@@ -15,8 +15,6 @@
 - **Is a color change also a thread cut?** Here it is. The cut after the last step isn't counted.
 - **Should a save keep what was typed into the sheet?** Here a note above "Steps" is accepted on
   opening, and dropped by the next save.
-- **Should long names be shown whole?** Here the list cuts a thread's name short at any screen size,
-  so `Madeira-Rayon-1147` and `Madeira-Rayon-1148` differ there only by their swatches.
 
 ## Rules that must always hold
 1. A proposed reordering never changes the color that I see in any cell.
@@ -52,6 +50,11 @@
   asks until a save succeeds, even if the changes have been undone.
 - If a key runs into a bug, the program takes back that key, says so and carries on with the order as
   it was. The details are printed when it quits.
+- The list is 42 columns wide, or as much wider as the longest shape and thread names in it need, up
+  to half of the screen. A thread that no step uses doesn't count. Scrolling and reordering don't
+  change its width.
+- A name that doesn't fit is cut in the middle with `…`, in the list, in a proposal's title and in the
+  line that describes a step. On a screen of 80 columns or more, its last four characters always show.
 - A preview that doesn't fit is shrunk, and says by how much. Each tile then shows its commonest
   thread, and in a tie the one that the design lists last. On a terminal without colors, each thread
   is drawn as two letters.

@@ -35,6 +35,9 @@ needle gets there:
 | hidden | By a straight travel stitch that later shapes cover, shown as `~~` | no |
 | jump | Some of a travel stitch would show. Its whole path is marked `xx` | yes |
 
+The list widens for long names, up to half of the screen. A name that still doesn't fit is cut in the
+middle, as in `Made…-1147`.
+
 The preview marks the selected step with `::`, its start with `S` and its end with `E`. `!!` marks a
 cell whose color you've changed by moving a step.
 

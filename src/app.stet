@@ -8,6 +8,7 @@ import ./picture { Picture, designed_thread, visible_thread }
 import ./plan { Plan }
 import ./proposals { Proposal, looks_the_same }
 import ./sheet { is_sheet_of }
+import ./widths
 
 pub type Mode =
   | browsing
@@ -36,6 +37,7 @@ pub type App {
   pub readonly plan: Frozen<Plan>,
   // The part of the grid that has shapes on it.
   pub readonly area: Area,
+  pub readonly list_needs: widths.Needs,
   // While the preview is zoomed in, how far it's been panned from the selected step's start.
   pub readonly pan: (Int, Int)? = none,
   as_designed: Frozen<Picture>,
@@ -97,6 +99,7 @@ pub fn App.new(take opening: Order, saved_sheet: Str? = none) -> App {
       some(text) if text == sheet.write(first) => :right_sheet
       else => :outdated_sheet
     },
+    list_needs: widths.Needs(first.order),
     plan: Frozen.of(first),
     area: grid.bounds(as_designed.keys()) else panic("a design has a shape, and that has a cell"),
     as_designed: Frozen.of(as_designed),

@@ -9,18 +9,11 @@ import ./preview
 import ./proposals { Proposal }
 import ./sheet
 import ./travel { Counts, Link }
+import ./widths { Widths, shortened }
 
-const list_width = 42
 const pan_cells = 4
 const muted = Style { dim: true }
 const warning = Style { color: :yellow, bold: true }
-
-const step_columns = [
-  ui.TableColumn { title: "#", width: :fit, align: :right },
-  ui.TableColumn { title: "Shape" },
-  ui.TableColumn { title: "Thread", width: :at_most(12) },
-  ui.TableColumn { title: "Via", width: :fixed(6) },
-]
 
 const proposal_columns = [
   ui.TableColumn { title: "Regrouping" },
@@ -58,19 +51,20 @@ pub fn show(edit app: App, store: fn(Str) fails io.Error | sheet.Error, announce
     ui.label(status(app), style: muted)
   })
 
-  ui.row(height: :fill, () => {
-    ui.column(width: :fixed(list_width), () => {
-      step_list(edit app)
+  ui.with_size((screen_width, _) => ui.row(height: :fill, () => {
+    room = app.list_needs.on_screen(screen_width)
+    ui.column(width: :fixed(room.list), () => {
+      step_list(edit app, room)
       if app.mode is :choosing(offered, chosen) {
         app.choose(proposal_list(app.plan.counts, offered, chosen))
       }
     })
 
     preview_panel(app)
-  })
+  }))
 
   if app.notice.is_empty() {
-    ui.label(step_details(app.shown(), app.selected))
+    with_width(width => ui.label(step_details(app.shown(), app.selected, width)))
   } else {
     ui.text(app.notice, style: warning)
   }
@@ -87,6 +81,11 @@ pub fn show(edit app: App, store: fn(Str) fails io.Error | sheet.Error, announce
   // If there's nothing to ask about, Ctrl-C interrupts the program as usual.
   if not app.is_safe_to_quit() and ui.is_pressed(:char('c'), mods: :ctrl) { _ = app.ask_to_leave() }
   ui.key_help()
+}
+
+// One row, whose contents depend on how wide it is.
+fn with_width(contents: fn(Size)) {
+  ui.with_size(height: :fixed(1), (width, _) => contents(width))
 }
 
 fn status(app: App) -> Str {
@@ -130,11 +129,11 @@ fn proposal_list(now: Counts, offered: [Proposal], chosen: Size) -> Size {
     ui.autofocus("proposals")
     selected = ui.table_list("proposals", proposal_columns, offered.size, chosen, (row, column) => {
       counts = offered[row].plan.counts
-      ui.label(match column {
-        0 => offered[row].title
-        1 => "{now.color_changes}→{counts.color_changes}"
-        else => "{now.cuts()}→{counts.cuts()}"
-      })
+      match column {
+        0 => with_width(width => ui.label(shortened(offered[row].title, width)))
+        1 => ui.label("{now.color_changes}→{counts.color_changes}")
+        else => ui.label("{now.cuts()}→{counts.cuts()}")
+      }
     })
   })
 
@@ -168,46 +167,60 @@ fn leaving_dialog(edit app: App, store: fn(Str) fails io.Error | sheet.Error) {
   })
 }
 
-fn step_list(edit app: App) {
+fn step_list(edit app: App, room: Widths) {
   title = match app.mode {
     :browsing | :leaving => "Sewing order"
     :carrying(..) => "Move the step with ↑ and ↓"
     :choosing(..) => "Proposed order"
   }
 
+  columns = [
+    ui.TableColumn { title: "#", width: :fixed(room.number), align: :right },
+    ui.TableColumn { title: "Shape", width: :fixed(room.shape) },
+    ui.TableColumn { title: "Thread", width: :fixed(room.thread) },
+    ui.TableColumn { title: "Via", width: :fixed(widths.via) },
+  ]
+
   ui.panel(title, () => {
     count = app.plan.order.steps.size
-    selected = ui.table_list("steps", step_columns, count, app.selected, (position, column) => {
-      step_cell(app.shown(), position, column)
+    selected = ui.table_list("steps", columns, count, app.selected, (position, column) => {
+      step_cell(app.shown(), position, column, room)
     })
 
     app.select(selected)
   })
 }
 
-fn step_cell(shown: Plan, position: Size, column: Size) {
+fn step_cell(shown: Plan, position: Size, column: Size, room: Widths) {
   (source, step) = (shown.order.design, shown.order.steps[position])
   name = source.shapes[step.shape].name
   match column {
     0 => ui.label("{position + 1}", align: :right)
-    1 if step.layer is :foundation => ui.row(gap: 1, style: muted, () => {
-      ui.label(name, width: :fill)
-      ui.label("(fdn)")
-    })
-    1 => ui.label(name)
-    2 => thread_label(source, source.thread_of(step))
+    1 if step.layer is :foundation => foundation_label(name, room.shape)
+    1 => ui.label(shortened(name, room.shape))
+    2 => thread_label(source, source.thread_of(step), room.thread)
     else => ui.label(shown.links[position].title, style: link_style(shown.links[position]))
   }
 }
 
-fn step_details(shown: Plan, position: Size) -> Text {
-  step = shown.order.steps[position]
-  layer = if step.layer is :foundation { "Foundation" } else { "Top stitching" }
-  "{layer} of {shown.order.design.shapes[step.shape].name}: {arrival(shown.links[position])}."
+// If the end of the name needs more room, it takes the space before the mark.
+fn foundation_label(name: Str, width: Size) {
+  shown = shortened(name, width - widths.foundation_mark)
+  gap = " ".repeat(max(width - tui.display_width(shown) - "(fdn)".size, 0))
+  ui.label("{shown}{gap}(fdn)", style: muted)
 }
 
-fn thread_label(source: Design, thread: ThreadId) {
-  name = Run { text: " {source.threads[thread].name}" }
+// This is the widest place for a name, so the words after it are cut before it is.
+fn step_details(shown: Plan, position: Size, width: Size) -> Text {
+  step = shown.order.steps[position]
+  layer = if step.layer is :foundation { "Foundation" } else { "Top stitching" }
+  room = width - tui.display_width("{layer} of :…")
+  name = shortened(shown.order.design.shapes[step.shape].name, room)
+  "{layer} of {name}: {arrival(shown.links[position])}."
+}
+
+fn thread_label(source: Design, thread: ThreadId, width: Size) {
+  name = Run { text: " {shortened(source.threads[thread].name, width - widths.swatch)}" }
   ui.styled_text([preview.swatch(source, thread), name], wraps: false)
 }
 

@@ -505,6 +505,13 @@ test "at 80 columns, the list is no wider, and long names keep their ends" {
   expect ends == ["er-1 foundation 1147 start", "er-1 top 1147 direct", "er-2 top 1148 change"]
 }
 
+test "the list follows a screen that's resized, and keeps its width while proposals are shown" {
+  var bench = Bench(sleeve + "\nshape leaf Madeira-Rayon-1147 at 6,0\n@")
+  _ = bench.frame()
+  bench.session.resize((160, 24))
+  expect width_of_list(bench.press("")) == 70 and width_of_list(bench.press("p")) == 70
+}
+
 test "a proposal's title keeps the end of its thread's name" {
   var bench = Bench(
     sleeve.replace("Rayon", "Classic-Rayon") + "\nshape leaf Madeira-Classic-Rayon-1147 at 6,0\n@"
