@@ -85,6 +85,12 @@ Proved, for every design. These say what happens when an action finishes, and no
 - An order only counts as saved once its save has succeeded, or if the run opened with its sheet. The
   program writes nothing but whole sheets, and only by the standard library's all-or-nothing update.
   That this survives a crash or a failing disk is only tested.
+- A file is only written during a save, and a save only follows `s`, or `y` at the question.
+- A run only opens as safe to quit if there's no file, or the file has its order's sheet. Otherwise it
+  stays unsafe until a save succeeds, and it's never safe while the order differs from the one last
+  saved or opened with. The program only quits of its own accord when it's safe, after a save has
+  succeeded, or for `n` at the question. That Ctrl-C asks, and does nothing at the question, is only
+  tested. So is that a sheet which differs only in its spacing counts as out of date.
 - A save only replaces a file that it has just read as a sewing order for the design. That no other
   file, such as the design itself, reads as one is only tested.
 
@@ -101,6 +107,9 @@ Only tested, besides those:
   list, the counts, the preview's colors, undo and the saved sheet after each. Another model checks
   a shrunk preview's colors, start and end, and it's tested that no proposal changes a color there.
   A preview that's panned has only example tests.
+- That a bad ORDER is refused at the start, that a search is announced, and that the keys typed behind
+  it keep their order. The list's width and the cutting of names are tested on random names and
+  screens.
 - That the searches pass their check, on random designs of up to 40 shapes with holes and gaps, and
   starts and ends anywhere.
 - That they find good orders. They matched the fewest color changes possible on random designs of up

@@ -28,6 +28,9 @@ claim before store_sheet(_, _, text) {
   any sheet.write(_) returned written { text == written }
 }
 
+// That only happens as part of a save, and the view only saves when it's asked to.
+claim before store_sheet(_, _, _) inside App.save { true }
+
 type Failure { message: LogLine }
 
 // How long the program has to finish after a signal such as SIGTERM.

@@ -46,6 +46,11 @@ pub fn show(edit app: App, store: fn(Str) fails io.Error | sheet.Error, announce
       or ((old app).mode is :leaving and last ui.is_pressed(key: :char('n')) returned true)
   }
 
+  claim before App.save(_, _) {
+    last ui.is_pressed(key: :char('s')) returned true
+      or ((old app).mode is :leaving and last ui.is_pressed(key: :char('y')) returned true)
+  }
+
   ui.row(gap: 1, () => {
     ui.label("{app.shown().counts}", style: Style { bold: true }, width: :fill)
     ui.label(status(app), style: muted)
