@@ -1,21 +1,5 @@
 # Notes
 
-## Open questions about the spec
-- **Do a travel's two ends count as part of its "whole path"?** Here they do, and so does a cell
-  that the line only touches at a corner. That's the strictest reading, so a doubtful travel is
-  counted as a cut. Travels are straight, and are never steered under later shapes.
-- **What does foundation stitching look like?** Here it's optional, has the same cells as its shape,
-  may have a thread of its own, and begins and ends at the shape's start point. It's a step of its
-  own, so other shapes may be sewn between it and its top stitching.
-- **May two overlapping shapes of one thread trade places?** Here a proposal may do that, since no
-  cell changes color. On real cloth, the direction of the stitches on top could differ.
-- **May the digitizer change the picture by hand?** Here they may, since the spec only holds
-  proposals to it. The screen says how many cells then differ from the design, and a proposal keeps
-  the picture as it is at that moment.
-- **Is a color change also a thread cut?** Here it is. The cut after the last step isn't counted.
-- **Should a save keep what was typed into the sheet?** Here a note above "Steps" is accepted on
-  opening, and dropped by the next save.
-
 ## Rules that must always hold
 1. A proposed reordering never changes the color that I see in any cell.
 2. A travel stitch counts as hidden only if shapes sewn later cover its whole path.
@@ -29,6 +13,15 @@
 9. Nothing is written until I ask for a save.
 
 ## Other rules that a user would notice
+- A travel's path includes its two ends, and any cell that the line only touches at a corner. Travels
+  are straight, and are never steered under later shapes.
+- Foundation stitching is optional, has the same cells as its shape, may have a thread of its own, and
+  begins and ends at the shape's start point. It's a step of its own, so other shapes may be sewn
+  between it and its top stitching.
+- A proposal may have two overlapping shapes of one thread trade places, since no cell changes color.
+- A move by hand may change the picture. The screen says how many cells then differ from the design,
+  and a proposal keeps the picture as it is at that moment.
+- A color change is also a thread cut. The cut after the last step isn't counted.
 - A step that's moved past its shape's other layer pushes that layer along ahead of it.
 - Color changes count before cuts, so a proposal may trade a color change for more jumps. Its row
   shows both numbers.
@@ -39,7 +32,8 @@
 - The design file is never written. If the order's file exists and isn't a sewing order for this
   design, as after a shape has been added or renamed, the program refuses to start and leaves it alone.
   If such a file turns up during a run, a save is refused until it's been moved away.
-- Only the shape and layer of each step are read from a saved order, and not its number.
+- Only the shape and layer of each step are read from a saved order, and not its number. A note that's
+  typed above "Steps" is accepted on opening, and dropped by the next save.
 - With unsaved changes, `q` and Ctrl-C ask first, and Ctrl-C does nothing while the question is up.
   A signal ends the program without asking or saving.
 - If two runs of one design save to one file, the last save wins.

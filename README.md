@@ -10,6 +10,7 @@ regroupings that keep the picture, and saves the sewing order with its thread li
 Press `p`, Enter and `s`: the tulips go from 13 color changes to 6, and are saved in the second
 file. If that file is already there, the program carries on from it. If its sheet is out of
 date, as after you've changed a thread in the design, quitting asks whether to replace it.
+Each save writes the whole sheet afresh, so a note that you've typed into it is dropped by the next one.
 
 The program refuses to start if the second name ends in a slash, or its folder doesn't exist. Other
 failures, such as a full disk or a folder that you may not write in, only come out on saving. There's

@@ -477,3 +477,14 @@ test "however ORDER is spelled, a run only starts if it can save, and writes not
     }
   })
 }
+
+test "a note in the sheet makes it out of date, and the next save drops it" with scenarios {
+  with_bars(() => {
+    expect exit_code_after(open_bars(), "sq") == 0
+    plain = sheet_of_bars()
+    scenarios.write_file("a.order", plain.replace("Steps\n", "Hoop it twice\nSteps\n"))
+    process = open_bars()
+    press(process, "q", "saved sheet differs")
+    expect exit_code_after(process, "y") == 0 and sheet_of_bars() == plain
+  })
+}
