@@ -91,7 +91,7 @@ Proved, for every design. These say what happens when an action finishes, and no
   stays unsafe until a save succeeds, and it's never safe while the order differs from the one last
   saved or opened with. The program only quits of its own accord when it's safe, after a save has
   succeeded, or for `n` at the question. That Ctrl-C asks, and does nothing at the question, is only
-  tested. So is that a sheet which differs only in its spacing counts as out of date.
+  tested. So are reading the file on starting, and that a change of spacing makes a sheet out of date.
 - A save only replaces a file that it has just read as a sewing order for the design. That no other
   file, such as the design itself, reads as one is only tested.
 
