@@ -11,13 +11,22 @@
 8. No key but `n` at the question ends a run that has unsaved changes, or that opened with an
    out-of-date sheet and hasn't replaced it.
 9. Nothing is written until I ask for a save.
+10. A detour, on the screen or in the sheet, is unbroken and within the limit, and shapes sewn after
+    it cover every one of its cells.
+11. A one-way shape is never sewn in reverse, whatever I press, accept or open.
 
 ## Other rules that a user would notice
-- A travel's path includes its two ends, and any cell that the line only touches at a corner. Travels
-  are straight, and are never steered under later shapes.
+- A straight travel's path includes its two ends, and any cell that the line only touches at a corner.
+- A detour is only taken where the straight travel would show. Each of its cells, both ends included,
+  is covered by the step that it leads to or a later one. It has the fewest moves, and then the
+  fewest turns, and one order always gives the same detours.
+- The N of `detour-limit N` is written in digits alone, with no sign.
 - Foundation stitching is optional, has the same cells as its shape, may have a thread of its own, and
-  begins and ends at the shape's start point. It's a step of its own, so other shapes may be sewn
-  between it and its top stitching.
+  begins and ends where the top stitching starts, which for a reversed shape is its `E`. It's a step
+  of its own, so other shapes may be sewn between it and its top stitching.
+- Reversing a shape turns both of its layers, and is a change like a move for undo, redo, saving and
+  quitting. `f` does nothing while a step is picked up or a proposal is shown. On a shape that's
+  one-way or drawn with `@`, it says why and changes nothing.
 - A proposal may have two overlapping shapes of one thread trade places, since no cell changes color.
 - A move by hand may change the picture. The screen says how many cells then differ from the design,
   and a proposal keeps the picture as it is at that moment.
@@ -26,14 +35,21 @@
 - Color changes count before cuts, so a proposal may trade a color change for more jumps. Its row
   shows both numbers.
 - "Gather" joins up one thread's steps and leaves the others in their order. "Reroute only" keeps the
-  sequence of threads. "Regroup all" may move anything, and is only offered if it beats the others.
+  sequence of threads, and is offered even if it only turns shapes. "Regroup all" may move anything,
+  and is only offered if it beats the others.
+- Every proposal, a "Gather" too, may turn any shape of any thread either way, if `f` could. In each,
+  no single `f` would save a jump, and turning back any one shape that it turned would add a jump.
 - Two threads with different names are different colors, even if their `#rrggbb` is the same.
 - The thread list has a line for each time that a thread is loaded.
 - The design file is never written. If the order's file exists and isn't a sewing order for this
   design, as after a shape has been added or renamed, the program refuses to start and leaves it alone.
   If such a file turns up during a run, a save is refused until it's been moved away.
-- Only the shape and layer of each step are read from a saved order, and not its number. A note that's
-  typed above "Steps" is accepted on opening, and dropped by the next save.
+- In the sheet, `from` and `to` are as sewn. After them, each line of a reversed shape has the word
+  `reversed`. A detour's line ends with `by`, its first cell, each cell where it turns, and its last.
+- Only the shape and layer of each step are read from a saved order, and not its number or its detour.
+  A shape is reversed if its top stitching's line has `reversed` right after the `to` cell. If the
+  design no longer allows that, it opens forward, and the sheet is out of date. A note that's typed
+  above "Steps" is accepted on opening, and dropped by the next save.
 - With unsaved changes, `q` and Ctrl-C ask first, and Ctrl-C does nothing while the question is up.
   A signal ends the program without asking or saving.
 - If two runs of one design save to one file, the last save wins.
@@ -45,8 +61,8 @@
 - If a key runs into a bug, the program takes back that key, says so and carries on with the order as
   it was. The details are printed when it quits.
 - The list is 42 columns wide, or as much wider as the longest shape and thread names in it need, up
-  to half of the screen. A thread that no step uses doesn't count. Scrolling and reordering don't
-  change its width.
+  to half of the screen. A thread that no step uses doesn't count. Scrolling, reordering and
+  reversing don't change its width, and the `←` takes no room from a name.
 - A name that doesn't fit is cut in the middle with `…`, in the list, in a proposal's title and in the
   line that describes a step. On a screen of 80 columns or more, its last four characters always show.
 - A preview that doesn't fit is shrunk, and says by how much. Each tile then shows its commonest
