@@ -21,6 +21,8 @@ pub type Shape {
   pub readonly cells: Set<Cell>,
   pub readonly start: Cell,
   pub readonly end: Cell,
+  // Whether its stitching only works from its start to its end.
+  pub readonly is_one_way: Bool,
 }
   // Sewing starts and ends on the shape, so no shape is empty.
   claim @cells.has(@start) and @cells.has(@end)
@@ -32,13 +34,23 @@ pub fn Shape.new(
   take cells: Set<Cell>,
   start: Cell,
   end: Cell,
+  is_one_way: Bool,
 ) -> Shape {
   proved require cells.has(start) and cells.has(end)
 
-  Shape { name, thread, foundation, cells, start, end }
+  Shape { name, thread, foundation, cells, start, end, is_one_way }
 }
 
-pub type Design { pub readonly threads: List<Thread>, pub readonly shapes: List<Shape> }
+// The most moves that a detour may have.
+pub type DetourLimit = Int where 0 <= it <= 1000
+
+pub const default_detour_limit = 60
+
+pub type Design {
+  pub readonly threads: List<Thread>,
+  pub readonly shapes: List<Shape>,
+  pub readonly detour_limit: DetourLimit,
+}
   claim is_well_formed(@threads, @shapes)
 
 // Each name is one word, no two shapes or threads share one, and each shape's threads are listed.
@@ -54,10 +66,14 @@ pub spec fn is_well_formed(threads: [Thread], shapes: [Shape]) -> Bool {
     }
 }
 
-pub fn Design.new(take threads: List<Thread>, take shapes: List<Shape>) -> Design {
+pub fn Design.new(
+  take threads: List<Thread>,
+  take shapes: List<Shape>,
+  detour_limit: DetourLimit,
+) -> Design {
   proved require is_well_formed(threads, shapes)
 
-  Design { threads, shapes }
+  Design { threads, shapes, detour_limit }
 }
 
 pub type Layer = foundation | top

@@ -1,17 +1,22 @@
 // Reads a design from its text. README.md describes the format.
-import ./design { Design, Rgb, Shape, Thread, ThreadId }
+import ./design { Design, DetourLimit, Rgb, Shape, Thread, ThreadId }
 import ./grid { Cell, Coordinate }
 import ./layout { is_word }
 
 pub table Problem   | message: LogLine {
-  unknown_line      | "expected thread, shape, foundation, or a row of the marks . # S E @"
+  unknown_line      | "expected thread, detour-limit, shape, foundation, one-way, or a row of the marks . # S E @"
   bad_thread        | "expected a line such as: thread red #cc2222"
   bad_shape         | "expected a line such as: shape petal red at 3,4"
   bad_foundation    | "expected foundation, alone or with a thread's name"
+  bad_limit         | "expected detour-limit and a number from 0 to 1000"
+  bad_one_way       | "expected one-way alone on its line"
   name_taken        | "that name is already used"
   unknown_thread    | "no thread of that name is listed above this line"
   outside_shape     | "this line has to follow a shape line"
   second_foundation | "this shape already has a foundation"
+  second_one_way    | "this shape is already one-way"
+  second_limit      | "the design already has a detour-limit"
+  late_limit        | "detour-limit has to come before the first shape"
   uneven_row        | "this row isn't as wide as the shape's first row"
   off_grid          | "columns and rows go from 0 to 1,000,000,000"
   needs_start_end   | "a shape needs one S and one E, or else one @ for both"
@@ -31,6 +36,7 @@ type Draft {
   thread: ThreadId,
   corner: Cell,
   foundation: ThreadId? = none,
+  is_one_way: Bool = false,
   width: Size = 0,
   height: Size = 0,
   cells: Set<Cell> = Set(),
@@ -40,7 +46,12 @@ type Draft {
   claim every cell in @starts { @cells.has(cell) }
   claim every cell in @ends { @cells.has(cell) }
 
-type Reader { threads: List<Thread> = [], drafts: List<Draft> = [], shape_names: Set<Text> = Set() }
+type Reader {
+  threads: List<Thread> = [],
+  detour_limit: DetourLimit? = none,
+  drafts: List<Draft> = [],
+  shape_names: Set<Text> = Set(),
+}
   claim @threads.all_distinct(thread => thread.name) and @drafts.all_distinct(draft => draft.name)
   claim every thread in @threads { is_word(thread.name) }
   claim every draft in @drafts { is_word(draft.name) and @shape_names.has(draft.name) }
@@ -57,7 +68,7 @@ pub fn parse(text: Str) -> Design {
 
   if reader.drafts.is_empty() { fail Error { line: max(lines.size, 1), problem: :no_shapes } }
   var shapes = List<Shape>()
-  Reader { threads, drafts, .. } = take reader
+  Reader { threads, detour_limit, drafts, .. } = take reader
   spec as_read = drafts
   for index, draft in take drafts {
     invariant shapes.size == index
@@ -66,7 +77,7 @@ pub fn parse(text: Str) -> Design {
     shapes.push(finish(draft))
   }
 
-  Design(threads, shapes)
+  Design(threads, shapes, detour_limit else design.default_detour_limit)
 }
 
 fn Reader.read_line(edit self, line: Str, number: Int) {
@@ -75,12 +86,16 @@ fn Reader.read_line(edit self, line: Str, number: Int) {
     [] => {}
     ["thread", name, color] => @add_thread(name, color)
     ["thread", ..] => fail Problem.bad_thread
+    ["detour-limit", moves] => @set_detour_limit(moves)
+    ["detour-limit", ..] => fail Problem.bad_limit
     ["shape", name, thread] => @add_shape(number, name, thread, Cell { x: 0, y: 0 })
     ["shape", name, thread, "at", corner] => @add_shape(number, name, thread, parse_cell(corner))
     ["shape", ..] => fail Problem.bad_shape
     ["foundation"] => @add_foundation(none)
     ["foundation", thread] => @add_foundation(@find_thread(thread))
     ["foundation", ..] => fail Problem.bad_foundation
+    ["one-way"] => @make_one_way()
+    ["one-way", ..] => fail Problem.bad_one_way
     [row] if row.bytes.all(mark => mark is '.' | '#' | 'S' | 'E' | '@') => @add_row(row)
     else => fail Problem.unknown_line
   }
@@ -97,6 +112,14 @@ fn Reader.add_thread(edit self, name: Str, color: Str) {
   @threads.push(Thread { name, color: parse_color(color) else fail Problem.bad_thread })
 }
 
+fn Reader.set_detour_limit(edit self, digits: Str) {
+  if not @drafts.is_empty() { fail Problem.late_limit }
+  if @detour_limit is not none { fail Problem.second_limit }
+  moves = digits.parse_digits(10) else fail Problem.bad_limit
+  limit = DetourLimit.of(moves) else fail Problem.bad_limit
+  @detour_limit = limit
+}
+
 fn Reader.add_shape(edit self, line: Int, name: Str, thread: Str, corner: Cell) {
   proved require is_word(name)
 
@@ -111,6 +134,12 @@ fn Reader.add_foundation(edit self, own_thread: ThreadId?) {
   edit draft = @drafts.last() else fail Problem.outside_shape
   if draft.foundation is not none { fail Problem.second_foundation }
   draft.foundation = own_thread else draft.thread
+}
+
+fn Reader.make_one_way(edit self) {
+  edit draft = @drafts.last() else fail Problem.outside_shape
+  if draft.is_one_way { fail Problem.second_one_way }
+  draft.is_one_way = true
 }
 
 fn Reader.add_row(edit self, row: Str) {
@@ -135,10 +164,10 @@ spec fn is_made_from(shape: Shape, draft: Draft) -> Bool {
 }
 
 fn finish(take draft: Draft) -> Shape {
-  Draft { line, name, thread, foundation, cells, starts, ends, .. } = take draft
+  Draft { line, name, thread, foundation, is_one_way, cells, starts, ends, .. } = take draft
   [start] = starts else fail Error { line, problem: :needs_start_end }
   [end] = ends else fail Error { line, problem: :needs_start_end }
-  Shape(name, thread, foundation, cells, start, end)
+  Shape(name, thread, foundation, cells, start, end, is_one_way)
 }
 
 fn parse_color(text: Str) -> Rgb? {

@@ -14,6 +14,7 @@ test "a shape's marks become its cells, its start and its end" {
       cells: Set.of([Cell { x: 3, y: 4 }, Cell { x: 4, y: 4 }, Cell { x: 5, y: 5 }]),
       start: Cell { x: 3, y: 4 },
       end: Cell { x: 5, y: 5 },
+      is_one_way: false,
     ),
   ]
 }
@@ -22,6 +23,20 @@ test "a foundation is in the shape's thread unless it names another" {
   parsed =
     parse(threads + "shape a red\nfoundation\n@\nshape b red\n@\nfoundation white\nshape c red\n@")
   expect parsed.shapes.map(shape => shape.foundation) == [0, 1, none]
+}
+
+test "a detour has at most 60 moves, unless a line before the first shape says otherwise" {
+  shape = "shape a red\n@"
+  limit = each(0, 8, 1000)
+  expect parse(threads + shape).detour_limit == 60
+  expect parse("detour-limit {limit}\n{threads}{shape}").detour_limit == limit
+  expect parse("{threads}detour-limit {limit} // moves\n{shape}").detour_limit == limit
+}
+
+test "a shape may say that it's one-way before, among or after its rows" {
+  rows = each("one-way\nS\nE", "S\none-way\nE", "S\nE\nfoundation\none-way", "one-way\n@")
+  parsed = parse(threads + "shape a red\nSE\nshape b red\n{rows}\nshape c red\nSE")
+  expect parsed.shapes.map(shape => shape.is_one_way) == [false, true, false]
 }
 
 test "a file from Windows is read" {
@@ -60,6 +75,17 @@ test "a mistake is reported with its line" {
     ("shape a red", 3, :needs_start_end),
     ("shape a red\nS#", 3, :needs_start_end),
     ("shape a red\n@E", 3, :needs_start_end),
+    ("detour-limit 1001", 3, :bad_limit),
+    ("detour-limit 99999999999999999999", 3, :bad_limit),
+    ("detour-limit -1", 3, :bad_limit),
+    ("detour-limit 1.5", 3, :bad_limit),
+    ("detour-limit", 3, :bad_limit),
+    ("detour-limit 8 moves", 3, :bad_limit),
+    ("detour-limit 60\ndetour-limit 60", 4, :second_limit),
+    ("shape a red\ndetour-limit 8", 4, :late_limit),
+    ("one-way", 3, :outside_shape),
+    ("shape a red\none-way yes", 4, :bad_one_way),
+    ("shape a red\none-way\nSE\none-way", 6, :second_one_way),
   ]
 
   for (text, line, problem) in cases {
@@ -76,6 +102,7 @@ fn drawing(shape: Shape, names: [Text]) -> Text {
   area = grid.bounds(shape.cells.keys()) else panic("it has no cells")
   var text = "shape {shape.name} {names[shape.thread]} at {area.corner}\n"
   if shape.foundation is some(thread) { text.add("foundation {names[thread]}\n") }
+  if shape.is_one_way { text.add("one-way\n") }
   for y in area.corner.y..area.corner.y + area.height {
     for x in area.corner.x..area.corner.x + area.width { text.add(mark(shape, Cell { x, y })) }
     text.add("\n")
@@ -97,6 +124,7 @@ test "any design that's drawn is read back" (sample: samples.Sample) {
   drawn: Design = sample.order().design
   names = drawn.threads.map(thread => thread.name)
   lines = drawn.threads.map(thread => "thread {thread.name} {thread.color}")
+    + ["detour-limit {drawn.detour_limit}"]
     + drawn.shapes.map(shape => drawing(shape, names))
   expect parse(lines.join("\n")) == drawn
 }

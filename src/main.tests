@@ -488,3 +488,24 @@ test "a note in the sheet makes it out of date, and the next save drops it" with
     expect exit_code_after(process, "y") == 0 and sheet_of_bars() == plain
   })
 }
+
+test "a bad detour-limit or one-way is refused with its line's number" with scenarios {
+  with_bars(() => {
+    cases: List<(Text, Int)> = [
+      ("detour-limit 1001\n{bars}", 1),
+      ("detour-limit -1\n{bars}", 1),
+      ("detour-limit\n{bars}", 1),
+      ("detour-limit 8\ndetour-limit 9\n{bars}", 2),
+      ("{bars}\ndetour-limit 8", 9),
+      ("one-way\n{bars}", 1),
+      ("{bars}\none-way yes", 9),
+      ("{bars}\none-way\none-way", 10),
+    ]
+
+    for (text, line) in cases {
+      scenarios.write_file("a.design", text)
+      outcome = run_command("a.design a.order")
+      expect outcome.exit_code == 1 and outcome.stderr.contains("a.design: line {line}: ")
+    }
+  })
+}

@@ -1,6 +1,6 @@
 // Designs and orders for the tests of other modules.
 import random
-import ./design { Design, Rgb, Shape, Thread, ThreadId }
+import ./design { Design, DetourLimit, Rgb, Shape, Thread, ThreadId }
 import ./design_file
 import ./grid { Cell }
 import ./order { Order }
@@ -42,15 +42,24 @@ pub data Patch {
   end: (Place, Place),
   thread: Spool,
   foundation: Spool?,
+  is_one_way: Bool,
 }
 
 pub type Patches = List<Patch> where 1 <= it.size <= 12
 
 // A design, and the moves by hand that have been made in its order. Places wrap around at `side`,
 // and spools at `thread_count`.
-pub data Sample { side: Side, thread_count: ThreadCount, patches: Patches, moves: List<(u8, u8)> }
+pub data Sample {
+  side: Side,
+  thread_count: ThreadCount,
+  patches: Patches,
+  detour_limit: DetourLimit,
+  moves: List<(u8, u8)>,
+}
 
-pub fn Sample.order(self) -> Order { order_from(@side, @thread_count, @patches, @moves) }
+pub fn Sample.order(self) -> Order {
+  order_from(@side, @thread_count, @patches, @detour_limit, @moves)
+}
 
 // A generated Sample leans toward small numbers, and this is drawn evenly. Unless told how many
 // shapes to have, it has more than a Sample can.
@@ -58,7 +67,8 @@ pub fn crowded_order(seed: u32, shape_count: Size? = none) -> Order {
   var rng = random.new(seed)
   patches = List.filled_by(shape_count else (13 + rng.below(28)), _ => random_patch(edit rng))
   moves = List.filled_by(rng.below(10), _ => (u8(rng.below(256)), u8(rng.below(256))))
-  order_from(4 + rng.below(max_side - 3), 1 + rng.below(max_threads), patches, moves)
+  limit = if rng.below(2) == 0 { rng.below(2 * max_side) } else { design.default_detour_limit }
+  order_from(4 + rng.below(max_side - 3), 1 + rng.below(max_threads), patches, limit, moves)
 }
 
 fn random_patch(edit rng: random.Rng) -> Patch {
@@ -73,6 +83,7 @@ fn random_patch(edit rng: random.Rng) -> Patch {
     end: random_place(edit rng),
     thread: rng.below(max_threads),
     foundation: if rng.below(2) == 0 { rng.below(max_threads) } else { none },
+    is_one_way: rng.below(4) == 0,
   }
 }
 
@@ -80,14 +91,20 @@ fn random_place(edit rng: random.Rng) -> (Place, Place) {
   (rng.below(max_side), rng.below(max_side))
 }
 
-fn order_from(side: Side, thread_count: ThreadCount, patches: [Patch], moves: [(u8, u8)]) -> Order {
+fn order_from(
+  side: Side,
+  thread_count: ThreadCount,
+  patches: [Patch],
+  detour_limit: DetourLimit,
+  moves: [(u8, u8)],
+) -> Order {
   threads = List.filled_by(thread_count, i => Thread {
     name: "t{i}",
     color: Rgb { red: u8(i), green: 0, blue: 0 },
   })
 
   shapes = List.filled_by(patches.size, i => patches[i].shape("s{i}", side, thread_count))
-  var moved = Order.as_designed(Frozen.of(Design(threads, shapes)))
+  var moved = Order.as_designed(Frozen.of(Design(threads, shapes, detour_limit)))
   for (from, to) in moves {
     _ = moved.move_step(Int(from) % moved.steps.size, Int(to) % moved.steps.size)
   }
@@ -106,7 +123,7 @@ fn Patch.shape(self, name: Str, side: Side, thread_count: ThreadCount) -> Shape 
 
   cells.extend([start, end])
   foundation: ThreadId? = if @foundation is some(spool) { spool % thread_count } else { none }
-  Shape(name, @thread % thread_count, foundation, cells, start, end)
+  Shape(name, @thread % thread_count, foundation, cells, start, end, @is_one_way)
 }
 
 fn cell_at(place: (Place, Place), side: Side) -> Cell {
