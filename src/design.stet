@@ -1,6 +1,7 @@
 // An embroidery design: its threads, and its shapes from the bottom one to the top one.
 import ./grid { Cell }
 import ./layout { is_word }
+import ./mesh { Mesh }
 
 pub data Rgb { red: u8, green: u8, blue: u8 }
 
@@ -50,6 +51,7 @@ pub type Design {
   pub readonly threads: List<Thread>,
   pub readonly shapes: List<Shape>,
   pub readonly detour_limit: DetourLimit,
+  pub readonly mesh: Mesh,
 }
   claim is_well_formed(@threads, @shapes)
 
@@ -73,7 +75,7 @@ pub fn Design.new(
 ) -> Design {
   proved require is_well_formed(threads, shapes)
 
-  Design { threads, shapes, detour_limit }
+  Design { mesh: Mesh(shapes), threads, shapes, detour_limit }
 }
 
 pub type Layer = foundation | top

@@ -16,6 +16,11 @@ pub fn Cell.squared_distance(self, other: Cell) -> Int {
   (@x - other.x) * (@x - other.x) + (@y - other.y) * (@y - other.y)
 }
 
+// Returns none if that would be off the grid.
+pub fn Cell.moved_by(self, right: Int, down: Int) -> Cell? {
+  Cell { x: try Coordinate.of(@x + right), y: try Coordinate.of(@y + down) }
+}
+
 // A rectangle of cells.
 pub data Area { corner: Cell, width: Int, height: Int }
 

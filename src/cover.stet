@@ -1,0 +1,78 @@
+// The cells under the steps that have been placed so far, working from the end of an order to its
+// start. A travel that leads to the last of those steps is hidden if it stays on these cells.
+import ./design { Design, Step }
+import ./grid { Cell }
+import ./mesh { Spot }
+
+// Covered spots that are joined side to side make up an island, which is kept as a tree. A root is
+// its own parent, and its size is that of its island.
+data Branch { parent: Spot, size: u32 }
+
+pub type Cover {
+  source: read Design,
+  is_covered: List<Bool>,
+  branches: List<Branch>,
+  // What `take_back` has to undo: the spots that were covered, and the roots that were put under
+  // another.
+  added: List<Spot> = [],
+  joined: List<Spot> = [],
+}
+
+pub fn Cover.new(source: Design) -> Cover {
+  spots = source.mesh.cells.size
+  Cover {
+    source,
+    is_covered: List.filled(spots, false),
+    branches: List.filled_by(spots, spot => Branch { parent: Spot(spot), size: 1 }),
+  }
+}
+
+// Covers a step's cells for good, along with any that are being tried.
+pub fn Cover.add(edit self, step: Step) {
+  @try_adding(step)
+  @added.clear()
+  @joined.clear()
+}
+
+// Covers a step's cells until `take_back` is called.
+pub fn Cover.try_adding(edit self, step: Step) {
+  for spot in @source.mesh.shapes[step.shape] {
+    if @is_covered[spot] { continue }
+    for neighbor in @source.mesh.neighbors[spot] {
+      if @is_covered[neighbor] { @join(@island_of(spot), @island_of(neighbor)) }
+    }
+
+    @is_covered[spot] = true
+    @added.push(spot)
+  }
+}
+
+pub fn Cover.take_back(edit self) {
+  while @added.pop() is some(spot) { @is_covered[spot] = false }
+  while @joined.pop() is some(small) {
+    large = replace(edit @branches[small].parent, small)
+    @branches[large].size -= @branches[small].size
+  }
+}
+
+// The smaller tree goes under the larger, which keeps them all shallow.
+fn Cover.join(edit self, a: Spot, b: Spot) {
+  if a == b { return }
+  (small, large) = if @branches[a].size <= @branches[b].size { (a, b) } else { (b, a) }
+  @branches[small].parent = large
+  @branches[large].size += @branches[small].size
+  @joined.push(small)
+}
+
+fn Cover.island_of(self, spot: Spot) -> Spot {
+  var root = spot
+  while @branches[root].parent != root { root = @branches[root].parent }
+  root
+}
+
+// The spots of two different cells, if some way leads from one to the other, however long. This
+// rules out most travels without a search.
+fn Cover.connected(self, from: Cell, to: Cell) -> (Spot, Spot)? {
+  (start, end) = (try @source.mesh.spot_of(from), try @source.mesh.spot_of(to))
+  if @island_of(start) == @island_of(end) { (start, end) } else { none }
+}
