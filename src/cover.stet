@@ -1,6 +1,7 @@
 // The cells under the steps that have been placed so far, working from the end of an order to its
 // start. A travel that leads to the last of those steps is hidden if it stays on these cells.
 import ./design { Design, Step }
+import ./detour { Corners, Search }
 import ./grid { Cell }
 import ./mesh { Spot }
 
@@ -12,6 +13,7 @@ pub type Cover {
   source: read Design,
   is_covered: List<Bool>,
   branches: List<Branch>,
+  search: Search,
   // What `take_back` has to undo: the spots that were covered, and the roots that were put under
   // another.
   added: List<Spot> = [],
@@ -24,6 +26,7 @@ pub fn Cover.new(source: Design) -> Cover {
     source,
     is_covered: List.filled(spots, false),
     branches: List.filled_by(spots, spot => Branch { parent: Spot(spot), size: 1 }),
+    search: Search(source.mesh, source.detour_limit),
   }
 }
 
@@ -75,4 +78,10 @@ fn Cover.island_of(self, spot: Spot) -> Spot {
 fn Cover.connected(self, from: Cell, to: Cell) -> (Spot, Spot)? {
   (start, end) = (try @source.mesh.spot_of(from), try @source.mesh.spot_of(to))
   if @island_of(start) == @island_of(end) { (start, end) } else { none }
+}
+
+// The best detour between two different cells, if there's one within the design's limit.
+pub fn Cover.best_detour(edit self, from: Cell, to: Cell) -> Corners? {
+  (start, end) = try @connected(from, to)
+  @search.best_detour(@is_covered, start, end)
 }

@@ -16,6 +16,9 @@ pub fn Cell.squared_distance(self, other: Cell) -> Int {
   (@x - other.x) * (@x - other.x) + (@y - other.y) * (@y - other.y)
 }
 
+// How many moves up, down, left or right it takes to get there, if nothing is in the way.
+pub fn Cell.moves_to(self, other: Cell) -> Int { (@x - other.x).abs() + (@y - other.y).abs() }
+
 // Returns none if that would be off the grid.
 pub fn Cell.moved_by(self, right: Int, down: Int) -> Cell? {
   Cell { x: try Coordinate.of(@x + right), y: try Coordinate.of(@y + down) }
