@@ -17,11 +17,11 @@ pub type Plan {
   }
   claim @links.size == @order.steps.size
   claim every position, link in @links {
-    link == travel.link_at(@order.design, @order.steps, position)
+    travel.is_link_at(@order.design, @order.steps, position, link)
   }
   claim @counts.color_changes == @links.count(link => link is :color_change)
   claim @counts.jumps == @links.count(link => link is :jump)
-  claim @counts.hidden_travels == @links.count(link => link is :hidden)
+  claim @counts.hidden_travels == @links.count(link => link is :hidden | :detour(_))
 
 pub fn Plan.new(take sewn: Frozen<Order>) -> Plan {
   claim identical(result.order, sewn)

@@ -80,17 +80,23 @@ fn Canvas.draw_picture(edit self, edit frame: Frame, shown: Plan) {
   }
 }
 
-// Marks the path of the travel or the jump that leads to a step. That may be very long, so this
-// only looks at where it enters and leaves each column of tiles.
+// Marks the path of the travel, the detour or the jump that leads to a step.
 fn Canvas.mark_travel(self, edit frame: Frame, shown: Plan, position: Size) {
-  text = match shown.links[position] {
-    :hidden => "~~"
-    :jump => "xx"
-    :first | :color_change | :direct => return
-  }
-
+  if position == 0 { return }
   (source, steps) = (shown.order.design, shown.order.steps)
   (from, to) = (source.end_of(steps[position - 1]), source.start_of(steps[position]))
+  match shown.links[position] {
+    :hidden => @mark_line(edit frame, source, from, to, "~~")
+    :detour(corners) => for leg in 1..corners.size {
+      @mark_line(edit frame, source, corners[leg - 1], corners[leg], "~~")
+    }
+    :jump => @mark_line(edit frame, source, from, to, "xx")
+    :first | :color_change | :direct => {}
+  }
+}
+
+// A line may be very long, so this only looks at where it enters and leaves each column of tiles.
+fn Canvas.mark_line(self, edit frame: Frame, source: Design, from: Cell, to: Cell, text: Str) {
   for column in 0..frame.columns / 2 {
     left = max(@camera.left + column * @camera.scale, min(from.x, to.x))
     right = min(@camera.left + (column + 1) * @camera.scale - 1, max(from.x, to.x))

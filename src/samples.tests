@@ -7,6 +7,20 @@ import ./order { Order }
 
 pub fn order_of(text: Str) -> Order { Order.as_designed(Frozen.of(design_file.parse(text))) }
 
+// The travel from a to b can go round under the cup, and not across its mouth.
+pub const cup = """
+  thread red #ff0000
+  thread blue #0000ff
+  shape a red
+  SE
+  shape b red at 5,0
+  SE
+  shape cup blue at 1,0
+  S...E
+  #...#
+  #####
+  """
+
 // Lists the steps by name, and marks a foundation with an underscore.
 pub fn names(listed: Order) -> Text {
   step_names = listed.steps.map(step => {

@@ -2,13 +2,12 @@
 // shares no code with the program, and takes the order from the list of steps on the screen.
 import extra/tui { Color, Frame }
 import ./design { Design, Shape }
+import ./detour_model { Point }
 
 // Large enough for all of a Sample's steps and proposals, and for its cloth at full size.
 pub const size = (90, 44)
 const preview_left = 43
 const cloth: Color = :rgb(190, 180, 160)
-
-type Point = (Int, Int)
 
 // A row in the list of steps.
 pub data Row { shape: Text, layer: Text, thread: Text, via: Text }
@@ -63,29 +62,54 @@ pub fn check_screen(frame: Frame, source: Design) {
   })
 }
 
-// S and E have to be on the two points of the step that's described below the list.
+// S and E have to be on the two points of the step that's described below the list, and ~~ on the
+// way there.
 fn check_marks(frame: Frame, source: Design, rows: [Row]) {
   text = frame.text()
-  row = rows.first_where(each_row => {
+  position = rows.find_where(each_row => {
     text.contains(
       "{if each_row.layer == "top" { "Top stitching" } else { "Foundation" }} of {each_row.shape}:"
     )
   }) else return
 
-  shape = shape_of(source, row)
+  (start, end) = ends_of(source, rows[position])
   (screen_left, screen_top) = corner_of(preview_colors(frame))
   (left, top) = corner_of(picture_of(source, rows))
-  for (mark, half, cell) in [
-    ('S', 0, shape.start),
-    ('E', 1, if row.layer == "top" { shape.end } else { shape.start }),
-  ] {
-    line = text.lines()[cell.y - top + screen_top].char_list()
-    expect line[preview_left + 2 * (cell.x - left + screen_left) + half] == Char(mark)
+  var tiles = Map<Point, (Char, Char)>()
+  for point, _ in picture_of(source, rows) {
+    line = text.lines()[point.1 - top + screen_top].char_list()
+    column = preview_left + 2 * (point.0 - left + screen_left)
+    tiles[point] = (line[column], line[column + 1])
   }
+
+  expect tiles.get(start)?.0 == 'S' and tiles.get(end)?.1 == 'E'
+  if rows[position].via != "detour" { return }
+
+  // The cells with ~~ are all on a best detour, and only S, E and !! can hide the rest of it.
+  waves = Set.of(tiles.filter_map((point, tile) => if tile.0 == '~' { point } else { none }))
+  hiding = tiles.filter_map((point, tile) => if tile.0 is 'S' | ' ' | '!' { point } else { none })
+  (needle, later) = (ends_of(source, rows[position - 1]).1, covered_from(source, rows, position))
+  best =
+    detour_model.best_cost(later, needle, start, source.detour_limit) else panic("there's none")
+  marked = waves.union(Set.of(hiding)).intersection(later)
+  expect later.has_all(waves) and waves.size <= best.moves
+  expect detour_model.best_cost(marked, needle, start, source.detour_limit) == best
+}
+
+// Where the needle starts and ends.
+fn ends_of(source: Design, row: Row) -> (Point, Point) {
+  shape = shape_of(source, row)
+  start: Point = (shape.start.x, shape.start.y)
+  end: Point = (shape.end.x, shape.end.y)
+  (start, if row.layer == "top" { end } else { start })
+}
+
+fn covered_from(source: Design, rows: [Row], position: Size) -> Set<Point> {
+  Set.of(rows[position..].flat_map(row => points(shape_of(source, row))))
 }
 
 // Checks that a sheet says what the rows do, with a thread for each time that one is loaded.
-pub fn check_sheet(text: Str, rows: [Row]) {
+pub fn check_sheet(text: Str, source: Design, rows: [Row]) {
   [heading, threads, steps] = text.split_text("\n\n").map(part => part.lines()) else {
     panic("a sheet has three parts")
   }
@@ -95,6 +119,21 @@ pub fn check_sheet(text: Str, rows: [Row]) {
     == rows.filter(row => row.via is "start" | "change").map(row => row.thread)
   expect steps[1..].map(line => line.words().list()[1..5].join(" "))
     == rows.map(row => "{row.step()} {row.thread} {row.via}")
+
+  for position, line in steps[1..] {
+    (start, end) = ends_of(source, rows[position])
+    (sewn, way) = line.cut_text(" by ")
+    expect sewn.ends_with(" from {start.0},{start.1} to {end.0},{end.1}")
+    expect (way is not none) == (rows[position].via == "detour")
+    corners = (way else continue).words().map(word => point_from(word))
+    (needle, later) = (ends_of(source, rows[position - 1]).1, covered_from(source, rows, position))
+    detour_model.check_corners(corners, later, needle, start, source.detour_limit)
+  }
+}
+
+fn point_from(word: Str) -> Point {
+  [x, y] = word.split(',').filter_map(digits => digits.to_int()) else panic("it isn't a cell")
+  (x, y)
 }
 
 pub fn picture_of(source: Design, rows: [Row]) -> Map<Point, Color> {
@@ -118,8 +157,8 @@ fn sewn_rows(source: Design, rows: [Row]) -> List<Row> {
     }
 
     thread = source.threads[spool].name
-    start: Point = (shape.start.x, shape.start.y)
-    later = rows[position..].flat_map(other => points(shape_of(source, other)))
+    (start, end) = ends_of(source, row)
+    later = covered_from(source, rows, position)
     via = if position == 0 {
       "start"
     } else if thread != sewn[position - 1].thread {
@@ -128,12 +167,14 @@ fn sewn_rows(source: Design, rows: [Row]) -> List<Row> {
       "direct"
     } else if path(needle, start).all(point => later.has(point)) {
       "hidden"
+    } else if detour_model.best_cost(later, needle, start, source.detour_limit) is not none {
+      "detour"
     } else {
       "jump"
     }
 
     sewn.push(Row { ..row, thread, via })
-    needle = if row.layer == "top" { (shape.end.x, shape.end.y) } else { start }
+    needle = end
   }
 
   sewn
@@ -159,7 +200,7 @@ fn path(from: Point, to: Point) -> Set<Point> {
 fn counts_of(rows: [Row]) -> Text {
   changes = rows.count(row => row.via == "change")
   jumps = rows.count(row => row.via == "jump")
-  hidden = rows.count(row => row.via == "hidden")
+  hidden = rows.count(row => row.via is "hidden" | "detour")
   cuts = "{(changes + jumps).with_noun("thread cut")} ({jumps.with_noun("jump")})"
   "{changes.with_noun("color change")}, {cuts}, {hidden.with_noun("hidden travel")}"
 }

@@ -8,7 +8,7 @@ import ./layout { is_one_line, is_word, reads_as }
 import ./order { Block, Order, loadings }
 import ./picture { thread_used }
 import ./plan { Plan }
-import ./travel { link_at, needle_after, needle_before }
+import ./travel { Link, needle_after, needle_before }
 
 const title = "Sewing order"
 const threads_heading = "Thread list"
@@ -39,7 +39,7 @@ pub spec fn is_sheet_of(text: [u8], saved: Plan) -> Bool {
     and lists_threads(lines[4..gap], saved.order)
     and lines[gap] == ""
     and lines[gap + 1] == steps_heading
-    and lists_steps(lines[gap + 2..], saved.order)
+    and lists_steps(lines[gap + 2..], saved)
 }
 
 spec fn lists_threads(lines: [[u8]], sewn: Order) -> Bool {
@@ -65,12 +65,14 @@ spec fn loading_cells(sewn: Order, index: Int, first: Int, end: Int) -> [[u8]] {
   [signed_decimal(index + 1), thread.name.bytes, "{thread.color}".bytes, span]
 }
 
-spec fn lists_steps(lines: [[u8]], sewn: Order) -> Bool {
-  lines.size == sewn.steps.size
-    and every position, line in lines { reads_as(line, step_cells(sewn, position)) }
+spec fn lists_steps(lines: [[u8]], saved: Plan) -> Bool {
+  lines.size == saved.order.steps.size
+    and every position, line in lines { reads_as(line, step_cells(saved, position)) }
 }
 
-spec fn step_cells(sewn: Order, position: Size) -> [[u8]] {
+spec fn step_cells(saved: Plan, position: Size) -> [[u8]] {
+  sewn = saved.order
+  arrival = saved.links.get(position) else return []
   step = sewn.steps.get(position) else return []
   thread = thread_for(sewn.design, step) else return []
   [
@@ -78,12 +80,18 @@ spec fn step_cells(sewn: Order, position: Size) -> [[u8]] {
     sewn.design.shapes[step.shape].name.bytes,
     step.layer.name.bytes,
     thread.name.bytes,
-    link_at(sewn.design, sewn.steps, position).title.bytes,
+    travel.title_of(arrival).bytes,
     "from "
       + place(needle_before(sewn.design, step))
       + " to "
-      + place(needle_after(sewn.design, step)),
+      + place(needle_after(sewn.design, step))
+      + way_of(arrival),
   ]
+}
+
+spec fn way_of(arrival: Link) -> [u8] {
+  :detour(corners) = arrival else return ""
+  " by" + corners.flat_map(corner => " " + place(corner))
 }
 
 spec fn place(cell: Cell) -> [u8] { signed_decimal(cell.x) + "," + signed_decimal(cell.y) }
@@ -128,7 +136,7 @@ fn thread_row(sewn: Order, index: Size, block: Block) -> List<Text> {
 }
 
 fn step_list(saved: Plan) -> List<Text> {
-  claim lists_steps(result, saved.order) and every line in result { is_one_line(line) }
+  claim lists_steps(result, saved) and every line in result { is_one_line(line) }
 
   var rows = List<List<Text>>()
   for position in 0..saved.order.steps.size { rows.push(step_row(saved, position)) }
@@ -136,7 +144,7 @@ fn step_list(saved: Plan) -> List<Text> {
 }
 
 fn step_row(saved: Plan, position: Size) -> List<Text> {
-  claim result == step_cells(saved.order, position)
+  claim result == step_cells(saved, position)
   claim every cell in result { is_one_line(cell) }
 
   (source, step) = (saved.order.design, saved.order.steps[position])
@@ -145,9 +153,18 @@ fn step_row(saved: Plan, position: Size) -> List<Text> {
     source.shapes[step.shape].name,
     step.layer.name,
     source.threads[source.thread_of(step)].name,
-    saved.links[position].title,
-    "from {source.start_of(step)} to {source.end_of(step)}",
+    travel.title_of(saved.links[position]),
+    "from {source.start_of(step)} to {source.end_of(step)}{way_text(saved.links[position])}",
   ]
+}
+
+fn way_text(arrival: Link) -> Text {
+  claim result == way_of(arrival) and is_one_line(result)
+
+  :detour(corners) = arrival else return ""
+  var text = " by"
+  for corner in corners { text.add(" {corner}") }
+  text
 }
 
 // Only the shape and the layer of each step are read. The rest follows from the design.
@@ -163,7 +180,7 @@ pub fn read(text: Str, source: Frozen<Design>) -> Order {
     if is_sheet_of(text, saved) {
       lines == text.line_list()
         and lines.find(steps_heading) is some(at)
-        and lists_steps(lines[at + 1..], saved.order)
+        and lists_steps(lines[at + 1..], saved)
     }
   } by {
     steps_follow_heading(text, saved)
@@ -177,27 +194,27 @@ pub fn read(text: Str, source: Frozen<Design>) -> Order {
 
 // `first_number` is the number of the first of these lines in the file.
 fn read_steps(lines: [Str], first_number: Int, source: Design) -> List<Step> {
-  claim every sewn: Order {
-    if identical(sewn.design, source) and lists_steps(lines, sewn) {
-      succeeds and result == sewn.steps
+  claim every saved: Plan {
+    if identical(saved.order.design, source) and lists_steps(lines, saved) {
+      succeeds and result == saved.order.steps
     }
   }
 
   shapes = shapes_by_name(source)
   var steps = List<Step>()
   for index, line in lines {
-    invariant every sewn: Order {
-      if identical(sewn.design, source) and lists_steps(lines, sewn) {
-        steps == sewn.steps[..index]
+    invariant every saved: Plan {
+      if identical(saved.order.design, source) and lists_steps(lines, saved) {
+        steps == saved.order.steps[..index]
       }
     }
 
-    prove every sewn: Order {
-      if identical(sewn.design, source) and lists_steps(lines, sewn) {
-        not line.is_blank() and read_step(line, shapes) == sewn.steps[index]
+    prove every saved: Plan {
+      if identical(saved.order.design, source) and lists_steps(lines, saved) {
+        not line.is_blank() and read_step(line, shapes) == saved.order.steps[index]
       }
     } by {
-      step_line_names_its_step(line, sewn, index)
+      step_line_names_its_step(line, saved, index)
     }
 
     if line.is_blank() { continue }

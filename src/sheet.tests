@@ -75,3 +75,40 @@ test "a sheet that was edited to lose, repeat or bury a step is refused" {
   )
   expect read_flag("Sewing order\nSteps\n{steps}") fails Error.not_sewable
 }
+
+// The lines of the steps, without their padding.
+fn step_lines(sewn: Order) -> List<Text> {
+  (sheet_of(sewn).cut_text("Steps\n").1 else "").lines().map(line => line.words().list().join(" "))
+}
+
+test "a detour's line ends with its corners, and the other lines are as they'd be without it" {
+  expect sheet_of(samples.order_of(samples.cup)).ends_with("""
+    1  a    top  red   start   from 0,0 to 1,0
+    2  b    top  red   detour  from 5,0 to 6,0 by 1,0 1,2 5,2 5,0
+    3  cup  top  blue  change  from 1,0 to 5,0
+
+    """)
+}
+
+const lidded = """
+  thread red #ff0000
+  thread blue #0000ff
+  shape a red
+  @
+  shape b red at 4,2
+  @
+  shape lid blue
+  S####
+  ##.##
+  .###E
+  """
+
+test "of the shortest detours, the one with the fewest turns is saved" {
+  expect step_lines(samples.order_of(lidded))[1]
+    == "2 b top red detour from 4,2 to 4,2 by 0,0 4,0 4,2"
+}
+
+test "a straight travel that's hidden has no corners, whatever the limit" {
+  text = each("", "detour-limit 0\n") + lidded.replace("##.##", "#####")
+  expect step_lines(samples.order_of(text))[1] == "2 b top red hidden from 4,2 to 4,2"
+}

@@ -1,19 +1,31 @@
 // How the needle gets from each step to the next, and what that costs.
+import ./cover { Cover }
 import ./design { Design, Step }
+import ./detour { Corners }
 import ./grid { Cell, is_on_path }
 import ./order { Order }
 import ./picture { covers, thread_used, visible_thread }
 
 // How the needle arrives at a step.
-pub table Link | title: Str {
-  first        | "start"
-  color_change | "change"
+pub type Link =
+  | first
+  | color_change
   // The step begins where the one before it ended.
-  direct       | "direct"
-  // A travel stitch leads there, and later shapes cover all of it.
-  hidden       | "hidden"
-  // A travel stitch would show, so the thread is cut.
-  jump         | "jump"
+  | direct
+  // A straight travel stitch leads there, and later shapes cover all of it.
+  | hidden
+  // A straight travel would show, so it goes round by these corners, under later shapes.
+  | detour(Corners)
+  // A straight travel would show and there's no detour, so the thread is cut.
+  | jump
+
+pub table title_of(arrival: Link) -> Str {
+  :first        => "start"
+  :color_change => "change"
+  :direct       => "direct"
+  :hidden       => "hidden"
+  :detour(_)    => "detour"
+  :jump         => "jump"
 }
 
 pub data Counts { color_changes: Size, jumps: Size, hidden_travels: Size }
@@ -53,8 +65,8 @@ spec fn is_on_way_to(source: Design, steps: [Step], position: Size, cell: Cell) 
   )
 }
 
-// Whether a travel to the step at `position` would be covered, along its whole path, by what's sewn
-// after it.
+// Whether a straight travel to the step at `position` would be covered, along its whole path, by
+// what's sewn after it.
 pub spec fn is_hidden_later(source: Design, steps: [Step], position: Size) -> Bool {
   every cell: Cell {
     if is_on_way_to(source, steps, position, cell) {
@@ -63,7 +75,8 @@ pub spec fn is_hidden_later(source: Design, steps: [Step], position: Size) -> Bo
   }
 }
 
-pub spec fn link_at(source: Design, steps: [Step], position: Size) -> Link {
+// How the needle would arrive if there were no detours.
+spec fn straight_link_at(source: Design, steps: [Step], position: Size) -> Link {
   if position == 0 { return :first }
   (before, step) = (steps[position - 1], steps[position])
   if thread_used(source, before) != thread_used(source, step) { return :color_change }
@@ -71,25 +84,66 @@ pub spec fn link_at(source: Design, steps: [Step], position: Size) -> Link {
   if is_hidden_later(source, steps, position) { :hidden } else { :jump }
 }
 
+// Whether the corners make an unbroken way to the step at `position`, along rows and columns,
+// that's within the limit and is covered all along by what's sewn after it.
+pub spec fn is_detour_to(source: Design, steps: [Step], position: Size, corners: [Cell]) -> Bool {
+  corners.first() == needle_after(source, steps[position - 1])
+    and corners.last() == needle_before(source, steps[position])
+    and moves_along(corners) <= source.detour_limit
+    and (every leg in 1..corners.size {
+      corners[leg - 1].x == corners[leg].x or corners[leg - 1].y == corners[leg].y
+    })
+    and every cell: Cell {
+      if is_on_legs(corners, cell) { is_covered_from(source, steps, position, cell) }
+    }
+}
+
+spec fn is_on_legs(corners: [Cell], cell: Cell) -> Bool {
+  any leg in 1..corners.size { is_on_path(corners[leg - 1], corners[leg], cell) }
+}
+
+spec fn moves_along(corners: [Cell]) -> Int {
+  if corners.size < 2 { return 0 }
+  (from, to) = (corners[corners.size - 2], corners[corners.size - 1])
+  moves_along(corners[..corners.size - 1]) + (to.x - from.x).abs() + (to.y - from.y).abs()
+}
+
+// A detour only ever stands in for a jump. This doesn't say that one is taken whenever it could be,
+// or that it's the best.
+pub spec fn is_link_at(source: Design, steps: [Step], position: Size, arrival: Link) -> Bool {
+  straight = straight_link_at(source, steps, position)
+  :detour(corners) = arrival else return arrival == straight
+  straight is :jump and is_detour_to(source, steps, position, corners)
+}
+
 // Returns the link that leads to each step.
 pub fn links(sewn: Order) -> List<Link> {
   claim result.size == sewn.steps.size
-  claim every position, link in result { link == link_at(sewn.design, sewn.steps, position) }
+  claim every position, link in result { is_link_at(sewn.design, sewn.steps, position, link) }
 
   // Working from the last step to the first, `covered` is all that's sewn from here on.
   var found = List.filled(sewn.steps.size, Link.first), covered = Set<Cell>()
+  var searched = Cover(sewn.design)
   for position in reverse 1..sewn.steps.size {
     invariant every cell: Cell {
       covered.has(cell) == is_covered_from(sewn.design, sewn.steps, position, cell)
     }
 
     invariant every done in position..found.size {
-      found[done] == link_at(sewn.design, sewn.steps, done)
+      is_link_at(sewn.design, sewn.steps, done, found[done])
     }
 
-    step = sewn.steps[position]
+    (before, step) = (sewn.steps[position - 1], sewn.steps[position])
     covered.add_all(sewn.design.shapes[step.shape].cells)
-    found[position] = link(sewn.design, sewn.steps[position - 1], step, covered)
+    searched.add(step)
+    var arrival = link(sewn.design, before, step, covered)
+    (from, to) = (sewn.design.end_of(before), sewn.design.start_of(step))
+    if arrival is :jump and searched.best_detour(from, to) is some(corners) {
+      check_detour(corners, from, to, sewn.design.detour_limit, covered)
+      arrival = :detour(corners)
+    }
+
+    found[position] = arrival
   }
 
   found
@@ -101,6 +155,20 @@ pub fn link(source: Design, before: Step, step: Step, covered: Set<Cell>) -> Lin
   (from, to) = (source.end_of(before), source.start_of(step))
   if from == to { return :direct }
   if is_path_within(from, to, covered) { :hidden } else { :jump }
+}
+
+// The search for a detour isn't trusted, so each one that it finds is followed here, cell by cell.
+fn check_detour(corners: [Cell], from: Cell, to: Cell, limit: Int, covered: Set<Cell>) {
+  if corners.first() != from or corners.last() != to { panic("a detour misses one of its ends") }
+  var moves = 0
+  for leg in 1..corners.size {
+    (start, end) = (corners[leg - 1], corners[leg])
+    if start.x != end.x and start.y != end.y { panic("a detour is broken") }
+    if not is_path_within(start, end, covered) { panic("a detour would show") }
+    moves += start.moves_to(end)
+  }
+
+  if moves > limit { panic("a detour is too long") }
 }
 
 pub fn is_path_within(from: Cell, to: Cell, covered: Set<Cell>) -> Bool {
@@ -126,7 +194,7 @@ pub fn count(all_links: [Link]) -> Counts {
   Counts {
     color_changes: all_links.count(each_link => each_link is :color_change),
     jumps: all_links.count(each_link => each_link is :jump),
-    hidden_travels: all_links.count(each_link => each_link is :hidden),
+    hidden_travels: all_links.count(each_link => each_link is :hidden | :detour(_)),
   }
 }
 
@@ -140,7 +208,7 @@ pub proof fn needle_stays_on_shape(source: Design, step: Step) {
 // A hidden travel never shows: each cell that it crosses looks the same as if sewing had only begun
 // after the travel.
 pub proof fn hidden_travel_never_shows(sewn: Order, position: Size, cell: Cell) {
-  require 0 < position < sewn.steps.size and link_at(sewn.design, sewn.steps, position) is :hidden
+  require 0 < position < sewn.steps.size and is_link_at(sewn.design, sewn.steps, position, :hidden)
   require is_on_way_to(sewn.design, sewn.steps, position, cell)
   claim visible_thread(sewn.design, sewn.steps, cell)
     == visible_thread(sewn.design, sewn.steps[position..], cell)

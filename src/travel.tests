@@ -1,3 +1,5 @@
+import sim
+import tasks
 import ./samples
 
 const two_dots = """
@@ -61,4 +63,51 @@ test "taking away the shapes before a hidden travel leaves its path covered" (
       expect later.has(Cell { x, y })
     }
   }
+}
+
+fn cells(pairs: [(Int, Int)]) -> List<Cell> { pairs.map(((x, y)) => Cell { x, y }) }
+
+const round_the_cup = cells([(1, 0), (1, 2), (5, 2), (5, 0)])
+
+test "a travel that would show takes a detour, which counts as hidden and not as a cut" {
+  found = links_in(each("", "detour-limit 8\n") + samples.cup)
+  expect found == [:first, :detour(round_the_cup), :color_change]
+  expect count(found) == Counts { color_changes: 1, jumps: 0, hidden_travels: 1 }
+}
+
+test "there's no detour that's too long, passes a corner or leaves a bare cell" {
+  text = each(
+    "detour-limit 7\n" + samples.cup,
+    samples.cup.replace("#####", ".####"),
+    samples.cup.replace("S...E\n#", "....E\nS"),
+  )
+  expect links_in(text)[1] == :jump
+}
+
+test "an earlier shape hides no detour" {
+  var sewn = samples.order_of(samples.cup)
+  _ = sewn.move_step(2, 0)
+  expect links(sewn) == [:first, :color_change, :jump]
+}
+
+test "a straight travel has no limit" {
+  expect links_in("detour-limit 0\n{two_dots}shape a blue\nS###E")[1] == :hidden
+}
+
+test "a search's detour is stopped if it misses an end, is broken, shows or is too long" {
+  covered = copy samples.order_of(samples.cup).design.shapes[2].cells
+  (from, to) = (round_the_cup[0], round_the_cup[3])
+  check_detour(round_the_cup, from, to, 8, covered)
+  (corners, limit) = each(
+    (cells([]), 60),
+    (cells([(1, 1), (1, 2), (5, 2), (5, 0)]), 60),
+    (cells([(1, 0), (1, 2), (5, 2)]), 60),
+    (cells([(1, 0), (1, 2), (5, 0)]), 60),
+    (cells([(1, 0), (5, 0)]), 60),
+    (round_the_cup, 7),
+  )
+  sim.allow_panics(1)
+  expect tasks.isolated(
+    () => check_detour(corners, from, to, limit, covered)
+  ) fails tasks.StopReport { .. }
 }

@@ -26,14 +26,15 @@ table arrival(link: Link) -> Str {
   :color_change => "the thread is changed first"
   :direct       => "carries straight on from the step before"
   :hidden       => "reached by a travel (~~) that's hidden later"
+  :detour(_)    => "reached by a detour (~~) that's hidden later"
   :jump         => "reached by a jump (xx), as a travel would show"
 }
 
 table link_style(link: Link) -> Style {
-  :first or :direct => muted
-  :color_change     => Style { color: :yellow }
-  :hidden           => Style { color: :green }
-  :jump             => Style { color: :red }
+  :first or :direct     => muted
+  :color_change         => Style { color: :yellow }
+  :hidden or :detour(_) => Style { color: :green }
+  :jump                 => Style { color: :red }
 }
 
 // This runs again after every key, so the state only changes inside a handler. `store` saves a
@@ -204,7 +205,8 @@ fn step_cell(shown: Plan, position: Size, column: Size, room: Widths) {
     1 if step.layer is :foundation => foundation_label(name, room.shape)
     1 => ui.label(shortened(name, room.shape))
     2 => thread_label(source, source.thread_of(step), room.thread)
-    else => ui.label(shown.links[position].title, style: link_style(shown.links[position]))
+    else =>
+      ui.label(travel.title_of(shown.links[position]), style: link_style(shown.links[position]))
   }
 }
 

@@ -158,6 +158,23 @@ test "the preview shows a hidden travel" {
   expect screen.contains("1 hidden travel") and screen.contains("aabbbb~~S  E")
 }
 
+// The rows of the preview that have something on them, without the cloth to their left.
+fn drawing_on(screen: Str) -> List<Text> {
+  screen.lines()[2..20].filter_map(line => {
+    row = (try line.cut_text("││").1).trim_suffix("│").trim()
+    if row.is_empty() { none } else { Text(row) }
+  })
+}
+
+test "the preview shows a detour down, along and up the cup, and not across its mouth" {
+  var bench = Bench(samples.cup)
+  screen = bench.press(down)
+  expect screen.contains("1 color change, 1 thread cut (0 jumps), 1 hidden travel")
+  expect screen.contains("reached by a detour")
+    and ui.highlighted_text(bench.frame()).contains("detour")
+  expect drawing_on(screen) == ["aa~~      S  E", "~~      ~~", "~~~~~~~~~~"]
+}
+
 test "s saves the order on the screen, which is then shown as saved until it changes" {
   var bench = Bench()
   expect bench.press(" {down} ").contains("not saved")
@@ -440,7 +457,7 @@ fn check_story(opening: Order, seed: u32) {
     after = bench.frame()
     check_screen(after, source)
     expect bench.sheets.size == Int(key == "s" and before.text().contains("Sewing order"))
-    if bench.sheets.pop() is some(saved) { check_sheet(saved, rows_on(before)) }
+    if bench.sheets.pop() is some(saved) { check_sheet(saved, source, rows_on(before)) }
 
     expected.follow(before, key)
     if after.text().contains("Sewing order") { expect rows_on(after) == expected.settled }

@@ -4,7 +4,7 @@ sheet against the rules, with nothing shared with the program's own code."""
 import fcntl, os, pty, random, select, struct, subprocess, termios, time
 from fractions import Fraction
 
-SIDE, SHAPES, THREADS = 200, 2000, 20
+SIDE, SHAPES, THREADS, DETOUR_LIMIT = 200, 2000, 20, 60
 WORKING = "Working out proposals…".encode()
 
 
@@ -67,6 +67,26 @@ def path(start, end):
     return ((x, y) for x in columns for y in rows if touches(start, end, (x, y)))
 
 
+def fewest_moves(start, end, is_covered):
+    """Returns None if there's no detour."""
+    seen, front = set(), {start}
+    for moves in range(DETOUR_LIMIT + 1):
+        left = DETOUR_LIMIT - moves
+        front = {c for c in front - seen if is_covered(c) and abs(c[0] - end[0]) + abs(c[1] - end[1]) <= left}
+        if end in front:
+            return moves
+        seen |= front
+        front = {cell for x, y in front for cell in ((x + 1, y), (x - 1, y), (x, y + 1), (x, y - 1))}
+
+
+def check_detour(line, start, end, is_covered):
+    corners = [tuple(map(int, word.split(","))) for word in line.partition(" by ")[2].split()]
+    legs = list(zip(corners, corners[1:]))
+    assert (corners[0], corners[-1]) == (start, end), line
+    assert all((a[0] == b[0]) != (a[1] == b[1]) and all(map(is_covered, path(a, b))) for a, b in legs), line
+    assert sum(abs(a[0] - b[0]) + abs(a[1] - b[1]) for a, b in legs) == fewest_moves(start, end, is_covered), line
+
+
 def check_sheet(shapes):
     """Returns the numbers of color changes and jumps."""
     with open("large.order") as file:
@@ -89,16 +109,21 @@ def check_sheet(shapes):
     for at in range(1, len(steps)):
         (before, layer, loaded, _), (name, _, thread, _) = steps[at - 1], steps[at]
         here, there = shapes[before]["end" if layer == "top" else "start"], shapes[name]["start"]
+        is_covered = lambda cell: last_cover.get(cell, -1) >= at
         if thread != loaded:
             links.append("change")
         elif here == there:
             links.append("direct")
+        elif all(map(is_covered, path(here, there))):
+            links.append("hidden")
+        elif fewest_moves(here, there, is_covered) is not None:
+            links.append("detour")
+            check_detour(step_list[at], here, there, is_covered)
         else:
-            is_hidden = all(last_cover.get(cell, -1) >= at for cell in path(here, there))
-            links.append("hidden" if is_hidden else "jump")
+            links.append("jump")
     assert links == [step[3] for step in steps]
 
-    changes, jumps, hidden = (links.count(link) for link in ("change", "jump", "hidden"))
+    changes, jumps, hidden = links.count("change"), links.count("jump"), links.count("hidden") + links.count("detour")
     counts = f"{changes:,} color changes, {changes + jumps:,} thread cuts ({jumps:,} jumps), {hidden:,} hidden travels"
     assert heading == [counts], heading
     assert [line.split()[1] for line in thread_list] == [step[2] for step in steps if step[3] in ("start", "change")]

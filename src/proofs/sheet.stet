@@ -13,7 +13,7 @@ proof fn steps_follow_heading(text: Str, saved: Plan) {
   require is_sheet_of(text, saved)
   claim not text.starts_with("\u{feff}")
   claim text.line_list().find(steps_heading) is some(at)
-    and lists_steps(text.line_list()[at + 1..], saved.order)
+    and lists_steps(text.line_list()[at + 1..], saved)
 
   lines = text.line_list()
   firsts = loadings(saved.order.design, saved.order.steps)
@@ -29,16 +29,16 @@ proof fn steps_follow_heading(text: Str, saved: Plan) {
   }
 }
 
-proof fn step_line_names_its_step(line: Str, sewn: Order, position: Size) {
-  require position < sewn.steps.size and reads_as(line, step_cells(sewn, position))
+proof fn step_line_names_its_step(line: Str, saved: Plan, position: Size) {
+  require position < saved.order.steps.size and reads_as(line, step_cells(saved, position))
 
-  spec step = sewn.steps[position]
+  spec step = saved.order.steps[position]
   spec words = line.word_list()
   claim words.size >= 3
-    and words[1] == sewn.design.shapes[step.shape].name
+    and words[1] == saved.order.design.shapes[step.shape].name
     and words[2] == step.layer.name
   claim not line.is_blank()
 
-  layout.first_cells_are_first_words(line, step_cells(sewn, position), 3)
+  layout.first_cells_are_first_words(line, step_cells(saved, position), 3)
   layout.number_is_not_blank(line)
 }
