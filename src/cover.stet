@@ -4,6 +4,7 @@ import ./design { Design, Step }
 import ./detour { Corners, Search }
 import ./grid { Cell }
 import ./mesh { Spot }
+import ./travel
 
 // Covered spots that are joined side to side make up an island, which is kept as a tree. A root is
 // its own parent, and its size is that of its island.
@@ -84,4 +85,52 @@ fn Cover.connected(self, from: Cell, to: Cell) -> (Spot, Spot)? {
 pub fn Cover.best_detour(edit self, from: Cell, to: Cell) -> Corners? {
   (start, end) = try @connected(from, to)
   @search.best_detour(@is_covered, start, end)
+}
+
+// Whether the needle can get from one cell to another without a jump.
+pub fn Cover.hides_travel(edit self, from: Cell, to: Cell) -> Bool {
+  if from == to { return true }
+  (start, end) = @connected(from, to) else return false
+
+  // A straight path has the cells that it touches at a corner, so within the limit, it holds a
+  // detour.
+  if from.moves_to(to) <= @source.detour_limit {
+    return @search.has_detour(@is_covered, start, end)
+  }
+
+  @hides_line(from, to)
+}
+
+fn Cover.hides_line(self, from: Cell, to: Cell) -> Bool {
+  travel.is_path_within(
+    from,
+    to,
+    cell => @source.mesh.spot_of(cell) is some(spot) and @is_covered[spot],
+  )
+}
+
+// Finds a near one of `cells` from which the needle can get to `to` without a jump, if there's any.
+pub fn Cover.nearest_hidden(edit self, cells: [Cell], to: Cell) -> Size? {
+  var straight: Size? = none, moves = Int.max_value(), roundabout = List<(Size, Spot)>()
+  for at, from in cells {
+    if from == to { return at }
+
+    // Following the path is the slow part, so it's skipped if even a hidden travel wouldn't win.
+    if from.moves_to(to) >= moves { continue }
+    (start, _) = @connected(from, to) else continue
+    if @hides_line(from, to) {
+      (straight, moves) = (at, from.moves_to(to))
+    } else {
+      roundabout.push((at, start))
+    }
+  }
+
+  // One search serves for all of those that a detour might make nearer.
+  most_moves = min(moves - 1, @source.detour_limit)
+  roundabout.retain(((at, _)) => cells[at].moves_to(to) <= most_moves)
+  if roundabout.is_empty() { return straight }
+  end = @source.mesh.spot_of(to) else panic("it's connected to some cell")
+  found = @search.nearest(@is_covered, end, roundabout.map(entry => entry.1), most_moves)
+    else return straight
+  roundabout.first_where(entry => entry.1 == found)?.0
 }

@@ -68,6 +68,16 @@ fn check_detours(seed: u32, tenths: Int, limit: Int) {
       expect detour_model.best_cost(covered, start, end, limit) is none
     }
 
+    is_straight = travel.is_path_within(from, to, cell => covered.has(point_of(cell)))
+    expect cover.hides_travel(from, to) == (is_straight or found is not none)
+
+    others = List.filled_by(rng.below(4), _ => Cell { x: rng.below(field_side), y: from.y })
+    if cover.nearest_hidden(others, to) is some(at) {
+      expect cover.hides_travel(others[at], to)
+    } else {
+      for other in others { expect not cover.hides_travel(other, to) }
+    }
+
     // Earlier searches have no say in a tie.
     var fresh = cover_of(sewn.design, sewn.steps)
     expect fresh.best_detour(from, to) == found

@@ -98,3 +98,13 @@ test "a search's answer is stopped if it changes the picture or loses a step" {
   sim.allow_panics(1)
   expect tasks.isolated(() => checked(current, "Slip", steps).title) fails tasks.StopReport { .. }
 }
+
+test "rerouting brings together the shapes that a detour joins" {
+  dots = List.filled_by(4, i => "shape d{i} red at {2 * i},0\n@\n").join("")
+  lid = "shape lid blue\nS.#.#.#\n#.###.#\n#.....#\n######E"
+  opening = Plan(Frozen.of(samples.order_of(threads + dots + lid)))
+  expect "{opening.counts}" == "1 color change, 3 thread cuts (2 jumps), 1 hidden travel"
+  [proposal] = propose(opening) else panic("there should be one")
+  expect proposal.title == "Reroute only"
+  expect "{proposal.plan.counts}" == "1 color change, 2 thread cuts (1 jump), 2 hidden travels"
+}

@@ -2,42 +2,22 @@
 //
 // A block has one color, so its inner order can't change the picture. Nor can it change which
 // travels are hidden in any other block, since those have all of it or none of it sewn after them.
+import ./cover { Cover }
 import ./design { Design, Step, ThreadId }
-import ./grid { Cell }
 import ./order
-import ./travel
 
 // About how many travels may be tried for each block. A small block is tried with each of its steps
 // as the last, and a large one with only a few.
 const effort = 200_000
 
-// The cells under what's been placed so far, working from the end of the order to its start.
-type Cover {
-  cells: Set<Cell> = Set(),
-  // The cells that the current attempt at a block has added.
-  tentative: List<Cell> = [],
-}
-
-fn Cover.add(edit self, source: Design, step: Step) {
-  for cell in source.shapes[step.shape].cells {
-    if @cells.has(cell) { continue }
-    @cells.add(cell)
-    @tentative.push(cell)
-  }
-}
-
-fn Cover.take_back(edit self) {
-  while @tentative.pop() is some(cell) { _ = @cells.swap_remove(cell) }
-}
-
 // Rearranges the blocks of `only_thread`, or else all of them.
 pub fn route(source: Design, steps: [Step], only_thread: ThreadId? = none) -> List<Step> {
-  var backward = List<Step>(), cover = Cover {}
+  var backward = List<Step>(), cover = Cover(source)
   for block in reverse order.blocks_of(source, steps) {
     present = steps[block.first..block.end].reversed()
     is_wanted = only_thread is none or only_thread == block.thread
     backward.extend(if is_wanted { best_route(source, present, edit cover) } else { present })
-    for step in present { cover.cells.add_all(source.shapes[step.shape].cells) }
+    for step in present { cover.add(step) }
   }
 
   backward.reversed()
@@ -55,57 +35,51 @@ fn best_route(source: Design, present: [Step], edit cover: Cover) -> List<Step> 
     present.filter(step => step.layer is :top or not in_block.has(Step { ..step, layer: :top }))
   for last in 0..min(choices.size, max(effort / (choices.size * choices.size), 2)) {
     if fewest == 0 { break }
-    tried = route_back(source, choices, last, in_block, edit cover)
-    jumps = jumps_in(source, tried, edit cover)
+    (tried, jumps) = route_back(source, choices, last, in_block, edit cover)
     if jumps < fewest { (best, fewest) = (tried, jumps) }
   }
 
   best
 }
 
-// Ends the block with `choices[last]`, and keeps choosing the step to sew before the rest.
+// Ends the block with `choices[last]`, and keeps choosing the step to sew before the rest. That's a
+// near one from which there's no jump, or else just the nearest. Returns the jumps too.
 fn route_back(
   source: Design,
   choices: [Step],
   last: Size,
   in_block: Set<Step>,
   edit cover: Cover,
-) -> List<Step> {
-  var left = copy choices, chosen = List<Step>(), next: Size? = last
-  while next is some(at) {
+) -> (List<Step>, Int) {
+  var left = copy choices, ends = choices.map(step => source.end_of(step))
+  var chosen = List<Step>(), jumps = 0, at = last
+  loop {
     step = left.remove(at)
+    _ = ends.remove(at)
     chosen.push(step)
     foundation = Step { ..step, layer: :foundation }
     if step.layer is :top and in_block.has(foundation) { chosen.push(foundation) }
 
-    cover.add(source, step)
-    next = best_before(source, step, left, cover.cells)
+    cover.try_adding(step)
+    start = source.start_of(step)
+    if cover.nearest_hidden(ends, start) is some(hidden) {
+      at = hidden
+    } else {
+      at = ends.find_min_by(end => end.squared_distance(start)) else break
+      jumps += 1
+    }
   }
 
   cover.take_back()
-  chosen
-}
-
-// Finds the nearest of `left` from which `step` is reached with no jump, or else just the nearest.
-fn best_before(source: Design, step: Step, left: [Step], covered: Set<Cell>) -> Size? {
-  var best: Size? = none, best_cost = (true, Int.max_value())
-  for at, before in left {
-    distance = source.end_of(before).squared_distance(source.start_of(step))
-
-    // Following the path is the slow part, so it's skipped if even a hidden travel wouldn't win.
-    if (false, distance) >= best_cost { continue }
-    cost = (travel.link(source, before, step, covered) is :jump, distance)
-    if cost < best_cost { (best, best_cost) = (at, cost) }
-  }
-
-  best
+  (chosen, jumps)
 }
 
 fn jumps_in(source: Design, backward: [Step], edit cover: Cover) -> Int {
   var jumps = 0
   for at in 1..backward.size {
-    cover.add(source, backward[at - 1])
-    if travel.link(source, backward[at], backward[at - 1], cover.cells) is :jump { jumps += 1 }
+    cover.try_adding(backward[at - 1])
+    (from, to) = (source.end_of(backward[at]), source.start_of(backward[at - 1]))
+    if not cover.hides_travel(from, to) { jumps += 1 }
   }
 
   cover.take_back()

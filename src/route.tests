@@ -1,6 +1,7 @@
 import ./order { Order }
 import ./picture
 import ./samples
+import ./travel
 
 const threads = "thread red #cc2200\nthread blue #2244cc\n"
 

@@ -136,7 +136,7 @@ pub fn links(sewn: Order) -> List<Link> {
     (before, step) = (sewn.steps[position - 1], sewn.steps[position])
     covered.add_all(sewn.design.shapes[step.shape].cells)
     searched.add(step)
-    var arrival = link(sewn.design, before, step, covered)
+    var arrival = straight_link(sewn.design, before, step, covered)
     (from, to) = (sewn.design.end_of(before), sewn.design.start_of(step))
     if arrival is :jump and searched.best_detour(from, to) is some(corners) {
       check_detour(corners, from, to, sewn.design.detour_limit, covered)
@@ -150,11 +150,11 @@ pub fn links(sewn: Order) -> List<Link> {
 }
 
 // `covered` has the cells of `step` and of all that's sewn after it.
-pub fn link(source: Design, before: Step, step: Step, covered: Set<Cell>) -> Link {
+fn straight_link(source: Design, before: Step, step: Step, covered: Set<Cell>) -> Link {
   if source.thread_of(before) != source.thread_of(step) { return :color_change }
   (from, to) = (source.end_of(before), source.start_of(step))
   if from == to { return :direct }
-  if is_path_within(from, to, covered) { :hidden } else { :jump }
+  if is_path_within(from, to, cell => covered.has(cell)) { :hidden } else { :jump }
 }
 
 // The search for a detour isn't trusted, so each one that it finds is followed here, cell by cell.
@@ -164,26 +164,26 @@ fn check_detour(corners: [Cell], from: Cell, to: Cell, limit: Int, covered: Set<
   for leg in 1..corners.size {
     (start, end) = (corners[leg - 1], corners[leg])
     if start.x != end.x and start.y != end.y { panic("a detour is broken") }
-    if not is_path_within(start, end, covered) { panic("a detour would show") }
+    if not is_path_within(start, end, cell => covered.has(cell)) { panic("a detour would show") }
     moves += start.moves_to(end)
   }
 
   if moves > limit { panic("a detour is too long") }
 }
 
-pub fn is_path_within(from: Cell, to: Cell, covered: Set<Cell>) -> Bool {
+pub fn is_path_within(from: Cell, to: Cell, is_covered: fn(Cell) -> Bool) -> Bool {
   claim result == every cell: Cell {
-    if is_on_path(from, to, cell) { covered.has(cell) }
+    if is_on_path(from, to, cell) { is_covered(cell) }
   }
 
   for x in min(from.x, to.x)..max(from.x, to.x) + 1 {
     (first, last) = grid.path_rows(from, to, x)
     for y in first..last + 1 {
       invariant every cell: Cell {
-        if cell.x == x and first <= cell.y < y { covered.has(cell) }
+        if cell.x == x and first <= cell.y < y { is_covered(cell) }
       }
 
-      if not covered.has(Cell { x, y }) { return false }
+      if not is_covered(Cell { x, y }) { return false }
     }
   }
 
