@@ -42,6 +42,8 @@ pub fn Shape.new(
   Shape { name, thread, foundation, cells, start, end, is_one_way }
 }
 
+pub fn Shape.can_reverse(self) -> Bool { not @is_one_way and @start != @end }
+
 // The most moves that a detour may have.
 pub type DetourLimit = Int where 0 <= it <= 1000
 
@@ -81,11 +83,15 @@ pub fn Design.new(
 pub type Layer = foundation | top
 
 // One layer of one shape, which the machine sews without stopping. `shape` is a position in a
-// design's `shapes`.
-pub data Step { shape: Size, layer: Layer }
+// design's `shapes`. A shape that's reversed is sewn from its end to its start.
+pub data Step { shape: Size, layer: Layer, is_reversed: Bool = false }
+
+pub fn Step.turned(self) -> Step { Step { ..self, is_reversed: not @is_reversed } }
 
 pub fn Design.has_step(self, step: Step) -> Bool {
-  step.shape < @shapes.size and (step.layer is :top or @shapes[step.shape].foundation is not none)
+  step.shape < @shapes.size
+    and (step.layer is :top or @shapes[step.shape].foundation is not none)
+    and (not step.is_reversed or @shapes[step.shape].can_reverse())
 }
 
 pub fn Design.thread_of(self, step: Step) -> ThreadId {
@@ -93,13 +99,15 @@ pub fn Design.thread_of(self, step: Step) -> ThreadId {
   if step.layer is :foundation and shape.foundation is some(thread) { thread } else { shape.thread }
 }
 
-pub fn Design.start_of(self, step: Step) -> Cell { @shapes[step.shape].start }
-
-// A foundation comes back to the shape's start, so that its top stitching can carry straight on.
-pub fn Design.end_of(self, step: Step) -> Cell {
+pub fn Design.start_of(self, step: Step) -> Cell {
   shape = @shapes[step.shape]
+  if step.is_reversed { shape.end } else { shape.start }
+}
+
+// A foundation comes back to where it began, so that its top stitching can carry straight on.
+pub fn Design.end_of(self, step: Step) -> Cell {
   match step.layer {
-    :foundation => shape.start
-    :top => shape.end
+    :foundation => @start_of(step)
+    :top => @start_of(step.turned())
   }
 }

@@ -1,6 +1,6 @@
 // A sewing order. Only this module can make one, so no order anywhere in the program leaves out a
-// shape or puts a foundation over its top stitching.
-import ./design { Design, Step, ThreadId }
+// shape, puts a foundation over its top stitching or reverses a one-way shape.
+import ./design { Design, Layer, Step, ThreadId }
 import ./grid { Cell }
 import ./picture { designed_thread, thread_used, visible_thread }
 
@@ -17,22 +17,37 @@ spec fn has_only_real_steps(source: Design, steps: [Step]) -> Bool {
   every step in steps {
     step.shape < source.shapes.size
       and (step.layer is :top or source.shapes[step.shape].foundation is not none)
+      and (not step.is_reversed or is_reversible(source, step.shape))
   }
+}
+
+// The claims use this, and not the code's `can_reverse`, so that a slip in that can't change both.
+pub spec fn is_reversible(source: Design, shape: Size) -> Bool {
+  shape < source.shapes.size
+    and not source.shapes[shape].is_one_way
+    and source.shapes[shape].start != source.shapes[shape].end
 }
 
 spec fn has_every_step(source: Design, steps: [Step]) -> Bool {
   every shape in 0..source.shapes.size {
-    steps.has(Step { shape, layer: :top })
-      and (source.shapes[shape].foundation is none or steps.has(Step { shape, layer: :foundation }))
+    has_layer(steps, shape, :top)
+      and (source.shapes[shape].foundation is none or has_layer(steps, shape, :foundation))
   }
 }
 
-// If a shape comes up twice, it's for its foundation and then its top. So no step is repeated.
+spec fn has_layer(steps: [Step], shape: Size, layer: Layer) -> Bool {
+  steps.has(Step { shape, layer }) or steps.has(Step { shape, layer, is_reversed: true })
+}
+
+// If a shape comes up twice, it's for its foundation and then its top, both in one direction. So no
+// step is repeated.
 spec fn has_foundations_first(steps: [Step]) -> Bool {
   every later in 0..steps.size {
     every earlier in 0..later {
       if steps[earlier].shape == steps[later].shape {
-        steps[earlier].layer is :foundation and steps[later].layer is :top
+        steps[earlier].layer is :foundation
+          and steps[later].layer is :top
+          and steps[earlier].is_reversed == steps[later].is_reversed
       }
     }
   }
@@ -66,18 +81,40 @@ pub fn Order.of(take source: Frozen<Design>, take steps: List<Step>) -> Order? {
     invariant every other: Step { sewn.has(other) == steps[..position].has(other) }
 
     if not source.has_step(step) { return none }
-    if sewn.has(step) or sewn.has(Step { ..step, layer: :top }) { return none }
+    if has_either_way(sewn, step) or has_either_way(sewn, Step { ..step, layer: :top }) {
+      return none
+    }
+
+    if sewn.has(Step { ..step.turned(), layer: :foundation }) { return none }
     sewn.add(step)
   }
 
   for shape, details in source.shapes {
-    if not sewn.has(Step { shape, layer: :top }) { return none }
-    if details.foundation is not none and not sewn.has(Step { shape, layer: :foundation }) {
+    if not has_either_way(sewn, Step { shape, layer: :top }) { return none }
+    if details.foundation is not none
+        and not has_either_way(sewn, Step { shape, layer: :foundation }) {
       return none
     }
   }
 
   Order { design: source, steps }
+}
+
+fn has_either_way(sewn: Set<Step>, step: Step) -> Bool { sewn.has(step) or sewn.has(step.turned()) }
+
+// Whether `after` is `before` with both layers of this shape turned, and nothing else changed.
+pub spec fn is_turned(before: [Step], shape: Size, after: [Step]) -> Bool {
+  after.size == before.size and every position, step in before {
+    after[position] == Step { ..step, is_reversed: step.is_reversed != (step.shape == shape) }
+  }
+}
+
+// Reverses a shape, or turns it forward again.
+pub fn Order.turn(edit self, shape: Size) {
+  proved require is_reversible(@design, shape)
+  claim identical(@design, old @design) and is_turned(old @steps, shape, @steps)
+
+  @steps = @steps.map(step => if step.shape == shape { step.turned() } else { step })
 }
 
 // The steps from `first` up to, but not including, `end`, which are sewn with one loading of a

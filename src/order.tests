@@ -40,3 +40,24 @@ test "top stitching can't come first, and a foundation can't come last" {
   expect after_move(2, 0) == ("bBAC", 1)
   expect after_move(1, 3) == ("ACbB", 2)
 }
+
+// Only a can be reversed.
+const three_kinds =
+  "thread red #cc2200\nshape a red\nfoundation\nS#E\nshape b red\none-way\nSE\nshape c red\n@"
+
+test "a reversed shape is sewn from its E to its S, and its foundation begins and ends at its E" {
+  var order = Order.as_designed(Frozen.of(design_file.parse(three_kinds)))
+  order.turn(0)
+  expect order.steps.map(step => "{order.design.start_of(step)} {order.design.end_of(step)}")
+    == ["2,0 2,0", "2,0 0,0", "0,0 1,0", "0,0 0,0"]
+  order.turn(0)
+  expect order.steps == Order.as_designed(order.design).steps
+}
+
+test "no order reverses one layer alone, a one-way shape or one that's drawn with @" {
+  source = Frozen.of(design_file.parse(three_kinds))
+  var steps = copy Order.as_designed(source).steps
+  at = each(0..4)
+  steps[at].is_reversed = true
+  expect Order.of(source, steps) is none
+}

@@ -21,11 +21,11 @@ pub const cup = """
   #####
   """
 
-// Lists the steps by name, and marks a foundation with an underscore.
+// Lists the steps by name, and marks a foundation with an underscore and a reversed step with ←.
 pub fn names(listed: Order) -> Text {
   step_names = listed.steps.map(step => {
     name = listed.design.shapes[step.shape].name
-    if step.layer is :top { name } else { "_{name}" }
+    "{if step.layer is :top { "" } else { "_" }}{name}{if step.is_reversed { "←" } else { "" }}"
   })
 
   step_names.join(" ")
@@ -57,6 +57,8 @@ pub data Patch {
   thread: Spool,
   foundation: Spool?,
   is_one_way: Bool,
+  // This only counts if the shape can be reversed.
+  is_reversed: Bool,
 }
 
 pub type Patches = List<Patch> where 1 <= it.size <= 12
@@ -98,6 +100,7 @@ fn random_patch(edit rng: random.Rng) -> Patch {
     thread: rng.below(max_threads),
     foundation: if rng.below(2) == 0 { rng.below(max_threads) } else { none },
     is_one_way: rng.below(4) == 0,
+    is_reversed: rng.below(4) == 0,
   }
 }
 
@@ -119,6 +122,10 @@ fn order_from(
 
   shapes = List.filled_by(patches.size, i => patches[i].shape("s{i}", side, thread_count))
   var moved = Order.as_designed(Frozen.of(Design(threads, shapes, detour_limit)))
+  for shape, patch in patches {
+    if patch.is_reversed and moved.design.shapes[shape].can_reverse() { moved.turn(shape) }
+  }
+
   for (from, to) in moves {
     _ = moved.move_step(Int(from) % moved.steps.size, Int(to) % moved.steps.size)
   }

@@ -10,19 +10,22 @@ const preview_left = 43
 const cloth: Color = :rgb(190, 180, 160)
 
 // A row in the list of steps.
-pub data Row { shape: Text, layer: Text, thread: Text, via: Text }
+pub data Row { shape: Text, layer: Text, is_reversed: Bool, thread: Text, via: Text }
 
 pub fn Row.step(self) -> Text { "{@shape} {@layer}" }
 
 pub fn rows_on(frame: Frame) -> List<Row> {
   var rows = List<Row>()
   for line in frame.text().lines()[3..] {
-    words = line.split_text("│").get(1)?.words().list() else break
+    listed = line.split_text("│").get(1) else break
+    unmarked = listed.replace("←", " ")
+    words = unmarked.words().list()
     [number, shape, .., thread, via] = words else break
     expect number == "{rows.size + 1}"
     rows.push(Row {
       shape,
       layer: if words.has("(fdn)") { "foundation" } else { "top" },
+      is_reversed: listed.contains("←"),
       thread,
       via,
     })
@@ -38,6 +41,8 @@ pub fn check_screen(frame: Frame, source: Design) {
   for shape in source.shapes {
     layers = rows.filter(row => row.shape == shape.name).map(row => row.layer).join(" ")
     expect layers == if shape.foundation is none { "top" } else { "foundation top" }
+    directions = Set.of(rows.filter(row => row.shape == shape.name).map(row => row.is_reversed))
+    expect directions.size == 1 and (not directions.has(true) or can_reverse(shape))
   }
 
   expect frame.text().starts_with(counts_of(rows))
@@ -61,6 +66,8 @@ pub fn check_screen(frame: Frame, source: Design) {
     else => "!! {changed} cells differ"
   })
 }
+
+fn can_reverse(shape: Shape) -> Bool { not shape.is_one_way and shape.start != shape.end }
 
 // S and E have to be on the two points of the step that's described below the list, and ~~ on the
 // way there.
@@ -99,8 +106,8 @@ fn check_marks(frame: Frame, source: Design, rows: [Row]) {
 // Where the needle starts and ends.
 fn ends_of(source: Design, row: Row) -> (Point, Point) {
   shape = shape_of(source, row)
-  start: Point = (shape.start.x, shape.start.y)
-  end: Point = (shape.end.x, shape.end.y)
+  var start: Point = (shape.start.x, shape.start.y), end: Point = (shape.end.x, shape.end.y)
+  if row.is_reversed { swap(edit start, edit end) }
   (start, if row.layer == "top" { end } else { start })
 }
 
@@ -123,7 +130,8 @@ pub fn check_sheet(text: Str, source: Design, rows: [Row]) {
   for position, line in steps[1..] {
     (start, end) = ends_of(source, rows[position])
     (sewn, way) = line.cut_text(" by ")
-    expect sewn.ends_with(" from {start.0},{start.1} to {end.0},{end.1}")
+    direction = if rows[position].is_reversed { " reversed" } else { "" }
+    expect sewn.ends_with(" from {start.0},{start.1} to {end.0},{end.1}{direction}")
     expect (way is not none) == (rows[position].via == "detour")
     corners = (way else continue).words().map(word => point_from(word))
     (needle, later) = (ends_of(source, rows[position - 1]).1, covered_from(source, rows, position))
@@ -145,7 +153,7 @@ pub fn picture_of(source: Design, rows: [Row]) -> Map<Point, Color> {
   colors
 }
 
-// Works out each row's thread and link afresh, from just the shapes and layers.
+// Works out each row's thread and link afresh, from just the shapes, layers and directions.
 fn sewn_rows(source: Design, rows: [Row]) -> List<Row> {
   var sewn = List<Row>(), needle: Point = (0, 0)
   for position, row in rows {

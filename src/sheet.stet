@@ -14,6 +14,9 @@ const title = "Sewing order"
 const threads_heading = "Thread list"
 const steps_heading = "Steps"
 
+// Where the word `reversed` is on a step's line. A shape or a thread may have that name too.
+const direction_word = 9
+
 pub type Error = not_a_sheet | unknown_step(line: Int) | not_sewable
 
 pub Error is Shown {
@@ -85,6 +88,7 @@ spec fn step_cells(saved: Plan, position: Size) -> [[u8]] {
       + place(needle_before(sewn.design, step))
       + " to "
       + place(needle_after(sewn.design, step))
+      + (if step.is_reversed { " reversed" } else { "" })
       + way_of(arrival),
   ]
 }
@@ -148,13 +152,14 @@ fn step_row(saved: Plan, position: Size) -> List<Text> {
   claim every cell in result { is_one_line(cell) }
 
   (source, step) = (saved.order.design, saved.order.steps[position])
+  direction = if step.is_reversed { " reversed" } else { "" }
   [
     "{position + 1}",
     source.shapes[step.shape].name,
     step.layer.name,
     source.threads[source.thread_of(step)].name,
     travel.title_of(saved.links[position]),
-    "from {source.start_of(step)} to {source.end_of(step)}{way_text(saved.links[position])}",
+    "from {source.start_of(step)} to {source.end_of(step)}{direction}{way_text(saved.links[position])}",
   ]
 }
 
@@ -167,7 +172,8 @@ fn way_text(arrival: Link) -> Text {
   text
 }
 
-// Only the shape and the layer of each step are read. The rest follows from the design.
+// Only the shape, the layer and the direction of each step are read. The rest follows from the
+// design.
 pub fn read(text: Str, source: Frozen<Design>) -> Order {
   claim every saved: Plan {
     if identical(saved.order.design, source) and is_sheet_of(text, saved) {
@@ -189,7 +195,18 @@ pub fn read(text: Str, source: Frozen<Design>) -> Order {
   if lines.first() != title { fail Error.not_a_sheet }
   heading = lines.find(steps_heading) else fail Error.not_a_sheet
   steps = read_steps(lines[heading + 1..], heading + 2, source)
-  Order.of(source, steps) else fail Error.not_sewable
+  Order.of(source, directed(source, steps)) else fail Error.not_sewable
+}
+
+// Gives both layers of a shape the direction of its top stitching, if the design still allows that.
+fn directed(source: Design, steps: [Step]) -> List<Step> {
+  claim if order.is_sewable(source, steps) { result == steps }
+
+  listed = Set.of(steps)
+  steps.map(step => {
+    is_asked = listed.has(Step { shape: step.shape, layer: :top, is_reversed: true })
+    Step { ..step, is_reversed: is_asked and source.shapes[step.shape].can_reverse() }
+  })
 }
 
 // `first_number` is the number of the first of these lines in the file.
@@ -233,6 +250,11 @@ fn shapes_by_name(source: Design) -> Map<Text, Size> {
 }
 
 fn read_step(line: Str, shapes: Map<Text, Size>) -> Step? {
-  [_number, name, layer, ..] = line.words().list() else return none
-  Step { shape: try shapes.get(name), layer: try Layer.from_name(layer) }
+  words = line.words().list()
+  [_number, name, layer, ..] = words else return none
+  Step {
+    shape: try shapes.get(name),
+    layer: try Layer.from_name(layer),
+    is_reversed: words.get(direction_word) == "reversed",
+  }
 }

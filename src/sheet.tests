@@ -112,3 +112,43 @@ test "a straight travel that's hidden has no corners, whatever the limit" {
   text = each("", "detour-limit 0\n") + lidded.replace("##.##", "#####")
   expect step_lines(samples.order_of(text))[1] == "2 b top red hidden from 4,2 to 4,2"
 }
+
+fn reversed_flag() -> Text {
+  var sewn = samples.order_of(flag)
+  sewn.turn(0)
+  sheet_of(sewn)
+}
+
+test "each line of a reversed shape says so, after its cells as they're sewn" {
+  expect step_lines(read_flag(reversed_flag()))[..2] == [
+    "1 field foundation red start from 2,1 to 2,1 reversed",
+    "2 field top red direct from 2,1 to 0,0 reversed",
+  ]
+}
+
+test "a shape's direction is read from its top stitching's line" {
+  expect samples.names(read_flag(reversed_flag().replace("2,1 reversed", "2,1")))
+    == "_field← field← _star star tassel"
+  expect samples.names(read_flag(reversed_flag().replace("0,0 reversed", "0,0")))
+    == "_field field _star star tassel"
+}
+
+test "a shape that can no longer be reversed opens forward" {
+  edited =
+    each(flag.replace("S##", "one-way\nS##"), flag.replace("S##", "@##").replace("##E", "###"))
+  opened = read(reversed_flag(), samples.order_of(edited).design)
+  expect samples.names(opened) == "_field field _star star tassel"
+}
+
+test "a name isn't taken for a direction" {
+  name = each("reversed", "by", "to")
+  var sewn = samples.order_of("thread {name} #000000\nshape {name} {name}\nSE")
+  if each(false, true) { sewn.turn(0) }
+  expect read(sheet_of(sewn), sewn.design).steps == sewn.steps
+}
+
+test "a saved detour is worked out afresh" {
+  sewn = samples.order_of(samples.cup)
+  edited = sheet_of(sewn).replace("1,2 5,2", each("", "9,9", "nonsense"))
+  expect sheet_of(read(edited, sewn.design)) == sheet_of(sewn)
+}

@@ -49,10 +49,13 @@ spec fn is_covered_from(source: Design, steps: [Step], position: Size, cell: Cel
 
 // Where the needle is as a step begins, and as it ends. The claims use these, and not the code's
 // `start_of` and `end_of`, so that a slip in those can't change both.
-pub spec fn needle_before(source: Design, step: Step) -> Cell { source.shapes[step.shape].start }
+pub spec fn needle_before(source: Design, step: Step) -> Cell {
+  if step.is_reversed { source.shapes[step.shape].end } else { source.shapes[step.shape].start }
+}
 
 pub spec fn needle_after(source: Design, step: Step) -> Cell {
-  if step.layer is :top { source.shapes[step.shape].end } else { source.shapes[step.shape].start }
+  if step.layer is :foundation { return needle_before(source, step) }
+  if step.is_reversed { source.shapes[step.shape].start } else { source.shapes[step.shape].end }
 }
 
 // Whether the cell is on the way from the end of the step before `position` to the start of that

@@ -3,7 +3,7 @@ import io
 import extra/term_ui as ui
 import extra/tui { Run, Style }
 import ./app { App }
-import ./design { Design, ThreadId }
+import ./design { Design, Step, ThreadId }
 import ./plan { Plan }
 import ./preview
 import ./proposals { Proposal }
@@ -180,10 +180,11 @@ fn step_list(edit app: App, room: Widths) {
     :choosing(..) => "Proposed order"
   }
 
+  // The two names share a column of the table, so that a shape's can use the gap between them.
+  names = "Shape".pad_end(room.shape) + " Thread"
   columns = [
     ui.TableColumn { title: "#", width: :fixed(room.number), align: :right },
-    ui.TableColumn { title: "Shape", width: :fixed(room.shape) },
-    ui.TableColumn { title: "Thread", width: :fixed(room.thread) },
+    ui.TableColumn { title: names, width: :fixed(room.shape + 1 + room.thread) },
     ui.TableColumn { title: "Via", width: :fixed(widths.via) },
   ]
 
@@ -199,22 +200,29 @@ fn step_list(edit app: App, room: Widths) {
 
 fn step_cell(shown: Plan, position: Size, column: Size, room: Widths) {
   (source, step) = (shown.order.design, shown.order.steps[position])
-  name = source.shapes[step.shape].name
   match column {
     0 => ui.label("{position + 1}", align: :right)
-    1 if step.layer is :foundation => foundation_label(name, room.shape)
-    1 => ui.label(shortened(name, room.shape))
-    2 => thread_label(source, source.thread_of(step), room.thread)
+    1 => ui.row(() => {
+      shape_label(source.shapes[step.shape].name, step, room.shape)
+      thread_label(source, source.thread_of(step), room.thread)
+    })
     else =>
       ui.label(travel.title_of(shown.links[position]), style: link_style(shown.links[position]))
   }
 }
 
-// If the end of the name needs more room, it takes the space before the mark.
-fn foundation_label(name: Str, width: Size) {
-  shown = shortened(name, width - widths.foundation_mark)
-  gap = " ".repeat(max(width - tui.display_width(shown) - "(fdn)".size, 0))
-  ui.label("{shown}{gap}(fdn)", style: muted)
+// If the end of a foundation's name needs more room, it takes the space before the mark. The arrow
+// takes none from the name, and if need be runs into the gap after this column.
+fn shape_label(name: Str, step: Step, width: Size) {
+  (shown, mark, style) = match step.layer {
+    :foundation => (shortened(name, width - widths.foundation_mark), "(fdn)", muted)
+    :top => (shortened(name, width), "", Style {})
+  }
+
+  spare = width - tui.display_width(shown) - mark.size
+  arrow = if not step.is_reversed { "" } else if spare >= 2 { " ←" } else { "←" }
+  gap = " ".repeat(max(spare - tui.display_width(arrow), 0))
+  ui.label("{shown}{arrow}{gap}{mark}", style, width: :fixed(width + 1))
 }
 
 // This is the widest place for a name, so the words after it are cut before it is.
