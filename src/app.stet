@@ -3,7 +3,7 @@ part proofs/undo
 
 import io
 import ./grid { Area, Cell }
-import ./order { Order, is_moved }
+import ./order { Order, is_moved, is_reversible, is_turned }
 import ./picture { Picture, designed_thread, visible_thread }
 import ./plan { Plan }
 import ./proposals { Proposal, looks_the_same }
@@ -67,6 +67,7 @@ pub type App {
     select,
     put_down,
     put_back,
+    turn,
     accept,
     undo,
     redo,
@@ -183,6 +184,34 @@ pub fn App.put_back(edit self) {
   claim has_same_history(self, old self)
 
   if @mode is :carrying(before, from) { @restore(Version { order: before, selected: from }) }
+}
+
+// Reverses the selected step's shape, or turns it forward again.
+pub fn App.turn(edit self) {
+  require @mode is :browsing and @selected < @plan.order.steps.size
+
+  spec before = (old @plan).order
+  claim if is_reversible(before.design, before.steps[old @selected].shape) {
+    is_turned(before.steps, before.steps[old @selected].shape, @plan.order.steps)
+      and identical(@past, old @past + [(old self).version()])
+      and @future.is_empty()
+  } else {
+    identical(@plan, old @plan) and has_same_history(self, old self)
+  }
+
+  index = @plan.order.steps[@selected].shape
+  shape = @plan.order.design.shapes[index]
+  if not shape.can_reverse() {
+    reason = if shape.is_one_way { "it's one-way" } else { "it starts and ends in one cell (@)" }
+    @notice = "This shape can't be reversed: {reason}."
+    return
+  }
+
+  var turned: Order = @plan.order
+  turned.turn(index)
+  @remember(@version())
+  @notice.clear()
+  @plan = Frozen.of(Plan(Frozen.of(turned)))
 }
 
 pub fn App.propose(edit self) {

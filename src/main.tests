@@ -509,3 +509,42 @@ test "a bad detour-limit or one-way is refused with its line's number" with scen
     }
   })
 }
+
+const no_jump = "1 color change, 1 thread cut (0 jumps), 1 hidden travel"
+
+fn with_design(text: Str, story: fn()) {
+  scenarios.run(main, autostart: false, files: [("a.design", text)], story)
+}
+
+// The lines of the saved steps, without their padding.
+fn saved_steps() -> List<Text> {
+  steps = Text(sheet_of_bars().cut_text("Steps\n").1 else panic("it has no steps"))
+  steps.lines().map(line => line.words().list().join(" "))
+}
+
+test "a shape that's reversed by hand is saved, and the next run opens with it" with scenarios {
+  with_design(samples.cup, () => {
+    process = open_bars()
+    press(process, "\x1b[Bf", "2 b ←")
+    expect screen(process).contains(no_jump)
+    press(process, "q", question)
+    press(process, "\x1bu", "2 b  ")
+    expect not screen(process).contains("←")
+    expect exit_code_after(process, "rsq") == 0
+    expect saved_steps()[1] == "2 b top red detour from 6,0 to 5,0 reversed by 1,0 1,2 5,2 5,0 6,0"
+
+    next = open_bars()
+    expect screen(next).contains("2 b ←") and exit_code_after(next, "q") == 0
+  })
+}
+
+test "a sheet from before there were detours opens, and is out of date" with scenarios {
+  with_design("detour-limit 0\n{samples.cup}", () => {
+    expect exit_code_after(open_bars(), "sq") == 0
+    expect saved_steps()[1] == "2 b top red jump from 5,0 to 6,0"
+    scenarios.write_file("a.design", samples.cup)
+    process = open_bars()
+    expect screen(process).contains(no_jump)
+    press(process, "q", "saved sheet differs")
+  })
+}

@@ -1,5 +1,6 @@
 // Reads a screen as a digitizer would, and checks it against a plain model of the sewing. The model
 // shares no code with the program, and takes the order from the list of steps on the screen.
+import extra/term_ui as ui
 import extra/tui { Color, Frame }
 import ./design { Design, Shape }
 import ./detour_model { Point }
@@ -68,6 +69,19 @@ pub fn check_screen(frame: Frame, source: Design) {
 }
 
 fn can_reverse(shape: Shape) -> Bool { not shape.is_one_way and shape.start != shape.end }
+
+// What f should make of the rows on a screen.
+pub fn turned_rows(frame: Frame, source: Design) -> List<Row> {
+  highlighted = ui.highlighted_text(frame)
+  number = highlighted.words().first()?.to_int() else panic("no step is selected")
+  var rows = rows_on(frame)
+  shape = copy shape_of(source, rows[number - 1])
+  for edit row in rows {
+    if row.shape == shape.name and can_reverse(shape) { row.is_reversed = not row.is_reversed }
+  }
+
+  sewn_rows(source, rows)
+}
 
 // S and E have to be on the two points of the step that's described below the list, and ~~ on the
 // way there.

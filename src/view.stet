@@ -106,6 +106,7 @@ fn status(app: App) -> Str {
 
 fn browsing_keys(edit app: App, store: fn(Str) fails io.Error | sheet.Error, announce: fn(Run)) {
   if ui.is_pressed(:char(' '), help: "pick up") { app.pick_up() }
+  if ui.is_pressed(:char('f'), help: "reverse") { app.turn() }
   if ui.is_pressed(:char('p'), help: "propose") {
     announce(Run { text: "Working out proposals…", style: warning })
     app.propose()

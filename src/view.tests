@@ -3,7 +3,7 @@ import random
 import unicode
 import ./order { Order }
 import ./samples
-import ./screen_model { Row, check_screen, check_sheet, picture_of, rows_on }
+import ./screen_model { Row, check_screen, check_sheet, picture_of, rows_on, turned_rows }
 
 const up = "\x1b[A"
 const down = "\x1b[B"
@@ -175,6 +175,47 @@ test "the preview shows a detour down, along and up the cup, and not across its 
   expect drawing_on(screen) == ["aa~~      S  E", "~~      ~~", "~~~~~~~~~~"]
 }
 
+const one_jump = "1 color change, 2 thread cuts (1 jump), 0 hidden travels"
+
+test "f reverses a shape, and the preview marks where sewing really starts and ends" {
+  var bench = Bench(samples.cup)
+  screen = bench.press("f")
+  expect screen.contains(one_jump) and screen.contains("│1 a ← ")
+  expect drawing_on(screen)[0] == "ES       bbaa"
+  expect bench.order_after("f") == "a b cup"
+  _ = bench.press("q")
+  expect bench.session.has_quit()
+}
+
+test "f on either layer turns both, and is a change like a move" {
+  var bench = Bench(samples.cup.replace("b red at 5,0", "b red at 5,0\nfoundation"))
+  expect bench.order_after(down.repeat(each(1, 2)) + "f") == "a _b← b← cup"
+  expect bench.press("").contains("not saved")
+    and bench.press("q").contains("Save before quitting?")
+  expect bench.order_after("{escape}u") == "a _b b cup"
+  expect bench.order_after("r") == "a _b← b← cup"
+  expect bench.press("u\x1b[Hfr").contains("nothing to redo")
+}
+
+test "f does nothing while a step is picked up, a proposal is shown or the question is up" {
+  var bench = Bench()
+  before = bench.press(each(" ", "p", "p\t", "fq"))
+  expect bench.press("f") == before
+}
+
+test "f says why a shape can't be reversed, and leaves nothing to undo" {
+  (rows, reason) = each(("one-way\nSE", "it's one-way"), ("@", "starts and ends in one cell"))
+  var bench = Bench("thread red #cc2200\nshape a red\n{rows}")
+  expect bench.press("f").contains(reason) and bench.order_after("") == "a"
+  expect bench.press("u").contains("nothing to undo")
+}
+
+test "every key is listed on a screen of 80 columns" {
+  var bench = Bench()
+  help = bench.press("").lines()[23]
+  expect help.contains("f reverse") and help.contains("z zoom")
+}
+
 test "s saves the order on the screen, which is then shown as saved until it changes" {
   var bench = Bench()
   expect bench.press(" {down} ").contains("not saved")
@@ -223,6 +264,7 @@ test "q doesn't ask after a failed save of an order that never changed" {
 table Deed    | keys: Str {
   move_down   | " \x1b[B "
   move_up     | " \x1b[A "
+  turn        | "f"
   regroup     | "p\r"
   undo        | "u"
   redo        | "r"
@@ -407,7 +449,7 @@ fn Expectations.settle(edit self, rows: [Row]) {
   @future.clear()
 }
 
-fn Expectations.follow(edit self, before: tui.Frame, key: Str) {
+fn Expectations.follow(edit self, before: tui.Frame, source: Design, key: Str) {
   is_browsing = before.text().contains("Sewing order")
   is_carrying = before.text().contains("Move the step")
   match key {
@@ -417,6 +459,7 @@ fn Expectations.follow(edit self, before: tui.Frame, key: Str) {
     "r" if is_browsing => if @future.pop() is some(rows) {
       @past.push(replace(edit @settled, rows))
     }
+    "f" if is_browsing => @settle(turned_rows(before, source))
     " " if is_carrying => @settle(rows_on(before))
     "\r" => @settle(rows_on(before))
     else => {}
@@ -438,6 +481,8 @@ const story_keys: List<Text> = [
   "\r",
   escape,
   "\t",
+  "f",
+  "f",
   "p",
   "u",
   "u",
@@ -459,7 +504,7 @@ fn check_story(opening: Order, seed: u32) {
     expect bench.sheets.size == Int(key == "s" and before.text().contains("Sewing order"))
     if bench.sheets.pop() is some(saved) { check_sheet(saved, source, rows_on(before)) }
 
-    expected.follow(before, key)
+    expected.follow(before, source, key)
     if after.text().contains("Sewing order") { expect rows_on(after) == expected.settled }
     if after.text().contains("Proposed order") {
       expect picture_of(source, rows_on(after)) == picture_of(source, expected.settled)
@@ -580,7 +625,7 @@ fn check_names(shape: Name, thread: Name, has_foundation: Bool, others: Size, co
     "thread t #000000\nthread {thread.text()} #ffffff\nthread {"unused".repeat(20)} #ff0000\n"
   for n in 0..others { text.add("shape {n} t\n@\n") }
   text.add(
-    "shape {shape.text()} {thread.text()}\n{if has_foundation { "foundation" } else { "" }}\n@"
+    "shape {shape.text()} {thread.text()}\n{if has_foundation { "foundation" } else { "" }}\nSE"
   )
   layers = if has_foundation { 2 } else { 1 }
   shape_cell = shape.width() + if has_foundation { " (fdn)".size } else { 0 }
@@ -590,18 +635,47 @@ fn check_names(shape: Name, thread: Name, has_foundation: Bool, others: Size, co
 
   var bench = Bench(text, size: (columns, 12))
   for keys in ["", "\x1b[F", " \x1b[H ", "u"] { expect width_of_list(bench.press(keys)) == width }
+  check_named_rows(
+    bench.press(""),
+    shape,
+    thread,
+    has_foundation,
+    others,
+    has_room: needed <= width,
+  )
 
-  rows = bench.press("").lines()[3..9].filter_map(line => {
+  // The arrow of a reversed shape takes no room from either name.
+  reversed = bench.press("f")
+  expect width_of_list(reversed) == width and reversed.count("←") == layers
+  check_named_rows(
+    reversed.replace("←", " "),
+    shape,
+    thread,
+    has_foundation,
+    others,
+    has_room: needed <= width,
+  )
+}
+
+fn check_named_rows(
+  screen: Str,
+  shape: Name,
+  thread: Name,
+  has_foundation: Bool,
+  others: Size,
+  has_room: Bool,
+) {
+  rows = screen.lines()[3..9].filter_map(line => {
     words = (try line.split_text("│").get(1)).replace("(fdn)", " (fdn)").replace("┃", "")
     if (try words.words().first()?.to_int()) > others { words } else { none }
   })
 
-  expect rows.size == layers and rows[0].contains("(fdn)") == has_foundation
+  expect rows.size == 1 + Int(has_foundation) and rows[0].contains("(fdn)") == has_foundation
   for row in rows {
     [_, shown_shape, .., _swatch, shown_thread, via] =
       row.words().list() else panic("it's cut short")
-    shape.check_shown(shown_shape, has_room: needed <= width)
-    thread.check_shown(shown_thread, has_room: needed <= width)
+    shape.check_shown(shown_shape, has_room)
+    thread.check_shown(shown_thread, has_room)
     expect via is "start" | "change" | "direct"
   }
 }
