@@ -548,3 +548,41 @@ test "a sheet from before there were detours opens, and is out of date" with sce
     press(process, "q", "saved sheet differs")
   })
 }
+
+fn cup_with(rows_of_a: Str) -> Text {
+  samples.cup.replace("a red\nSE", "a red\n{rows_of_a}").replace("at 5,0", "at 5,0\none-way")
+}
+
+const one_jump = "1 color change, 2 thread cuts (1 jump), 0 hidden travels"
+
+test "a proposal turns a shape with its foundation, and one undo turns it back" with scenarios {
+  with_design(cup_with("foundation\nES"), () => {
+    process = open_bars()
+    expect screen(process).contains(one_jump)
+    press(process, "p\rs", "Saved")
+    expect screen(process).contains(no_jump)
+      and saved_steps() == [
+        "1 a foundation red start from 0,0 to 0,0 reversed",
+        "2 a top red direct from 0,0 to 1,0 reversed",
+        "3 b top red detour from 5,0 to 6,0 by 1,0 1,2 5,2 5,0",
+        "4 cup top blue change from 1,0 to 5,0",
+      ]
+
+    press(process, "u", one_jump)
+    expect not screen(process).contains("←")
+  })
+}
+
+test "a shape that has become one-way opens forward, and stays so" with scenarios {
+  with_design(cup_with("foundation\nES"), () => {
+    expect exit_code_after(open_bars(), "p\rsq") == 0
+    before = sheet_of_bars()
+    scenarios.write_file("a.design", cup_with("foundation\none-way\nES"))
+    process = open_bars()
+    expect screen(process).contains(one_jump) and not screen(process).contains("←")
+    press(process, "f", "one-way")
+    press(process, "p", "No better order")
+    press(process, "q", "saved sheet differs")
+    expect exit_code_after(process, "n") == 0 and sheet_of_bars() == before
+  })
+}

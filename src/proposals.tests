@@ -1,6 +1,7 @@
 import sim
 import tasks
 import ./samples
+import ./travel
 
 const threads = "thread red #cc2200\nthread blue #2244cc\nthread white #ffffff\n"
 
@@ -72,9 +73,49 @@ fn sewn_cloth(sewn: Order) -> List<Text> {
 }
 
 fn check_proposals(sewn: Order) {
-  for proposal in propose(Plan(Frozen.of(sewn))) {
+  proposals = propose(Plan(Frozen.of(sewn)))
+  for proposal in proposals {
     expect sewn_cloth(proposal.plan.order) == sewn_cloth(sewn)
     expect proposal.plan.order.blocks().size <= sewn.blocks().size
+    check_directions(proposal.plan, sewn)
+  }
+
+  // If f could save a jump, so can rerouting.
+  jumps = jumps_in(sewn)
+  if jumps_if_turned(sewn).any((_, turned) => turned < jumps) {
+    expect proposals.any(proposal => proposal.title == "Reroute only")
+  }
+}
+
+fn jumps_in(sewn: Order) -> Int { travel.count(travel.links(sewn)).jumps }
+
+// The jumps that f would leave, for each shape that it can turn.
+fn jumps_if_turned(sewn: Order) -> Map<Size, Int> {
+  var found = Map<Size, Int>()
+  for index, shape in sewn.design.shapes {
+    if shape.is_one_way or shape.start == shape.end { continue }
+    var turned = copy sewn
+    turned.turn(index)
+    found[index] = jumps_in(turned)
+  }
+
+  found
+}
+
+fn is_reversed_in(sewn: Order, shape: Size) -> Bool {
+  sewn.steps.any(step => step.shape == shape and step.is_reversed)
+}
+
+// No single f would save a jump, and turning back any one shape would add one.
+fn check_directions(proposed: Plan, current: Order) {
+  if_turned = jumps_if_turned(proposed.order)
+  for shape in 0..current.design.shapes.size {
+    was_turned = is_reversed_in(proposed.order, shape) != is_reversed_in(current, shape)
+    if if_turned.get(shape) is some(jumps) {
+      expect jumps >= proposed.counts.jumps + Int(was_turned)
+    } else {
+      expect not is_reversed_in(proposed.order, shape)
+    }
   }
 }
 
@@ -107,4 +148,27 @@ test "rerouting brings together the shapes that a detour joins" {
   [proposal] = propose(opening) else panic("there should be one")
   expect proposal.title == "Reroute only"
   expect "{proposal.plan.counts}" == "1 color change, 2 thread cuts (1 jump), 2 hidden travels"
+  expect not samples.names(proposal.plan.order).contains("←")
+}
+
+test "rerouting is proposed even if it only turns a shape, whichever way that is" {
+  expect offered("shape a red\nES\nshape b red at 1,0\none-way\nS#E") == ["Reroute only: a← b"]
+
+  var sewn = samples.order_of(threads + "shape a red\nSE\nshape b red at 1,0\none-way\nS#E")
+  sewn.turn(0)
+  expect propose(Plan(Frozen.of(sewn))).map(proposal => samples.names(proposal.plan.order))
+    == ["a b"]
+}
+
+test "gathering one thread turns a shape of another, if that saves a jump" {
+  blues = "shape b blue at 0,2\nES\nshape c blue at 1,2\nS#E\n"
+  expect offered("shape a red\n@\n{blues}shape d red\n@")
+    == ["Gather red: a d b← c", "Reroute only: a b← c d"]
+}
+
+test "a search's answer is stopped if it reverses a one-way shape" {
+  current = Plan(Frozen.of(samples.order_of(threads + "shape a red\none-way\nSE")))
+  steps = current.order.steps.map(step => step.turned())
+  sim.allow_panics(1)
+  expect tasks.isolated(() => checked(current, "Slip", steps).title) fails tasks.StopReport { .. }
 }

@@ -5,13 +5,18 @@
 import ./cover { Cover }
 import ./design { Design, Step, ThreadId }
 import ./order
+import ./turning
 
 // About how many travels may be tried for each block. A small block is tried with each of its steps
 // as the last, and a large one with only a few.
 const effort = 200_000
 
-// Rearranges the blocks of `only_thread`, or else all of them.
+// Rearranges the blocks of `only_thread`, or else all of them, and then turns shapes in any block.
 pub fn route(source: Design, steps: [Step], only_thread: ThreadId? = none) -> List<Step> {
+  turning.settle(source, rearranged(source, steps, only_thread), original: steps)
+}
+
+fn rearranged(source: Design, steps: [Step], only_thread: ThreadId?) -> List<Step> {
   var backward = List<Step>(), cover = Cover(source)
   for block in reverse order.blocks_of(source, steps) {
     present = steps[block.first..block.end].reversed()

@@ -20,9 +20,9 @@ test "shapes that meet end to start are chained, each with its foundation" {
   expect names_routed(chain) == "a _b b c"
 }
 
-test "only the thread that's asked for is routed" {
+test "only the thread that's asked for is rearranged, though any may be turned" {
   expect names_routed(chain, only_thread: 0) == "a _b b c"
-  expect names_routed(chain, only_thread: 1) == "c a _b b"
+  expect names_routed(chain, only_thread: 1) == "c← a _b b"
 }
 
 test "shapes that lie under a later one are sewn together, so that it hides the travel" {
