@@ -1,7 +1,7 @@
 // Rearranges the steps within each block, so that the thread is cut less often.
 //
-// A block has one color, so its inner order can't change the picture. Nor can it change which
-// travels are hidden in any other block, since those have all of it or none of it sewn after them.
+// A block has one color, so its inner order can't change the picture. Nor can it change what
+// covers the travels of any other block, since those have all of it or none of it sewn after them.
 import ./cover { Cover }
 import ./design { Design, Step, ThreadId }
 import ./order
@@ -11,18 +11,40 @@ import ./turning
 // as the last, and a large one with only a few.
 const effort = 200_000
 
-// Rearranges the blocks of `only_thread`, or else all of them, and then turns shapes in any block.
+// Rearranges the blocks of `only_thread`, or else all of them, and turns shapes in any block.
+//
+// Turning a shape while its block is rearranged can add a jump in its foundation's block. So that's
+// a second round, which is only kept if it does better over the whole order.
 pub fn route(source: Design, steps: [Step], only_thread: ThreadId? = none) -> List<Step> {
-  turning.settle(source, rearranged(source, steps, only_thread), original: steps)
+  first = rearranged(source, steps, only_thread, may_turn: false)
+  (settled, jumps) = turning.settle(source, first, original: steps)
+  second = rearranged(source, settled, only_thread, may_turn: true)
+  if second == settled { return settled }
+  (resettled, jumps_left) = turning.settle(source, second, original: steps)
+  if jumps_left < jumps { resettled } else { settled }
 }
 
-fn rearranged(source: Design, steps: [Step], only_thread: ThreadId?) -> List<Step> {
+fn rearranged(source: Design, steps: [Step], only_thread: ThreadId?, may_turn: Bool) -> List<Step> {
   var backward = List<Step>(), cover = Cover(source)
+
+  // The direction of each shape whose top stitching has been placed, which its foundation follows.
+  var directions = Map<Size, Bool>()
   for block in reverse order.blocks_of(source, steps) {
-    present = steps[block.first..block.end].reversed()
-    is_wanted = only_thread is none or only_thread == block.thread
-    backward.extend(if is_wanted { best_route(source, present, edit cover) } else { present })
-    for step in present { cover.add(step) }
+    var placed = steps[block.first..block.end].reversed()
+    for edit step in placed {
+      step.is_reversed = directions.get(step.shape) else step.is_reversed
+    }
+
+    if only_thread is none or only_thread == block.thread {
+      placed = best_route(source, placed, may_turn, edit cover)
+    }
+
+    for step in placed {
+      cover.add(step)
+      directions[step.shape] = step.is_reversed
+    }
+
+    backward.append(placed)
   }
 
   backward.reversed()
@@ -30,14 +52,21 @@ fn rearranged(source: Design, steps: [Step], only_thread: ThreadId?) -> List<Ste
 
 // Here and below, a block's steps are listed from the last one back. The present route is kept
 // unless another has fewer jumps.
-fn best_route(source: Design, present: [Step], edit cover: Cover) -> List<Step> {
+fn best_route(source: Design, present: [Step], may_turn: Bool, edit cover: Cover) -> List<Step> {
   var best = copy present, fewest = jumps_in(source, present, edit cover)
 
   // A foundation that's in the block of its top stitching ends where that starts. So it's always
   // put just before that, and isn't a choice.
   in_block = Set.of(present)
-  choices =
-    present.filter(step => step.layer is :top or not in_block.has(Step { ..step, layer: :top }))
+  var choices = List<Step>()
+  for step in present {
+    if step.layer is :top and may_turn {
+      choices.append(turning.either_way(source, step))
+    } else if step.layer is :top or not in_block.has(Step { ..step, layer: :top }) {
+      choices.push(step)
+    }
+  }
+
   for last in 0..min(choices.size, max(effort / (choices.size * choices.size), 2)) {
     if fewest == 0 { break }
     (tried, jumps) = route_back(source, choices, last, in_block, edit cover)
@@ -59,11 +88,17 @@ fn route_back(
   var left = copy choices, ends = choices.map(step => source.end_of(step))
   var chosen = List<Step>(), jumps = 0, at = last
   loop {
-    step = left.remove(at)
-    _ = ends.remove(at)
+    step = left[at]
     chosen.push(step)
     foundation = Step { ..step, layer: :foundation }
-    if step.layer is :top and in_block.has(foundation) { chosen.push(foundation) }
+    if step.layer is :top and order.has_either_way(in_block, foundation) { chosen.push(foundation) }
+
+    // A step's two directions are side by side.
+    for other in reverse max(at - 1, 0)..min(at + 2, left.size) {
+      if left[other].shape != step.shape { continue }
+      _ = left.remove(other)
+      _ = ends.remove(other)
+    }
 
     cover.try_adding(step)
     start = source.start_of(step)

@@ -40,3 +40,29 @@ test "routing keeps the picture and the blocks, and never adds a jump" (sample: 
   expect picture.paint(after) == picture.paint(current) and after.blocks() == current.blocks()
   expect travel.count(travel.links(after)).jumps <= travel.count(travel.links(current)).jumps
 }
+
+test "shapes are turned and moved together, where neither alone would save a jump" {
+  bars = "shape a red\none-way\nS.E\nshape apart red at 0,5\n@\nshape b red at 2,0\nE.S\n"
+  expect names_routed(bars) == "apart a b←"
+}
+
+test "a foundation in an earlier block follows its top stitching's direction" {
+  bars = "shape a red\none-way\nS.E\nshape apart red at 0,5\n@\nshape b red at 2,0\nfoundation blue\nE.S\n"
+  var sewn = samples.order_of(threads + bars)
+  _ = sewn.move_step(2, 0)
+  expect samples.names(routed(sewn)) == "_b← apart a b←"
+}
+
+test "the leaves of a wreath are joined under its ring, whichever way they were drawn" {
+  var text = ""
+  for leaf in 0..28 {
+    (side, place) = (leaf * 5 % 28 / 14, leaf * 5 % 14)
+    text.add("shape leaf{leaf} red at {1 + 2 * place},{7 * side}\n")
+    text.add(if leaf % 3 == 0 { "S\n#\nE\n" } else { "E\n#\nS\n" })
+  }
+
+  (across, sides) = ("#".repeat(28), "#{".".repeat(27)}#\n".repeat(4))
+  wreath = samples.order_of("{threads}{text}shape ring blue at 0,2\nS{across}\n{sides}{across}E")
+  expect travel.count(travel.links(wreath)).jumps > 10
+  expect travel.count(travel.links(routed(wreath))).jumps == 0
+}

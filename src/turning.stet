@@ -15,8 +15,8 @@ pub fn either_way(source: Design, step: Step) -> List<Step> {
 }
 
 // Turns shapes until turning any one more wouldn't save a jump, and turning any one back to its
-// direction in `original` would add one.
-pub fn settle(source: Design, take steps: List<Step>, original: [Step]) -> List<Step> {
+// direction in `original` would add one. Returns the steps, and their jumps.
+pub fn settle(source: Design, take steps: List<Step>, original: [Step]) -> (List<Step>, Int) {
   jumps = jumps_by_direction(source, steps)
   var places = List.filled(source.shapes.size, List<Size>())
   for position, step in steps { places[step.shape].push(position) }
@@ -40,7 +40,9 @@ pub fn settle(source: Design, take steps: List<Step>, original: [Step]) -> List<
     }
   }
 
-  settled
+  var total = 0
+  for position in 0..settled.size { total += jump_at(jumps, settled, position) }
+  (settled, total)
 }
 
 fn jumps_by_direction(source: Design, steps: [Step]) -> List<Jumps> {
