@@ -81,6 +81,9 @@ fn Cover.connected(self, from: Cell, to: Cell) -> (Spot, Spot)? {
   if @island_of(start) == @island_of(end) { (start, end) } else { none }
 }
 
+// About how many spots the searches for detours have looked at so far.
+pub fn Cover.work(self) -> Int { @search.work }
+
 // The best detour between two different cells, if there's one within the design's limit.
 pub fn Cover.best_detour(edit self, from: Cell, to: Cell) -> Corners? {
   (start, end) = try @connected(from, to)

@@ -20,7 +20,14 @@ data Mark {
 }
 
 // One Search serves for many travels, so that each only pays for the spots that it looks at.
-pub type Search { mesh: read Mesh, limit: DetourLimit, marks: List<Mark>, marked: List<Spot> = [] }
+pub type Search {
+  mesh: read Mesh,
+  limit: DetourLimit,
+  marks: List<Mark>,
+  marked: List<Spot> = [],
+  // How many spots were marked for the travels before the latest.
+  pub readonly work: Int = 0,
+}
 
 pub fn Search.new(spots: Mesh, limit: DetourLimit) -> Search {
   Search { mesh: spots, limit, marks: List.filled(spots.cells.size, Mark {}) }
@@ -74,6 +81,7 @@ pub fn Search.nearest(
 }
 
 fn Search.begin_at(edit self, start: Spot) {
+  @work += @marked.size
   while @marked.pop() is some(spot) { @marks[spot] = Mark {} }
   @marks[start].moves = 0
   @marked.push(start)

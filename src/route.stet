@@ -11,6 +11,10 @@ import ./turning
 // as the last, and a large one with only a few.
 const effort = 200_000
 
+// A search for a long detour looks at many cells. So blocks share this many among them, by their
+// sizes, and one that has used up its share isn't tried again.
+const search_effort = 30_000_000
+
 // Rearranges the blocks of `only_thread`, or else all of them, and turns shapes in any block.
 //
 // Turning a shape while its block is rearranged can add a jump in its foundation's block. So that's
@@ -36,7 +40,8 @@ fn rearranged(source: Design, steps: [Step], only_thread: ThreadId?, may_turn: B
     }
 
     if only_thread is none or only_thread == block.thread {
-      placed = best_route(source, placed, may_turn, edit cover)
+      share = search_effort * placed.size / steps.size
+      placed = best_route(source, placed, may_turn, share, edit cover)
     }
 
     for step in placed {
@@ -52,7 +57,13 @@ fn rearranged(source: Design, steps: [Step], only_thread: ThreadId?, may_turn: B
 
 // Here and below, a block's steps are listed from the last one back. The present route is kept
 // unless another has fewer jumps.
-fn best_route(source: Design, present: [Step], may_turn: Bool, edit cover: Cover) -> List<Step> {
+fn best_route(
+  source: Design,
+  present: [Step],
+  may_turn: Bool,
+  share: Int,
+  edit cover: Cover,
+) -> List<Step> {
   var best = copy present, fewest = jumps_in(source, present, edit cover)
 
   // A foundation that's in the block of its top stitching ends where that starts. So it's always
@@ -67,8 +78,9 @@ fn best_route(source: Design, present: [Step], may_turn: Bool, edit cover: Cover
     }
   }
 
+  work_before = cover.work()
   for last in 0..min(choices.size, max(effort / (choices.size * choices.size), 2)) {
-    if fewest == 0 { break }
+    if fewest == 0 or cover.work() - work_before > share { break }
     (tried, jumps) = route_back(source, choices, last, in_block, edit cover)
     if jumps < fewest { (best, fewest) = (tried, jumps) }
   }
