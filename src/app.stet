@@ -150,7 +150,7 @@ pub fn App.select(edit self, position: Size) {
   // Starting from `before` each time lets a layer that was pushed along fall back again.
   var moved: Order = before
   @selected = moved.move_step(from, position)
-  @plan = Frozen.of(Plan(Frozen.of(moved)))
+  @plan = Frozen.of(@plan.changed_to(Frozen.of(moved)))
   if @selected != position {
     @notice = "A foundation has to come before its top stitching."
   }
@@ -211,7 +211,7 @@ pub fn App.turn(edit self) {
   turned.turn(index)
   @remember(@version())
   @notice.clear()
-  @plan = Frozen.of(Plan(Frozen.of(turned)))
+  @plan = Frozen.of(@plan.changed_to(Frozen.of(turned)))
 }
 
 pub fn App.propose(edit self) {
@@ -361,5 +361,5 @@ fn App.restore(edit self, take version: Version) {
 
   @browse()
   @selected = version.selected
-  @plan = Frozen.of(Plan(version.order))
+  @plan = Frozen.of(@plan.changed_to(version.order))
 }

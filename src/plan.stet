@@ -30,6 +30,15 @@ pub fn Plan.new(take sewn: Frozen<Order>) -> Plan {
   Plan { picture: picture.paint(sewn), counts: travel.count(links), links, order: sewn }
 }
 
+// The same as `Plan(sewn)`, and quicker if that's much like this plan's order.
+pub fn Plan.changed_to(self, take sewn: Frozen<Order>) -> Plan {
+  proved require identical(sewn.design, @order.design)
+  claim identical(result.order, sewn)
+
+  links = travel.links(sewn, @order.steps, @links)
+  Plan { picture: picture.paint(sewn), counts: travel.count(links), links, order: sewn }
+}
+
 // The stitched cells whose color isn't what it is in `original`, each once.
 pub fn Plan.changed_cells(self, original: Picture) -> List<Cell> {
   claim every cell: Cell {

@@ -119,14 +119,16 @@ pub spec fn is_link_at(source: Design, steps: [Step], position: Size, arrival: L
   straight is :jump and is_detour_to(source, steps, position, corners)
 }
 
-// Returns the link that leads to each step.
-pub fn links(sewn: Order) -> List<Link> {
+// Returns the link that leads to each step. If another order of the same design is given, with its
+// links, detours are only searched for among the steps that differ. The answer is the same.
+pub fn links(sewn: Order, earlier: [Step] = [], earlier_links: [Link] = []) -> List<Link> {
   claim result.size == sewn.steps.size
   claim every position, link in result { is_link_at(sewn.design, sewn.steps, position, link) }
 
   // Working from the last step to the first, `covered` is all that's sewn from here on.
   var found = List.filled(sewn.steps.size, Link.first), covered = Set<Cell>()
   var searched = Cover(sewn.design)
+  (first_changed, last_changed) = changed_span(earlier, sewn.steps)
   for position in reverse 1..sewn.steps.size {
     invariant every cell: Cell {
       covered.has(cell) == is_covered_from(sewn.design, sewn.steps, position, cell)
@@ -141,15 +143,38 @@ pub fn links(sewn: Order) -> List<Link> {
     searched.add(step)
     var arrival = straight_link(sewn.design, before, step, covered)
     (from, to) = (sewn.design.end_of(before), sewn.design.start_of(step))
-    if arrival is :jump and searched.best_detour(from, to) is some(corners) {
-      check_detour(corners, from, to, sewn.design.detour_limit, covered)
-      arrival = :detour(corners)
+    if arrival is :jump {
+      // Outside the change, a travel has the ends that it had, and the same steps follow it.
+      way = if first_changed <= position <= last_changed + 1 {
+        searched.best_detour(from, to)
+      } else {
+        corners_of(earlier_links[position])
+      }
+
+      if way is some(corners) {
+        check_detour(corners, from, to, sewn.design.detour_limit, covered)
+        arrival = :detour(corners)
+      }
     }
 
     found[position] = arrival
   }
 
   found
+}
+
+// The first and the last position at which `after` doesn't have the step that `before` has.
+fn changed_span(before: [Step], after: [Step]) -> (Int, Int) {
+  var first = after.size, last = -1
+  for position, step in after {
+    if before.get(position) != step { (first, last) = (min(first, position), position) }
+  }
+
+  (first, last)
+}
+
+fn corners_of(arrival: Link) -> Corners? {
+  if arrival is :detour(corners) { corners } else { none }
 }
 
 // `covered` has the cells of `step` and of all that's sewn after it.
