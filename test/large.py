@@ -21,10 +21,12 @@ def make_design(has_holes):
         if n % 2:
             threads["foundation"] = rng.choice([threads["top"], "t0"])
             lines.append(f"foundation {threads['foundation']}")
+        if n % 7 == 0:
+            lines.append("one-way")
         holes = {cell for cell in cells if has_holes and rng.random() < 0.3} - {start, end}
         marks = "".join({start: "S", end: "E"}.get(cell, "." if cell in holes else "#") for cell in cells)
         lines += [marks[at : at + width] for at in range(0, len(marks), width)]
-        shapes[f"s{n}"] = dict(cells=set(cells) - holes, start=start, end=end, threads=threads)
+        shapes[f"s{n}"] = dict(cells=set(cells) - holes, start=start, end=end, threads=threads, is_one_way=n % 7 == 0)
     with open("large.design", "w") as file:
         file.write("\n".join(lines))
     return shapes
@@ -79,12 +81,12 @@ def fewest_moves(start, end, is_covered):
         front = {cell for x, y in front for cell in ((x + 1, y), (x - 1, y), (x, y + 1), (x, y - 1))}
 
 
-def check_detour(line, start, end, is_covered):
+def check_detour(line, start, end, is_covered, moves):
     corners = [tuple(map(int, word.split(","))) for word in line.partition(" by ")[2].split()]
     legs = list(zip(corners, corners[1:]))
     assert (corners[0], corners[-1]) == (start, end), line
     assert all((a[0] == b[0]) != (a[1] == b[1]) and all(map(is_covered, path(a, b))) for a, b in legs), line
-    assert sum(abs(a[0] - b[0]) + abs(a[1] - b[1]) for a, b in legs) == fewest_moves(start, end, is_covered), line
+    assert sum(abs(a[0] - b[0]) + abs(a[1] - b[1]) for a, b in legs) == moves, line
 
 
 def check_sheet(shapes):
@@ -104,24 +106,38 @@ def check_sheet(shapes):
     designed = {cell: shape["threads"]["top"] for shape in shapes.values() for cell in shape["cells"]}
     assert {cell: steps[at][2] for cell, at in last_cover.items()} == designed
 
-    # Each step is reached as the sheet says.
-    links = ["start"]
-    for at in range(1, len(steps)):
+    # Both layers of a shape go one way, and a one-way shape goes forward.
+    turned = {step[0] for step, line in zip(steps, step_list) if " reversed" in line}
+    assert all((step[0] in turned) == (" reversed" in line) for step, line in zip(steps, step_list))
+    assert turned and not any(shapes[name]["is_one_way"] for name in turned)
+
+    def link_to(at, backward):
+        """How a step is reached if the shapes in `backward` are reversed."""
         (before, layer, loaded, _), (name, _, thread, _) = steps[at - 1], steps[at]
-        here, there = shapes[before]["end" if layer == "top" else "start"], shapes[name]["start"]
+        here = shapes[before]["end" if (layer == "top") != (before in backward) else "start"]
+        there = shapes[name]["end" if name in backward else "start"]
         is_covered = lambda cell: last_cover.get(cell, -1) >= at
         if thread != loaded:
-            links.append("change")
-        elif here == there:
-            links.append("direct")
-        elif all(map(is_covered, path(here, there))):
-            links.append("hidden")
-        elif fewest_moves(here, there, is_covered) is not None:
-            links.append("detour")
-            check_detour(step_list[at], here, there, is_covered)
-        else:
-            links.append("jump")
+            return "change"
+        if here == there:
+            return "direct"
+        if all(map(is_covered, path(here, there))):
+            return "hidden"
+        moves = fewest_moves(here, there, is_covered)
+        if moves is not None and backward is turned:
+            check_detour(step_list[at], here, there, is_covered, moves)
+        return "jump" if moves is None else "detour"
+
+    # Each step is reached as the sheet says.
+    links = ["start"] + [link_to(at, turned) for at in range(1, len(steps))]
     assert links == [step[3] for step in steps]
+
+    # No single f would save a jump, and turning any shape back would add one.
+    for name, shape in shapes.items():
+        around = {place[name, layer] + after for layer in shape["threads"] for after in (0, 1)} - {0, len(steps)}
+        needed = sum(links[at] == "jump" for at in around) + (name in turned)
+        if needed and not shape["is_one_way"]:
+            assert sum(link_to(at, turned ^ {name}) == "jump" for at in around) >= needed, name
 
     changes, jumps, hidden = links.count("change"), links.count("jump"), links.count("hidden") + links.count("detour")
     counts = f"{changes:,} color changes, {changes + jumps:,} thread cuts ({jumps:,} jumps), {hidden:,} hidden travels"
@@ -130,9 +146,9 @@ def check_sheet(shapes):
     return changes, jumps
 
 
-# As designed, each has over 2,000 color changes. The searches leave 163 with 826 jumps, and 232 with
-# 1,402, and these bounds allow 5% more. With no rerouting, there would be 1,731 and 1,994 jumps.
-for has_holes, most_changes, most_jumps in [(False, 171, 867), (True, 243, 1472)]:
+# As designed, each has over 2,000 color changes. The searches leave 163 with 597 jumps, and 232 with
+# 860, and these bounds allow 5% more. With no detours and no turning, they left 826 and 1,402 jumps.
+for has_holes, most_changes, most_jumps in [(False, 171, 626), (True, 243, 903)]:
     shapes = make_design(has_holes)
     regroup_and_save()
     changes, jumps = check_sheet(shapes)
