@@ -84,13 +84,18 @@ spec fn step_cells(saved: Plan, position: Size) -> [[u8]] {
     step.layer.name.bytes,
     thread.name.bytes,
     travel.title_of(arrival).bytes,
-    "from "
-      + place(needle_before(sewn.design, step))
-      + " to "
-      + place(needle_after(sewn.design, step))
-      + (if step.is_reversed { " reversed" } else { "" })
-      + way_of(arrival),
+    sewing(
+      needle_before(sewn.design, step),
+      needle_after(sewn.design, step),
+      step.is_reversed,
+      arrival,
+    ),
   ]
+}
+
+spec fn sewing(from: Cell, to: Cell, is_reversed: Bool, arrival: Link) -> [u8] {
+  direction = if is_reversed { " reversed" } else { "" }
+  "from " + place(from) + " to " + place(to) + direction + way_of(arrival)
 }
 
 spec fn way_of(arrival: Link) -> [u8] {

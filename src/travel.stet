@@ -90,15 +90,18 @@ spec fn straight_link_at(source: Design, steps: [Step], position: Size) -> Link 
 // Whether the corners make an unbroken way to the step at `position`, along rows and columns,
 // that's within the limit and is covered all along by what's sewn after it.
 pub spec fn is_detour_to(source: Design, steps: [Step], position: Size, corners: [Cell]) -> Bool {
-  corners.first() == needle_after(source, steps[position - 1])
-    and corners.last() == needle_before(source, steps[position])
+  (from, to) = (needle_after(source, steps[position - 1]), needle_before(source, steps[position]))
+  is_unbroken(corners, from, to)
     and moves_along(corners) <= source.detour_limit
-    and (every leg in 1..corners.size {
-      corners[leg - 1].x == corners[leg].x or corners[leg - 1].y == corners[leg].y
-    })
     and every cell: Cell {
       if is_on_legs(corners, cell) { is_covered_from(source, steps, position, cell) }
     }
+}
+
+spec fn is_unbroken(corners: [Cell], from: Cell, to: Cell) -> Bool {
+  corners.first() == from and corners.last() == to and every leg in 1..corners.size {
+    corners[leg - 1].x == corners[leg].x or corners[leg - 1].y == corners[leg].y
+  }
 }
 
 spec fn is_on_legs(corners: [Cell], cell: Cell) -> Bool {
@@ -142,6 +145,7 @@ pub fn links(sewn: Order, earlier: [Step] = [], earlier_links: [Link] = []) -> L
     covered.add_all(sewn.design.shapes[step.shape].cells)
     searched.add(step)
     var arrival = straight_link(sewn.design, before, step, covered)
+    prove arrival == straight_link_at(sewn.design, sewn.steps, position)
     (from, to) = (sewn.design.end_of(before), sewn.design.start_of(step))
     if arrival is :jump {
       // Outside the change, a travel has the ends that it had, and the same steps follow it.
@@ -157,6 +161,7 @@ pub fn links(sewn: Order, earlier: [Step] = [], earlier_links: [Link] = []) -> L
       }
     }
 
+    prove is_link_at(sewn.design, sewn.steps, position, arrival)
     found[position] = arrival
   }
 
@@ -187,9 +192,16 @@ fn straight_link(source: Design, before: Step, step: Step, covered: Set<Cell>) -
 
 // The search for a detour isn't trusted, so each one that it finds is followed here, cell by cell.
 fn check_detour(corners: [Cell], from: Cell, to: Cell, limit: Int, covered: Set<Cell>) {
+  claim is_unbroken(corners, from, to) and moves_along(corners) <= limit
+  claim every cell: Cell {
+    if is_on_legs(corners, cell) { covered.has(cell) }
+  }
+
   if corners.first() != from or corners.last() != to { panic("a detour misses one of its ends") }
   var moves = 0
   for leg in 1..corners.size {
+    invariant moves == moves_along(corners[..leg])
+
     (start, end) = (corners[leg - 1], corners[leg])
     if start.x != end.x and start.y != end.y { panic("a detour is broken") }
     if not is_path_within(start, end, cell => covered.has(cell)) { panic("a detour would show") }
@@ -238,6 +250,17 @@ pub proof fn needle_stays_on_shape(source: Design, step: Step) {
 pub proof fn hidden_travel_never_shows(sewn: Order, position: Size, cell: Cell) {
   require 0 < position < sewn.steps.size and is_link_at(sewn.design, sewn.steps, position, :hidden)
   require is_on_way_to(sewn.design, sewn.steps, position, cell)
+  claim visible_thread(sewn.design, sewn.steps, cell)
+    == visible_thread(sewn.design, sewn.steps[position..], cell)
+
+  only_later_steps_show(sewn.design, sewn.steps, position, cell)
+}
+
+// Nor does a detour.
+pub proof fn detour_never_shows(sewn: Order, position: Size, corners: List<Cell>, cell: Cell) {
+  require 0 < position < sewn.steps.size
+  require is_link_at(sewn.design, sewn.steps, position, :detour(corners))
+    and is_on_legs(corners, cell)
   claim visible_thread(sewn.design, sewn.steps, cell)
     == visible_thread(sewn.design, sewn.steps[position..], cell)
 

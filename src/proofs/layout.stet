@@ -6,6 +6,12 @@ pub proof fn word_is_whole(word: [u8]) {
   claim word.word_list() == [word]
 }
 
+pub proof fn word_comes_first(word: [u8], rest: [u8]) {
+  require is_word(word) and (rest.size == 0 or rest[0] == ' ')
+  claim (word + rest).word_list() == [word] + rest.word_list()
+  claim (" " + word + rest).word_list() == [word] + rest.word_list()
+}
+
 spec fn ended(lines: [[u8]]) -> [u8] { lines.flat_map(line => line + "\n") }
 
 proof fn ended_lines_split(lines: [[u8]]) {
@@ -24,6 +30,14 @@ pub proof fn first_cells_are_first_words(line: [u8], cells: [[u8]], count: Size)
   claim cells[..count].is_prefix_of(line.word_list())
 
   words_are_whole(cells[..count])
+}
+
+pub proof fn last_cell_has_other_words(line: [u8], cells: [[u8]]) {
+  require reads_as(line, cells) and cells.size > 0
+  require every cell in cells[..cells.size - 1] { is_word(cell) }
+  claim line.word_list() == cells[..cells.size - 1] + cells[cells.size - 1].word_list()
+
+  words_are_whole(cells[..cells.size - 1])
 }
 
 proof fn words_are_whole(words: [[u8]]) {

@@ -37,8 +37,37 @@ proof fn step_line_names_its_step(line: Str, saved: Plan, position: Size) {
   claim words.size >= 3
     and words[1] == saved.order.design.shapes[step.shape].name
     and words[2] == step.layer.name
+  claim (words.get(direction_word) == "reversed") == step.is_reversed
   claim not line.is_blank()
 
-  layout.first_cells_are_first_words(line, step_cells(saved, position), 3)
+  cells = step_cells(saved, position)
+  (from, to) = (needle_before(saved.order.design, step), needle_after(saved.order.design, step))
+  layout.first_cells_are_first_words(line, cells, 5)
+  prove words == cells[..5] + cells[5].word_list() by {
+    layout.last_cell_has_other_words(line, cells)
+  }
+
+  direction_follows_cells(from, to, step.is_reversed, saved.links[position])
   layout.number_is_not_blank(line)
+}
+
+proof fn direction_follows_cells(from: Cell, to: Cell, is_reversed: Bool, arrival: Link) {
+  claim (sewing(from, to, is_reversed, arrival).word_list().get(4) == "reversed") == is_reversed
+
+  rest = (if is_reversed { " reversed" } else { "" }) + way_of(arrival)
+  prove rest.size == 0 or rest[0] == ' '
+  prove sewing(from, to, is_reversed, arrival)
+    == "from" + (" " + place(from) + (" " + "to" + (" " + place(to) + rest)))
+  layout.word_comes_first(place(to), rest)
+  layout.word_comes_first("to", " " + place(to) + rest)
+  layout.word_comes_first(place(from), " " + "to" + (" " + place(to) + rest))
+  layout.word_comes_first("from", " " + place(from) + (" " + "to" + (" " + place(to) + rest)))
+  if is_reversed {
+    layout.word_comes_first("reversed", way_of(arrival))
+  } else if arrival is :detour(corners) {
+    places = corners.flat_map(corner => " " + place(corner))
+    prove corners.size == 0
+      or places == " " + place(corners[0]) + corners[1..].flat_map(corner => " " + place(corner))
+    layout.word_comes_first("by", places)
+  }
 }

@@ -42,6 +42,21 @@ pub fn undo_takes_back_a_move(start: App, positions: [Size]) -> ProofOnly<Bool> 
   proof_only(is_back_at(now, start))
 }
 
+// An f that's refused leaves nothing to undo.
+pub fn undo_takes_back_a_turn(start: App) -> ProofOnly<Bool> {
+  require start.mode is :browsing and start.selected < start.plan.order.steps.size
+  claim result
+
+  var now = copy start
+  now.turn()
+  if now.plan.order.steps == start.plan.order.steps {
+    return proof_only(has_same_history(now, start))
+  }
+
+  now.undo()
+  proof_only(is_back_at(now, start))
+}
+
 pub fn undo_takes_back_a_proposal(start: App) -> ProofOnly<Bool> {
   require start.mode is :choosing(..)
   claim result
