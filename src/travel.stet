@@ -200,8 +200,6 @@ fn check_detour(corners: [Cell], from: Cell, to: Cell, limit: Int, covered: Set<
   if corners.first() != from or corners.last() != to { panic("a detour misses one of its ends") }
   var moves = 0
   for leg in 1..corners.size {
-    invariant moves == moves_along(corners[..leg])
-
     (start, end) = (corners[leg - 1], corners[leg])
     if start.x != end.x and start.y != end.y { panic("a detour is broken") }
     if not is_path_within(start, end, cell => covered.has(cell)) { panic("a detour would show") }

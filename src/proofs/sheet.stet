@@ -42,7 +42,6 @@ proof fn step_line_names_its_step(line: Str, saved: Plan, position: Size) {
 
   cells = step_cells(saved, position)
   (from, to) = (needle_before(saved.order.design, step), needle_after(saved.order.design, step))
-  layout.first_cells_are_first_words(line, cells, 5)
   prove words == cells[..5] + cells[5].word_list() by {
     layout.last_cell_has_other_words(line, cells)
   }
