@@ -1,16 +1,16 @@
 # Embroidery sewing order
 
 A full-screen terminal program for a digitizer. It loads a design's shapes and lets you reorder
-them, while it previews the cloth and counts the color changes and thread cuts. It proposes
-regroupings that keep the picture, and saves the sewing order with its thread list.
+and reverse them, while it previews the cloth and counts the color changes and thread cuts. It
+proposes regroupings that keep the picture, and saves the sewing order with its thread list.
 
     stet build
     tmp/main examples/tulips.design tmp/tulips.order
 
 Press `p`, Enter and `s`: the tulips go from 13 color changes to 6, and are saved in the second
-file. If that file is already there, the program carries on from it. If its sheet is out of
-date, as after you've changed a thread in the design, quitting asks whether to replace it.
-Each save writes the whole sheet afresh, so a note that you've typed into it is dropped by the next one.
+file. If that file is already there, the program carries on from it. If its sheet is out of date, as
+after you've changed a thread in the design, quitting asks whether to replace it. Each save writes
+the whole sheet afresh, so a note that you've typed into it is dropped by the next one.
 
 The program refuses to start if the second name ends in a slash, or its folder doesn't exist. Other
 failures, such as a full disk or a folder that you may not write in, only come out on saving. There's
@@ -21,33 +21,37 @@ no "save as", so you then have to mend the cause and save again before you quit.
 |-|-|
 | ↑ ↓, Page Up, Page Down, Home, End | Select a step, or move the one that's picked up |
 | Space | Pick the step up, or put it down. Esc puts it back |
+| `f` | Reverse the step's shape, so that it's sewn from its `E` to its `S`, or turn it forward again |
 | `p` | Propose regroupings. Enter accepts one, Esc keeps your order, and Tab lets you look through its steps |
 | `u`, `r` | Undo, redo |
 | `z` | Zoom the preview in to single cells, or back out. `h` `j` `k` `l` pan it |
 | `s`, `q` | Save, quit |
 
-Each step is a shape's top stitching, or its foundation, marked `(fdn)`. The Via column says how the
-needle gets there:
+Each step is a shape's top stitching, or its foundation, marked `(fdn)`. A reversed shape's steps are
+marked `←`. The Via column says how the needle gets there:
 
 | Via | Meaning | Is the thread cut? |
 |-|-|-|
 | change | The thread is changed | yes |
 | direct | The step starts where the one before it ended | no |
 | hidden | By a straight travel stitch that later shapes cover, shown as `~~` | no |
-| jump | Some of a travel stitch would show. Its whole path is marked `xx` | yes |
+| detour | A straight travel would show, so it goes round under later shapes, by moves up, down, left and right. It's shown as `~~`, and counts as a hidden travel | no |
+| jump | Some of a straight travel would show, and there's no detour. Its whole path is marked `xx` | yes |
 
 The list widens for long names, up to half of the screen. A name that still doesn't fit is cut in the
 middle, as in `Made…-1147`.
 
-The preview marks the selected step with `::`, its start with `S` and its end with `E`. `!!` marks a
-cell whose color you've changed by moving a step.
+The preview marks the selected step with `::`, where its sewing starts with `S` and where it ends with
+`E`. `!!` marks a cell whose color you've changed by moving a step.
 
 ## A design file
     thread green #2e8b3d       // a name of one word, and its color
     thread red   #d0283a
     thread white #fafafa
+    detour-limit 40            // optional, and before the first shape: a detour's most moves
 
     shape stem green at 1,2    // a name, a thread, and the column and row of its top left corner
+      one-way                  // optional; this shape is never reversed
       S
       E
     shape bloom red            // without "at", the corner is 0,0
@@ -58,31 +62,42 @@ cell whose color you've changed by moving a step.
 
 In a drawing, `#` is a stitched cell and `.` is an empty one. `S` and `E` are the stitched cells where
 sewing starts and ends, and `@` is both. A shape's rows all have the same width. Later shapes lie on
-top of earlier ones.
+top of earlier ones. A shape that's `one-way` or drawn with `@` can't be reversed. The limit on a
+detour may be from 0 to 1000, and is 60 unless you set it. A straight travel has no limit.
 
 ## How sure it is
 Proved, for every design. These say what happens when an action finishes, and not that it can't panic.
 - Every order has each shape's top stitching once, and its foundation, if it has one, once and
   earlier. That includes orders that were moved by hand or read from a file. So a foundation is
   always covered.
+- In every order, both layers of a shape go in one direction, and no shape that's one-way or starts
+  where it ends is reversed. That the reader marks the right shapes as one-way, and reads the limit
+  on a detour, is only tested.
 - A shape starts and ends on its own cells. That the reader puts each mark of a drawing in the right
   cell is only tested.
 - The colors that are worked out for the preview are those of the last step sewn in each cell. The
   cells that are listed as changed are exactly those where that isn't the color of the design's last
   shape, and a design that's sewn as written has none. Drawing all this is only tested.
-- A travel is counted as hidden exactly if later steps cover every cell of its path, from where one
-  step ends to where the next starts. The numbers of color changes, jumps and hidden travels are
-  those of the order that they're kept with. Adding the first two up as cuts is only tested.
+- A straight travel is taken exactly if later steps cover every cell of its path, from where one
+  step ends to where the next starts, as they're sewn. Otherwise there's a detour or a jump. The
+  numbers of color changes, jumps and hidden travels, which include detours, are those of the steps
+  that they're kept with. Adding the first two up as cuts is only tested.
+- Reversing turns both layers of the selected step's shape, if it can be reversed, and changes
+  nothing else in the order. If it can't be, the order and what undo and redo lead to stay as they
+  are.
 - A move by hand leaves every other shape's steps in their order. Its own shape's other layer stays
   where it was too, unless it's in the way, and then it's pushed along right beside the step.
-- Putting a step back, or undoing a move or an accepted proposal, brings back the very order that was
-  there, and redo reverses an undo. No other action changes the order or what undo and redo lead to.
-  Which key does which action is only tested, and so is that a new move leaves nothing to redo.
+- Putting a step back, or undoing a move, a reversal or an accepted proposal, brings back the very
+  order that was there, and redo reverses an undo. No other action changes the order or what undo
+  and redo lead to. Which key does which action is only tested, and so is that a new move leaves
+  nothing to redo.
 - A proposal has fewer color changes than your order, or as many and fewer jumps.
-- The text that's saved is the sheet of the order that's being shown. It has a line for each step, in
-  order, and a line for each loading of a thread, in the order of loading, with the steps that it
-  sews. That text reads back as the same order. The proof is about each line's words, so lining up the
-  columns is only tested, as is the spelling of the counts, the colors and the Via words.
+- The text that's saved is the sheet of the order that's being shown. It has a line for each step,
+  in order, and a line for each loading of a thread, in the order of loading, with the steps that it
+  sews. A step's line has its ends as they're sewn, its direction and the corners of its detour.
+  That text reads back as the same order, with the same directions. The proof is about each line's
+  words, so lining up the columns is only tested, as is the spelling of the counts, the colors and
+  the Via words.
 - An order only counts as saved once its save has succeeded, or if the run opened with its sheet. The
   program writes nothing but whole sheets, and only by the standard library's all-or-nothing update.
   That this survives a crash or a failing disk is only tested.
@@ -96,18 +111,28 @@ Proved, for every design. These say what happens when an action finishes, and no
   file, such as the design itself, reads as one is only tested.
 
 Checked at run time:
-- On every proposal, that it leaves each cell its color, and sews each step once, foundation first.
-  The searches themselves aren't proved. It's proved that no proposal can be shown or accepted without
-  passing that check against the current order. If one fails it, that's a panic, which takes back the
-  key and shows a message. It's tested that a panic keeps the program and your unsaved order.
+- On every detour, that it runs unbroken along rows and columns from where one step ends to where the
+  next starts, is within the limit, and has every cell covered by later steps. It's proved that no
+  detour reaches the list, the preview or the sheet without passing that check for its order.
+- On every proposal, that it leaves each cell its color, sews each step once, foundation first, and
+  only reverses shapes that may be. The searches themselves aren't proved. It's proved that no
+  proposal can be shown or accepted without passing that check against the current order. If one
+  fails it, that's a panic, which takes back the key and shows a message. It's tested that a panic
+  keeps the program and your unsaved order.
 - On every save, that no proposal is still on the screen.
 - On every write, that it's to the file named as ORDER.
 
 Only tested, besides those:
 - The screen and the keys. Random keys are pressed on random designs, and a plain model checks the
-  list, the counts, the preview's colors, undo and the saved sheet after each. Another model checks
-  a shrunk preview's colors, start and end, and it's tested that no proposal changes a color there.
-  A preview that's panned has only example tests.
+  list, the counts, the preview's colors and detours, undo and the saved sheet after each. Another
+  model checks a shrunk preview's colors, start and end, and it's tested that no proposal changes a
+  color there. A preview that's panned has only example tests.
+- That a detour is found whenever there is one, has the fewest moves and then the fewest turns, and is
+  the same however its order was come to. A plain search checks that on random designs.
+- That in a proposal, no single `f` would save a jump and turning back a shape would add one. Every
+  shape is tried, on random designs and on the two large ones below.
+- That a direction is read from the top stitching's line of an edited sheet, and that a shape which
+  can no longer be reversed opens forward.
 - That a bad ORDER is refused at the start, that a search is announced, and that the keys typed behind
   it keep their order. The list's width and the cutting of names are tested on random names and
   screens.
@@ -118,6 +143,10 @@ Only tested, besides those:
   order with fewer jumps. On two designs of 2,000 shapes, test/large.py bounds the color changes and
   the jumps at 5% above what they leave today.
 
-Proposing takes about a second for 2,000 shapes in 20 threads, 6 seconds for 5,000 in 40, and 10
-for 2,000 in 100. The screen says "Working out proposals…" meanwhile. The search can't be stopped,
-and keys that you press during it take effect afterwards, in order.
+Proposing takes 1.5 to 2 seconds for 2,000 shapes in 20 threads, 9 to 13 for 5,000 in 40, and 9 for
+2,000 in 100, on designs like those of test/large.py. With `detour-limit 1000`, the 2,000 in 20 take
+up to about 3.5 seconds, but took 17 where they all lay under a maze. Among 2,000 shapes, moving a
+step by one place takes 10 to 30 ms at any limit.
+
+The screen says "Working out proposals…" meanwhile. The search can't be stopped, and keys that you
+press during it take effect afterwards, in order.
