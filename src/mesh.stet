@@ -1,6 +1,5 @@
 // Numbers the cells that a design stitches, and links each to its neighbors. A search can then keep
 // its state in lists, which is many times quicker than looking up each cell.
-import arrays
 import ./design { Shape }
 import ./grid { Cell }
 
@@ -29,9 +28,12 @@ pub fn Mesh.new(shapes: [Shape]) -> Mesh {
 
   var mesh = Mesh { cells, spots, neighbors: [], shapes: [] }
   for spot in 0..mesh.cells.size {
-    mesh.neighbors.push(
-      arrays.map(headings, heading => mesh.beside(Spot(spot), heading) else Spot(spot))
-    )
+    var around = [Spot(spot); 4]
+    for side, heading in headings {
+      if mesh.beside(Spot(spot), heading) is some(neighbor) { around[side] = neighbor }
+    }
+
+    mesh.neighbors.push(around)
   }
 
   for shape in shapes {
