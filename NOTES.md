@@ -14,6 +14,8 @@
 10. A detour, on the screen or in the sheet, is unbroken and within the limit, and shapes sewn after
     it cover every one of its cells.
 11. A one-way shape is never sewn in reverse, whatever I press, accept or open.
+12. The steps that the sheet and the design share open in the order that I saved them.
+13. Whenever opening adds or drops a step, I'm told, and the file isn't changed until I ask for a save.
 
 ## Other rules that a user would notice
 - A straight travel's path includes its two ends, and any cell that the line only touches at a corner.
@@ -41,9 +43,22 @@
   no single `f` would save a jump, and turning back any one shape that it turned would add a jump.
 - Two threads with different names are different colors, even if their `#rrggbb` is the same.
 - The thread list has a line for each time that a thread is loaded.
-- The design file is never written. If the order's file exists and isn't a sewing order for this
-  design, as after a shape has been added or renamed, the program refuses to start and leaves it alone.
-  If such a file turns up during a run, a save is refused until it's been moved away.
+- The design file is never written. If the order's file exists and can't be opened, the program refuses
+  to start and leaves it alone. If such a file turns up during a run, a save is refused until it's been
+  moved away. A save replaces any file that would open.
+- A step is known by its shape's name and its layer. Opening drops the steps that the design no longer
+  has. A new foundation goes just before its top stitching, in that shape's direction. Other new steps
+  go at the end, forward and in the design's order, even if that changes the picture.
+- If steps were added or dropped, the run opens with a message that gives both numbers, with nothing to
+  undo, and with the added step that's highest in the list selected, or else step 1.
+- A step whose line was deleted from the sheet counts as added, even if it's the top stitching of a
+  foundation that's still listed.
+- A sheet can't be opened if it has no steps, if fewer than half of them are in the design, or if a line
+  under "Steps" isn't a step. Nor can one that lists a step twice, or a foundation after its top
+  stitching, even if that step would be dropped.
+- A line that names no step of the design is only taken for a dropped step if it has its `from` and
+  `to` cells where a save puts them, or is just a number, a name and a layer. So a note such as
+  `check the top tension` is refused, and not dropped.
 - In the sheet, `from` and `to` are as sewn. After them, each line of a reversed shape has the word
   `reversed`. A detour's line ends with `by`, its first cell, each cell where it turns, and its last.
 - Only the shape and layer of each step are read from a saved order, and not its number or its detour.
