@@ -2,11 +2,13 @@
 part proofs/undo
 
 import io
+import ./design { Design }
 import ./grid { Area, Cell }
 import ./order { Order, is_moved, is_reversible, is_turned }
 import ./picture { Picture, designed_thread, visible_thread }
 import ./plan { Plan }
 import ./proposals { Proposal, looks_the_same }
+import ./revision { Revised }
 import ./sheet { is_sheet_of }
 import ./widths
 
@@ -105,6 +107,19 @@ pub fn App.new(take opening: Order, saved_sheet: Str? = none) -> App {
     area: grid.bounds(as_designed.keys()) else panic("a design has a shape, and that has a cell"),
     as_designed: Frozen.of(as_designed),
   }
+}
+
+// Carries on from a saved sheet, and says so if the design has gained or lost steps since.
+pub fn App.resume(saved_sheet: Str, source: Frozen<Design>) -> App {
+  Revised { order: opening, added, dropped } = sheet.read(saved_sheet, source)
+  var app = App.new(opening, saved_sheet)
+  if added.first() is some(position) { app.selected = position }
+  if added.size > 0 or dropped > 0 {
+    changes = "{added.size.with_noun("step")} added, {dropped.with_noun("step")} dropped"
+    app.notice = "The design has changed: {changes}."
+  }
+
+  app
 }
 
 // The plan that's on the screen.

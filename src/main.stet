@@ -83,8 +83,9 @@ fn check_order_name(file: cli.File) {
   }
 }
 
-// Whatever ORDER already holds has to be a sewing order for this design. So a slip on the command
-// line, such as naming the design twice, can't lead to another file being overwritten.
+// Whatever ORDER already holds has to be a sewing order for this design, or for a version of it. So
+// a slip on the command line, such as naming the design twice, can't lead to another file being
+// overwritten.
 fn load_app(options: Options) -> App {
   source = Frozen.of(load_design(options.design))
   check_order_name(options.order)
@@ -93,15 +94,13 @@ fn load_app(options: Options) -> App {
     fail Failure { message: "can't read {e}" }
   }
 
-  saved = sheet.read(saved_sheet, source) catch e {
+  App.resume(saved_sheet, source) catch e {
     fail Failure { message: "{options.order}: {e}. To start afresh, name a new file." }
   }
-
-  App.new(saved, saved_sheet)
 }
 
 // Leaves either the old file or the new one. Anything may have been put at `path` since the program
-// started, so this too only replaces a sewing order for `source`.
+// started, so this too only replaces a file that would open with `source`.
 fn store_sheet(path: Path, source: Frozen<Design>, text: Str) {
   claim never uses files except [io.update]
   claim io.update.calls.size <= 1

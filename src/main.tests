@@ -23,10 +23,18 @@ fn with_dots(story: fn()) {
 
 fn screen(process: HostProcess) -> Text { screen_after(process.terminal_output()) }
 
-fn screen_after(output: Str) -> Text {
+fn screen_after(output: Str) -> Text { frame_after(output).text() }
+
+fn frame_after(output: Str) -> tui.Frame {
   var pane = tui.Pane.new(80, 24, 0)
   _ = pane.push(output.bytes)
-  pane.frame(0).text()
+  pane.frame(0)
+}
+
+// The number and the shape of the step that's highlighted.
+fn selected_step(process: HostProcess) -> Text {
+  highlighted = ui.highlighted_text(frame_after(process.terminal_output()))
+  highlighted.words().list().first_items(2).join(" ")
 }
 
 // Types the keys, and waits for the screen to show the text.
@@ -202,13 +210,16 @@ test "Ctrl-Cs that are typed behind a key that panics still only ask" with scena
   })
 }
 
+// Only one of its three steps is one of the dots'.
+fn other_dots() -> Text { dots.replace("left", "west").replace("right", "east") }
+
 test "a saved order that doesn't fit the design is refused, and left alone" with scenarios {
   with_dots(() => {
     saved = saved_after("")
-    scenarios.write_file("dots.design", dots + "\nshape new red\n@")
+    scenarios.write_file("dots.design", other_dots())
     expect run_command("dots.design dots.order") == CommandResult {
       exit_code: 1,
-      stderr: "sewing_order: dots.order: it doesn't sew each of this design's shapes once, foundation first. To start afresh, name a new file.\n",
+      stderr: "sewing_order: dots.order: fewer than half of its steps are in this design. To start afresh, name a new file.\n",
     }
 
     expect scenarios.read_file("dots.order") == saved
@@ -241,13 +252,16 @@ test "a save leaves the design alone, if it's been moved to ORDER since the star
 
 type LostLines = Int where 1 <= it <= 3
 
-// What someone else may leave at ORDER. Only the last is a sewing order for the dots.
+// What someone else may leave at ORDER.
 type Stray =
   | bytes(List<u8>)
   | the_design
   | other_designs_order(samples.Sample)
   | order_cut_short(lost_lines: LostLines)
   | order_of_the_dots
+
+// A sheet that still has a step is like one from before the others were drawn.
+fn Stray.would_open(self) -> Bool { self is :order_of_the_dots | :order_cut_short(1 | 2) }
 
 fn Stray.contents(self) -> List<u8> {
   sheet_of_dots = sheet.write(Plan(Frozen.of(samples.order_of(dots))))
@@ -263,7 +277,7 @@ fn Stray.contents(self) -> List<u8> {
   }
 }
 
-test "whenever a file turns up at ORDER, it's only replaced if it's this design's order" (
+test "whenever a file turns up at ORDER, it's only replaced if it would open" (
   stray: Stray,
   opens_saved: Bool,
   saves_first: Bool,
@@ -279,7 +293,7 @@ test "whenever a file turns up at ORDER, it's only replaced if it's this design'
     process.type_text(if is_quitting { "qy" } else { "s" })
     scenarios.wait(1s)
 
-    if stray is not :order_of_the_dots {
+    if not stray.would_open() {
       expect scenarios.read_file_bytes("dots.order") == contents
       expect screen(process).contains("Couldn't save") and screen(process).contains("not saved")
 
@@ -298,7 +312,7 @@ fn has_answered_save(process: HostProcess) -> Bool {
 
 test "of two designs that are saved in one new file at once, one is refused" with scenarios {
   with_dots(() => {
-    scenarios.write_file("other.design", dots.replace("left", "west"))
+    scenarios.write_file("other.design", other_dots())
     other = start_command("other.design dots.order", has_terminal: true)
     press(other, "", "west")
     runs = [open_dots(), other]
@@ -584,5 +598,61 @@ test "a shape that has become one-way opens forward, and stays so" with scenario
     press(process, "p", "No better order")
     press(process, "q", "saved sheet differs")
     expect exit_code_after(process, "n") == 0 and sheet_of_bars() == before
+  })
+}
+
+const founded_bars = """
+  thread red #ff0000
+  thread blue #0000ff
+  shape a red
+  SE
+  shape b blue at 3,0
+  foundation
+  SE
+  shape c red at 6,0
+  SE
+  """
+
+const own_order: List<Text> = [
+  "1 c top red start from 7,0 to 6,0 reversed",
+  "2 a top red jump from 0,0 to 1,0",
+  "3 b foundation blue change from 3,0 to 3,0",
+  "4 b top blue direct from 3,0 to 4,0",
+]
+
+const with_d = founded_bars + "\nshape d blue at 4,0\nfoundation\nSE"
+const changed = "The design has changed"
+
+// Saves an order with c reversed and first, and then edits the design. `story` is given the sheet.
+fn after_redrawing(redrawn: Str, story: fn(Str)) {
+  with_design(founded_bars, () => {
+    expect exit_code_after(open_bars(), "\x1b[Ff \x1b[H sq") == 0 and saved_steps() == own_order
+    scenarios.write_file("a.design", redrawn)
+    story(sheet_of_bars())
+  })
+}
+
+test "added steps go last, the first is selected, and the sheet is left alone" with scenarios {
+  after_redrawing(with_d, saved => {
+    changes = changes_to_disk()
+    process = open_bars()
+    expect screen(process).contains("{changed}: 2 steps added, 0 steps dropped.")
+    expect screen(process).contains(one_jump) and screen(process).contains("not saved")
+    expect selected_step(process) == "5 d"
+    press(process, "q", "saved sheet differs")
+    expect exit_code_after(process, "n") == 0
+    expect sheet_of_bars() == saved and changes_to_disk() == changes
+  })
+}
+
+test "once an order that was brought up to date is saved, it opens as any other" with scenarios {
+  after_redrawing(with_d, _ => {
+    expect exit_code_after(open_bars(), "sq") == 0
+    expect saved_steps()
+      == own_order
+        + ["5 d foundation blue direct from 4,0 to 4,0", "6 d top blue direct from 4,0 to 5,0"]
+
+    next = open_bars()
+    expect not screen(next).contains(changed) and exit_code_after(next, "q") == 0
   })
 }

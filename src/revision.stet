@@ -46,6 +46,13 @@ fn is_in_order(saved: [Label]) -> Bool {
 
 pub data SavedStep { label: Label, is_reversed: Bool }
 
+pub spec fn saved_steps(sewn: Order) -> [SavedStep] {
+  sewn.steps.map(step => SavedStep {
+    label: Label { shape: sewn.design.shapes[step.shape].name, layer: step.layer },
+    is_reversed: step.is_reversed,
+  })
+}
+
 // `added` has the positions in `order` of the steps that weren't saved, from the top of the list.
 pub data Revised { order: Order, added: List<Size>, dropped: Size }
 

@@ -8,6 +8,7 @@ import ./layout { is_one_line, is_word, reads_as }
 import ./order { Block, Order, loadings }
 import ./picture { thread_used }
 import ./plan { Plan }
+import ./revision { Label, Revised, SavedStep, saved_steps }
 import ./travel { Link, needle_after, needle_before }
 
 const title = "Sewing order"
@@ -17,7 +18,7 @@ const steps_heading = "Steps"
 // Where the word `reversed` is on a step's line. A shape or a thread may have that name too.
 const direction_word = 9
 
-pub type Error = not_a_sheet | unknown_step(line: Int) | not_sewable
+pub type Error = not_a_sheet | unknown_step(line: Int) | not_sewable | other_design
 
 pub Error is Shown {
   fn text(self) -> LogLine {
@@ -25,6 +26,7 @@ pub Error is Shown {
       :not_a_sheet => "it isn't a saved sewing order"
       :unknown_step(line) => "line {line} isn't a step of this design"
       :not_sewable => "it doesn't sew each of this design's shapes once, foundation first"
+      :other_design => "fewer than half of its steps are in this design"
     }
   }
 }
@@ -178,11 +180,11 @@ fn way_text(arrival: Link) -> Text {
 }
 
 // Only the shape, the layer and the direction of each step are read. The rest follows from the
-// design.
-pub fn read(text: Str, source: Frozen<Design>) -> Order {
+// design, which may have gained or lost steps since the sheet was saved.
+pub fn read(text: Str, source: Frozen<Design>) -> Revised {
   claim every saved: Plan {
     if identical(saved.order.design, source) and is_sheet_of(text, saved) {
-      succeeds and result.steps == saved.order.steps
+      succeeds and result.order.steps == saved.order.steps
     }
   }
 
@@ -200,66 +202,71 @@ pub fn read(text: Str, source: Frozen<Design>) -> Order {
   if lines.first() != title { fail Error.not_a_sheet }
   heading = lines.find(steps_heading) else fail Error.not_a_sheet
   steps = read_steps(lines[heading + 1..], heading + 2, source)
-  Order.of(source, directed(source, steps)) else fail Error.not_sewable
-}
-
-// Gives both layers of a shape the direction of its top stitching, if the design still allows that.
-fn directed(source: Design, steps: [Step]) -> List<Step> {
-  claim if order.is_sewable(source, steps) { result == steps }
-
-  listed = Set.of(steps)
-  steps.map(step => {
-    is_asked = listed.has(Step { shape: step.shape, layer: :top, is_reversed: true })
-    Step { ..step, is_reversed: is_asked and source.shapes[step.shape].can_reverse() }
-  })
+  if steps.is_empty() { fail Error.not_sewable }
+  revised = revision.revise(steps, source) else fail Error.not_sewable
+  if 2 * revised.dropped > steps.size { fail Error.other_design }
+  revised
 }
 
 // `first_number` is the number of the first of these lines in the file.
-fn read_steps(lines: [Str], first_number: Int, source: Design) -> List<Step> {
+fn read_steps(lines: [Str], first_number: Int, source: Design) -> List<SavedStep> {
   claim every saved: Plan {
     if identical(saved.order.design, source) and lists_steps(lines, saved) {
-      succeeds and result == saved.order.steps
+      succeeds and result == saved_steps(saved.order)
     }
   }
 
-  shapes = shapes_by_name(source)
-  var steps = List<Step>()
+  designed = Set.of(revision.labels_in(source))
+  var steps = List<SavedStep>()
   for index, line in lines {
     invariant every saved: Plan {
       if identical(saved.order.design, source) and lists_steps(lines, saved) {
-        steps == saved.order.steps[..index]
+        steps == saved_steps(saved.order)[..index]
       }
     }
 
     prove every saved: Plan {
       if identical(saved.order.design, source) and lists_steps(lines, saved) {
-        not line.is_blank() and read_step(line, shapes) == saved.order.steps[index]
+        not line.is_blank() and read_step(line) == saved_steps(saved.order)[index]
       }
     } by {
       step_line_names_its_step(line, saved, index)
     }
 
     if line.is_blank() { continue }
-    steps.push(read_step(line, shapes) else fail Error.unknown_step(line: first_number + index))
+    some(step) = read_step(line) else fail Error.unknown_step(line: first_number + index)
+    if not designed.has(step.label) and not looks_like_a_step(line) {
+      fail Error.unknown_step(line: first_number + index)
+    }
+
+    steps.push(step)
   }
 
   steps
 }
 
-fn shapes_by_name(source: Design) -> Map<Text, Size> {
-  claim every index, shape in source.shapes { result.get(shape.name) == index }
-
-  var shapes = Map<Text, Size>()
-  for index, shape in source.shapes { shapes[shape.name] = index }
-  shapes
-}
-
-fn read_step(line: Str, shapes: Map<Text, Size>) -> Step? {
+fn read_step(line: Str) -> SavedStep? {
   words = line.words().list()
-  [_number, name, layer, ..] = words else return none
-  Step {
-    shape: try shapes.get(name),
-    layer: try Layer.from_name(layer),
+  [_number, shape, layer, ..] = words else return none
+  SavedStep {
+    label: Label { shape, layer: try Layer.from_name(layer) },
     is_reversed: words.get(direction_word) == "reversed",
   }
 }
+
+// Tells a step that the design has lost from a note such as "check the top tension", which would
+// otherwise be dropped as the top stitching of a shape named "the".
+fn looks_like_a_step(line: Str) -> Bool {
+  match line.words().list() {
+    [number, _shape, _layer] => is_number(number)
+    [_number, _shape, _layer, _thread, _via, "from", from, "to", to, ..] =>
+      is_cell(from) and is_cell(to)
+    else => false
+  }
+}
+
+fn is_cell(word: Str) -> Bool {
+  word.cut(',') is (x, some(y)) and is_number(x) and is_number(y)
+}
+
+fn is_number(word: Str) -> Bool { word.parse_digits(10) is not none }

@@ -35,7 +35,7 @@ const flag_sheet = """
 
 fn sheet_of(sewn: Order) -> Text { write(Plan(Frozen.of(sewn))) }
 
-fn read_flag(text: Str) -> Order { read(text, samples.order_of(flag).design) }
+fn read_flag(text: Str) -> Order { read(text, samples.order_of(flag).design).order }
 
 test "a sheet has the counts, the threads in the order that they're loaded, and the steps" {
   expect sheet_of(samples.order_of(flag)) == flag_sheet
@@ -43,13 +43,13 @@ test "a sheet has the counts, the threads in the order that they're loaded, and 
 
 test "a sheet reads back as the order that was saved" (sample: samples.Sample) {
   sewn = sample.order()
-  expect read(sheet_of(sewn), sewn.design).steps == sewn.steps
+  expect read(sheet_of(sewn), sewn.design).order.steps == sewn.steps
 }
 
 test "any name that a design accepts reads back" {
   name = each("Steps", "top", "花", "\u{5e2}\u{200f}", "a\x1bb", "a\u{a0}b")
   sewn = samples.order_of("thread {name} #000000\nshape {name} {name}\n@")
-  expect read(sheet_of(sewn), sewn.design).steps == sewn.steps
+  expect read(sheet_of(sewn), sewn.design).order.steps == sewn.steps
 }
 
 test "another kind of file isn't read as a sheet" {
@@ -62,14 +62,55 @@ test "blank lines are skipped, and a line that's cut short is refused" {
 }
 
 test "a sheet for another design is refused" {
-  expect read_flag(flag_sheet.replace("tassel", "fringe")) fails Error.unknown_step(line: 14)
+  expect read_flag(
+    flag_sheet.replace("tassel", "fringe").replace("star", "moon")
+  ) fails Error.other_design
   expect read_flag(flag_sheet + "6 tassel foundation") fails Error.not_sewable
 }
 
-test "a sheet that was edited to lose, repeat or bury a step is refused" {
+test "a step that a sheet has lost is added again" {
   steps = each(
     "1 field foundation\n2 field top\n3 star foundation\n4 star top",
     "2 field top\n3 star foundation\n4 star top\n5 tassel top",
+  )
+
+  opened = read("Sewing order\nSteps\n{steps}", samples.order_of(flag).design)
+  expect samples.names(opened.order) == "_field field _star star tassel" and opened.added.size == 1
+}
+
+test "a sheet opens if at least half of its steps are in the design, however many are new" {
+  (shared, lost) = (each(0..=3), each(0..=4))
+  names = ["tassel", "star", "field"][..shared] + ["w", "x", "y", "z"][..lost]
+  text = "Sewing order\nSteps\n\n" + names.map(name => "1 {name} top\n").join("")
+  if names.is_empty() {
+    expect read_flag(text) fails Error.not_sewable
+  } else if shared < lost {
+    expect read_flag(text) fails Error.other_design
+  } else {
+    expect read(text, samples.order_of(flag).design).dropped == lost
+  }
+}
+
+test "a step that the design has lost is dropped, but a note that's like one is refused" {
+  step = each("6 pole top", "6a pole top red detour from 1,0 to 2,0 reversed by 0,0 0,1 1,1 1,0")
+  expect read(flag_sheet + step, samples.order_of(flag).design).dropped == 1
+
+  note = each(
+    "check the tension",
+    "check the top",
+    "check the top tension",
+    "2 more top coats",
+    "skip tassel foundation",
+    "check the top thread tension from left to right",
+    "6 pole middle red jump from 1,0 to 2,0",
+  )
+  expect read_flag(flag_sheet + note) fails Error.unknown_step(line: 15)
+}
+
+test "a sheet that was edited to repeat or bury a step is refused" {
+  steps = each(
+    "1 field top\n2 star top\n3 pole top\n4 pole top",
+    "1 field top\n2 star top\n3 pole top\n4 pole foundation",
     "1 field foundation\n2 field top\n3 star foundation\n4 star top\n5 tassel top\n6 tassel top",
     "1 field top\n2 field foundation\n3 star foundation\n4 star top\n5 tassel top",
   )
@@ -136,7 +177,7 @@ test "a shape's direction is read from its top stitching's line" {
 test "a shape that can no longer be reversed opens forward" {
   edited =
     each(flag.replace("S##", "one-way\nS##"), flag.replace("S##", "@##").replace("##E", "###"))
-  opened = read(reversed_flag(), samples.order_of(edited).design)
+  opened = read(reversed_flag(), samples.order_of(edited).design).order
   expect samples.names(opened) == "_field field _star star tassel"
 }
 
@@ -144,11 +185,11 @@ test "a name isn't taken for a direction" {
   name = each("reversed", "by", "to")
   var sewn = samples.order_of("thread {name} #000000\nshape {name} {name}\nSE")
   if each(false, true) { sewn.turn(0) }
-  expect read(sheet_of(sewn), sewn.design).steps == sewn.steps
+  expect read(sheet_of(sewn), sewn.design).order.steps == sewn.steps
 }
 
 test "a saved detour is worked out afresh" {
   sewn = samples.order_of(samples.cup)
   edited = sheet_of(sewn).replace("1,2 5,2", each("", "9,9", "nonsense"))
-  expect sheet_of(read(edited, sewn.design)) == sheet_of(sewn)
+  expect sheet_of(read(edited, sewn.design).order) == sheet_of(sewn)
 }

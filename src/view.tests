@@ -428,7 +428,8 @@ test "whatever is pressed, what's saved is what was on the screen" (
     bench.session.send_event(events[choice % events.size])
     _ = bench.frame()
     if bench.sheets.size > sheet_count {
-      expect sheet.read(bench.sheets[sheet_count], before.order.design).steps == before.order.steps
+      expect sheet.read(bench.sheets[sheet_count], before.order.design).order.steps
+        == before.order.steps
     }
 
     if bench.session.has_quit() { return }

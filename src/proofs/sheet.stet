@@ -5,7 +5,7 @@ part of sheet
 pub fn saved_order_reads_back(saved: Plan) -> Bool {
   claim succeeds and result
 
-  read(write(saved), saved.order.design).steps == saved.order.steps
+  read(write(saved), saved.order.design).order.steps == saved.order.steps
 }
 
 // No line above the heading of the steps can be taken for it.
