@@ -5,6 +5,7 @@ import extra/tui
 import server/scenarios { CommandResult, HostProcess, becomes_true, run_command, start_command }
 import ./plan { Plan }
 import ./samples
+import ./screen_model
 
 const dots = """
   thread red #cc2200
@@ -654,5 +655,109 @@ test "once an order that was brought up to date is saved, it opens as any other"
 
     next = open_bars()
     expect not screen(next).contains(changed) and exit_code_after(next, "q") == 0
+  })
+}
+
+// The steps in the list, as `samples.names` writes them.
+fn listed_steps(process: HostProcess) -> Text {
+  rows = screen_model.rows_on(frame_after(process.terminal_output()))
+  names = rows.map(row => {
+    "{if row.layer == "top" { "" } else { "_" }}{row.shape}{if row.is_reversed { "←" } else { "" }}"
+  })
+
+  names.join(" ")
+}
+
+const shape_a = "shape a red\nSE\n"
+const shape_b = "shape b blue at 3,0\nfoundation\nSE\n"
+
+test "a sheet opens with exactly half of its steps left, and step 1 selected" with scenarios {
+  after_redrawing(founded_bars.replace(shape_a, "").replace("foundation\n", ""), _ => {
+    process = open_bars()
+    expect screen(process).contains("{changed}: 0 steps added, 2 steps dropped.")
+    expect selected_step(process) == "1 c" and listed_steps(process) == "c← b"
+  })
+}
+
+test "a renamed shape opens last and forward, with nothing to undo" with scenarios {
+  after_redrawing(founded_bars.replace("shape c", "shape e"), _ => {
+    process = open_bars()
+    expect screen(process).contains("{changed}: 1 step added, 1 step dropped.")
+    expect screen(process).contains("2 color changes, 2 thread cuts (0 jumps), 0 hidden travels")
+    press(process, "u", "nothing to undo")
+    expect listed_steps(process) == "a _b b e"
+  })
+}
+
+test "a new bottom shape opens on top, and the preview says so until it's moved" with scenarios {
+  after_redrawing(founded_bars.replace(shape_a, "shape ground blue\nS#E\n{shape_a}"), _ => {
+    process = open_bars()
+    expect selected_step(process) == "5 ground"
+    expect screen(process).contains("2 cells differ from the design")
+    press(process, " \x1b[H ", "Looks as designed")
+  })
+}
+
+test "a new foundation is selected before a new shape, and the message goes with the selection"
+    with scenarios {
+  after_redrawing(with_d.replace("a red\n", "a red\nfoundation\n"), _ => {
+    process = open_bars()
+    expect listed_steps(process) == "c← _a a _b b _d d" and selected_step(process) == "2 a"
+    press(process, "z", "1:1")
+    expect screen(process).contains("{changed}: 3 steps added, 0 steps dropped.")
+    press(process, "\x1b[B", "Top stitching of a")
+    expect not screen(process).contains(changed)
+  })
+}
+
+test "a long list opens scrolled to the added step" with scenarios {
+  many = bars + List.filled_by(60, i => "\nshape s{i} red\n@").join("")
+  with_design(many, () => {
+    expect exit_code_after(open_bars(), "sq") == 0
+    scenarios.write_file("a.design", many + "\nshape new red\n@")
+    expect selected_step(open_bars()) == "64 new"
+  })
+}
+
+fn without_a_and_b() -> Text { founded_bars.replace(shape_a, "").replace(shape_b, "") }
+
+test "a sheet with too few of the design's steps, a repeat or a stray line is refused"
+    with scenarios {
+  after_redrawing(with_d, saved => {
+    heading = "{saved.cut_text("Steps\n").0}Steps\n"
+    cases: List<(Text, Text, Text)> = [
+      (without_a_and_b(), saved, "fewer than half of its steps"),
+      (founded_bars, heading, "doesn't sew each"),
+      (with_d, "{saved}{own_order[1]}\n", "doesn't sew each"),
+      (with_d, "{saved}check the tension\n", "line 13 isn't a step"),
+    ]
+
+    for (redrawn, edited, reason) in cases {
+      scenarios.write_file("a.design", redrawn)
+      scenarios.write_file("a.order", edited)
+      process = start_command("a.design a.order", has_terminal: true)
+      expect process.wait_for_exit(1s) == 1 and process.terminal_output().contains(reason)
+      expect sheet_of_bars() == edited
+    }
+  })
+}
+
+test "an earlier version's sheet that turns up during a run is only replaced if it would open"
+    with scenarios {
+  would_open = each(true, false)
+  after_redrawing(if would_open { with_d } else { without_a_and_b() }, saved => {
+    scenarios.remove_file("a.order")
+    process = open_bars()
+    scenarios.write_file("a.order", saved)
+    press(process, "s", if would_open { "Saved" } else { "Couldn't save" })
+    expect if would_open { saved_steps().size == 6 } else { sheet_of_bars() == saved }
+  })
+}
+
+test "a change of color alone opens with no message, and is out of date" with scenarios {
+  after_redrawing(founded_bars.replace("#ff0000", "#cc0000"), _ => {
+    process = open_bars()
+    expect listed_steps(process) == "c← a _b b" and not screen(process).contains(changed)
+    press(process, "q", "saved sheet differs")
   })
 }
