@@ -8,7 +8,7 @@ import ./order { Order, is_moved, is_reversible, is_turned }
 import ./picture { Picture, designed_thread, visible_thread }
 import ./plan { Plan }
 import ./proposals { Proposal, looks_the_same }
-import ./revision { Revised }
+import ./revision { Label, Revised, count_missing, keeps_order, labels_of }
 import ./sheet { is_sheet_of }
 import ./widths
 
@@ -111,6 +111,18 @@ pub fn App.new(take opening: Order, saved_sheet: Str? = none) -> App {
 
 // Carries on from a saved sheet, and says so if the design has gained or lost steps since.
 pub fn App.resume(saved_sheet: Str, source: Frozen<Design>) -> App {
+  claim every saved: Plan {
+    if succeeds and is_sheet_of(saved_sheet, saved) {
+      keeps_order(labels_of(saved.order), labels_of(result.plan.order))
+        and result.notice == news(labels_of(saved.order), labels_of(result.plan.order))
+    }
+  }
+
+  claim if succeeds { result.past.is_empty() and result.future.is_empty() }
+  claim if succeeds and result.is_safe_to_quit() {
+    is_sheet_of(saved_sheet, result.plan) and result.notice == ""
+  }
+
   Revised { order: opening, added, dropped } = sheet.read(saved_sheet, source)
   var app = App.new(opening, saved_sheet)
   if added.first() is some(position) { app.selected = position }
@@ -120,6 +132,19 @@ pub fn App.resume(saved_sheet: Str, source: Frozen<Design>) -> App {
   }
 
   app
+}
+
+// What a run has to open with, if a sheet has the steps `before` and the run has `after`.
+spec fn news(before: [Label], after: [Label]) -> [u8] {
+  (added, dropped) = (count_missing(after, before), count_missing(before, after))
+  if added == 0 and dropped == 0 { return "" }
+  "The design has changed: "
+    + (steps_text(added) + " added, " + steps_text(dropped) + " dropped")
+    + "."
+}
+
+spec fn steps_text(count: Int) -> [u8] {
+  decimal_with_commas(count) + " " + if count == 1 { "step" } else { "steps" }
 }
 
 // The plan that's on the screen.

@@ -57,10 +57,11 @@ pub type Design {
 }
   claim is_well_formed(@threads, @shapes)
 
-// Each name is one word, no two shapes or threads share one, and each shape's threads are listed.
-// A saved sheet refers to them by name.
+// There's a shape, each name is one word, no two shapes or threads share one, and each shape's
+// threads are listed. A saved sheet refers to them by name.
 pub spec fn is_well_formed(threads: [Thread], shapes: [Shape]) -> Bool {
-  threads.all_distinct(thread => thread.name)
+  shapes.size > 0
+    and threads.all_distinct(thread => thread.name)
     and shapes.all_distinct(shape => shape.name)
     and (every thread in threads { is_word(thread.name) })
     and every shape in shapes {

@@ -8,7 +8,7 @@ import ./layout { is_one_line, is_word, reads_as }
 import ./order { Block, Order, loadings }
 import ./picture { thread_used }
 import ./plan { Plan }
-import ./revision { Label, Revised, SavedStep, saved_steps }
+import ./revision { Label, Revised, SavedStep, is_revision_of, labels_of, saved_steps }
 import ./travel { Link, needle_after, needle_before }
 
 const title = "Sewing order"
@@ -183,6 +183,13 @@ fn way_text(arrival: Link) -> Text {
 // design, which may have gained or lost steps since the sheet was saved.
 pub fn read(text: Str, source: Frozen<Design>) -> Revised {
   claim every saved: Plan {
+    if succeeds and is_sheet_of(text, saved) {
+      is_revision_of(labels_of(saved.order), result)
+        and 2 * result.dropped <= saved.order.steps.size
+    }
+  }
+
+  claim every saved: Plan {
     if identical(saved.order.design, source) and is_sheet_of(text, saved) {
       succeeds and result.order.steps == saved.order.steps
     }
@@ -202,6 +209,16 @@ pub fn read(text: Str, source: Frozen<Design>) -> Revised {
   if lines.first() != title { fail Error.not_a_sheet }
   heading = lines.find(steps_heading) else fail Error.not_a_sheet
   steps = read_steps(lines[heading + 1..], heading + 2, source)
+  prove every saved: Plan {
+    if is_sheet_of(text, saved) {
+      steps == saved_steps(saved.order)
+        and steps.map(step => step.label) == labels_of(saved.order)
+        and steps.size > 0
+    }
+  } by {
+    revision.saved_steps_have_labels(saved.order)
+  }
+
   if steps.is_empty() { fail Error.not_sewable }
   revised = revision.revise(steps, source) else fail Error.not_sewable
   if 2 * revised.dropped > steps.size { fail Error.other_design }
@@ -211,8 +228,12 @@ pub fn read(text: Str, source: Frozen<Design>) -> Revised {
 // `first_number` is the number of the first of these lines in the file.
 fn read_steps(lines: [Str], first_number: Int, source: Design) -> List<SavedStep> {
   claim every saved: Plan {
-    if identical(saved.order.design, source) and lists_steps(lines, saved) {
-      succeeds and result == saved_steps(saved.order)
+    if lists_steps(lines, saved) {
+      if succeeds {
+        result == saved_steps(saved.order)
+      } else {
+        not identical(saved.order.design, source)
+      }
     }
   }
 
@@ -220,13 +241,11 @@ fn read_steps(lines: [Str], first_number: Int, source: Design) -> List<SavedStep
   var steps = List<SavedStep>()
   for index, line in lines {
     invariant every saved: Plan {
-      if identical(saved.order.design, source) and lists_steps(lines, saved) {
-        steps == saved_steps(saved.order)[..index]
-      }
+      if lists_steps(lines, saved) { steps == saved_steps(saved.order)[..index] }
     }
 
     prove every saved: Plan {
-      if identical(saved.order.design, source) and lists_steps(lines, saved) {
+      if lists_steps(lines, saved) {
         not line.is_blank() and read_step(line) == saved_steps(saved.order)[index]
       }
     } by {
