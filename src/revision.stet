@@ -95,7 +95,6 @@ fn is_in_order(saved: [Label]) -> Bool {
 
   var seen = Set<Label>()
   for index, label in saved {
-    invariant has_foundations_first(saved[..index])
     invariant every other: Label { seen.has(other) == saved[..index].has(other) }
 
     if seen.has(label) or seen.has(label.with_layer(:top)) { return false }

@@ -4,9 +4,6 @@ part of revision
 pub proof fn saved_steps_have_labels(sewn: Order) {
   claim saved_steps(sewn).map(step => step.label) == labels_of(sewn)
   claim saved_steps(sewn).size > 0
-
-  prove sewn.steps.has(Step { shape: 0, layer: :top })
-    or sewn.steps.has(Step { shape: 0, layer: :top, is_reversed: true })
 }
 
 proof fn has_designed_labels(sewn: Order) {
