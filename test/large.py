@@ -1,7 +1,8 @@
 #!/usr/bin/env python3
 """Regroups and saves two designs of 2,000 shapes in the built program, and then checks each saved
-sheet against the rules, with nothing shared with the program's own code."""
-import fcntl, os, pty, random, select, struct, subprocess, termios, time
+sheet against the rules, with nothing shared with the program's own code. Then it edits each design,
+and checks that the saved order is brought up to date."""
+import fcntl, os, pty, random, re, select, struct, subprocess, termios, time
 from fractions import Fraction
 
 SIDE, SHAPES, THREADS, DETOUR_LIMIT = 200, 2000, 20, 60
@@ -32,14 +33,15 @@ def make_design(has_holes):
     return shapes
 
 
-def regroup_and_save():
+def run_and_quit(script):
+    """Types each lot of keys and waits for its text. Returns how long each text took to show."""
     ours, theirs = pty.openpty()
     fcntl.ioctl(theirs, termios.TIOCSWINSZ, struct.pack("HHHH", 40, 120, 0, 0))
     command = [os.environ["PROGRAM"], "large.design", "large.order"]
     child = subprocess.Popen(command, stdin=theirs, stdout=theirs, start_new_session=True)
     try:
         seen, waits = b"", {}
-        for keys, expected in [(b"", b"Preview"), (b"p", WORKING), (b"", b"Regroup all"), (b"\rs", b"Saved")]:
+        for keys, expected in script:
             os.write(ours, keys)
             began = time.time()
             while expected not in seen:
@@ -47,11 +49,16 @@ def regroup_and_save():
                 if select.select([ours], [], [], 1)[0]:
                     seen += os.read(ours, 1 << 16)
             seen, waits[expected] = seen.partition(expected)[2], time.time() - began
-        assert waits[WORKING] < waits[b"Regroup all"], "the message has to come before the search"
         os.write(ours, b"q")
         assert child.wait(10) == 0
+        return waits
     finally:
         child.kill()
+
+
+def regroup_and_save():
+    waits = run_and_quit([(b"", b"Preview"), (b"p", WORKING), (b"", b"Regroup all"), (b"\rs", b"Saved")])
+    assert waits[WORKING] < waits[b"Regroup all"], "the message has to come before the search"
 
 
 def touches(start, end, cell):
@@ -146,6 +153,31 @@ def check_sheet(shapes):
     return changes, jumps
 
 
+def saved_steps():
+    with open("large.order") as file:
+        lines = file.read().partition("\nSteps\n")[2].splitlines()
+    return [(line.split()[1], line.split()[2], " reversed" in line) for line in lines]
+
+
+def check_redrawing(shapes):
+    """Renames a fifth of the shapes, and gives a foundation to a tenth that had none."""
+    renamed, founded = [name for name in shapes if name[-1] in "01"], {name for name in shapes if name[-1] == "2"}
+    with open("large.design") as file:
+        text = re.sub(r"shape s(\d*[01]) ", r"shape new-s\1 ", file.read())
+    with open("large.design", "w") as file:
+        file.write(re.sub(r"(shape s\d*2 .*)", r"\1\nfoundation", text))
+
+    expected = []
+    for name, layer, is_reversed in saved_steps():
+        if name not in renamed:
+            expected += [(name, "foundation", is_reversed)] * (name in founded) + [(name, layer, is_reversed)]
+    expected += [(f"new-{name}", layer, False) for name in renamed for layer in sorted(shapes[name]["threads"])]
+
+    # Only cells that change are drawn, and the d of "Saved" is already there from "The design".
+    run_and_quit([(b"", b"800 steps added, 600 steps dropped."), (b"s", b"Save")])
+    assert saved_steps() == expected
+
+
 # As designed, each has over 2,000 color changes. The searches leave 163 with 597 jumps, and 232 with
 # 860, and these bounds allow 5% more. With no detours and no turning, they left 826 and 1,402 jumps.
 for has_holes, most_changes, most_jumps in [(False, 171, 626), (True, 243, 903)]:
@@ -153,4 +185,5 @@ for has_holes, most_changes, most_jumps in [(False, 171, 626), (True, 243, 903)]
     regroup_and_save()
     changes, jumps = check_sheet(shapes)
     assert changes <= most_changes and jumps <= most_jumps, (has_holes, changes, jumps)
+    check_redrawing(shapes)
     os.remove("large.order")
