@@ -3,7 +3,6 @@
 sheet against the rules, with nothing shared with the program's own code. Then it edits each design,
 and checks that the saved order is brought up to date."""
 import fcntl, os, pty, random, re, select, struct, subprocess, termios, time
-from fractions import Fraction
 
 SIDE, SHAPES, THREADS, DETOUR_LIMIT = 200, 2000, 20, 60
 WORKING = "Working out proposals…".encode()
@@ -63,10 +62,12 @@ def regroup_and_save():
 
 def touches(start, end, cell):
     """Clips the line to the cell's square, and says whether any of it is left."""
-    low, high = 0, 1
+    # Counted in this many parts of the line, each edge is crossed at a whole number.
+    parts = 2 * max(abs(end[0] - start[0]), 1) * max(abs(end[1] - start[1]), 1)
+    low, high = 0, parts
     for a, b, middle in zip(start, end, cell):
         if a != b:
-            enters, leaves = sorted(Fraction(2 * (middle - a) + side, 2 * (b - a)) for side in (-1, 1))
+            enters, leaves = sorted((2 * (middle - a) + side) * parts // (2 * (b - a)) for side in (-1, 1))
             low, high = max(low, enters), min(high, leaves)
     return low <= high
 
