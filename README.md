@@ -12,6 +12,12 @@ file. If that file is already there, the program carries on from it. If its shee
 after you've changed a thread in the design, quitting asks whether to replace it. Each save writes
 the whole sheet afresh, so a note that you've typed into it is dropped by the next one.
 
+You can add, remove and rename shapes between runs. The saved order then opens with the steps that
+are gone dropped, and the new ones as late as they can go: at the end, or for a new foundation, just
+before its top stitching. A message gives both numbers, and the first added step is selected, so that
+you can move it. The file stays as it was until you save. A sheet with no steps, or with fewer than
+half of them in the design, is taken for another design's, and is refused and left alone.
+
 The program refuses to start if the second name ends in a slash, or its folder doesn't exist. Other
 failures, such as a full disk or a folder that you may not write in, only come out on saving. There's
 no "save as", so you then have to mend the cause and save again before you quit.
@@ -98,6 +104,10 @@ Proved, for every design. These say what happens when an action finishes, and no
   That text reads back as the same order, with the same directions. The proof is about each line's
   words, so lining up the columns is only tested, as is the spelling of the counts, the colors and
   the Via words.
+- If a sheet that the program saved opens, however the design has changed, the steps that the two share
+  are in the order that they were saved, and they're at least half of the sheet's. The run's message
+  gives the numbers of steps that were added and dropped, and there's none if both are 0. There's
+  nothing to undo. That such a sheet does open, and that the message is drawn, is only tested.
 - An order only counts as saved once its save has succeeded, or if the run opened with its sheet. The
   program writes nothing but whole sheets, and only by the standard library's all-or-nothing update.
   That this survives a crash or a failing disk is only tested.
@@ -107,8 +117,8 @@ Proved, for every design. These say what happens when an action finishes, and no
   saved or opened with. The program only quits of its own accord when it's safe, after a save has
   succeeded, or for `n` at the question. That Ctrl-C asks, and does nothing at the question, is only
   tested. So are reading the file on starting, and that a change of spacing makes a sheet out of date.
-- A save only replaces a file that it has just read as a sewing order for the design. That no other
-  file, such as the design itself, reads as one is only tested.
+- A save only replaces a file that it has just read as one that would open with the design. That no
+  other kind of file, such as the design itself, would open is only tested.
 
 Checked at run time:
 - On every detour, that it runs unbroken along rows and columns from where one step ends to where the
@@ -133,6 +143,9 @@ Only tested, besides those:
   shape is tried, on random designs and on the two large ones below.
 - That a direction is read from the top stitching's line of an edited sheet, and that a shape which
   can no longer be reversed opens forward.
+- Where added steps go, and which way each shape is sewn once the design has changed. A plain model
+  checks that on random edits of random designs, and test/large.py on the two large ones. Which step
+  is selected, and that a sheet with a repeated step or a stray line is refused, have example tests.
 - That a bad ORDER is refused at the start, that a search is announced, and that the keys typed behind
   it keep their order. The list's width and the cutting of names are tested on random names and
   screens.
