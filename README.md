@@ -72,53 +72,66 @@ top of earlier ones. A shape that's `one-way` or drawn with `@` can't be reverse
 detour may be from 0 to 1000, and is 60 unless you set it. A straight travel has no limit.
 
 ## How sure it is
-Proved, for every design. These say what happens when an action finishes, and not that it can't panic.
+The proofs hold for every design, but all of them stop at the same places:
+- They start once the files have been read. That the program takes the right shapes, threads, cells,
+  foundations, one-way marks and detour limit from your design file is only tested. So is that it finds
+  and loads your saved order on starting.
+- They end before anything is drawn. What the screen shows is only tested, and so is which key does
+  what, except where a key is named below.
+- They say what happens when an action finishes, and not that it can't panic.
+
+Proved of the order and the picture:
 - Every order has each shape's top stitching once, and its foundation, if it has one, once and
   earlier. That includes orders that were moved by hand or read from a file. So a foundation is
   always covered.
-- In every order, both layers of a shape go in one direction, and no shape that's one-way or starts
-  where it ends is reversed. That the reader marks the right shapes as one-way, and reads the limit
-  on a detour, is only tested.
-- A shape starts and ends on its own cells. That the reader puts each mark of a drawing in the right
-  cell is only tested.
-- The colors that are worked out for the preview are those of the last step sewn in each cell. The
-  cells that are listed as changed are exactly those where that isn't the color of the design's last
-  shape, and a design that's sewn as written has none. Drawing all this is only tested.
-- A straight travel is taken exactly if later steps cover every cell of its path, from where one
-  step ends to where the next starts, as they're sewn. Otherwise there's a detour or a jump. The
-  numbers of color changes, jumps and hidden travels, which include detours, are those of the steps
-  that they're kept with. Adding the first two up as cuts is only tested.
-- Reversing turns both layers of the selected step's shape, if it can be reversed, and changes
-  nothing else in the order. If it can't be, the order and what undo and redo lead to stay as they
-  are.
+- Both layers of a shape go in one direction, and no shape that's one-way or starts where it ends is
+  reversed.
+- A shape starts and ends on its own cells.
+- Each cell of the preview has the color of the last step sewn there. A cell counts as changed exactly
+  if the design gives it another color, so a design that's sewn as written has none.
+- Where the needle has to move between two steps of one thread, it takes a straight travel exactly if
+  what's sewn afterwards covers every cell of that path. Otherwise there's a detour or a jump.
+- The numbers of color changes, jumps and hidden travels, which include detours, are right for the
+  order. Adding the first two up as cuts is only tested.
+
+Proved of changing the order:
+- Reversing turns both layers of the selected step's shape, and changes nothing else in the order. If
+  the shape can't be reversed, the order, undo and redo stay as they are.
 - A move by hand leaves every other shape's steps in their order. Its own shape's other layer stays
   where it was too, unless it's in the way, and then it's pushed along right beside the step.
 - Putting a step back, or undoing a move, a reversal or an accepted proposal, brings back the very
   order that was there, and redo reverses an undo. No other action changes the order or what undo
-  and redo lead to. Which key does which action is only tested, and so is that a new move leaves
-  nothing to redo.
+  and redo lead to. That a new move leaves nothing to redo is only tested.
 - A proposal has fewer color changes than your order, or as many and fewer jumps.
-- The text that's saved is the sheet of the order that's being shown. It has a line for each step,
-  in order, and a line for each loading of a thread, in the order of loading, with the steps that it
-  sews. A step's line has its ends as they're sewn, its direction and the corners of its detour.
-  That text reads back as the same order, with the same directions. The proof is about each line's
-  words, so lining up the columns is only tested, as is the spelling of the counts, the colors and
-  the Via words.
-- If a sheet that the program saved opens, however the design has changed, the steps that the two share
-  are in the order that they were saved, and they're at least half of the sheet's. The run's message
-  gives the numbers of steps that were added and dropped, and there's none if both are 0. There's
-  nothing to undo. That such a sheet does open, and that the message is drawn, is only tested.
-- An order only counts as saved once its save has succeeded, or if the run opened with its sheet. The
-  program writes nothing but whole sheets, and only by the standard library's all-or-nothing update.
-  That this survives a crash or a failing disk is only tested.
+
+Proved of the sheet:
+- A save writes the sheet of the order that's being shown. It lists each step in order, with its ends,
+  its direction and its detour, and each loading of a thread in order, with the steps that it sews.
+  Lining up the columns is only tested, as is the spelling of the counts, the colors and the Via words.
+- With the same design, that sheet reads back as the same order, with the same directions.
+- If it opens after the design has changed, the steps that the two share keep their saved order, and
+  they're at least half of the sheet's. If any steps were added or dropped, a message gives the right
+  numbers, and otherwise there's none. There's nothing to undo. That the sheet does open is only tested.
+
+These proofs don't cover a sheet that you've edited by hand. Reading one is only tested, and a note
+under "Steps" such as `add leaf top stitching` is taken for that step if it's new (REVIEWS.md).
+
+Proved of saving and quitting:
 - A file is only written during a save, and a save only follows `s`, or `y` at the question.
-- A run only opens as safe to quit if there's no file, or the file has its order's sheet. Otherwise it
-  stays unsafe until a save succeeds, and it's never safe while the order differs from the one last
-  saved or opened with. The program only quits of its own accord when it's safe, after a save has
-  succeeded, or for `n` at the question. That Ctrl-C asks, and does nothing at the question, is only
-  tested. So are reading the file on starting, and that a change of spacing makes a sheet out of date.
-- A save only replaces a file that it has just read as one that would open with the design. That no
-  other kind of file, such as the design itself, would open is only tested.
+- The program writes nothing but whole sheets, and only by the standard library's all-or-nothing
+  update. That this survives a crash or a failing disk is only tested.
+- A save only replaces a file that would open with the design. That includes another design's sheet, if
+  half of its steps are in this one. That no other kind of file would open, such as the design itself,
+  is only tested.
+- An order only counts as saved if the run opened with its sheet, or a save has reported success. That
+  such a report means that the file was written is only tested.
+- If the order differs from the one last saved or opened with, quitting takes a successful save, or `n`
+  at the question. So it does if the run opened with an out-of-date sheet, and hasn't replaced it. That
+  Ctrl-C keeps to this is only tested, and so is that a change of spacing makes a sheet out of date.
+  A signal ends the program without asking.
+
+"Saved" only means that the file was right at the time. If something else then deletes or replaces it,
+`q` doesn't ask, even after saving that same order again has failed (REVIEWS.md).
 
 Checked at run time:
 - On every detour, that it runs unbroken along rows and columns from where one step ends to where the
