@@ -64,3 +64,60 @@ Each of these follows the rules as they're written. I tried each, and it can cos
 - Proposing on cross-stitch of 22,500 shapes, 2,000 overlapping scales in 50 threads, 5,000 shapes in one
   thread, and a design of a million cells. None took over 3 seconds. I didn't retry the slow maze, which
   the ticket accepts.
+
+## 2027-01-09, at 36e69ff
+A second review of the same code, which looks where the first didn't. I ran the built program on a
+terminal, and found two small bugs, both in opening a sheet that was edited by hand. The two above
+haven't been fixed yet.
+
+### Bugs, worst first
+Both start from the design above. With no ORDER file, press End, `f`, Space, Home, Space, `s` and `q`,
+which saves this first step, given without its padding:
+
+    1 c top red start from 7,0 to 6,0 reversed
+
+**1. A word that's added to a step's line loses the shape's saved direction, with no message.**
+- Input: on that line, change `red` to `dark red`, and open the sheet.
+- Right answer: `c` opens reversed. NOTES.md says that only the shape and the layer are read besides,
+  and that a shape is reversed if its line has `reversed` right after the `to` cell, as this one does.
+- What it did: `c` opened forward, and nothing was said. `q` only said that the saved sheet differs, as
+  it does after any note, and `y` then wrote `from 6,0 to 7,0`. It opens forward too if the thread and
+  the Via word are deleted, or if the line ends `reversed, go slowly`. `reversed go slowly` is read right.
+
+**2. A note at the very top of the sheet makes the program refuse it.**
+- Input: type `Order for Mrs Smith` as a new first line of the sheet, and open it.
+- Right answer: it opens. NOTES.md says that a note above "Steps" is accepted on opening, and README.md
+  that a typed note is dropped by the next save.
+- What it did: it exited with 1, saying "it isn't a saved sewing order. To start afresh, name a new
+  file." The file is unharmed, but a user who takes that advice redoes the order. It's the same with a
+  blank first line, or with the title as `Sewing order for Mrs Smith`. On line 2, the note is accepted.
+
+### For the owner to decide
+None of these breaks a written rule. I tried each, and it can mislead a user.
+- **Should a save notice that the design's file has changed during the run?** With the program open,
+  change `c` to blue in the design, and press `s` and `q`. It quits at once, and the new sheet says to sew
+  `c` in red. Only the next run would find it out of date.
+- **Should the design reader refuse two slips that it now takes silently?** Rows with different
+  indentation are all moved to the left, so `S#`, ` ##` and `  #E` make an upright block, and not a
+  slant. And a `one-way` that's written just above a `shape` line goes to the shape before, even across
+  a blank line, so `f` reverses the shape that it was meant for.
+- **Should a thread ever look like bare cloth?** On a terminal of 16 colors, such as `TERM=xterm`, `screen`
+  or `linux`, olive (`#808000`) and beige (`#c8b090`) get the cloth's color, so their shapes can't be seen
+  unless they're selected. Gold, tan and orange all look alike there.
+- **Should ORDER be refused if it's a link into a folder that doesn't exist,** as on a drive that isn't
+  plugged in? The run starts, and each save says "access is denied", which names the wrong cause. Saving
+  works once the folder is there.
+
+### What I tried, and found right
+- 3,000 zoomed and panned previews of 300 random designs, after mouse clicks, the wheel, moves, undo,
+  proposals and resizing. A separate model checked each cell's color and mark, and the list was compared
+  with the saved sheet.
+- On those designs, of up to 18 steps and some with a picture changed by hand, `p` always reached the
+  fewest color changes that a full search could.
+- Ctrl-Z at the question and `fg`, a closed terminal, and a resize or a signal during a long search. 29
+  longer key codes and terminal replies in each mode, and none saved or ended a run with unsaved changes.
+- A save that hits a limit on file size, keeps the file's owner and mode, or goes through a link to a new
+  file. ORDER's folder swapped, or removed and made again, during the run. A design piped in is refused.
+- Proposing on 16 large designs: garlands, dithered cross-stitch, shapes under a net and large fills. The
+  slowest took 11 seconds, for 40,000 shapes in 40 threads. 300 large fills on 600 by 600 cells used the
+  most memory, about 680 MB.
