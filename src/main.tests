@@ -614,6 +614,8 @@ const founded_bars = """
   SE
   """
 
+const save_own_order = "\x1b[Ff \x1b[H s"
+
 const own_order: List<Text> = [
   "1 c top red start from 7,0 to 6,0 reversed",
   "2 a top red jump from 0,0 to 1,0",
@@ -627,7 +629,7 @@ const changed = "The design has changed"
 // Saves an order with c reversed and first, and then edits the design. `story` is given the sheet.
 fn after_redrawing(redrawn: Str, story: fn(Str)) {
   with_design(founded_bars, () => {
-    expect exit_code_after(open_bars(), "\x1b[Ff \x1b[H sq") == 0 and saved_steps() == own_order
+    expect exit_code_after(open_bars(), "{save_own_order}q") == 0 and saved_steps() == own_order
     scenarios.write_file("a.design", redrawn)
     story(sheet_of_bars())
   })
@@ -759,5 +761,52 @@ test "a change of color alone opens with no message, and is out of date" with sc
     process = open_bars()
     expect listed_steps(process) == "c← a _b b" and not screen(process).contains(changed)
     press(process, "q", "saved sheet differs")
+  })
+}
+
+const last_save_failed = "The last save failed."
+
+test "q and Ctrl-C ask once a save has failed, though the order was saved before" with scenarios {
+  with_design(founded_bars, () => {
+    process = open_bars()
+    press(process, save_own_order, "Saved")
+    scenarios.write_file("a.order", "other text")
+    press(process, "s", "Couldn't save")
+    press(process, "q", last_save_failed)
+
+    process.type_text("\x1b")
+    expect becomes_true(5s, () => not screen(process).contains(question))
+    press(process, "\x03", last_save_failed)
+    press(process, "y", "Couldn't save")
+    expect process.exit_code() is none and sheet_of_bars() == "other text"
+
+    scenarios.remove_file("a.order")
+    press(process, "s", "Saved")
+    expect saved_steps() == own_order and exit_code_after(process, "q") == 0
+  })
+}
+
+type SheetOrigin = this_run | earlier_run | no_sheet
+
+test "q and Ctrl-C ask once a save has failed because ORDER's folder is gone" with scenarios {
+  (origin, key) = (each(SheetOrigin.all), each("q", "\x03"))
+  with_design(founded_bars, () => {
+    scenarios.write_file("work/other", "")
+    if origin is :earlier_run {
+      earlier = start_command("a.design work/a.order", has_terminal: true)
+      press(earlier, "", "Preview")
+      expect exit_code_after(earlier, "{save_own_order}q") == 0
+    }
+
+    process = start_command("a.design work/a.order", has_terminal: true)
+    press(process, "", "Preview")
+    if origin is :this_run { press(process, save_own_order, "Saved") }
+    scenarios.main_host().edit_disk(disk => {
+      disk.files.retain((path, _) => not path.starts_with("work/"))
+      disk.folders.retain((path, _) => path != "work")
+    })
+
+    press(process, "s{key}", last_save_failed)
+    expect exit_code_after(process, "n") == 0
   })
 }
