@@ -339,11 +339,9 @@ pub fn App.save(edit self, store: fn(Str) fails io.Error | sheet.Error) -> Bool 
   claim before pass_on(text, _) { is_sheet_of(text, (old self).shown()) }
   claim result == (pass_on returned _) and result == @is_saved()
 
-  // The file may now have this order, so no other one is safe to quit from.
-  claim if @on_file is :right_sheet | :maybe_nothing { @kept.steps == @plan.order.steps }
-
-  // A save that fails settles nothing.
-  claim @is_safe_to_quit() == (result or (old self).is_safe_to_quit())
+  // After a save that fails, no order is safe to quit from. Only the next save can change that.
+  claim result == (@on_file is :right_sheet | :maybe_nothing)
+  claim result == @is_safe_to_quit()
   claim (@on_file is :outdated_sheet) == ((old @on_file) is :outdated_sheet and not result)
 
   @browse()

@@ -254,11 +254,11 @@ test "q asks after a failed save is undone, since the file may have the order th
   expect bench.press("suq").contains("Save before quitting?") and not bench.session.has_quit()
 }
 
-test "q doesn't ask after a failed save of an order that never changed" {
+test "after a failed save of an order that never changed, no key ends the run" {
   var bench = Bench()
   bench.is_read_only = true
-  _ = bench.press("sq")
-  expect bench.session.has_quit()
+  _ = bench.press("s{Char(u8(each(0..128)))}")
+  expect not bench.session.has_quit()
 }
 
 table Deed    | keys: Str {
@@ -283,18 +283,27 @@ fn Bench.carry_out(edit self, deeds: [Deed]) {
 fn check_quitting(found: Str?, deeds: [Deed], key: Str) {
   opening = samples.order_of(patches)
   var bench = Bench { app: App.new(opening, found), session: ui.Session.new((80, 24)) }
-  bench.carry_out(deeds)
-  is_unchanged = bench.app.plan.order.steps == opening.steps
-  on_file: Text? = if bench.sheets.last() is some(saved) { saved } else { found }
-  is_right = if on_file is some(text) { text == sheet.write(bench.app.plan) } else { is_unchanged }
+  var kept = opening.steps, has_failed = false
+  for deed in deeds {
+    bench.carry_out([deed])
+    if deed is :save { kept = bench.app.plan.order.steps }
+    if deed is :save | :failed_save { has_failed = deed is :failed_save }
+  }
 
   screen = bench.press(key)
-  if is_right {
-    expect bench.session.has_quit() or deeds.has(:failed_save)
+  reason = if bench.app.plan.order.steps != kept {
+    "Your changes to the order aren't saved."
+  } else if found is some(text) and text != sheet_of_patches() and not deeds.has(:save) {
+    "The saved sheet differs"
+  } else if has_failed {
+    "The last save failed."
   } else {
-    expect screen.contains("Save before quitting?") and not bench.session.has_quit()
-    expect screen.contains("saved sheet differs") == (is_unchanged and bench.sheets.is_empty())
+    expect bench.session.has_quit()
+    return
   }
+
+  expect screen.contains("Save before quitting?") and not bench.session.has_quit()
+  expect screen.contains(reason)
 }
 
 fn sheet_of_patches() -> Text { sheet.write(Plan(Frozen.of(samples.order_of(patches)))) }
@@ -316,6 +325,14 @@ test "q and Ctrl-C never leave a wrong sheet unasked, and don't ask about the ri
 test "q asks about an out-of-date sheet until a save succeeds, whichever two things are done" {
   deeds = [each(Deed.all), each(Deed.all)]
   check_quitting(sheet_of_patches().replace("\n", "\r\n"), deeds, "q")
+}
+
+test "q and Ctrl-C ask after a failed save until one succeeds, whatever is done before and after" {
+  deeds = [each(Deed.all), :failed_save, each(Deed.all)]
+  sheets: List<Text?> = [none, sheet_of_patches(), sheet_of_patches() + "\n"]
+  for found in sheets {
+    for key in ["q", "\x03"] { check_quitting(found, deeds, key) }
+  }
 }
 
 test "q still says that the sheet differs, once a move that couldn't be saved is undone" {
