@@ -16,6 +16,7 @@
 11. A one-way shape is never sewn in reverse, whatever I press, accept or open.
 12. The steps that the sheet and the design share open in the order that I saved them.
 13. Whenever opening adds or drops a step, I'm told, and the file isn't changed until I ask for a save.
+14. Once a save has failed, no key but `n` at the question ends the run until a save succeeds.
 
 ## Other rules that a user would notice
 - A straight travel's path includes its two ends, and any cell that the line only touches at a corner.
@@ -71,8 +72,8 @@
 - If a run opens with a file that isn't byte for byte what `s` would write, `q` and Ctrl-C ask until a
   save succeeds. While the order is unchanged, the question says that the saved sheet differs, and
   `n` leaves the file as it was. With no file yet and no change, they don't ask.
-- A save that fails may still have replaced the file. So once saving a changed order has failed, `q`
-  asks until a save succeeds, even if the changes have been undone.
+- After a failed save, the question says "The last save failed.", unless the order differs from the one
+  last saved or opened with, or the run opened with an out-of-date sheet and hasn't replaced it.
 - If a key runs into a bug, the program takes back that key, says so and carries on with the order as
   it was. The details are printed when it quits.
 - The list is 42 columns wide, or as much wider as the longest shape and thread names in it need, up

@@ -29,10 +29,10 @@ type OnFile =
   | right_sheet
   // The run opened with a sheet that isn't the one it would write, and no save has succeeded since.
   | outdated_sheet
-  // There's no file yet, or saving that same order has failed.
-  | maybe_nothing
-  // Saving another order has failed, which may have replaced the file all the same.
-  | maybe_another_order
+  // There was no file, and no save has been tried.
+  | no_sheet
+  // The last save failed, so the file may be gone, or have any order or none.
+  | unknown
 
 // The state is copied for each key, so whatever is large is Frozen.
 pub type App {
@@ -98,7 +98,7 @@ pub fn App.new(take opening: Order, saved_sheet: Str? = none) -> App {
   App {
     kept: first.order,
     on_file: match saved_sheet {
-      none => :maybe_nothing
+      none => :no_sheet
       some(text) if text == sheet.write(first) => :right_sheet
       else => :outdated_sheet
     },
@@ -325,12 +325,14 @@ pub fn App.is_saved(self) -> Bool { @on_file is :right_sheet and not @has_change
 
 // Whether quitting now would lose no work, and leave no sheet that could mislead.
 pub fn App.is_safe_to_quit(self) -> Bool {
-  @on_file is :right_sheet | :maybe_nothing and not @has_changes()
+  @on_file is :right_sheet | :no_sheet and not @has_changes()
 }
 
 pub fn App.has_only_an_outdated_sheet(self) -> Bool {
   @on_file is :outdated_sheet and not @has_changes()
 }
+
+pub fn App.has_only_a_failed_save(self) -> Bool { @on_file is :unknown and not @has_changes() }
 
 // Passes the sheet to `store`, and returns whether that worked. `store` fails with a `sheet.Error`
 // if it won't replace what the file now has.
@@ -340,17 +342,13 @@ pub fn App.save(edit self, store: fn(Str) fails io.Error | sheet.Error) -> Bool 
   claim result == (pass_on returned _) and result == @is_saved()
 
   // After a save that fails, no order is safe to quit from. Only the next save can change that.
-  claim result == (@on_file is :right_sheet | :maybe_nothing)
+  claim result == (@on_file is :right_sheet | :no_sheet)
   claim result == @is_safe_to_quit()
   claim (@on_file is :outdated_sheet) == ((old @on_file) is :outdated_sheet and not result)
 
   @browse()
   pass_on(sheet.write(@plan), store) catch e {
-    // A save that fails late may have replaced the file all the same.
-    if @on_file is not :outdated_sheet {
-      @on_file = if @is_safe_to_quit() { :maybe_nothing } else { :maybe_another_order }
-    }
-
+    if @on_file is not :outdated_sheet { @on_file = :unknown }
     @notice = match e {
       io.Error(problem) => "Couldn't save {problem}"
       sheet.Error(problem) => "Couldn't save over the file: {problem}. Move that file away first."
@@ -370,7 +368,7 @@ fn pass_on(text: Str, store: fn(Str) fails io.Error | sheet.Error) { store(text)
 
 // Returns true if it's safe to quit, and otherwise asks what to do.
 pub fn App.ask_to_leave(edit self) -> Bool {
-  claim result == (@on_file is :right_sheet | :maybe_nothing and @kept.steps == @plan.order.steps)
+  claim result == (@on_file is :right_sheet | :no_sheet and @kept.steps == @plan.order.steps)
   claim result == (@mode is not :leaving)
   claim identical(@plan, old @plan)
   claim (old @mode) is :carrying(..) or has_same_history(self, old self)

@@ -159,6 +159,8 @@ fn leaving_dialog(edit app: App, store: fn(Str) fails io.Error | sheet.Error) {
   ui.dialog("leaving", "Save before quitting?", width: :fixed(44), () => {
     (reason, refusal) = if app.has_only_an_outdated_sheet() {
       ("The saved sheet differs from this one.\nSaving replaces it.", "leave it")
+    } else if app.has_only_a_failed_save() {
+      ("The last save failed.", "quit anyway")
     } else {
       ("Your changes to the order aren't saved.", "discard them")
     }
