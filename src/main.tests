@@ -810,3 +810,40 @@ test "q and Ctrl-C ask once a save has failed because ORDER's folder is gone" wi
     expect exit_code_after(process, "n") == 0
   })
 }
+
+const usual_message = "Saved the sewing order and its thread list."
+
+const design_warning =
+  "Saved, but the design's file has changed. Open it again to update the sheet."
+
+fn with_blue_c() -> Text { founded_bars.replace("c red", "c blue") }
+
+// What was printed once the screen had been put back.
+fn parting_words(process: HostProcess) -> Text {
+  output = process.terminal_output()
+  (output.cut_text("\x1b[?1049l").1 else panic("the screen wasn't put back")).trim()
+}
+
+test "s warns that the design's file has changed, unless it's been changed back" with scenarios {
+  after_redrawing(founded_bars, saved => {
+    process = open_bars()
+    scenarios.write_file("a.design", with_blue_c())
+    press(process, "s", design_warning)
+    if each(false, true) {
+      scenarios.write_file("a.design", founded_bars)
+      press(process, "s", usual_message)
+    }
+
+    expect sheet_of_bars() == saved and exit_code_after(process, "q") == 0
+  })
+}
+
+test "after y, the warning that the design's file has changed is printed" with scenarios {
+  after_redrawing(founded_bars, _ => {
+    process = open_bars()
+    scenarios.write_file("a.design", with_blue_c())
+    if each(false, true) { scenarios.remove_file("a.design") }
+    expect exit_code_after(process, "fqy") == 0 and parting_words(process) == design_warning
+    expect saved_steps()[0] == "1 c top red start from 6,0 to 7,0"
+  })
+}
