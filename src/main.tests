@@ -847,3 +847,63 @@ test "after y, the warning that the design's file has changed is printed" with s
     expect saved_steps()[0] == "1 c top red start from 6,0 to 7,0"
   })
 }
+
+// What may have become of the design's file. Each starts from the file as it was loaded.
+type DesignEdit =
+  | rewritten
+  | removed
+  | byte_changed(place: u8, byte: u8)
+  | byte_added(place: u8, byte: u8)
+  | cut_short(place: u8)
+
+fn DesignEdit.contents(self) -> List<u8>? {
+  var bytes = copy founded_bars.bytes
+  match self {
+    :rewritten => {}
+    :removed => return none
+    :byte_changed(place, byte) => bytes[Int(place) % bytes.size] = byte
+    :byte_added(place, byte) => bytes.insert(min(Int(place), bytes.size), byte)
+    :cut_short(place) => bytes.truncate(Int(place))
+  }
+
+  bytes
+}
+
+// Returns whether the design's file now differs from the one that was loaded.
+fn DesignEdit.carry_out(self) -> Bool {
+  contents = @contents()
+  scenarios.remove_file("a.design")
+  if contents is some(bytes) { scenarios.write_file("a.design", bytes) }
+  contents != some(copy founded_bars.bytes)
+}
+
+table Exit     | keys: Str | code: Int {
+  q            | "q"       | 0
+  ctrl_c       | "\x03"    | 130
+  q_and_n      | "fqn"     | 0
+  q_and_y      | "fqy"     | 0
+  ctrl_c_and_y | "f\x03y"  | 0
+}
+
+test "each save writes the order on the screen, and warns exactly if the design's file then differs" (
+  edits: List<DesignEdit>,
+  last_edit: DesignEdit,
+  exit: Exit,
+) with scenarios {
+  after_redrawing(founded_bars, saved => {
+    process = open_bars()
+    for design_edit in edits.first_items(4) {
+      differs = design_edit.carry_out()
+      scenarios.remove_file("a.order")
+      process.type_text("s")
+      scenarios.wait(1s)
+      expect screen(process).contains(if differs { design_warning } else { usual_message })
+      expect sheet_of_bars() == saved
+    }
+
+    is_warned = last_edit.carry_out() and exit.keys.ends_with("y")
+    expect exit_code_after(process, exit.keys) == exit.code
+    expect parting_words(process) == if is_warned { design_warning } else { "" }
+    expect scenarios.read_file_bytes("a.design") == last_edit.contents()
+  })
+}
