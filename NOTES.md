@@ -1,5 +1,9 @@
 # Notes
 
+## Open question
+- Should the warning that the design's file has changed also be printed when `q` follows `s`? The ticket
+  only asks for that after `y`. If `q` is typed right behind `s`, the screen goes before it can be read.
+
 ## Rules that must always hold
 1. A proposed reordering never changes the color that I see in any cell.
 2. A travel stitch counts as hidden only if shapes sewn later cover its whole path.
@@ -68,6 +72,9 @@
   above "Steps" is accepted on opening, and dropped by the next save.
 - With unsaved changes, `q` and Ctrl-C ask first, and Ctrl-C does nothing while the question is up.
   A signal ends the program without asking or saving.
+- Once a save has written the sheet, it compares the design's file with what was loaded. If any byte
+  differs, or it can't be read or isn't a regular file, the message says that it has changed. The order
+  still counts as saved. Only after `y` at the question is that message printed on standard error.
 - If two runs of one design save to one file, the last save wins.
 - If a run opens with a file that isn't byte for byte what `s` would write, `q` and Ctrl-C ask until a
   save succeeds. While the order is unchanged, the question says that the saved sheet differs, and

@@ -34,6 +34,9 @@ type OnFile =
   // The last save failed, so the file may be gone, or have any order or none.
   | unknown
 
+// How a save found the design's file. One that can't be read counts as changed.
+pub type DesignFile = as_loaded | changed
+
 // The state is copied for each key, so whatever is large is Frozen.
 pub type App {
   pub readonly plan: Frozen<Plan>,
@@ -47,6 +50,9 @@ pub type App {
   pub readonly mode: Mode = :browsing,
   // What the last action had to say.
   pub readonly notice: Text = "",
+  // What a save at the question had to warn of. The run ends with that save, and the screen with
+  // it.
+  pub readonly parting_warning: Text? = none,
   // The order as it was last saved, or else as it was at the start.
   kept: Frozen<Order>,
   on_file: OnFile,
@@ -335,8 +341,8 @@ pub fn App.has_only_an_outdated_sheet(self) -> Bool {
 pub fn App.has_only_a_failed_save(self) -> Bool { @on_file is :unknown and not @has_changes() }
 
 // Passes the sheet to `store`, and returns whether that worked. `store` fails with a `sheet.Error`
-// if it won't replace what the file now has.
-pub fn App.save(edit self, store: fn(Str) fails io.Error | sheet.Error) -> Bool {
+// if it won't replace what the file now has, and otherwise says how it found the design's file.
+pub fn App.save(edit self, store: fn(Str) -> DesignFile fails io.Error | sheet.Error) -> Bool {
   require @mode is not :choosing(..)  // A proposal is on the screen, and isn't the order yet.
   claim before pass_on(text, _) { is_sheet_of(text, (old self).shown()) }
   claim result == (pass_on returned _) and result == @is_saved()
@@ -346,8 +352,9 @@ pub fn App.save(edit self, store: fn(Str) fails io.Error | sheet.Error) -> Bool 
   claim result == @is_safe_to_quit()
   claim (@on_file is :outdated_sheet) == ((old @on_file) is :outdated_sheet and not result)
 
+  is_leaving = @mode is :leaving
   @browse()
-  pass_on(sheet.write(@plan), store) catch e {
+  design_now = pass_on(sheet.write(@plan), store) catch e {
     if @on_file is not :outdated_sheet { @on_file = :unknown }
     @notice = match e {
       io.Error(problem) => "Couldn't save {problem}"
@@ -359,12 +366,19 @@ pub fn App.save(edit self, store: fn(Str) fails io.Error | sheet.Error) -> Bool 
 
   @kept = @plan.order
   @on_file = :right_sheet
-  @notice = "Saved the sewing order and its thread list."
+  @notice = match design_now {
+    :as_loaded => "Saved the sewing order and its thread list."
+    :changed => "Saved, but the design's file has changed. Open it again to update the sheet."
+  }
+
+  if is_leaving and design_now is :changed { @parting_warning = @notice }
   true
 }
 
 // A claim can name the calls of a function, but not those of a parameter.
-fn pass_on(text: Str, store: fn(Str) fails io.Error | sheet.Error) { store(text) }
+fn pass_on(text: Str, store: fn(Str) -> DesignFile fails io.Error | sheet.Error) -> DesignFile {
+  store(text)
+}
 
 // Returns true if it's safe to quit, and otherwise asks what to do.
 pub fn App.ask_to_leave(edit self) -> Bool {

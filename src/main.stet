@@ -8,7 +8,7 @@ import terminal
 import unix { FileInfo }
 import extra/term_ui as ui
 import extra/tui
-import ./app { App }
+import ./app { App, DesignFile }
 import ./design { Design }
 import ./design_file
 import ./order { Order }
@@ -46,7 +46,7 @@ const screen_options = ui.Options { uses_alt: false }
 // leads to a panic, as a search that slips does, `ui.run` takes back that key and carries on.
 fn run_on_screen(
   edit app: App,
-  store: concurrent fn(Str) fails io.Error | sheet.Error,
+  store: concurrent fn(Str) -> DesignFile fails io.Error | sheet.Error,
 ) -> ui.Ending {
   (ending, received) = terminal.full_screen(time_to_stop, screen => with ScreenIo = screen.io() {
     ui.run(edit app, screen_options, (edit draft, edit provider) => with ui.View = edit provider {
@@ -66,29 +66,41 @@ fn draw_on_last_row(message: tui.Run) {
   _ = ScreenIo.draw(go_to_last_row_and_erase + tui.format_runs([message], ScreenIo.palette()))
 }
 
-fn load_design(file: cli.File) -> Design {
-  text = io.read_text(file.path()) catch e { fail Failure { message: "can't read {e}" } }
-  design_file.parse(text) catch e { fail Failure { message: "{file}: {e}" } }
+// Returns the design, and the text that it was read from.
+fn load_design(options: Options) -> (Frozen<Design>, Text) {
+  text = io.read_text(options.design.path()) catch e { fail Failure { message: "can't read {e}" } }
+  source = design_file.parse(text) catch e { fail Failure { message: "{options.design}: {e}" } }
+  (Frozen.of(source), text)
+}
+
+fn compare_design(path: Path, loaded: Str) -> DesignFile {
+  is_same = {
+    // Reading a named pipe could wait forever.
+    io.stat(path)?.kind == :file and io.read(path, max_bytes: loaded.size) == loaded.bytes
+  } catch _ {
+    false
+  }
+
+  if is_same { :as_loaded } else { :changed }
 }
 
 // Refuses a name that no save could work with. Any other trouble is left for a save to report.
-fn check_order_name(file: cli.File) {
-  if file.text().ends_with("/") {
-    fail Failure { message: "{file}: ORDER has to name a file, and can't end in a slash" }
+fn check_order_name(options: Options) {
+  if options.order.text().ends_with("/") {
+    fail Failure { message: "{options.order}: ORDER has to name a file, and can't end in a slash" }
   }
 
   // Unlike `io.stat` of the folder, this is within limits that list only the file.
-  if FileInfo.open_parent(file.path(), :read) is :failed(:missing | :not_folder) {
-    fail Failure { message: "{file}: ORDER is in a folder that doesn't exist" }
+  if FileInfo.open_parent(options.order.path(), :read) is :failed(:missing | :not_folder) {
+    fail Failure { message: "{options.order}: ORDER is in a folder that doesn't exist" }
   }
 }
 
 // Whatever ORDER already holds has to be a sewing order for this design, or for a version of it. So
 // a slip on the command line, such as naming the design twice, can't lead to another file being
 // overwritten.
-fn load_app(options: Options) -> App {
-  source = Frozen.of(load_design(options.design))
-  check_order_name(options.order)
+fn load_app(options: Options, source: Frozen<Design>) -> App {
+  check_order_name(options)
   saved_sheet = io.read_text(options.order.path()) catch e {
     if e.reason is :missing { return App.new(Order.as_designed(source)) }
     fail Failure { message: "can't read {e}" }
@@ -123,11 +135,18 @@ fn store_sheet(path: Path, source: Frozen<Design>, text: Str) {
 }
 
 fn run(options: Options) -> ui.Ending {
-  var app = load_app(options)
-  (sheet_path, source) = (options.order.path(), app.plan.order.design)
-  run_on_screen(edit app, text => store_sheet(sheet_path, source, text)) catch e {
+  (source, design_text) = load_design(options)
+  var app = load_app(options, source)
+  (design_path, sheet_path) = (options.design.path(), options.order.path())
+  ending = run_on_screen(edit app, text => {
+    store_sheet(sheet_path, source, text)
+    compare_design(design_path, design_text)
+  }) catch e {
     fail Failure { message: "can't use the terminal: {e}" }
   }
+
+  if app.parting_warning is some(warning) { io.print_error(warning) }
+  ending
 }
 
 fn main() -> u8 {

@@ -182,6 +182,7 @@ fn main_with_a_bug() -> u8 {
   _ = run_on_screen(edit app, text => {
     if text.contains("1  blue") { panic("a planted bug") }
     io.save("dots.order", text)
+    :as_loaded
   }) catch _ {
     return 1
   }

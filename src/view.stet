@@ -2,7 +2,7 @@
 import io
 import extra/term_ui as ui
 import extra/tui { Run, Style }
-import ./app { App }
+import ./app { App, DesignFile }
 import ./design { Design, Step, ThreadId }
 import ./plan { Plan }
 import ./preview
@@ -40,7 +40,11 @@ table link_style(link: Link) -> Style {
 // This runs again after every key, so the state only changes inside a handler. `store` saves a
 // sheet, as `App.save` describes. `announce` puts a message straight on the terminal, since a frame
 // is only drawn once a key's work is over.
-pub fn show(edit app: App, store: fn(Str) fails io.Error | sheet.Error, announce: fn(Run)) {
+pub fn show(
+  edit app: App,
+  store: fn(Str) -> DesignFile fails io.Error | sheet.Error,
+  announce: fn(Run),
+) {
   claim before ui.quit() {
     last App.ask_to_leave returned true
       or last App.save returned true
@@ -104,7 +108,11 @@ fn status(app: App) -> Str {
   }
 }
 
-fn browsing_keys(edit app: App, store: fn(Str) fails io.Error | sheet.Error, announce: fn(Run)) {
+fn browsing_keys(
+  edit app: App,
+  store: fn(Str) -> DesignFile fails io.Error | sheet.Error,
+  announce: fn(Run),
+) {
   if ui.is_pressed(:char(' '), help: "pick up") { app.pick_up() }
   if ui.is_pressed(:char('f'), help: "reverse") { app.turn() }
   if ui.is_pressed(:char('p'), help: "propose") {
@@ -155,7 +163,7 @@ fn zoom_keys(edit app: App) {
   if ui.is_pressed(:char('l')) { app.pan_by(pan_cells, 0) }
 }
 
-fn leaving_dialog(edit app: App, store: fn(Str) fails io.Error | sheet.Error) {
+fn leaving_dialog(edit app: App, store: fn(Str) -> DesignFile fails io.Error | sheet.Error) {
   ui.dialog("leaving", "Save before quitting?", width: :fixed(44), () => {
     (reason, refusal) = if app.has_only_an_outdated_sheet() {
       ("The saved sheet differs from this one.\nSaving replaces it.", "leave it")

@@ -48,6 +48,7 @@ fn Bench.frame(edit self) -> tui.Frame {
         }
 
         @sheets.push(text)
+        :as_loaded
       },
       _ => {},
     )
