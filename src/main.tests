@@ -737,10 +737,7 @@ test "a sheet with too few of the design's steps, a repeat or a stray line is re
 
     for (redrawn, edited, reason) in cases {
       scenarios.write_file("a.design", redrawn)
-      scenarios.write_file("a.order", edited)
-      process = start_command("a.design a.order", has_terminal: true)
-      expect process.wait_for_exit(1s) == 1 and process.terminal_output().contains(reason)
-      expect sheet_of_bars() == edited
+      expect refusal_of(edited).contains(reason)
     }
   })
 }
@@ -906,5 +903,54 @@ test "each save writes the order on the screen, and warns exactly if the design'
     expect exit_code_after(process, exit.keys) == exit.code
     expect parting_words(process) == if is_warned { design_warning } else { "" }
     expect scenarios.read_file_bytes("a.design") == last_edit.contents()
+  })
+}
+
+// Opens ORDER, which has to be refused and left alone, and returns the message.
+fn refusal_of(edited: Str) -> Text {
+  scenarios.write_file("a.order", edited)
+  process = start_command("a.design a.order", has_terminal: true)
+  expect process.wait_for_exit(1s) == 1 and sheet_of_bars() == edited
+  process.terminal_output().trim()
+}
+
+// Lines are numbered from 1.
+fn with_line(text: Str, number: Int, line: Str) -> Text {
+  var lines = text.lines()
+  lines[number - 1] = line
+  lines.join("\n") + "\n"
+}
+
+test "a note under Steps is refused, even if it names a step that the design has gained"
+    with scenarios {
+  after_redrawing(founded_bars + "\nshape leaf blue at 4,0\nSE", saved => {
+    expect refusal_of(saved.replace("Steps\n", "Steps\nadd leaf top stitching\n"))
+      == "sewing_order: a.order: line 9 isn't a step, so mend or delete it."
+
+    for note in ["check leaf top tension", "2 leaf top coats", "move leaf top from 4,0 to 5,0"] {
+      expect refusal_of("{saved}{note}\n")
+        == "sewing_order: a.order: line 13 isn't a step, so mend or delete it."
+    }
+  })
+}
+
+test "a step that's written by hand opens, and is dropped like any other" with scenarios {
+  after_redrawing(founded_bars, saved => {
+    scenarios.write_file("a.order", with_line(saved, 10, "2. a top"))
+    process = open_bars()
+    expect listed_steps(process) == "c← a _b b" and not screen(process).contains(changed)
+
+    scenarios.write_file("a.design", founded_bars.replace(shape_a, ""))
+    expect screen(open_bars()).contains("{changed}: 0 steps added, 1 step dropped.")
+  })
+}
+
+test "a save that's refused for a stray line says to mend or delete that line" with scenarios {
+  after_redrawing(founded_bars, saved => {
+    process = open_bars()
+    edited = "{saved}check a top tension\n"
+    scenarios.write_file("a.order", edited)
+    press(process, "s", "Couldn't save over the file: line 13 isn't a step, so mend or delete it.")
+    expect sheet_of_bars() == edited and not screen(process).contains("Move that file")
   })
 }
