@@ -193,3 +193,41 @@ test "a saved detour is worked out afresh" {
   edited = sheet_of(sewn).replace("1,2 5,2", each("", "9,9", "nonsense"))
   expect sheet_of(read(edited, sewn.design).order) == sheet_of(sewn)
 }
+
+// What someone may type after a layer. Its `marks` have a letter for each word: f for "from", t for
+// "to", c for a cell and w for any other.
+table Phrase  | words: Str           | marks: Str {
+  ends        | "from 1,0 to 22,30"  | "fctc"
+  thread      | "red"                | "w"
+  from_cell   | "from 1,0"           | "fc"
+  to_cell     | "to 2,0"             | "tc"
+  from_word   | "from"               | "f"
+  to_word     | "to"                 | "t"
+  cell        | "0,7"                | "c"
+  sides       | "from left to right" | "fwtw"
+  half_cell   | "from 1, to 2,0"     | "fwtc"
+  long_cell   | "from 1,0 to 2,0,0"  | "fctw"
+  signed_cell | "from -1,0 to 2,0"   | "fwtc"
+}
+
+test "one rule tells a step from a note, whether or not the design has that step" (
+  phrases: List<Phrase>,
+) {
+  rest = phrases.first_items(6).map(phrase => phrase.words).join(" ")
+  marks = phrases.first_items(6).map(phrase => phrase.marks).join("")
+  without_pole = samples.order_of(flag).design
+  with_pole = samples.order_of("{flag}\nshape pole red\nSE").design
+  for (first, is_number) in [("6", true), ("0a.", true), ("add", false), ("#6", false)] {
+    for (layer, is_layer) in [("top", true), ("tops", false)] {
+      text = flag_sheet.replace("Steps\n", "Steps\n{first} pole {layer} {rest}\n")
+      if is_number and is_layer and (marks.is_empty() or marks.contains("fctc")) {
+        expect samples.names(read(text, with_pole).order).starts_with("pole _field")
+        expect read(text, without_pole).dropped == 1
+      } else {
+        for source in [with_pole, without_pole] {
+          expect read(text, source) fails Error.unknown_step(line: 10)
+        }
+      }
+    }
+  }
+}
