@@ -61,9 +61,9 @@
 - A sheet can't be opened if it has no steps, if fewer than half of them are in the design, or if a line
   under "Steps" isn't a step. Nor can one that lists a step twice, or a foundation after its top
   stitching, even if that step would be dropped.
-- A line that names no step of the design is only taken for a dropped step if it has its `from` and
-  `to` cells where a save puts them, or is just a number, a name and a layer. So a note such as
-  `check the top tension` is refused, and not dropped.
+- One rule says which lines under "Steps" are steps, whether or not the design has them, and README.md
+  gives it. A cell there is two numbers with a comma between them, and no sign or space. If another line
+  stops a save, the message gives its number and says to mend or delete it, as it does on starting.
 - In the sheet, `from` and `to` are as sewn. After them, each line of a reversed shape has the word
   `reversed`. A detour's line ends with `by`, its first cell, each cell where it turns, and its last.
 - Only the shape and layer of each step are read from a saved order, and not its number or its detour.

@@ -71,6 +71,23 @@ sewing starts and ends, and `@` is both. A shape's rows all have the same width.
 top of earlier ones. A shape that's `one-way` or drawn with `@` can't be reversed. The limit on a
 detour may be from 0 to 1000, and is 60 unless you set it. A straight travel has no limit.
 
+## Editing a sheet
+Under "Steps", you may move, delete, reword or write steps, and leave blank lines. Each of these is a step:
+
+    1  c  top  red  start  from 7,0 to 6,0 reversed
+    2. a top
+    3 b foundation in pale blue from 3,0 to 3,0 go slowly
+
+- A step begins with a word that starts with a digit, then the shape's name, then `top` or `foundation`.
+- Either it ends there, or it goes on to `from`, a cell, `to` and a cell. Any words, or none, may come
+  before and after those four.
+
+Any other line there gets the sheet refused and left alone, and the message says which line to mend or
+delete. It's refused too if it lists a step twice, or a foundation after its top stitching.
+
+Only the order of the lines, and each one's shape, layer and direction, are read. The rest is worked out
+from the design, so the next save drops your own words.
+
 ## How sure it is
 The proofs hold for every design, but all of them stop at the same places:
 - They start once the files have been read. That the program takes the right shapes, threads, cells,
@@ -113,8 +130,7 @@ Proved of the sheet:
   they're at least half of the sheet's. If any steps were added or dropped, a message gives the right
   numbers, and otherwise there's none. There's nothing to undo. That the sheet does open is only tested.
 
-These proofs don't cover a sheet that you've edited by hand. Reading one is only tested, and a note
-under "Steps" such as `add leaf top stitching` is taken for that step if it's new (REVIEWS.md).
+These proofs don't cover a sheet that you've edited by hand. Reading one is only tested.
 
 Proved of saving and quitting:
 - A file is only written during a save, and a save only follows `s`, or `y` at the question.

@@ -358,6 +358,8 @@ pub fn App.save(edit self, store: fn(Str) -> DesignFile fails io.Error | sheet.E
     if @on_file is not :outdated_sheet { @on_file = :unknown }
     @notice = match e {
       io.Error(problem) => "Couldn't save {problem}"
+      sheet.Error(problem) if problem.is_about_one_line() =>
+        "Couldn't save over the file: {problem}."
       sheet.Error(problem) => "Couldn't save over the file: {problem}. Move that file away first."
     }
 

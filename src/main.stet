@@ -107,6 +107,7 @@ fn load_app(options: Options, source: Frozen<Design>) -> App {
   }
 
   App.resume(saved_sheet, source) catch e {
+    if e.is_about_one_line() { fail Failure { message: "{options.order}: {e}." } }
     fail Failure { message: "{options.order}: {e}. To start afresh, name a new file." }
   }
 }

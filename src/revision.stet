@@ -34,7 +34,7 @@ pub spec fn count_missing(labels: [Label], others: [Label]) -> Int {
 }
 
 // The labels of a design's steps, in the order that it's written in.
-pub fn labels_in(source: Design) -> List<Label> {
+fn labels_in(source: Design) -> List<Label> {
   claim every label: Label { result.has(label) == is_designed(source.shapes, label) }
 
   var labels = List<Label>()

@@ -18,18 +18,21 @@ const steps_heading = "Steps"
 // Where the word `reversed` is on a step's line. A shape or a thread may have that name too.
 const direction_word = 9
 
-pub type Error = not_a_sheet | unknown_step(line: Int) | not_sewable | other_design
+pub type Error = not_a_sheet | not_a_step(line: Int) | not_sewable | other_design
 
 pub Error is Shown {
   fn text(self) -> LogLine {
     match self {
       :not_a_sheet => "it isn't a saved sewing order"
-      :unknown_step(line) => "line {line} isn't a step of this design"
+      :not_a_step(line) => "line {line} isn't a step, so mend or delete it"
       :not_sewable => "it doesn't sew each of this design's shapes once, foundation first"
       :other_design => "fewer than half of its steps are in this design"
     }
   }
 }
+
+// If so, its message says what to do. Otherwise it's the whole file that's in the way.
+pub fn Error.is_about_one_line(self) -> Bool { self is :not_a_step(_) }
 
 // Whether a text is the sheet for a plan: its counts, each thread as it's loaded, each step as it's
 // sewn, and nothing else.
@@ -208,7 +211,7 @@ pub fn read(text: Str, source: Frozen<Design>) -> Revised {
 
   if lines.first() != title { fail Error.not_a_sheet }
   heading = lines.find(steps_heading) else fail Error.not_a_sheet
-  steps = read_steps(lines[heading + 1..], heading + 2, source)
+  steps = read_steps(lines[heading + 1..], heading + 2)
   prove every saved: Plan {
     if is_sheet_of(text, saved) {
       steps == saved_steps(saved.order)
@@ -226,18 +229,11 @@ pub fn read(text: Str, source: Frozen<Design>) -> Revised {
 }
 
 // `first_number` is the number of the first of these lines in the file.
-fn read_steps(lines: [Str], first_number: Int, source: Design) -> List<SavedStep> {
+fn read_steps(lines: [Str], first_number: Int) -> List<SavedStep> {
   claim every saved: Plan {
-    if lists_steps(lines, saved) {
-      if succeeds {
-        result == saved_steps(saved.order)
-      } else {
-        not identical(saved.order.design, source)
-      }
-    }
+    if lists_steps(lines, saved) { succeeds and result == saved_steps(saved.order) }
   }
 
-  designed = Set.of(revision.labels_in(source))
   var steps = List<SavedStep>()
   for index, line in lines {
     invariant every saved: Plan {
@@ -253,35 +249,37 @@ fn read_steps(lines: [Str], first_number: Int, source: Design) -> List<SavedStep
     }
 
     if line.is_blank() { continue }
-    some(step) = read_step(line) else fail Error.unknown_step(line: first_number + index)
-    if not designed.has(step.label) and not looks_like_a_step(line) {
-      fail Error.unknown_step(line: first_number + index)
-    }
-
+    some(step) = read_step(line) else fail Error.not_a_step(line: first_number + index)
     steps.push(step)
   }
 
   steps
 }
 
+// The design has no say in what's a step, or a note such as "add leaf top stitching" would turn
+// into one when `leaf` is drawn.
 fn read_step(line: Str) -> SavedStep? {
   words = line.words().list()
-  [_number, shape, layer, ..] = words else return none
+  [number, shape, layer, ..] = words else return none
+  if not number[0].is_digit() { return none }
+  if words.size > 3 and after_ends(words[3..]) is none { return none }
   SavedStep {
     label: Label { shape, layer: try Layer.from_name(layer) },
     is_reversed: words.get(direction_word) == "reversed",
   }
 }
 
-// Tells a step that the design has lost from a note such as "check the top tension", which would
-// otherwise be dropped as the top stitching of a shape named "the".
-fn looks_like_a_step(line: Str) -> Bool {
-  match line.words().list() {
-    [number, _shape, _layer] => is_number(number)
-    [_number, _shape, _layer, _thread, _via, "from", from, "to", to, ..] =>
-      is_cell(from) and is_cell(to)
-    else => false
+// The words that follow the first "from CELL to CELL", if there is one.
+fn after_ends(words: [Str]) -> [Str]? {
+  for at in 0..words.size {
+    if starts_with_ends(words[at..]) { return words[at + 4..] }
   }
+
+  none
+}
+
+fn starts_with_ends(words: [Str]) -> Bool {
+  words is ["from", from, "to", to, ..] and is_cell(from) and is_cell(to)
 }
 
 fn is_cell(word: Str) -> Bool {

@@ -58,7 +58,7 @@ test "another kind of file isn't read as a sheet" {
 
 test "blank lines are skipped, and a line that's cut short is refused" {
   expect read_flag(flag_sheet.replace("\n3  star", "\n \n3  star")).steps.size == 5
-  expect read_flag(flag_sheet + "6 tassel") fails Error.unknown_step(line: 15)
+  expect read_flag(flag_sheet + "6 tassel") fails Error.not_a_step(line: 15)
 }
 
 test "a sheet for another design is refused" {
@@ -104,7 +104,7 @@ test "a step that the design has lost is dropped, but a note that's like one is 
     "check the top thread tension from left to right",
     "6 pole middle red jump from 1,0 to 2,0",
   )
-  expect read_flag(flag_sheet + note) fails Error.unknown_step(line: 15)
+  expect read_flag(flag_sheet + note) fails Error.not_a_step(line: 15)
 }
 
 test "a sheet that was edited to repeat or bury a step is refused" {
@@ -225,7 +225,7 @@ test "one rule tells a step from a note, whether or not the design has that step
         expect read(text, without_pole).dropped == 1
       } else {
         for source in [with_pole, without_pole] {
-          expect read(text, source) fails Error.unknown_step(line: 10)
+          expect read(text, source) fails Error.not_a_step(line: 10)
         }
       }
     }
