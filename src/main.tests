@@ -954,3 +954,35 @@ test "a save that's refused for a stray line says to mend or delete that line" w
     expect sheet_of_bars() == edited and not screen(process).contains("Move that file")
   })
 }
+
+test "a step keeps its direction when its line is reworded" with scenarios {
+  (number, line) = each(
+    (9, "1 c top dark red start from 7,0 to 6,0 reversed"),
+    (9, "1 c top from 7,0 to 6,0 reversed"),
+    (9, "1 c top red start from 7,0 to 6,0 reversed, go slowly"),
+    (10, "2 a top red jump from 0,0 to 1,0 go slowly"),
+  )
+
+  after_redrawing(founded_bars, saved => {
+    scenarios.write_file("a.order", with_line(saved, number, line))
+    process = open_bars()
+    expect listed_steps(process) == "c← a _b b"
+    expect exit_code_after(process, "sq") == 0 and sheet_of_bars() == saved
+  })
+}
+
+test "a line that could mean either direction is refused" with scenarios {
+  after_redrawing(founded_bars, saved => {
+    expect refusal_of(saved.replace("reversed", "slowly reversed"))
+      == "sewing_order: a.order: line 9 could mean either direction, so mend or delete it."
+  })
+}
+
+test "a thread named reversed and a shape named from open as they were saved" with scenarios {
+  (keys, listed) = each(("", "from"), ("f", "from←"))
+  with_design("thread reversed #ff0000\nshape from reversed\nSE", () => {
+    expect exit_code_after(open_bars(), "{keys}sq") == 0
+    process = open_bars()
+    expect listed_steps(process) == listed and exit_code_after(process, "q") == 0
+  })
+}
