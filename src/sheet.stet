@@ -259,6 +259,8 @@ fn read_steps(lines: [Str], first_number: Int) -> List<SavedStep> {
 // The design has no say in what's a step, or a note such as "add leaf top stitching" would turn
 // into one when `leaf` is drawn.
 fn read_step(line: Str) -> SavedStep? {
+  claim if result is some(step) { step.is_reversed == says_reversed(line.words().list()) }
+
   words = line.words().list()
   [number, shape, layer, ..] = words else return none
   if not number[0].is_digit() { return none }
@@ -266,6 +268,13 @@ fn read_step(line: Str) -> SavedStep? {
   SavedStep {
     label: Label { shape, layer: try Layer.from_name(layer) },
     is_reversed: words.get(direction_word) == "reversed",
+  }
+}
+
+// Whether a line has "from CELL to CELL reversed" after its layer, whatever other words it has.
+spec fn says_reversed(words: [Str]) -> Bool {
+  any at in 3..words.size - 4 {
+    starts_with_ends(words[at..]) and words[at + 4].starts_with("reversed")
   }
 }
 

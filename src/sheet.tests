@@ -231,3 +231,37 @@ test "one rule tells a step from a note, whether or not the design has that step
     }
   }
 }
+
+// Adds the words to a step's line, with `place` of its own words before them. Returns whether the
+// sheet opens, in which case it has to open as it was saved.
+fn opens_with_words(sewn: Order, position: Size, place: Size, added: Str) -> Bool {
+  var lines = step_lines(sewn)
+  words = lines[position].words().list()
+  lines[position] = "{words[..place].join(" ")} {added} {words[place..].join(" ")}"
+  opened = read("Sewing order\nSteps\n{lines.join("\n")}", sewn.design) catch e {
+    expect "{e}".starts_with("line {position + 3} ")
+    return false
+  }
+
+  expect opened.order.steps == sewn.steps and opened.added.is_empty() and opened.dropped == 0
+  true
+}
+
+test "wherever words are added to a step's line, it's the same step and direction, or is refused" (
+  seed: u32,
+  phrases: List<Phrase>,
+) {
+  sewn = samples.crowded_order(seed, shape_count: 4)
+  added = phrases.first_items(4).map(phrase => phrase.words).join(" ")
+  for position, line in step_lines(sewn) {
+    for place in 0..=line.words().count() {
+      _ = opens_with_words(sewn, position, place, added)
+      _ = opens_with_words(sewn, position, place, "{added} not reversed")
+
+      // A plain word is only refused if it parts words that belong together.
+      last_needed = if sewn.steps[position].is_reversed { 10 } else { 9 }
+      expect opens_with_words(sewn, position, place, "dark")
+        == (3 <= place <= 5 or place >= last_needed)
+    }
+  }
+}
