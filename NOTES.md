@@ -21,6 +21,8 @@
 12. The steps that the sheet and the design share open in the order that I saved them.
 13. Whenever opening adds or drops a step, I'm told, and the file isn't changed until I ask for a save.
 14. Once a save has failed, no key but `n` at the question ends the run until a save succeeds.
+15. If I add words to a saved step's line, it's read as the same step in the same direction, or the
+    sheet is refused. Words that spell out another step or direction are the exception.
 
 ## Other rules that a user would notice
 - A straight travel's path includes its two ends, and any cell that the line only touches at a corner.
@@ -67,9 +69,11 @@
 - In the sheet, `from` and `to` are as sewn. After them, each line of a reversed shape has the word
   `reversed`. A detour's line ends with `by`, its first cell, each cell where it turns, and its last.
 - Only the shape and layer of each step are read from a saved order, and not its number or its detour.
-  A shape is reversed if its top stitching's line has `reversed` right after the `to` cell. If the
-  design no longer allows that, it opens forward, and the sheet is out of date. A note that's typed
-  above "Steps" is accepted on opening, and dropped by the next save.
+  A shape is reversed if, on its top stitching's line, the word after the `to` cell begins with
+  `reversed`. If the design no longer allows that, it opens forward, and the sheet is out of date.
+- If a line has `from` and `to` cells twice, the first two count. A line that only has `reversed` further
+  on is refused, even if it's a foundation's or its step would be dropped.
+- A note that's typed above "Steps" is accepted on opening, and dropped by the next save.
 - With unsaved changes, `q` and Ctrl-C ask first, and Ctrl-C does nothing while the question is up.
   A signal ends the program without asking or saving.
 - Once a save has written the sheet, it compares the design's file with what was loaded. If any byte

@@ -81,9 +81,13 @@ Under "Steps", you may move, delete, reword or write steps, and leave blank line
 - A step begins with a word that starts with a digit, then the shape's name, then `top` or `foundation`.
 - Either it ends there, or it goes on to `from`, a cell, `to` and a cell. Any words, or none, may come
   before and after those four.
+- A shape is reversed if, on its top stitching's line, the word after the `to` cell begins with
+  `reversed`. Swapping the two cells doesn't reverse it.
 
 Any other line there gets the sheet refused and left alone, and the message says which line to mend or
-delete. It's refused too if it lists a step twice, or a foundation after its top stitching.
+delete. So does a step that only has `reversed` further on, as in `to 6,0 slowly reversed`, since that
+could mean either. A sheet is also refused if it lists a step twice, or a foundation after its top
+stitching.
 
 Only the order of the lines, and each one's shape, layer and direction, are read. The rest is worked out
 from the design, so the next save drops your own words.

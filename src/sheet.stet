@@ -15,16 +15,19 @@ const title = "Sewing order"
 const threads_heading = "Thread list"
 const steps_heading = "Steps"
 
-// Where the word `reversed` is on a step's line. A shape or a thread may have that name too.
-const direction_word = 9
-
-pub type Error = not_a_sheet | not_a_step(line: Int) | not_sewable | other_design
+pub type Error =
+  | not_a_sheet
+  | not_a_step(line: Int)
+  | unclear_direction(line: Int)
+  | not_sewable
+  | other_design
 
 pub Error is Shown {
   fn text(self) -> LogLine {
     match self {
       :not_a_sheet => "it isn't a saved sewing order"
       :not_a_step(line) => "line {line} isn't a step, so mend or delete it"
+      :unclear_direction(line) => "line {line} could mean either direction, so mend or delete it"
       :not_sewable => "it doesn't sew each of this design's shapes once, foundation first"
       :other_design => "fewer than half of its steps are in this design"
     }
@@ -32,7 +35,7 @@ pub Error is Shown {
 }
 
 // If so, its message says what to do. Otherwise it's the whole file that's in the way.
-pub fn Error.is_about_one_line(self) -> Bool { self is :not_a_step(_) }
+pub fn Error.is_about_one_line(self) -> Bool { self is :not_a_step(_) | :unclear_direction(_) }
 
 // Whether a text is the sheet for a plan: its counts, each thread as it's loaded, each step as it's
 // sewn, and nothing else.
@@ -242,15 +245,14 @@ fn read_steps(lines: [Str], first_number: Int) -> List<SavedStep> {
 
     prove every saved: Plan {
       if lists_steps(lines, saved) {
-        not line.is_blank() and read_step(line) == saved_steps(saved.order)[index]
+        not line.is_blank() and spells(line.words().list(), saved_steps(saved.order)[index])
       }
     } by {
       step_line_names_its_step(line, saved, index)
     }
 
     if line.is_blank() { continue }
-    some(step) = read_step(line) else fail Error.not_a_step(line: first_number + index)
-    steps.push(step)
+    steps.push(read_step(line, first_number + index))
   }
 
   steps
@@ -258,16 +260,25 @@ fn read_steps(lines: [Str], first_number: Int) -> List<SavedStep> {
 
 // The design has no say in what's a step, or a note such as "add leaf top stitching" would turn
 // into one when `leaf` is drawn.
-fn read_step(line: Str) -> SavedStep? {
-  claim if result is some(step) { step.is_reversed == says_reversed(line.words().list()) }
+fn read_step(line: Str, line_number: Int) -> SavedStep {
+  claim if succeeds { result.is_reversed == says_reversed(line.words().list()) }
+  claim every step: SavedStep {
+    if spells(line.words().list(), step) { succeeds and result == step }
+  }
 
   words = line.words().list()
-  [number, shape, layer, ..] = words else return none
-  if not number[0].is_digit() { return none }
-  if words.size > 3 and after_ends(words[3..]) is none { return none }
-  SavedStep {
-    label: Label { shape, layer: try Layer.from_name(layer) },
-    is_reversed: words.get(direction_word) == "reversed",
+  [number, shape, layer_name, ..] = words else fail Error.not_a_step(line_number)
+  layer = Layer.from_name(layer_name) else fail Error.not_a_step(line_number)
+  if not number[0].is_digit() { fail Error.not_a_step(line_number) }
+  label = Label { shape, layer }
+  if words.size == 3 { return SavedStep { label, is_reversed: false } }
+
+  // A shape or a thread may be named `reversed`, so the word only counts after the cells.
+  rest = after_ends(words[3..]) else fail Error.not_a_step(line_number)
+  match rest.find_where(word => word.starts_with("reversed")) {
+    none => SavedStep { label, is_reversed: false }
+    some(0) => SavedStep { label, is_reversed: true }
+    else => fail Error.unclear_direction(line_number)
   }
 }
 

@@ -174,6 +174,20 @@ test "a shape's direction is read from its top stitching's line" {
     == "_field field _star star tassel"
 }
 
+test "a line that only has reversed further on is refused, even a foundation's or a dropped one" {
+  line = each("6 tassel foundation", "6 pole top")
+    + " from 4,1 to 5,1 "
+    + each("not reversed", "by 1,0 reversed?", "or from 5,1 to 4,1 reversed")
+  expect read_flag(flag_sheet + line) fails Error.unclear_direction(line: 15)
+}
+
+test "reversed only counts after the cells, where it may be said twice" {
+  edited = reversed_flag()
+    .replace("0,0 reversed", "0,0 reversed, yes reversed")
+    .replace("red    change", "reversed change")
+  expect samples.names(read_flag(edited)) == "_field← field← _star star tassel"
+}
+
 test "a shape that can no longer be reversed opens forward" {
   edited =
     each(flag.replace("S##", "one-way\nS##"), flag.replace("S##", "@##").replace("##E", "###"))

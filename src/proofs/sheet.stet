@@ -29,29 +29,66 @@ proof fn steps_follow_heading(text: Str, saved: Plan) {
   }
 }
 
+// What reading a step depends on, in the words of the line that a save writes for it.
+spec fn spells(words: [Str], step: SavedStep) -> Bool {
+  words.size >= 9
+    and words[0].size > 0
+    and words[0][0].is_digit()
+    and words[1] == step.label.shape
+    and words[2] == step.label.layer.name
+    and not starts_with_ends(words[3..])
+    and not starts_with_ends(words[4..])
+    and starts_with_ends(words[5..])
+    and if step.is_reversed {
+      words.size > 9 and words[9] == "reversed"
+    } else {
+      every word in words[9..] { not word.starts_with("reversed") }
+    }
+}
+
 proof fn step_line_names_its_step(line: Str, saved: Plan, position: Size) {
   require position < saved.order.steps.size and reads_as(line, step_cells(saved, position))
 
-  spec step = saved.order.steps[position]
-  spec words = line.word_list()
-  claim words.size >= 3
-    and words[1] == saved.order.design.shapes[step.shape].name
-    and words[2] == step.layer.name
-  claim (words.get(direction_word) == "reversed") == step.is_reversed
+  claim spells(line.words().list(), saved_steps(saved.order)[position])
   claim not line.is_blank()
 
+  (step, words) = (saved.order.steps[position], line.words().list())
   cells = step_cells(saved, position)
   (from, to) = (needle_before(saved.order.design, step), needle_after(saved.order.design, step))
-  prove words == cells[..5] + cells[5].word_list() by {
+  prove line.word_list() == cells[..5] + cells[5].word_list() by {
     layout.last_cell_has_other_words(line, cells)
   }
 
   direction_follows_cells(from, to, step.is_reversed, saved.links[position])
+  way_has_no_direction(saved.links[position])
+  place_is_a_cell(words[6], from)
+  place_is_a_cell(words[8], to)
   layout.number_is_not_blank(line)
 }
 
+proof fn place_is_a_cell(word: Str, cell: Cell) {
+  require word == place(cell)
+  claim is_cell(word)
+}
+
+proof fn way_has_no_direction(arrival: Link) {
+  claim every word in way_of(arrival).word_list() { not word.starts_with("reversed") }
+
+  prove not way_of(arrival).has('r')
+}
+
 proof fn direction_follows_cells(from: Cell, to: Cell, is_reversed: Bool, arrival: Link) {
-  claim (sewing(from, to, is_reversed, arrival).word_list().get(4) == "reversed") == is_reversed
+  spec words = sewing(from, to, is_reversed, arrival).word_list()
+  claim words.size >= 4
+    and words[0] == "from"
+    and words[1] == place(from)
+    and words[2] == "to"
+    and words[3] == place(to)
+  claim if is_reversed {
+    words.get(4) == "reversed"
+  } else {
+    words[4..] == way_of(arrival).word_list()
+  }
 
   rest = (if is_reversed { " reversed" } else { "" }) + way_of(arrival)
   prove rest.size == 0 or rest[0] == ' '
@@ -61,12 +98,5 @@ proof fn direction_follows_cells(from: Cell, to: Cell, is_reversed: Bool, arriva
   layout.word_comes_first("to", " " + place(to) + rest)
   layout.word_comes_first(place(from), " " + "to" + (" " + place(to) + rest))
   layout.word_comes_first("from", " " + place(from) + (" " + "to" + (" " + place(to) + rest)))
-  if is_reversed {
-    layout.word_comes_first("reversed", way_of(arrival))
-  } else if arrival is :detour(corners) {
-    places = corners.flat_map(corner => " " + place(corner))
-    prove corners.size == 0
-      or places == " " + place(corners[0]) + corners[1..].flat_map(corner => " " + place(corner))
-    layout.word_comes_first("by", places)
-  }
+  if is_reversed { layout.word_comes_first("reversed", way_of(arrival)) }
 }
