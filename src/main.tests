@@ -986,3 +986,25 @@ test "a thread named reversed and a shape named from open as they were saved" wi
     expect listed_steps(process) == listed and exit_code_after(process, "q") == 0
   })
 }
+
+test "a sheet opens with a note above its title or after it, which a save drops" with scenarios {
+  top = each("Order for Mrs Smith\nSewing order", "\nSewing order", "Sewing order for Mrs Smith")
+  after_redrawing(founded_bars, saved => {
+    scenarios.write_file("a.order", with_line(saved, 1, top))
+    process = open_bars()
+    press(process, "q", "saved sheet differs")
+    expect exit_code_after(process, "y") == 0 and sheet_of_bars() == saved
+  })
+}
+
+test "a sheet with no title is refused, and so is a design that has one in a comment"
+    with scenarios {
+  commented = "// Sewing order\n// Steps\n{founded_bars}"
+  after_redrawing(commented, saved => {
+    expect refusal_of(saved.trim_prefix("Sewing order\n")).contains("isn't a saved sewing order")
+
+    outcome = run_command("a.design a.design")
+    expect outcome.exit_code == 1 and outcome.stderr.contains("isn't a saved sewing order")
+    expect scenarios.read_file("a.design") == commented
+  })
+}
