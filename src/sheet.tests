@@ -279,3 +279,29 @@ test "wherever words are added to a step's line, it's the same step and directio
     }
   }
 }
+
+// Puts each note before one of the first `room` lines, or after the last of those.
+fn with_notes(text: Str, room: Size, notes: [(u8, Text)]) -> Text {
+  var lines = text.lines().map(line => Text(line))
+  for (place, note) in notes {
+    lines.insert(Int(place) % (room + 1), note.replace("\n", " "))
+  }
+
+  lines.join("\n")
+}
+
+test "whatever notes are above Steps, a sheet opens exactly if one of those lines has the title" (
+  notes: List<(u8, Text)>,
+  ending: Text,
+) {
+  // The star keeps a note from being a title or a heading itself.
+  marked = notes.map(((place, note)) => (place, if note.is_blank() { note } else { "* {note}" }))
+  titled = with_notes(flag_sheet.replace(title, title + ending.replace("\n", " ")), 8, marked)
+  expect read_flag(titled).steps == samples.order_of(flag).steps
+
+  for other in ["", "sewing order", " Sewing order", "// Sewing order", "Sewing"] {
+    untitled = with_notes(flag_sheet.replace(title, other), 8, marked)
+    expect read_flag(untitled) fails Error.not_a_sheet
+    expect read_flag("{untitled}\nSewing order") fails Error.not_a_sheet
+  }
+}
