@@ -73,7 +73,8 @@
   `reversed`. If the design no longer allows that, it opens forward, and the sheet is out of date.
 - If a line has `from` and `to` cells twice, the first two count. A line that only has `reversed` further
   on is refused, even if it's a foundation's or its step would be dropped.
-- A note that's typed above "Steps" is accepted on opening, and dropped by the next save.
+- "Steps" is the first line that's just that word, so a note above it can't be. A file has a sheet's
+  title if any line above that begins with `Sewing order`, with no indent.
 - With unsaved changes, `q` and Ctrl-C ask first, and Ctrl-C does nothing while the question is up.
   A signal ends the program without asking or saving.
 - Once a save has written the sheet, it compares the design's file with what was loaded. If any byte

@@ -72,7 +72,10 @@ top of earlier ones. A shape that's `one-way` or drawn with `@` can't be reverse
 detour may be from 0 to 1000, and is 60 unless you set it. A straight travel has no limit.
 
 ## Editing a sheet
-Under "Steps", you may move, delete, reword or write steps, and leave blank lines. Each of these is a step:
+Leave the line "Steps" as it is. Above it you may type notes anywhere and change anything, as long as
+some line there still begins with `Sewing order`.
+
+Under "Steps", you may move, delete, reword or write steps, and leave blank lines. These are all steps:
 
     1  c  top  red  start  from 7,0 to 6,0 reversed
     2. a top
@@ -90,7 +93,7 @@ could mean either. A sheet is also refused if it lists a step twice, or a founda
 stitching.
 
 Only the order of the lines, and each one's shape, layer and direction, are read. The rest is worked out
-from the design, so the next save drops your own words.
+from the design, so the next save drops your notes and your own words.
 
 ## How sure it is
 The proofs hold for every design, but all of them stop at the same places:

@@ -212,8 +212,8 @@ pub fn read(text: Str, source: Frozen<Design>) -> Revised {
     steps_follow_heading(text, saved)
   }
 
-  if lines.first() != title { fail Error.not_a_sheet }
   heading = lines.find(steps_heading) else fail Error.not_a_sheet
+  if not lines[..heading].any(line => line.starts_with(title)) { fail Error.not_a_sheet }
   steps = read_steps(lines[heading + 1..], heading + 2)
   prove every saved: Plan {
     if is_sheet_of(text, saved) {
