@@ -1,11 +1,12 @@
 #!/usr/bin/env python3
 """Regroups and saves two designs of 2,000 shapes in the built program, and then checks each saved
 sheet against the rules, with nothing shared with the program's own code. Then it edits each design,
-and checks that the saved order is brought up to date."""
+and checks that the saved order is brought up to date, and that a reworded sheet opens as it was."""
 import fcntl, os, pty, random, re, select, struct, subprocess, termios, time
 
 SIDE, SHAPES, THREADS, DETOUR_LIMIT = 200, 2000, 20, 60
 WORKING = "Working out proposals…".encode()
+WARNING = b"Saved, but the design's file has changed. Open it again to update the sheet."
 
 
 def make_design(has_holes):
@@ -32,12 +33,12 @@ def make_design(has_holes):
     return shapes
 
 
-def run_and_quit(script):
+def run_and_quit(script, before_quitting=lambda: None, quit_keys=b"q", is_warned=False):
     """Types each lot of keys and waits for its text. Returns how long each text took to show."""
     ours, theirs = pty.openpty()
     fcntl.ioctl(theirs, termios.TIOCSWINSZ, struct.pack("HHHH", 40, 120, 0, 0))
     command = [os.environ["PROGRAM"], "large.design", "large.order"]
-    child = subprocess.Popen(command, stdin=theirs, stdout=theirs, start_new_session=True)
+    child = subprocess.Popen(command, stdin=theirs, stdout=theirs, stderr=subprocess.PIPE, start_new_session=True)
     try:
         seen, waits = b"", {}
         for keys, expected in script:
@@ -48,8 +49,11 @@ def run_and_quit(script):
                 if select.select([ours], [], [], 1)[0]:
                     seen += os.read(ours, 1 << 16)
             seen, waits[expected] = seen.partition(expected)[2], time.time() - began
-        os.write(ours, b"q")
-        assert child.wait(10) == 0
+        before_quitting()
+        os.write(ours, quit_keys)
+        # The runtime also notes there any search that takes long.
+        errors = child.communicate(timeout=10)[1].splitlines()
+        assert child.returncode == 0 and errors.count(WARNING) == is_warned, errors
         return waits
     finally:
         child.kill()
@@ -179,6 +183,19 @@ def check_redrawing(shapes):
     assert saved_steps() == expected
 
 
+def check_rewording():
+    """Adds words to every step, removes the design during the run, and saves at the question."""
+    with open("large.order") as file:
+        saved = file.read()
+    with open("large.order", "w") as file:
+        file.write("Order for Mrs Smith\n" + re.sub(r"from (.*)", r"or so from \1 go slowly", saved))
+
+    script = [(b"", b"Preview"), (b"q", b"Saving")]
+    run_and_quit(script, lambda: os.remove("large.design"), quit_keys=b"y", is_warned=True)
+    with open("large.order") as file:
+        assert file.read() == saved
+
+
 # As designed, each has over 2,000 color changes. The searches leave 163 with 597 jumps, and 232 with
 # 860, and these bounds allow 5% more. With no detours and no turning, they left 826 and 1,402 jumps.
 for has_holes, most_changes, most_jumps in [(False, 171, 626), (True, 243, 903)]:
@@ -187,4 +204,5 @@ for has_holes, most_changes, most_jumps in [(False, 171, 626), (True, 243, 903)]
     changes, jumps = check_sheet(shapes)
     assert changes <= most_changes and jumps <= most_jumps, (has_holes, changes, jumps)
     check_redrawing(shapes)
+    check_rewording()
     os.remove("large.order")
