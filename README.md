@@ -18,9 +18,14 @@ before its top stitching. A message gives both numbers, and the first added step
 you can move it. The file stays as it was until you save. A sheet with no steps, or with fewer than
 half of them in the design, is taken for another design's, and is refused and left alone.
 
+A save writes the order on your screen, for the design as it was loaded. If the design's file has changed
+since, or can't be read, the save says so, and you should open it again to update the sheet. After `y` at
+the question, that's printed on standard error.
+
 The program refuses to start if the second name ends in a slash, or its folder doesn't exist. Other
 failures, such as a full disk or a folder that you may not write in, only come out on saving. There's
-no "save as", so you then have to mend the cause and save again before you quit.
+no "save as", so you then have to mend the cause and save again before you quit. Until a save
+succeeds, quitting asks first, even if you've changed nothing.
 
 ## Keys
 | Key | What it does |
@@ -95,6 +100,15 @@ stitching.
 Only the order of the lines, and each one's shape, layer and direction, are read. The rest is worked out
 from the design, so the next save drops your notes and your own words.
 
+## Limits
+- The last save wins, and `q` doesn't look at the file again. So "saved" only means that the file was
+  right at the time, and another run or program may have replaced or deleted it since.
+- Two designs that share half of a sheet's steps may replace each other's sheet.
+- A shape that can no longer be reversed opens forward with no message.
+- A design's indentation is ignored, and `one-way` belongs to the shape above it.
+- With 16 colors, threads may look like each other or the cloth.
+- An ORDER that links into a missing folder only fails on saving.
+
 ## How sure it is
 The proofs hold for every design, but all of them stop at the same places:
 - They start once the files have been read. That the program takes the right shapes, threads, cells,
@@ -137,7 +151,10 @@ Proved of the sheet:
   they're at least half of the sheet's. If any steps were added or dropped, a message gives the right
   numbers, and otherwise there's none. There's nothing to undo. That the sheet does open is only tested.
 
-These proofs don't cover a sheet that you've edited by hand. Reading one is only tested.
+Those proofs don't cover a sheet that you've edited by hand. Of that, it's proved that a line which is
+taken for a step is read as reversed exactly if, after its layer, it has `from`, a cell, `to`, a cell and
+a word that begins with `reversed`. Recognizing those first four words is only tested, and so is the rest
+of reading it.
 
 Proved of saving and quitting:
 - A file is only written during a save, and a save only follows `s`, or `y` at the question.
@@ -149,12 +166,9 @@ Proved of saving and quitting:
 - An order only counts as saved if the run opened with its sheet, or a save has reported success. That
   such a report means that the file was written is only tested.
 - If the order differs from the one last saved or opened with, quitting takes a successful save, or `n`
-  at the question. So it does if the run opened with an out-of-date sheet, and hasn't replaced it. That
-  Ctrl-C keeps to this is only tested, and so is that a change of spacing makes a sheet out of date.
-  A signal ends the program without asking.
-
-"Saved" only means that the file was right at the time. If something else then deletes or replaces it,
-`q` doesn't ask, even after saving that same order again has failed (REVIEWS.md).
+  at the question. So it does if the last save failed, or if the run opened with an out-of-date sheet and
+  hasn't replaced it. That Ctrl-C keeps to this is only tested, and so is that a change of spacing makes a
+  sheet out of date. A signal ends the program without asking.
 
 Checked at run time:
 - On every detour, that it runs unbroken along rows and columns from where one step ends to where the
@@ -179,6 +193,10 @@ Only tested, besides those:
   shape is tried, on random designs and on the two large ones below.
 - That a direction is read from the top stitching's line of an edited sheet, and that a shape which
   can no longer be reversed opens forward.
+- Which lines are steps, that a step with added words is read as before or refused, and that notes above
+  "Steps" are accepted. Each is tested on random lines, and test/large.py rewords every step of the two
+  large sheets.
+- That a save warns exactly if the design's file has changed, on random edits of its bytes.
 - Where added steps go, and which way each shape is sewn once the design has changed. A plain model
   checks that on random edits of random designs, and test/large.py on the two large ones. Which step
   is selected, and that a sheet with a repeated step or a stray line is refused, have example tests.
