@@ -74,7 +74,7 @@ proof fn place_is_a_cell(word: Str, cell: Cell) {
 proof fn way_has_no_direction(arrival: Link) {
   claim every word in way_of(arrival).word_list() { not word.starts_with("reversed") }
 
-  prove not way_of(arrival).has('r')
+  prove not way_of(arrival).has('r')  // It's only "by" and cells.
 }
 
 proof fn direction_follows_cells(from: Cell, to: Cell, is_reversed: Bool, arrival: Link) {
@@ -91,7 +91,6 @@ proof fn direction_follows_cells(from: Cell, to: Cell, is_reversed: Bool, arriva
   }
 
   rest = (if is_reversed { " reversed" } else { "" }) + way_of(arrival)
-  prove rest.size == 0 or rest[0] == ' '
   prove sewing(from, to, is_reversed, arrival)
     == "from" + (" " + place(from) + (" " + "to" + (" " + place(to) + rest)))
   layout.word_comes_first(place(to), rest)
