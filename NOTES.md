@@ -71,8 +71,8 @@
 - Only the shape and layer of each step are read from a saved order, and not its number or its detour.
   A shape is reversed if, on its top stitching's line, the word after the `to` cell begins with
   `reversed`. If the design no longer allows that, it opens forward, and the sheet is out of date.
-- If a line has `from` and `to` cells twice, the first two count. A line that only has `reversed` further
-  on is refused, even if it's a foundation's or its step would be dropped.
+- If a line has two pairs of `from` and `to` cells, the first counts. A line that only has `reversed`
+  further on is refused, even if it's a foundation's or its step would be dropped.
 - "Steps" is the first line that's just that word, so a note above it can't be. A file has a sheet's
   title if any line above that begins with `Sewing order`, with no indent.
 - With unsaved changes, `q` and Ctrl-C ask first, and Ctrl-C does nothing while the question is up.
@@ -80,7 +80,6 @@
 - Once a save has written the sheet, it compares the design's file with what was loaded. If any byte
   differs, or it can't be read or isn't a regular file, the message says that it has changed. The order
   still counts as saved. Only after `y` at the question is that message printed on standard error.
-- If two runs of one design save to one file, the last save wins.
 - If a run opens with a file that isn't byte for byte what `s` would write, `q` and Ctrl-C ask until a
   save succeeds. While the order is unchanged, the question says that the saved sheet differs, and
   `n` leaves the file as it was. With no file yet and no change, they don't ask.
