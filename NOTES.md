@@ -1,9 +1,5 @@
 # Notes
 
-## Open question
-- Should the warning that the design's file has changed also be printed when `q` follows `s`? The ticket
-  only asks for that after `y`. If `q` is typed right behind `s`, the screen goes before it can be read.
-
 ## Rules that must always hold
 1. A proposed reordering never changes the color that I see in any cell.
 2. A travel stitch counts as hidden only if shapes sewn later cover its whole path.

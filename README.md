@@ -103,6 +103,8 @@ from the design, so the next save drops your notes and your own words.
 ## Limits
 - The last save wins, and `q` doesn't look at the file again. So "saved" only means that the file was
   right at the time, and another run or program may have replaced or deleted it since.
+- The warning that the design's file has changed is only printed after `y`, so typing `q` right behind
+  `s` can hide it.
 - Two designs that share half of a sheet's steps may replace each other's sheet.
 - A shape that can no longer be reversed opens forward with no message.
 - A design's indentation is ignored, and `one-way` belongs to the shape above it.
