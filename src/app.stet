@@ -100,7 +100,7 @@ pub fn App.new(take opening: Order, saved_sheet: Str? = none) -> App {
   claim (result.on_file is :outdated_sheet) == not result.is_safe_to_quit()
 
   as_designed = picture.paint_design(opening.design)
-  first = Plan(Frozen.of(opening))
+  first = Plan(opening)
   App {
     kept: first.order,
     on_file: match saved_sheet {

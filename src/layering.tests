@@ -7,7 +7,7 @@ test "an arrangement is allowed exactly if it can be sewn and looks the same" (
   sample: samples.Sample,
   seed: u32,
 ) {
-  current = Plan(Frozen.of(sample.order()))
+  current = Plan(sample.order())
   rules = Layering(current)
   var rng = random.new(seed), arrangement = rules.unchanged()
   for _ in 0..30 {

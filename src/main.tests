@@ -266,11 +266,11 @@ type Stray =
 fn Stray.would_open(self) -> Bool { self is :order_of_the_dots | :order_cut_short(1 | 2) }
 
 fn Stray.contents(self) -> List<u8> {
-  sheet_of_dots = sheet.write(Plan(Frozen.of(samples.order_of(dots))))
+  sheet_of_dots = sheet.write(Plan(samples.order_of(dots)))
   match self {
     :bytes(any_bytes) => any_bytes
     :the_design => dots.bytes
-    :other_designs_order(sample) => sheet.write(Plan(Frozen.of(sample.order()))).into_bytes()
+    :other_designs_order(sample) => sheet.write(Plan(sample.order())).into_bytes()
     :order_cut_short(lost_lines) => {
       lines = sheet_of_dots.lines()
       lines[..lines.size - lost_lines].join("\n").into_bytes()

@@ -23,11 +23,11 @@ pub type Plan {
   claim @counts.jumps == @links.count(link => link is :jump)
   claim @counts.hidden_travels == @links.count(link => link is :hidden | :detour(_))
 
-pub fn Plan.new(take sewn: Frozen<Order>) -> Plan {
+pub fn Plan.new(take sewn: Order) -> Plan {
   claim identical(result.order, sewn)
 
   links = travel.links(sewn)
-  Plan { picture: picture.paint(sewn), counts: travel.count(links), links, order: sewn }
+  Plan { picture: picture.paint(sewn), counts: travel.count(links), links, order: Frozen.of(sewn) }
 }
 
 // The same as `Plan(sewn)`, and quicker if that's much like this plan's order.

@@ -2,7 +2,7 @@ import random
 import ./samples
 
 test "an order has the same detours, however it was come to" (seed: u32) {
-  var rng = random.new(seed), current = Plan(Frozen.of(samples.crowded_order(seed)))
+  var rng = random.new(seed), current = Plan(samples.crowded_order(seed))
   for _ in 0..10 {
     var changed: Order = current.order
     for _ in 0..rng.below(3) {

@@ -25,7 +25,7 @@ test "at any size, no proposal changes a color in the preview" (
   columns: Columns,
   rows: Rows,
 ) {
-  current = Plan(Frozen.of(samples.crowded_order(seed, shape_count: 8)))
+  current = Plan(samples.crowded_order(seed, shape_count: 8))
   colors = colors_of(drawn(current, columns, rows))
   for proposal in proposals.propose(current) {
     expect colors_of(drawn(proposal.plan, columns, rows)) == colors
@@ -57,7 +57,7 @@ test "a preview shows the whole picture and its marks, at the scale that it stat
   columns: Columns,
   rows: Rows,
 ) {
-  shown = Plan(Frozen.of(sample.order()))
+  shown = Plan(sample.order())
 
   // One more of each leaves room for the scale and at least one tile.
   frame = drawn(shown, columns + 1, rows + 1)

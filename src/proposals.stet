@@ -63,7 +63,7 @@ fn checked(current: Plan, title: Str, take steps: List<Step>) -> Proposal {
   claim looks_the_same(result.plan.order, current.order)
 
   reordered = Order.of(current.order.design, steps) else panic("a search broke the sewing order")
-  proposed = Plan(Frozen.of(reordered))
+  proposed = Plan(reordered)
   if proposed.picture != current.picture { panic("a search changed the picture") }
   Proposal { title, plan: Frozen.of(proposed) }
 }

@@ -6,7 +6,7 @@ import ./travel
 const threads = "thread red #cc2200\nthread blue #2244cc\nthread white #ffffff\n"
 
 fn proposals_for(shapes: Str) -> List<Proposal> {
-  propose(Plan(Frozen.of(samples.order_of(threads + shapes))))
+  propose(Plan(samples.order_of(threads + shapes)))
 }
 
 fn offered(shapes: Str) -> List<Text> {
@@ -73,7 +73,7 @@ fn sewn_cloth(sewn: Order) -> List<Text> {
 }
 
 fn check_proposals(sewn: Order) {
-  proposals = propose(Plan(Frozen.of(sewn)))
+  proposals = propose(Plan(sewn))
   for proposal in proposals {
     expect sewn_cloth(proposal.plan.order) == sewn_cloth(sewn)
     expect proposal.plan.order.blocks().size <= sewn.blocks().size
@@ -134,7 +134,7 @@ test "a shape that shows through a hole may be sewn before or after the ring aro
 }
 
 test "a search's answer is stopped if it changes the picture or loses a step" {
-  current = Plan(Frozen.of(samples.order_of(threads + "shape a red\n@\nshape b blue\n@")))
+  current = Plan(samples.order_of(threads + "shape a red\n@\nshape b blue\n@"))
   steps = each(current.order.steps.reversed(), copy current.order.steps[1..])
   sim.allow_panics(1)
   expect tasks.isolated(() => checked(current, "Slip", steps).title) fails tasks.StopReport { .. }
@@ -143,7 +143,7 @@ test "a search's answer is stopped if it changes the picture or loses a step" {
 test "rerouting brings together the shapes that a detour joins" {
   dots = List.filled_by(4, i => "shape d{i} red at {2 * i},0\n@\n").join("")
   lid = "shape lid blue\nS.#.#.#\n#.###.#\n#.....#\n######E"
-  opening = Plan(Frozen.of(samples.order_of(threads + dots + lid)))
+  opening = Plan(samples.order_of(threads + dots + lid))
   expect "{opening.counts}" == "1 color change, 3 thread cuts (2 jumps), 1 hidden travel"
   [proposal] = propose(opening) else panic("there should be one")
   expect proposal.title == "Reroute only"
@@ -156,8 +156,7 @@ test "rerouting is proposed even if it only turns a shape, whichever way that is
 
   var sewn = samples.order_of(threads + "shape a red\nSE\nshape b red at 1,0\none-way\nS#E")
   sewn.turn(0)
-  expect propose(Plan(Frozen.of(sewn))).map(proposal => samples.names(proposal.plan.order))
-    == ["a b"]
+  expect propose(Plan(sewn)).map(proposal => samples.names(proposal.plan.order)) == ["a b"]
 }
 
 test "gathering one thread turns a shape of another, if that saves a jump" {
@@ -167,7 +166,7 @@ test "gathering one thread turns a shape of another, if that saves a jump" {
 }
 
 test "a search's answer is stopped if it reverses a one-way shape" {
-  current = Plan(Frozen.of(samples.order_of(threads + "shape a red\none-way\nSE")))
+  current = Plan(samples.order_of(threads + "shape a red\none-way\nSE"))
   steps = current.order.steps.map(step => step.turned())
   sim.allow_panics(1)
   expect tasks.isolated(() => checked(current, "Slip", steps).title) fails tasks.StopReport { .. }

@@ -4,7 +4,7 @@ import ./plan { Plan }
 import ./samples
 
 fn regrouped(current: Order) -> Order {
-  arrangement = regroup(Layering(Plan(Frozen.of(current))))
+  arrangement = regroup(Layering(Plan(current)))
   Order.of(current.design, arrangement.map(id => current.steps[id])) else panic("it can't be sewn")
 }
 

@@ -33,7 +33,7 @@ const flag_sheet = """
 
   """
 
-fn sheet_of(sewn: Order) -> Text { write(Plan(Frozen.of(sewn))) }
+fn sheet_of(sewn: Order) -> Text { write(Plan(sewn)) }
 
 fn read_flag(text: Str) -> Order { read(text, samples.order_of(flag).design).order }
 
