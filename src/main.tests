@@ -3,8 +3,7 @@ import sim
 import tasks
 import extra/tui
 import server/scenarios { CommandResult, HostProcess, becomes_true, run_command, start_command }
-import ./plan { Plan }
-import ./samples
+import ./samples { sheet_of, step_lines }
 import ./screen_model
 
 const dots = """
@@ -266,11 +265,11 @@ type Stray =
 fn Stray.would_open(self) -> Bool { self is :order_of_the_dots | :order_cut_short(1 | 2) }
 
 fn Stray.contents(self) -> List<u8> {
-  sheet_of_dots = sheet.write(Plan(samples.order_of(dots)))
+  sheet_of_dots = sheet_of(samples.order_of(dots))
   match self {
     :bytes(any_bytes) => any_bytes
     :the_design => dots.bytes
-    :other_designs_order(sample) => sheet.write(Plan(sample.order())).into_bytes()
+    :other_designs_order(sample) => sheet_of(sample.order()).into_bytes()
     :order_cut_short(lost_lines) => {
       lines = sheet_of_dots.lines()
       lines[..lines.size - lost_lines].join("\n").into_bytes()
@@ -532,12 +531,6 @@ fn with_design(text: Str, story: fn()) {
   scenarios.run(main, autostart: false, files: [("a.design", text)], story)
 }
 
-// The lines of the saved steps, without their padding.
-fn saved_steps() -> List<Text> {
-  steps = Text(sheet_of_bars().cut_text("Steps\n").1 else panic("it has no steps"))
-  steps.lines().map(line => line.words().list().join(" "))
-}
-
 test "a shape that's reversed by hand is saved, and the next run opens with it" with scenarios {
   with_design(samples.cup, () => {
     process = open_bars()
@@ -547,7 +540,8 @@ test "a shape that's reversed by hand is saved, and the next run opens with it" 
     press(process, "\x1bu", "2 b  ")
     expect not screen(process).contains("←")
     expect exit_code_after(process, "rsq") == 0
-    expect saved_steps()[1] == "2 b top red detour from 6,0 to 5,0 reversed by 1,0 1,2 5,2 5,0 6,0"
+    expect step_lines(sheet_of_bars())[1]
+      == "2 b top red detour from 6,0 to 5,0 reversed by 1,0 1,2 5,2 5,0 6,0"
 
     next = open_bars()
     expect screen(next).contains("2 b ←") and exit_code_after(next, "q") == 0
@@ -557,7 +551,7 @@ test "a shape that's reversed by hand is saved, and the next run opens with it" 
 test "a sheet from before there were detours opens, and is out of date" with scenarios {
   with_design("detour-limit 0\n{samples.cup}", () => {
     expect exit_code_after(open_bars(), "sq") == 0
-    expect saved_steps()[1] == "2 b top red jump from 5,0 to 6,0"
+    expect step_lines(sheet_of_bars())[1] == "2 b top red jump from 5,0 to 6,0"
     scenarios.write_file("a.design", samples.cup)
     process = open_bars()
     expect screen(process).contains(no_jump)
@@ -577,7 +571,7 @@ test "a proposal turns a shape with its foundation, and one undo turns it back" 
     expect screen(process).contains(one_jump)
     press(process, "p\rs", "Saved")
     expect screen(process).contains(no_jump)
-      and saved_steps() == [
+      and step_lines(sheet_of_bars()) == [
         "1 a foundation red start from 0,0 to 0,0 reversed",
         "2 a top red direct from 0,0 to 1,0 reversed",
         "3 b top red detour from 5,0 to 6,0 by 1,0 1,2 5,2 5,0",
@@ -630,7 +624,8 @@ const changed = "The design has changed"
 // Saves an order with c reversed and first, and then edits the design. `story` is given the sheet.
 fn after_redrawing(redrawn: Str, story: fn(Str)) {
   with_design(founded_bars, () => {
-    expect exit_code_after(open_bars(), "{save_own_order}q") == 0 and saved_steps() == own_order
+    expect exit_code_after(open_bars(), "{save_own_order}q") == 0
+      and step_lines(sheet_of_bars()) == own_order
     scenarios.write_file("a.design", redrawn)
     story(sheet_of_bars())
   })
@@ -652,7 +647,7 @@ test "added steps go last, the first is selected, and the sheet is left alone" w
 test "once an order that was brought up to date is saved, it opens as any other" with scenarios {
   after_redrawing(with_d, _ => {
     expect exit_code_after(open_bars(), "sq") == 0
-    expect saved_steps()
+    expect step_lines(sheet_of_bars())
       == own_order
         + ["5 d foundation blue direct from 4,0 to 4,0", "6 d top blue direct from 4,0 to 5,0"]
 
@@ -664,11 +659,9 @@ test "once an order that was brought up to date is saved, it opens as any other"
 // The steps in the list, as `samples.names` writes them.
 fn listed_steps(process: HostProcess) -> Text {
   rows = screen_model.rows_on(frame_after(process.terminal_output()))
-  names = rows.map(row => {
-    "{if row.layer == "top" { "" } else { "_" }}{row.shape}{if row.is_reversed { "←" } else { "" }}"
-  })
-
-  names.join(" ")
+  rows
+    .map(row => samples.step_name(row.shape, row.layer == "foundation", row.is_reversed))
+    .join(" ")
 }
 
 const shape_a = "shape a red\nSE\n"
@@ -750,7 +743,7 @@ test "an earlier version's sheet that turns up during a run is only replaced if 
     process = open_bars()
     scenarios.write_file("a.order", saved)
     press(process, "s", if would_open { "Saved" } else { "Couldn't save" })
-    expect if would_open { saved_steps().size == 6 } else { sheet_of_bars() == saved }
+    expect if would_open { step_lines(sheet_of_bars()).size == 6 } else { sheet_of_bars() == saved }
   })
 }
 
@@ -780,7 +773,7 @@ test "q and Ctrl-C ask once a save has failed, though the order was saved before
 
     scenarios.remove_file("a.order")
     press(process, "s", "Saved")
-    expect saved_steps() == own_order and exit_code_after(process, "q") == 0
+    expect step_lines(sheet_of_bars()) == own_order and exit_code_after(process, "q") == 0
   })
 }
 
@@ -842,7 +835,7 @@ test "after y, the warning that the design's file has changed is printed" with s
     scenarios.write_file("a.design", with_blue_c())
     if each(false, true) { scenarios.remove_file("a.design") }
     expect exit_code_after(process, "fqy") == 0 and parting_words(process) == design_warning
-    expect saved_steps()[0] == "1 c top red start from 6,0 to 7,0"
+    expect step_lines(sheet_of_bars())[0] == "1 c top red start from 6,0 to 7,0"
   })
 }
 

@@ -4,6 +4,8 @@ import ./design { Design, DetourLimit, Rgb, Shape, Thread, ThreadId }
 import ./design_file
 import ./grid { Cell }
 import ./order { Order }
+import ./plan { Plan }
+import ./sheet
 
 pub fn order_of(text: Str) -> Order { Order.as_designed(Frozen.of(design_file.parse(text))) }
 
@@ -24,11 +26,22 @@ pub const cup = """
 // Lists the steps by name, and marks a foundation with an underscore and a reversed step with ←.
 pub fn names(listed: Order) -> Text {
   step_names = listed.steps.map(step => {
-    name = listed.design.shapes[step.shape].name
-    "{if step.layer is :top { "" } else { "_" }}{name}{if step.is_reversed { "←" } else { "" }}"
+    step_name(listed.design.shapes[step.shape].name, step.layer is :foundation, step.is_reversed)
   })
 
   step_names.join(" ")
+}
+
+pub fn step_name(shape: Str, is_foundation: Bool, is_reversed: Bool) -> Text {
+  "{if is_foundation { "_" } else { "" }}{shape}{if is_reversed { "←" } else { "" }}"
+}
+
+pub fn sheet_of(sewn: Order) -> Text { sheet.write(Plan(sewn)) }
+
+// The lines of a sheet's steps, without their padding.
+pub fn step_lines(saved: Str) -> List<Text> {
+  steps = saved.cut_text("Steps\n").1 else panic("it has no steps")
+  steps.lines().map(line => line.words().list().join(" "))
 }
 
 // A sample has few cells and threads, so that shapes often overlap and share a thread.

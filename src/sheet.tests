@@ -1,4 +1,4 @@
-import ./samples
+import ./samples { sheet_of, step_lines }
 
 const flag = """
   thread red #cc2200
@@ -32,8 +32,6 @@ const flag_sheet = """
   5  tassel  top         red    change  from 4,1 to 5,1
 
   """
-
-fn sheet_of(sewn: Order) -> Text { write(Plan(sewn)) }
 
 fn read_flag(text: Str) -> Order { read(text, samples.order_of(flag).design).order }
 
@@ -117,11 +115,6 @@ test "a sheet that was edited to repeat or bury a step is refused" {
   expect read_flag("Sewing order\nSteps\n{steps}") fails Error.not_sewable
 }
 
-// The lines of the steps, without their padding.
-fn step_lines(sewn: Order) -> List<Text> {
-  (sheet_of(sewn).cut_text("Steps\n").1 else "").lines().map(line => line.words().list().join(" "))
-}
-
 test "a detour's line ends with its corners, and the other lines are as they'd be without it" {
   expect sheet_of(samples.order_of(samples.cup)).ends_with("""
     1  a    top  red   start   from 0,0 to 1,0
@@ -145,13 +138,13 @@ const lidded = """
   """
 
 test "of the shortest detours, the one with the fewest turns is saved" {
-  expect step_lines(samples.order_of(lidded))[1]
+  expect step_lines(sheet_of(samples.order_of(lidded)))[1]
     == "2 b top red detour from 4,2 to 4,2 by 0,0 4,0 4,2"
 }
 
 test "a straight travel that's hidden has no corners, whatever the limit" {
   text = each("", "detour-limit 0\n") + lidded.replace("##.##", "#####")
-  expect step_lines(samples.order_of(text))[1] == "2 b top red hidden from 4,2 to 4,2"
+  expect step_lines(sheet_of(samples.order_of(text)))[1] == "2 b top red hidden from 4,2 to 4,2"
 }
 
 fn reversed_flag() -> Text {
@@ -161,7 +154,7 @@ fn reversed_flag() -> Text {
 }
 
 test "each line of a reversed shape says so, after its cells as they're sewn" {
-  expect step_lines(read_flag(reversed_flag()))[..2] == [
+  expect step_lines(sheet_of(read_flag(reversed_flag())))[..2] == [
     "1 field foundation red start from 2,1 to 2,1 reversed",
     "2 field top red direct from 2,1 to 0,0 reversed",
   ]
@@ -249,7 +242,7 @@ test "one rule tells a step from a note, whether or not the design has that step
 // Adds the words to a step's line, with `place` of its own words before them. Returns whether the
 // sheet opens, in which case it has to open as it was saved.
 fn opens_with_words(sewn: Order, position: Size, place: Size, added: Str) -> Bool {
-  var lines = step_lines(sewn)
+  var lines = step_lines(sheet_of(sewn))
   words = lines[position].words().list()
   lines[position] = "{words[..place].join(" ")} {added} {words[place..].join(" ")}"
   opened = read("Sewing order\nSteps\n{lines.join("\n")}", sewn.design) catch e {
@@ -267,7 +260,7 @@ test "wherever words are added to a step's line, it's the same step and directio
 ) {
   sewn = samples.crowded_order(seed, shape_count: 4)
   added = phrases.first_items(4).map(phrase => phrase.words).join(" ")
-  for position, line in step_lines(sewn) {
+  for position, line in step_lines(sheet_of(sewn)) {
     for place in 0..=line.words().count() {
       _ = opens_with_words(sewn, position, place, added)
       _ = opens_with_words(sewn, position, place, "{added} not reversed")

@@ -307,7 +307,7 @@ fn check_quitting(found: Str?, deeds: [Deed], key: Str) {
   expect screen.contains(reason)
 }
 
-fn sheet_of_patches() -> Text { sheet.write(Plan(samples.order_of(patches))) }
+fn sheet_of_patches() -> Text { samples.sheet_of(samples.order_of(patches)) }
 
 // An edited design, a note and another editor's line ends all come to a difference in some byte.
 test "q and Ctrl-C never leave a wrong sheet unasked, and don't ask about the right one" (
