@@ -1,79 +1,34 @@
 // These tests run the real main on a simulated machine.
 import sim
 import tasks
-import extra/tui
-import server/scenarios { CommandResult, HostProcess, becomes_true, run_command, start_command }
-import ./samples { sheet_of, step_lines }
-import ./screen_model
-
-const dots = """
-  thread red #cc2200
-  thread blue #2244cc
-  shape left red
-    @
-  shape middle blue at 2,0
-    @
-  shape right red at 4,0
-    @
-  """
-
-fn with_dots(story: fn()) {
-  scenarios.run(main, autostart: false, files: [("dots.design", dots)], story)
-}
-
-fn screen(process: HostProcess) -> Text { screen_after(process.terminal_output()) }
-
-fn screen_after(output: Str) -> Text { frame_after(output).text() }
-
-fn frame_after(output: Str) -> tui.Frame {
-  var pane = tui.Pane.new(80, 24, 0)
-  _ = pane.push(output.bytes)
-  pane.frame(0)
-}
-
-// The number and the shape of the step that's highlighted.
-fn selected_step(process: HostProcess) -> Text {
-  highlighted = ui.highlighted_text(frame_after(process.terminal_output()))
-  highlighted.words().list().first_items(2).join(" ")
-}
-
-// Types the keys, and waits for the screen to show the text.
-fn press(process: HostProcess, keys: Str, expected: Str) {
-  process.type_text(keys)
-  expect becomes_true(5s, () => screen(process).contains(expected))
-}
-
-fn open_dots() -> HostProcess {
-  process = start_command("dots.design dots.order", has_terminal: true)
-  press(process, "", "middle")
-  process
+import server/scenarios { CommandResult, HostProcess, becomes_true, run_command }
+import ./samples { bars, dots, founded_bars, sheet_of, step_lines }
+import ./tests/program {
+  changes_to_disk, escape_from_question, exit_code_after, frame_after, listed_steps, move_down,
+  open, own_order, press, question, refusal_of, save_own_order, saved_after, saved_sheet, screen,
+  selected_step, start_run, with_design, with_own_order,
 }
 
 test "the design is shown until q is pressed" with scenarios {
-  with_dots(() => {
-    process = open_dots()
-    process.type_text("q")
-    expect process.wait_for_exit(1s) == 0
+  with_design(dots, () => {
+    process = open()
+    expect screen(process).contains("middle") and exit_code_after(process, "q") == 0
   })
 }
 
 test "Ctrl-C isn't a success" with scenarios {
-  with_dots(() => {
-    process = open_dots()
-    process.type_text("\x03")
-    expect process.wait_for_exit(1s) == 130
-  })
+  with_design(dots, () => expect exit_code_after(open(), "\x03") == 130)
 }
 
 test "a design that's missing or has a mistake is refused" with scenarios {
-  with_dots(() => {
-    expect run_command("other.design dots.order") == CommandResult {
+  with_design(dots, () => {
+    expect run_command("other.design a.order") == CommandResult {
       exit_code: 1,
       stderr: "sewing_order: can't read \"other.design\": no such file or folder\n",
     }
 
     scenarios.write_file("other.design", "\nshape a red")
-    expect run_command("other.design dots.order") == CommandResult {
+    expect run_command("other.design a.order") == CommandResult {
       exit_code: 1,
       stderr: "sewing_order: other.design: line 2: no thread of that name is listed above this line\n",
     }
@@ -81,58 +36,47 @@ test "a design that's missing or has a mistake is refused" with scenarios {
 }
 
 test "it says so if there's no terminal" with scenarios {
-  with_dots(() => {
-    outcome = run_command("dots.design dots.order")
+  with_design(dots, () => {
+    outcome = run_command("a.design a.order")
     expect outcome.exit_code == 1 and outcome.stderr.contains("can't use the terminal")
   })
 }
 
-const move_down = " \x1b[B "
-
-// Makes these moves, saves and quits, and returns the sheet.
-fn saved_after(keys: Str) -> Text {
-  process = open_dots()
-  press(process, "{keys}s", "Saved")
-  process.type_text("q")
-  expect process.wait_for_exit(1s) == 0
-  scenarios.read_file("dots.order") else panic("nothing was saved")
-}
-
 test "the next run carries on from the saved order" with scenarios {
-  with_dots(() => {
+  with_design(dots, () => {
     expect saved_after(move_down)
       .contains("1  blue  #2244cc  step 1\n2  red   #cc2200  steps 2-3\n")
-    shown = screen(open_dots())
+    shown = screen(open())
     expect shown.contains("1 middle") and not shown.contains("not saved")
-    expect scenarios.read_file("dots.design") == dots
+    expect scenarios.read_file("a.design") == dots
   })
 }
 
 test "a sheet isn't shown as saved once the design's colors have been edited" with scenarios {
-  with_dots(() => {
+  with_design(dots, () => {
     _ = saved_after(move_down)
-    scenarios.write_file("dots.design", dots.replace("#2244cc", "#000088"))
-    shown = screen(open_dots())
+    scenarios.write_file("a.design", dots.replace("#2244cc", "#000088"))
+    shown = screen(open())
     expect shown.contains("1 middle") and shown.contains("not saved")
   })
 }
 
 test "the design can't be named as the file to save in" with scenarios {
-  with_dots(() => {
-    expect run_command("dots.design dots.design") == CommandResult {
+  with_design(dots, () => {
+    expect run_command("a.design a.design") == CommandResult {
       exit_code: 1,
-      stderr: "sewing_order: dots.design: it isn't a saved sewing order. To start afresh, name a new file.\n",
+      stderr: "sewing_order: a.design: it isn't a saved sewing order. To start afresh, name a new file.\n",
     }
   })
 }
 
 test "whatever fails during a save, the file has the old order or the new one" with scenarios {
-  with_dots(() => {
+  with_design(dots, () => {
     before = saved_after("")
     after = saved_after(move_down)
-    scenarios.write_file("dots.order", before)
+    scenarios.write_file("a.order", before)
 
-    process = open_dots()
+    process = open()
     simulate(() => {
       process.type_text("{move_down}s")
       scenarios.wait(2s)
@@ -140,16 +84,16 @@ test "whatever fails during a save, the file has the old order or the new one" w
 
     was_told_saved = screen(process).contains("Saved")
     scenarios.power_loss()
-    found = scenarios.read_file("dots.order")
+    found = scenarios.read_file("a.order")
     expect found == after or (found == before and not was_told_saved)
   })
 }
 
 test "two runs that save at once leave one whole order" with scenarios {
-  with_dots(() => {
+  with_design(dots, () => {
     sheets = [saved_after(""), saved_after(move_down)]
-    scenarios.remove_file("dots.order")
-    runs = [open_dots(), open_dots()]
+    scenarios.remove_file("a.order")
+    runs = [open(), open()]
 
     // Otherwise the simulator may hold up a save for longer than `press` waits.
     sim.set_max_delay(100ms)
@@ -157,22 +101,22 @@ test "two runs that save at once leave one whole order" with scenarios {
       only: [],
       () => tasks.map_index(2, i => press(runs[i], ["s", "{move_down}s"][i], "Saved")),
     )
-    expect sheets.has(scenarios.read_file("dots.order") else "")
+    expect sheets.has(scenarios.read_file("a.order") else "")
   })
 }
 
 test "a signal ends the program, and saves nothing" with scenarios {
-  with_dots(() => {
-    process = open_dots()
+  with_design(dots, () => {
+    process = open()
     press(process, move_down, "1 middle")
     if each(false, true) { press(process, "\x03\x03", question) }
     process.signal(:term)
-    expect process.wait_for_exit(6s) == 143 and scenarios.read_file("dots.order") is none
+    expect process.wait_for_exit(6s) == 143 and scenarios.read_file("a.order") is none
   })
 }
 
 test "a key that's typed right behind Esc isn't lost" with scenarios {
-  with_dots(() => press(open_dots(), " \x1b[B\x1bu", "nothing to undo"))
+  with_design(dots, () => press(open(), " \x1b[B\x1bu", "nothing to undo"))
 }
 
 // No known design makes a search slip, so this has a bug of its own: it can't save blue first.
@@ -180,7 +124,7 @@ fn main_with_a_bug() -> u8 {
   var app = App.new(samples.order_of(dots) catch _ { return 1 })
   _ = run_on_screen(edit app, text => {
     if text.contains("1  blue") { panic("a planted bug") }
-    io.save("dots.order", text)
+    io.save("a.order", text)
     :as_loaded
   }) catch _ {
     return 1
@@ -192,12 +136,12 @@ fn main_with_a_bug() -> u8 {
 test "a panic doesn't end the program, or lose the unsaved order" with scenarios {
   sim.allow_panics(1)
   scenarios.run(main_with_a_bug, autostart: false, () => {
-    process = open_dots()
+    process = open()
     press(process, "{move_down}s", "A bug stopped the last change")
     expect screen(process).contains("1 middle") and screen(process).contains("not saved")
 
     press(process, " \x1b[B\x1b[B \x1b[H \x1b[B s", "Saved")
-    saved = scenarios.read_file("dots.order") else panic("nothing was saved")
+    saved = saved_sheet()
     expect saved.contains("1  right") and saved.contains("2  middle") and saved.contains("3  left")
   })
 }
@@ -205,7 +149,7 @@ test "a panic doesn't end the program, or lose the unsaved order" with scenarios
 test "Ctrl-Cs that are typed behind a key that panics still only ask" with scenarios {
   sim.allow_panics(1)
   scenarios.run(main_with_a_bug, autostart: false, () => {
-    process = open_dots()
+    process = open()
     expect exit_code_after(process, "{move_down}s\x03\x03") is none
     expect screen(process).contains(question)
   })
@@ -215,38 +159,38 @@ test "Ctrl-Cs that are typed behind a key that panics still only ask" with scena
 fn other_dots() -> Text { dots.replace("left", "west").replace("right", "east") }
 
 test "a saved order that doesn't fit the design is refused, and left alone" with scenarios {
-  with_dots(() => {
+  with_design(dots, () => {
     saved = saved_after("")
-    scenarios.write_file("dots.design", other_dots())
-    expect run_command("dots.design dots.order") == CommandResult {
+    scenarios.write_file("a.design", other_dots())
+    expect run_command("a.design a.order") == CommandResult {
       exit_code: 1,
-      stderr: "sewing_order: dots.order: fewer than half of its steps are in this design. To start afresh, name a new file.\n",
+      stderr: "sewing_order: a.order: fewer than half of its steps are in this design. To start afresh, name a new file.\n",
     }
 
-    expect scenarios.read_file("dots.order") == saved
+    expect scenarios.read_file("a.order") == saved
   })
 }
 
 test "an order's file that can't be read isn't taken for a missing one" with scenarios {
-  with_dots(() => {
-    scenarios.write_file("dots.order", [u8(0xff)])
-    outcome = run_command("dots.design dots.order")
-    expect outcome.exit_code == 1 and outcome.stderr.contains("can't read \"dots.order\"")
+  with_design(dots, () => {
+    scenarios.write_file("a.order", [u8(0xff)])
+    outcome = run_command("a.design a.order")
+    expect outcome.exit_code == 1 and outcome.stderr.contains("can't read \"a.order\"")
   })
 }
 
 test "a wrong command line exits with 2" with scenarios {
-  with_dots(() => expect run_command("dots.design").exit_code == 2)
+  with_design(dots, () => expect run_command("a.design").exit_code == 2)
 }
 
 test "a save leaves the design alone, if it's been moved to ORDER since the start" with scenarios {
-  with_dots(() => {
-    process = open_dots()
-    scenarios.remove_file("dots.design")
-    scenarios.write_file("dots.order", dots)
+  with_design(dots, () => {
+    process = open()
+    scenarios.remove_file("a.design")
+    scenarios.write_file("a.order", dots)
     process.type_text("s")
     scenarios.wait(1s)
-    expect scenarios.read_file("dots.order") == dots
+    expect scenarios.read_file("a.order") == dots
     expect screen(process).contains("Couldn't save") and screen(process).contains("not saved")
   })
 }
@@ -285,25 +229,25 @@ test "whenever a file turns up at ORDER, it's only replaced if it would open" (
   is_quitting: Bool,
 ) with scenarios {
   contents = stray.contents()
-  with_dots(() => {
+  with_design(dots, () => {
     if opens_saved { _ = saved_after("") }
-    process = open_dots()
+    process = open()
     if saves_first { press(process, "s", "Saved") }
     press(process, move_down, "1 middle")
-    scenarios.write_file("dots.order", contents)
+    scenarios.write_file("a.order", contents)
     process.type_text(if is_quitting { "qy" } else { "s" })
     scenarios.wait(1s)
 
     if not stray.would_open() {
-      expect scenarios.read_file_bytes("dots.order") == contents
+      expect scenarios.read_file_bytes("a.order") == contents
       expect screen(process).contains("Couldn't save") and screen(process).contains("not saved")
 
       // The order is still there to be saved, once the file is out of the way.
-      scenarios.remove_file("dots.order")
+      scenarios.remove_file("a.order")
       press(process, "s", "Saved")
     }
 
-    expect (scenarios.read_file("dots.order") else "").contains("1  middle")
+    expect (scenarios.read_file("a.order") else "").contains("1  middle")
   })
 }
 
@@ -312,119 +256,87 @@ fn has_answered_save(process: HostProcess) -> Bool {
 }
 
 test "of two designs that are saved in one new file at once, one is refused" with scenarios {
-  with_dots(() => {
+  with_design(dots, () => {
     scenarios.write_file("other.design", other_dots())
-    other = start_command("other.design dots.order", has_terminal: true)
-    press(other, "", "west")
-    runs = [open_dots(), other]
+    other = open("other.design")
+    expect screen(other).contains("west")
+    runs = [open(), other]
     simulate(only: [], () => {
       for process in runs { process.type_text("s") }
       expect becomes_true(30s, () => runs.all(process => has_answered_save(process)))
     })
 
-    saved = scenarios.read_file("dots.order") else panic("nothing was saved")
+    saved = saved_sheet()
     expect screen(runs[0]).contains("Saved") == saved.contains("left")
     expect screen(runs[1]).contains("Saved") == saved.contains("west")
   })
 }
 
-const bars = """
-  thread red #ff0000
-  thread blue #0000ff
-  shape a red
-  SE
-  shape b blue at 3,0
-  SE
-  shape c red at 6,0
-  SE
-  """
-
-const question = "Save before quitting?"
 const regrouped_counts = "1 color change, 2 thread cuts (1 jump), 0 hidden travels"
-
-fn with_bars(story: fn()) {
-  scenarios.run(main, autostart: false, files: [("a.design", bars)], story)
-}
-
-fn open_bars() -> HostProcess {
-  process = start_command("a.design a.order", has_terminal: true)
-  press(process, "", "Preview")
-  process
-}
-
-fn exit_code_after(process: HostProcess, keys: Str) -> Int? {
-  process.type_text(keys)
-  process.wait_for_exit(1s)
-}
-
-fn sheet_of_bars() -> Text {
-  scenarios.read_file("a.order") else panic("nothing was saved")
-}
 
 test "q and Ctrl-C ask about a sheet that has a shape's old thread, and y replaces it"
     with scenarios {
-  with_bars(() => {
-    expect exit_code_after(open_bars(), "sq") == 0
+  with_design(bars, () => {
+    expect exit_code_after(open(), "sq") == 0
     scenarios.write_file("a.design", bars.replace("c red", "c blue"))
-    process = open_bars()
+    process = open()
     press(process, "q", "saved sheet differs")
     expect screen(process).contains("Saving replaces it")
 
-    process.type_text("\x1b")
-    expect becomes_true(5s, () => not screen(process).contains(question))
+    escape_from_question(process)
     press(process, "\x03", "saved sheet differs")
     expect exit_code_after(process, "y") == 0
-    expect sheet_of_bars().contains(regrouped_counts)
-    expect sheet_of_bars().contains("1  red   #ff0000  step 1\n2  blue  #0000ff  steps 2-3\n")
-    expect exit_code_after(open_bars(), "q") == 0
+    expect saved_sheet().contains(regrouped_counts)
+    expect saved_sheet().contains("1  red   #ff0000  step 1\n2  blue  #0000ff  steps 2-3\n")
+    expect exit_code_after(open(), "q") == 0
   })
 }
 
 test "q asks about an out-of-date sheet after a move is undone, and n leaves it" with scenarios {
-  with_bars(() => {
-    expect exit_code_after(open_bars(), "sq") == 0
-    before = sheet_of_bars()
+  with_design(bars, () => {
+    expect exit_code_after(open(), "sq") == 0
+    before = saved_sheet()
     scenarios.write_file("a.design", bars.replace("#ff0000", "#cc0000"))
-    process = open_bars()
+    process = open()
     press(process, "{move_down}uq", "saved sheet differs")
-    expect exit_code_after(process, "n") == 0 and sheet_of_bars() == before
+    expect exit_code_after(process, "n") == 0 and saved_sheet() == before
   })
 }
 
 test "with no sheet yet and no change, q and Ctrl-C end the run and make no file" with scenarios {
-  with_bars(() => {
-    expect exit_code_after(open_bars(), "q") == 0 and exit_code_after(open_bars(), "\x03") == 130
+  with_design(bars, () => {
+    expect exit_code_after(open(), "q") == 0 and exit_code_after(open(), "\x03") == 130
     expect scenarios.read_file("a.order") is none
   })
 }
 
 test "Ctrl-Cs that are typed behind p leave the question up, and y saves the move" with scenarios {
-  with_bars(() => {
-    process = open_bars()
+  with_design(bars, () => {
+    process = open()
     press(process, move_down, "1 b")
     expect exit_code_after(process, "p\x03\x03\x03") is none and screen(process).contains(question)
     expect exit_code_after(process, "y") == 0
-    expect ["1  b  top", "2  a  top", "3  c  top"].all(step => sheet_of_bars().contains(step))
+    expect ["1  b  top", "2  a  top", "3  c  top"].all(step => saved_sheet().contains(step))
   })
 }
 
 const working = "Working out proposals…"
 
 test "the screen says that proposals are being worked out, until they're there" with scenarios {
-  with_bars(() => {
-    process = open_bars()
+  with_design(bars, () => {
+    process = open()
     press(process, "p", "Proposed order")
     output = process.terminal_output()
     (before, after) = output.cut_text(working)
-    expect after is not none and screen_after(before + working).contains(working)
+    expect after is not none and frame_after(before + working).text().contains(working)
     expect not before.contains("Proposed order") and not screen(process).contains("Working")
   })
 }
 
 test "keys that are typed behind p take effect afterwards" with scenarios {
-  with_bars(() => {
-    press(open_bars(), "p\rs", "Saved")
-    expect sheet_of_bars().contains(regrouped_counts)
+  with_design(bars, () => {
+    press(open(), "p\rs", "Saved")
+    expect saved_sheet().contains(regrouped_counts)
   })
 }
 
@@ -434,9 +346,8 @@ test "each search is announced, and a burst of keys ends as if each had waited i
   choices: List<u8>,
 ) with scenarios {
   keys = choices.first_items(8).map(choice => burst_keys[choice % burst_keys.size])
-  with_bars(() => {
-    patient = start_command("a.design patient.order", has_terminal: true)
-    press(patient, "", "Preview")
+  with_design(bars, () => {
+    patient = open(order: "patient.order")
     var searches = 0
     for key in ["p"] + keys {
       if key == "p" and screen(patient).contains("p propose") { searches += 1 }
@@ -445,7 +356,7 @@ test "each search is announced, and a burst of keys ends as if each had waited i
       expect not screen(patient).contains("Working")
     }
 
-    hasty = open_bars()
+    hasty = open()
     hasty.type_text("p{keys.join("")}")
     scenarios.wait(5s)
     expect screen(hasty) == screen(patient) and hasty.exit_code() == patient.exit_code()
@@ -455,19 +366,17 @@ test "each search is announced, and a burst of keys ends as if each had waited i
 }
 
 test "an ORDER that ends in a slash or has no folder is refused" with scenarios {
-  with_bars(() => {
+  with_design(bars, () => {
     for (name, reason) in [
       ("new/", "ORDER has to name a file, and can't end in a slash"),
       ("missing/a.order", "ORDER is in a folder that doesn't exist"),
     ] {
-      process = start_command("a.design {name}", has_terminal: true)
+      process = start_run(order: name)
       expect process.wait_for_exit(1s) == 1
       expect process.terminal_output().trim() == "sewing_order: {name}: {reason}"
     }
   })
 }
-
-fn changes_to_disk() -> Int { scenarios.main_host().edit_disk(disk => disk.changes_tried) }
 
 test "however ORDER is spelled, a run only starts if it can save, and writes nothing till then"
     with scenarios {
@@ -475,10 +384,10 @@ test "however ORDER is spelled, a run only starts if it can save, and writes not
   bad_folders = ["missing/", "work/missing/", "missing/../", "a.design/", "/missing/"]
   folder = each(good_folders[..] + bad_folders[..])
   name = each("a.order", "new/", "new//", "new/.", "new/..", "./")
-  with_bars(() => {
+  with_design(bars, () => {
     scenarios.write_file("work/other", "")
     changes = changes_to_disk()
-    process = start_command("a.design {folder}{name}", has_terminal: true)
+    process = start_run(order: "{folder}{name}")
     exit_code = process.wait_for_exit(1s)
     expect changes_to_disk() == changes
 
@@ -494,18 +403,18 @@ test "however ORDER is spelled, a run only starts if it can save, and writes not
 }
 
 test "a note in the sheet makes it out of date, and the next save drops it" with scenarios {
-  with_bars(() => {
-    expect exit_code_after(open_bars(), "sq") == 0
-    plain = sheet_of_bars()
+  with_design(bars, () => {
+    expect exit_code_after(open(), "sq") == 0
+    plain = saved_sheet()
     scenarios.write_file("a.order", plain.replace("Steps\n", "Hoop it twice\nSteps\n"))
-    process = open_bars()
+    process = open()
     press(process, "q", "saved sheet differs")
-    expect exit_code_after(process, "y") == 0 and sheet_of_bars() == plain
+    expect exit_code_after(process, "y") == 0 and saved_sheet() == plain
   })
 }
 
 test "a bad detour-limit or one-way is refused with its line's number" with scenarios {
-  with_bars(() => {
+  with_design(bars, () => {
     cases: List<(Text, Int)> = [
       ("detour-limit 1001\n{bars}", 1),
       ("detour-limit -1\n{bars}", 1),
@@ -527,33 +436,29 @@ test "a bad detour-limit or one-way is refused with its line's number" with scen
 
 const no_jump = "1 color change, 1 thread cut (0 jumps), 1 hidden travel"
 
-fn with_design(text: Str, story: fn()) {
-  scenarios.run(main, autostart: false, files: [("a.design", text)], story)
-}
-
 test "a shape that's reversed by hand is saved, and the next run opens with it" with scenarios {
   with_design(samples.cup, () => {
-    process = open_bars()
+    process = open()
     press(process, "\x1b[Bf", "2 b ←")
     expect screen(process).contains(no_jump)
     press(process, "q", question)
     press(process, "\x1bu", "2 b  ")
     expect not screen(process).contains("←")
     expect exit_code_after(process, "rsq") == 0
-    expect step_lines(sheet_of_bars())[1]
+    expect step_lines(saved_sheet())[1]
       == "2 b top red detour from 6,0 to 5,0 reversed by 1,0 1,2 5,2 5,0 6,0"
 
-    next = open_bars()
+    next = open()
     expect screen(next).contains("2 b ←") and exit_code_after(next, "q") == 0
   })
 }
 
 test "a sheet from before there were detours opens, and is out of date" with scenarios {
   with_design("detour-limit 0\n{samples.cup}", () => {
-    expect exit_code_after(open_bars(), "sq") == 0
-    expect step_lines(sheet_of_bars())[1] == "2 b top red jump from 5,0 to 6,0"
+    expect exit_code_after(open(), "sq") == 0
+    expect step_lines(saved_sheet())[1] == "2 b top red jump from 5,0 to 6,0"
     scenarios.write_file("a.design", samples.cup)
-    process = open_bars()
+    process = open()
     expect screen(process).contains(no_jump)
     press(process, "q", "saved sheet differs")
   })
@@ -567,11 +472,11 @@ const one_jump = "1 color change, 2 thread cuts (1 jump), 0 hidden travels"
 
 test "a proposal turns a shape with its foundation, and one undo turns it back" with scenarios {
   with_design(cup_with("foundation\nES"), () => {
-    process = open_bars()
+    process = open()
     expect screen(process).contains(one_jump)
     press(process, "p\rs", "Saved")
     expect screen(process).contains(no_jump)
-      and step_lines(sheet_of_bars()) == [
+      and step_lines(saved_sheet()) == [
         "1 a foundation red start from 0,0 to 0,0 reversed",
         "2 a top red direct from 0,0 to 1,0 reversed",
         "3 b top red detour from 5,0 to 6,0 by 1,0 1,2 5,2 5,0",
@@ -585,83 +490,52 @@ test "a proposal turns a shape with its foundation, and one undo turns it back" 
 
 test "a shape that has become one-way opens forward, and stays so" with scenarios {
   with_design(cup_with("foundation\nES"), () => {
-    expect exit_code_after(open_bars(), "p\rsq") == 0
-    before = sheet_of_bars()
+    expect exit_code_after(open(), "p\rsq") == 0
+    before = saved_sheet()
     scenarios.write_file("a.design", cup_with("foundation\none-way\nES"))
-    process = open_bars()
+    process = open()
     expect screen(process).contains(one_jump) and not screen(process).contains("←")
     press(process, "f", "one-way")
     press(process, "p", "No better order")
     press(process, "q", "saved sheet differs")
-    expect exit_code_after(process, "n") == 0 and sheet_of_bars() == before
+    expect exit_code_after(process, "n") == 0 and saved_sheet() == before
   })
 }
-
-const founded_bars = """
-  thread red #ff0000
-  thread blue #0000ff
-  shape a red
-  SE
-  shape b blue at 3,0
-  foundation
-  SE
-  shape c red at 6,0
-  SE
-  """
-
-const save_own_order = "\x1b[Ff \x1b[H s"
-
-const own_order: List<Text> = [
-  "1 c top red start from 7,0 to 6,0 reversed",
-  "2 a top red jump from 0,0 to 1,0",
-  "3 b foundation blue change from 3,0 to 3,0",
-  "4 b top blue direct from 3,0 to 4,0",
-]
 
 const with_d = founded_bars + "\nshape d blue at 4,0\nfoundation\nSE"
 const changed = "The design has changed"
 
-// Saves an order with c reversed and first, and then edits the design. `story` is given the sheet.
+// `story` begins once `own_order` has been saved and the design edited, and is given the sheet.
 fn after_redrawing(redrawn: Str, story: fn(Str)) {
-  with_design(founded_bars, () => {
-    expect exit_code_after(open_bars(), "{save_own_order}q") == 0
-      and step_lines(sheet_of_bars()) == own_order
+  with_own_order(saved => {
     scenarios.write_file("a.design", redrawn)
-    story(sheet_of_bars())
+    story(saved)
   })
 }
 
 test "added steps go last, the first is selected, and the sheet is left alone" with scenarios {
   after_redrawing(with_d, saved => {
     changes = changes_to_disk()
-    process = open_bars()
+    process = open()
     expect screen(process).contains("{changed}: 2 steps added, 0 steps dropped.")
     expect screen(process).contains(one_jump) and screen(process).contains("not saved")
     expect selected_step(process) == "5 d"
     press(process, "q", "saved sheet differs")
     expect exit_code_after(process, "n") == 0
-    expect sheet_of_bars() == saved and changes_to_disk() == changes
+    expect saved_sheet() == saved and changes_to_disk() == changes
   })
 }
 
 test "once an order that was brought up to date is saved, it opens as any other" with scenarios {
   after_redrawing(with_d, _ => {
-    expect exit_code_after(open_bars(), "sq") == 0
-    expect step_lines(sheet_of_bars())
+    expect exit_code_after(open(), "sq") == 0
+    expect step_lines(saved_sheet())
       == own_order
         + ["5 d foundation blue direct from 4,0 to 4,0", "6 d top blue direct from 4,0 to 5,0"]
 
-    next = open_bars()
+    next = open()
     expect not screen(next).contains(changed) and exit_code_after(next, "q") == 0
   })
-}
-
-// The steps in the list, as `samples.names` writes them.
-fn listed_steps(process: HostProcess) -> Text {
-  rows = screen_model.rows_on(frame_after(process.terminal_output()))
-  rows
-    .map(row => samples.step_name(row.shape, row.layer == "foundation", row.is_reversed))
-    .join(" ")
 }
 
 const shape_a = "shape a red\nSE\n"
@@ -669,7 +543,7 @@ const shape_b = "shape b blue at 3,0\nfoundation\nSE\n"
 
 test "a sheet opens with exactly half of its steps left, and step 1 selected" with scenarios {
   after_redrawing(founded_bars.replace(shape_a, "").replace("foundation\n", ""), _ => {
-    process = open_bars()
+    process = open()
     expect screen(process).contains("{changed}: 0 steps added, 2 steps dropped.")
     expect selected_step(process) == "1 c" and listed_steps(process) == "c← b"
   })
@@ -677,7 +551,7 @@ test "a sheet opens with exactly half of its steps left, and step 1 selected" wi
 
 test "a renamed shape opens last and forward, with nothing to undo" with scenarios {
   after_redrawing(founded_bars.replace("shape c", "shape e"), _ => {
-    process = open_bars()
+    process = open()
     expect screen(process).contains("{changed}: 1 step added, 1 step dropped.")
     expect screen(process).contains("2 color changes, 2 thread cuts (0 jumps), 0 hidden travels")
     press(process, "u", "nothing to undo")
@@ -687,7 +561,7 @@ test "a renamed shape opens last and forward, with nothing to undo" with scenari
 
 test "a new bottom shape opens on top, and the preview says so until it's moved" with scenarios {
   after_redrawing(founded_bars.replace(shape_a, "shape ground blue\nS#E\n{shape_a}"), _ => {
-    process = open_bars()
+    process = open()
     expect selected_step(process) == "5 ground"
     expect screen(process).contains("2 cells differ from the design")
     press(process, " \x1b[H ", "Looks as designed")
@@ -697,7 +571,7 @@ test "a new bottom shape opens on top, and the preview says so until it's moved"
 test "a new foundation is selected before a new shape, and the message goes with the selection"
     with scenarios {
   after_redrawing(with_d.replace("a red\n", "a red\nfoundation\n"), _ => {
-    process = open_bars()
+    process = open()
     expect listed_steps(process) == "c← _a a _b b _d d" and selected_step(process) == "2 a"
     press(process, "z", "1:1")
     expect screen(process).contains("{changed}: 3 steps added, 0 steps dropped.")
@@ -709,9 +583,9 @@ test "a new foundation is selected before a new shape, and the message goes with
 test "a long list opens scrolled to the added step" with scenarios {
   many = bars + List.filled_by(60, i => "\nshape s{i} red\n@").join("")
   with_design(many, () => {
-    expect exit_code_after(open_bars(), "sq") == 0
+    expect exit_code_after(open(), "sq") == 0
     scenarios.write_file("a.design", many + "\nshape new red\n@")
-    expect selected_step(open_bars()) == "64 new"
+    expect selected_step(open()) == "64 new"
   })
 }
 
@@ -740,16 +614,16 @@ test "an earlier version's sheet that turns up during a run is only replaced if 
   would_open = each(true, false)
   after_redrawing(if would_open { with_d } else { without_a_and_b() }, saved => {
     scenarios.remove_file("a.order")
-    process = open_bars()
+    process = open()
     scenarios.write_file("a.order", saved)
     press(process, "s", if would_open { "Saved" } else { "Couldn't save" })
-    expect if would_open { step_lines(sheet_of_bars()).size == 6 } else { sheet_of_bars() == saved }
+    expect if would_open { step_lines(saved_sheet()).size == 6 } else { saved_sheet() == saved }
   })
 }
 
 test "a change of color alone opens with no message, and is out of date" with scenarios {
   after_redrawing(founded_bars.replace("#ff0000", "#cc0000"), _ => {
-    process = open_bars()
+    process = open()
     expect listed_steps(process) == "c← a _b b" and not screen(process).contains(changed)
     press(process, "q", "saved sheet differs")
   })
@@ -759,21 +633,20 @@ const last_save_failed = "The last save failed."
 
 test "q and Ctrl-C ask once a save has failed, though the order was saved before" with scenarios {
   with_design(founded_bars, () => {
-    process = open_bars()
+    process = open()
     press(process, save_own_order, "Saved")
     scenarios.write_file("a.order", "other text")
     press(process, "s", "Couldn't save")
     press(process, "q", last_save_failed)
 
-    process.type_text("\x1b")
-    expect becomes_true(5s, () => not screen(process).contains(question))
+    escape_from_question(process)
     press(process, "\x03", last_save_failed)
     press(process, "y", "Couldn't save")
-    expect process.exit_code() is none and sheet_of_bars() == "other text"
+    expect process.exit_code() is none and saved_sheet() == "other text"
 
     scenarios.remove_file("a.order")
     press(process, "s", "Saved")
-    expect step_lines(sheet_of_bars()) == own_order and exit_code_after(process, "q") == 0
+    expect step_lines(saved_sheet()) == own_order and exit_code_after(process, "q") == 0
   })
 }
 
@@ -784,13 +657,10 @@ test "q and Ctrl-C ask once a save has failed because ORDER's folder is gone" wi
   with_design(founded_bars, () => {
     scenarios.write_file("work/other", "")
     if origin is :earlier_run {
-      earlier = start_command("a.design work/a.order", has_terminal: true)
-      press(earlier, "", "Preview")
-      expect exit_code_after(earlier, "{save_own_order}q") == 0
+      expect exit_code_after(open(order: "work/a.order"), "{save_own_order}q") == 0
     }
 
-    process = start_command("a.design work/a.order", has_terminal: true)
-    press(process, "", "Preview")
+    process = open(order: "work/a.order")
     if origin is :this_run { press(process, save_own_order, "Saved") }
     scenarios.main_host().edit_disk(disk => {
       disk.files.retain((path, _) => not path.starts_with("work/"))
@@ -816,8 +686,8 @@ fn parting_words(process: HostProcess) -> Text {
 }
 
 test "s warns that the design's file has changed, unless it's been changed back" with scenarios {
-  after_redrawing(founded_bars, saved => {
-    process = open_bars()
+  with_own_order(saved => {
+    process = open()
     scenarios.write_file("a.design", with_blue_c())
     press(process, "s", design_warning)
     if each(false, true) {
@@ -825,17 +695,17 @@ test "s warns that the design's file has changed, unless it's been changed back"
       press(process, "s", usual_message)
     }
 
-    expect sheet_of_bars() == saved and exit_code_after(process, "q") == 0
+    expect saved_sheet() == saved and exit_code_after(process, "q") == 0
   })
 }
 
 test "after y, the warning that the design's file has changed is printed" with scenarios {
-  after_redrawing(founded_bars, _ => {
-    process = open_bars()
+  with_own_order(_ => {
+    process = open()
     scenarios.write_file("a.design", with_blue_c())
     if each(false, true) { scenarios.remove_file("a.design") }
     expect exit_code_after(process, "fqy") == 0 and parting_words(process) == design_warning
-    expect step_lines(sheet_of_bars())[0] == "1 c top red start from 6,0 to 7,0"
+    expect step_lines(saved_sheet())[0] == "1 c top red start from 6,0 to 7,0"
   })
 }
 
@@ -881,15 +751,15 @@ test "each save writes the order on the screen, and warns exactly if the design'
   last_edit: DesignEdit,
   exit: Exit,
 ) with scenarios {
-  after_redrawing(founded_bars, saved => {
-    process = open_bars()
+  with_own_order(saved => {
+    process = open()
     for design_edit in edits.first_items(4) {
       differs = design_edit.carry_out()
       scenarios.remove_file("a.order")
       process.type_text("s")
       scenarios.wait(1s)
       expect screen(process).contains(if differs { design_warning } else { usual_message })
-      expect sheet_of_bars() == saved
+      expect saved_sheet() == saved
     }
 
     is_warned = last_edit.carry_out() and exit.keys.ends_with("y")
@@ -897,14 +767,6 @@ test "each save writes the order on the screen, and warns exactly if the design'
     expect parting_words(process) == if is_warned { design_warning } else { "" }
     expect scenarios.read_file_bytes("a.design") == last_edit.contents()
   })
-}
-
-// Opens ORDER, which has to be refused and left alone, and returns the message.
-fn refusal_of(edited: Str) -> Text {
-  scenarios.write_file("a.order", edited)
-  process = start_command("a.design a.order", has_terminal: true)
-  expect process.wait_for_exit(1s) == 1 and sheet_of_bars() == edited
-  process.terminal_output().trim()
 }
 
 // Lines are numbered from 1.
@@ -928,23 +790,23 @@ test "a note under Steps is refused, even if it names a step that the design has
 }
 
 test "a step that's written by hand opens, and is dropped like any other" with scenarios {
-  after_redrawing(founded_bars, saved => {
+  with_own_order(saved => {
     scenarios.write_file("a.order", with_line(saved, 10, "2. a top"))
-    process = open_bars()
+    process = open()
     expect listed_steps(process) == "c← a _b b" and not screen(process).contains(changed)
 
     scenarios.write_file("a.design", founded_bars.replace(shape_a, ""))
-    expect screen(open_bars()).contains("{changed}: 0 steps added, 1 step dropped.")
+    expect screen(open()).contains("{changed}: 0 steps added, 1 step dropped.")
   })
 }
 
 test "a save that's refused for a stray line says to mend or delete that line" with scenarios {
-  after_redrawing(founded_bars, saved => {
-    process = open_bars()
+  with_own_order(saved => {
+    process = open()
     edited = "{saved}check a top tension\n"
     scenarios.write_file("a.order", edited)
     press(process, "s", "Couldn't save over the file: line 13 isn't a step, so mend or delete it.")
-    expect sheet_of_bars() == edited and not screen(process).contains("Move that file")
+    expect saved_sheet() == edited and not screen(process).contains("Move that file")
   })
 }
 
@@ -956,16 +818,16 @@ test "a step keeps its direction when its line is reworded" with scenarios {
     (10, "2 a top red jump from 0,0 to 1,0 go slowly"),
   )
 
-  after_redrawing(founded_bars, saved => {
+  with_own_order(saved => {
     scenarios.write_file("a.order", with_line(saved, number, line))
-    process = open_bars()
+    process = open()
     expect listed_steps(process) == "c← a _b b"
-    expect exit_code_after(process, "sq") == 0 and sheet_of_bars() == saved
+    expect exit_code_after(process, "sq") == 0 and saved_sheet() == saved
   })
 }
 
 test "a line that could mean either direction is refused" with scenarios {
-  after_redrawing(founded_bars, saved => {
+  with_own_order(saved => {
     expect refusal_of(saved.replace("reversed", "slowly reversed"))
       == "sewing_order: a.order: line 9 could mean either direction, so mend or delete it."
   })
@@ -974,26 +836,27 @@ test "a line that could mean either direction is refused" with scenarios {
 test "a thread named reversed and a shape named from open as they were saved" with scenarios {
   (keys, listed) = each(("", "from"), ("f", "from←"))
   with_design("thread reversed #ff0000\nshape from reversed\nSE", () => {
-    expect exit_code_after(open_bars(), "{keys}sq") == 0
-    process = open_bars()
+    expect exit_code_after(open(), "{keys}sq") == 0
+    process = open()
     expect listed_steps(process) == listed and exit_code_after(process, "q") == 0
   })
 }
 
 test "a sheet opens with a note above its title or after it, which a save drops" with scenarios {
   top = each("Order for Mrs Smith\nSewing order", "\nSewing order", "Sewing order for Mrs Smith")
-  after_redrawing(founded_bars, saved => {
+  with_own_order(saved => {
     scenarios.write_file("a.order", with_line(saved, 1, top))
-    process = open_bars()
+    process = open()
     press(process, "q", "saved sheet differs")
-    expect exit_code_after(process, "y") == 0 and sheet_of_bars() == saved
+    expect exit_code_after(process, "y") == 0 and saved_sheet() == saved
   })
 }
 
 test "a sheet with no title is refused, and so is a design that has one in a comment"
     with scenarios {
   commented = "// Sewing order\n// Steps\n{founded_bars}"
-  after_redrawing(commented, saved => {
+  with_own_order(saved => {
+    scenarios.write_file("a.design", commented)
     expect refusal_of(saved.trim_prefix("Sewing order\n")).contains("isn't a saved sewing order")
 
     outcome = run_command("a.design a.design")

@@ -9,6 +9,41 @@ import ./sheet
 
 pub fn order_of(text: Str) -> Order { Order.as_designed(Frozen.of(design_file.parse(text))) }
 
+// In each of these three, a blue shape is sewn between two red ones, and none of them overlap.
+pub const dots = """
+  thread red #cc2200
+  thread blue #2244cc
+  shape left red
+    @
+  shape middle blue at 2,0
+    @
+  shape right red at 4,0
+    @
+  """
+
+pub const bars = """
+  thread red #ff0000
+  thread blue #0000ff
+  shape a red
+  SE
+  shape b blue at 3,0
+  SE
+  shape c red at 6,0
+  SE
+  """
+
+pub const founded_bars = """
+  thread red #ff0000
+  thread blue #0000ff
+  shape a red
+  SE
+  shape b blue at 3,0
+  foundation
+  SE
+  shape c red at 6,0
+  SE
+  """
+
 // The travel from a to b can go round under the cup, and not across its mouth.
 pub const cup = """
   thread red #ff0000
