@@ -2,7 +2,7 @@
 import sim
 import tasks
 import server/scenarios { CommandResult, HostProcess, becomes_true, run_command }
-import ./samples { bars, dots, founded_bars, sheet_of, step_lines }
+import ./samples { bars, dots, founded_bars, no_jump, one_jump, sheet_of, step_lines }
 import ./tests/program {
   changes_to_disk, escape_from_question, exit_code_after, frame_after, listed_steps, move_down,
   open, own_order, press, question, refusal_of, save_own_order, saved_after, saved_sheet, screen,
@@ -434,8 +434,6 @@ test "a bad detour-limit or one-way is refused with its line's number" with scen
   })
 }
 
-const no_jump = "1 color change, 1 thread cut (0 jumps), 1 hidden travel"
-
 test "a shape that's reversed by hand is saved, and the next run opens with it" with scenarios {
   with_design(samples.cup, () => {
     process = open()
@@ -467,8 +465,6 @@ test "a sheet from before there were detours opens, and is out of date" with sce
 fn cup_with(rows_of_a: Str) -> Text {
   samples.cup.replace("a red\nSE", "a red\n{rows_of_a}").replace("at 5,0", "at 5,0\none-way")
 }
-
-const one_jump = "1 color change, 2 thread cuts (1 jump), 0 hidden travels"
 
 test "a proposal turns a shape with its foundation, and one undo turns it back" with scenarios {
   with_design(cup_with("foundation\nES"), () => {

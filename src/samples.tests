@@ -58,6 +58,10 @@ pub const cup = """
   #####
   """
 
+// The cup's counts, with a jump from a to b and with a hidden travel.
+pub const one_jump = "1 color change, 2 thread cuts (1 jump), 0 hidden travels"
+pub const no_jump = "1 color change, 1 thread cut (0 jumps), 1 hidden travel"
+
 // Lists the steps by name, and marks a foundation with an underscore and a reversed step with ←.
 pub fn names(listed: Order) -> Text {
   step_names = listed.steps.map(step => {

@@ -1,65 +1,9 @@
 // A Session runs the view with no terminal.
 import random
-import unicode
 import ./order { Order }
-import ./samples
+import ./samples { one_jump }
 import ./screen_model { Row, check_screen, check_sheet, picture_of, rows_on, turned_rows }
-
-const up = "\x1b[A"
-const down = "\x1b[B"
-const escape = "\x1b"
-
-// The spot lies on the left patch, and the right patch lies apart.
-const patches = """
-  thread red #cc2200
-  thread blue #2244cc
-  shape left red
-    S##
-    ##E
-  shape spot blue at 1,0
-    foundation
-    @
-  shape right red at 4,0
-    SE
-  """
-
-type Bench { app: App, session: ui.Session, sheets: List<Text> = [], is_read_only: Bool = false }
-
-fn Bench.new(text: Str = patches, size: (Int, Int) = (80, 24)) -> Bench {
-  Bench { app: App.new(samples.order_of(text)), session: ui.Session.new(size) }
-}
-
-// Types the keys, and returns the text on the screen.
-fn Bench.press(edit self, keys: Str) -> Text {
-  @session.send_keys(keys, uses_alt: false)
-  @frame().text()
-}
-
-fn Bench.frame(edit self) -> tui.Frame {
-  @session.render((edit provider) => with ui.View = edit provider {
-    show(
-      edit @app,
-      text => {
-        if @is_read_only {
-          fail io.error(
-            "a/long/way/down/in/the/folders/of/a/busy/embroidery/workshop/patches.order",
-            :denied,
-          )
-        }
-
-        @sheets.push(text)
-        :as_loaded
-      },
-      _ => {},
-    )
-  })
-}
-
-// Types the keys, and returns the order, in which a foundation is marked with an underscore.
-fn Bench.order_after(edit self, keys: Str) -> Text {
-  _ = @press(keys)
-  samples.names(@app.plan.order)
-}
+import ./tests/bench { Bench, down, escape, patches, up }
 
 test "the screen lists each layer of each shape" {
   var bench = Bench()
@@ -176,8 +120,6 @@ test "the preview shows a detour down, along and up the cup, and not across its 
   expect drawing_on(screen) == ["aa~~      S  E", "~~      ~~", "~~~~~~~~~~"]
 }
 
-const one_jump = "1 color change, 2 thread cuts (1 jump), 0 hidden travels"
-
 test "f reverses a shape, and the preview marks where sewing really starts and ends" {
   var bench = Bench(samples.cup)
   screen = bench.press("f")
@@ -283,7 +225,7 @@ fn Bench.carry_out(edit self, deeds: [Deed]) {
 // `found` is what the run finds at ORDER.
 fn check_quitting(found: Str?, deeds: [Deed], key: Str) {
   opening = samples.order_of(patches)
-  var bench = Bench { app: App.new(opening, found), session: ui.Session.new((80, 24)) }
+  var bench = Bench.of(opening, found)
   var kept = opening.steps, has_failed = false
   for deed in deeds {
     bench.carry_out([deed])
@@ -343,11 +285,7 @@ test "q still says that the sheet differs, once a move that couldn't be saved is
 // Each has something to lose, whichever keys come next, as long as they don't undo or save.
 fn bench_at_risk(is_outdated: Bool, size: (Int, Int) = (80, 24)) -> Bench {
   found: Text? = if is_outdated { sheet_of_patches() + "\n" } else { none }
-  var bench = Bench {
-    app: App.new(samples.order_of(patches), found),
-    session: ui.Session.new(size),
-  }
-
+  var bench = Bench.of(samples.order_of(patches), found, size)
   if not is_outdated { bench.carry_out([:move_down]) }
   bench.is_read_only = true
   bench
@@ -438,7 +376,7 @@ test "whatever is pressed, what's saved is what was on the screen" (
   sample: samples.Sample,
   choices: List<u8>,
 ) {
-  var bench = Bench { app: App.new(sample.order()), session: ui.Session.new((80, 24)) }
+  var bench = Bench.of(sample.order())
   _ = bench.frame()
   for choice in choices.first_items(60) {
     (before, sheet_count) = (bench.app.shown(), bench.sheets.size)
@@ -512,7 +450,7 @@ const story_keys: List<Text> = [
 
 fn check_story(opening: Order, seed: u32) {
   source = opening.design
-  var bench = Bench { app: App.new(opening), session: ui.Session.new(screen_model.size) }
+  var bench = Bench.of(opening, size: screen_model.size)
   var rng = random.new(seed), before = bench.frame()
   var expected = Expectations { settled: rows_on(before) }
   for _ in 0..40 {
@@ -548,173 +486,8 @@ test "they agree on busy designs too" {
 test "undo and redo can go back and forth, and a resumed order is compared with the design" {
   var moved = samples.order_of(patches)
   _ = moved.move_step(0, 2)
-  var bench = Bench { app: App.new(moved), session: ui.Session.new((80, 24)) }
+  var bench = Bench.of(moved)
   expect bench.press("").contains("1 cell differs")
   expect bench.order_after("{down}{down}{down} {up} urur") == "_spot spot right left"
   expect bench.order_after("u") == "_spot spot left right"
-}
-
-const sleeve = """
-  thread Madeira-Rayon-1147 #cc2200
-  thread Madeira-Rayon-1148 #cc2211
-  shape left-sleeve-rose-petal-outer-1 Madeira-Rayon-1147
-    foundation
-    SE
-  shape left-sleeve-rose-petal-outer-2 Madeira-Rayon-1148 at 3,0
-    SE
-  """
-
-// With its borders.
-fn width_of_list(screen: Str) -> Int { tui.display_width(screen.lines()[1].cut_text("╮").0) + 1 }
-
-test "on a wide screen, the list widens to show long names whole" {
-  var bench = Bench(sleeve, size: (160, 24))
-  expect rows_on(bench.frame()).map(row => "{row.step()} {row.thread}") == [
-    "left-sleeve-rose-petal-outer-1 foundation Madeira-Rayon-1147",
-    "left-sleeve-rose-petal-outer-1 top Madeira-Rayon-1147",
-    "left-sleeve-rose-petal-outer-2 top Madeira-Rayon-1148",
-  ]
-}
-
-test "at 80 columns, the list is no wider, and long names keep their ends" {
-  var bench = Bench(sleeve)
-  expect width_of_list(bench.press("")) == 42
-  ends = rows_on(bench.frame()).map(row => {
-    "{row.shape.last_bytes(4)} {row.layer} {row.thread.last_bytes(4)} {row.via}"
-  })
-
-  expect ends == ["er-1 foundation 1147 start", "er-1 top 1147 direct", "er-2 top 1148 change"]
-}
-
-test "the list follows a screen that's resized, and keeps its width while proposals are shown" {
-  var bench = Bench(sleeve + "\nshape leaf Madeira-Rayon-1147 at 6,0\n@")
-  _ = bench.frame()
-  bench.session.resize((160, 24))
-  expect width_of_list(bench.press("")) == 70 and width_of_list(bench.press("p")) == 70
-}
-
-test "a proposal's title keeps the end of its thread's name" {
-  var bench = Bench(
-    sleeve.replace("Rayon", "Classic-Rayon") + "\nshape leaf Madeira-Classic-Rayon-1147 at 6,0\n@"
-  )
-  title = bench.press("p").lines().first_where(line => line.starts_with("│Gather")) else ""
-  expect title.contains("…") and title.contains("-1147 ")
-}
-
-test "the line that describes a step keeps the end of a very long name" {
-  var bench = Bench(sleeve.replace("rose", "rose".repeat(20)))
-  details = bench.press("").lines()[22]
-  expect details.starts_with("Foundation of left-sleeve") and details.contains("outer-1:")
-}
-
-table Script | letters: Str                            | columns: Int {
-  latin      | "abcdefghijklmnopqrstuvwxyz-0123456789" | 1
-  accented   | "a\u{301}e\u{300}i\u{302}o\u{308}u\u{303}n\u{303}c\u{327}" | 1
-  wide       | "左袖薔薇花弁外側赤青糸"                | 2
-}
-
-type NameLength = Int where 3 <= it <= 70
-type ScreenWidth = Int where 80 <= it <= 240
-data Name { script: Script, length: NameLength }
-
-fn Name.characters(self) -> List<Text> {
-  letters = unicode.graphemes(@script.letters).list()
-  List.filled_by(@length, i => Text(letters[i % letters.size]))
-}
-
-fn Name.text(self) -> Text { @characters().join("") }
-
-fn Name.width(self) -> Int { @length * @script.columns }
-
-// A name is whole, or else it's its beginning, an ellipsis and at least its last four characters.
-fn Name.check_shown(self, shown: Str, has_room: Bool) {
-  if shown == @text() { return }
-  (start, end) = shown.cut_text("…")
-  expect not has_room
-    and end is some(kept)
-    and @text().starts_with(start)
-    and @text().ends_with(kept)
-  expect shown.ends_with(@characters().last_items(4).join(""))
-  expect not start.is_empty() or @script is :wide
-}
-
-// The shape with these names comes last, so that it starts out of sight in a long list.
-fn check_names(shape: Name, thread: Name, has_foundation: Bool, others: Size, columns: Int) {
-  var text =
-    "thread t #000000\nthread {thread.text()} #ffffff\nthread {"unused".repeat(20)} #ff0000\n"
-  for n in 0..others { text.add("shape {n} t\n@\n") }
-  text.add(
-    "shape {shape.text()} {thread.text()}\n{if has_foundation { "foundation" } else { "" }}\nSE"
-  )
-  layers = if has_foundation { 2 } else { 1 }
-  shape_cell = shape.width() + if has_foundation { " (fdn)".size } else { 0 }
-  longest = "{others + layers}".size + max(shape_cell, "Shape".size) + "aa ".size + thread.width()
-  needed = longest + "│   change┃│".char_count()
-  width = max(42, min(needed, columns / 2))
-
-  var bench = Bench(text, size: (columns, 12))
-  for keys in ["", "\x1b[F", " \x1b[H ", "u"] { expect width_of_list(bench.press(keys)) == width }
-  check_named_rows(
-    bench.press(""),
-    shape,
-    thread,
-    has_foundation,
-    others,
-    has_room: needed <= width,
-  )
-
-  // The arrow of a reversed shape takes no room from either name.
-  reversed = bench.press("f")
-  expect width_of_list(reversed) == width and reversed.count("←") == layers
-  check_named_rows(
-    reversed.replace("←", " "),
-    shape,
-    thread,
-    has_foundation,
-    others,
-    has_room: needed <= width,
-  )
-}
-
-fn check_named_rows(
-  screen: Str,
-  shape: Name,
-  thread: Name,
-  has_foundation: Bool,
-  others: Size,
-  has_room: Bool,
-) {
-  rows = screen.lines()[3..9].filter_map(line => {
-    words = (try line.split_text("│").get(1)).replace("(fdn)", " (fdn)").replace("┃", "")
-    if (try words.words().first()?.to_int()) > others { words } else { none }
-  })
-
-  expect rows.size == 1 + Int(has_foundation) and rows[0].contains("(fdn)") == has_foundation
-  for row in rows {
-    [_, shown_shape, .., _swatch, shown_thread, via] =
-      row.words().list() else panic("it's cut short")
-    shape.check_shown(shown_shape, has_room)
-    thread.check_shown(shown_thread, has_room)
-    expect via is "start" | "change" | "direct"
-  }
-}
-
-test "the list is as wide as any names need and may have, and they're whole or keep their ends" (
-  shape: Name,
-  thread: Name,
-  has_foundation: Bool,
-  others: u8,
-  columns: ScreenWidth,
-) {
-  check_names(shape, thread, has_foundation, others % 16, columns)
-}
-
-test "names keep their ends at 80 columns, in any script and beside any step number" {
-  long = Name { script: each(Script.all), length: 30 }
-  check_names(long, long, has_foundation: true, others: each(0, 20, 1200), columns: 80)
-}
-
-test "the list grows with the screen, a column at a time, until the names fit" {
-  name = Name { script: :latin, length: 12 }
-  check_names(name, name, has_foundation: each(false, true), others: 9, columns: each(80..98))
 }
