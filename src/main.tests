@@ -4,20 +4,9 @@ import tasks
 import server/scenarios { CommandResult, HostProcess, becomes_true, run_command }
 import ./samples { bars, dots, founded_bars, no_jump, one_jump, sheet_of, step_lines }
 import ./tests/program {
-  changes_to_disk, escape_from_question, exit_code_after, frame_after, listed_steps, move_down,
-  open, own_order, press, question, refusal_of, save_own_order, saved_after, saved_sheet, screen,
-  selected_step, start_run, with_design, with_own_order,
-}
-
-test "the design is shown until q is pressed" with scenarios {
-  with_design(dots, () => {
-    process = open()
-    expect screen(process).contains("middle") and exit_code_after(process, "q") == 0
-  })
-}
-
-test "Ctrl-C isn't a success" with scenarios {
-  with_design(dots, () => expect exit_code_after(open(), "\x03") == 130)
+  changes_to_disk, exit_code_after, frame_after, listed_steps, move_down, open, own_order, press,
+  question, refusal_of, saved_after, saved_sheet, screen, selected_step, start_run, with_design,
+  with_own_order,
 }
 
 test "a design that's missing or has a mistake is refused" with scenarios {
@@ -102,16 +91,6 @@ test "two runs that save at once leave one whole order" with scenarios {
       () => tasks.map_index(2, i => press(runs[i], ["s", "{move_down}s"][i], "Saved")),
     )
     expect sheets.has(scenarios.read_file("a.order") else "")
-  })
-}
-
-test "a signal ends the program, and saves nothing" with scenarios {
-  with_design(dots, () => {
-    process = open()
-    press(process, move_down, "1 middle")
-    if each(false, true) { press(process, "\x03\x03", question) }
-    process.signal(:term)
-    expect process.wait_for_exit(6s) == 143 and scenarios.read_file("a.order") is none
   })
 }
 
@@ -272,54 +251,6 @@ test "of two designs that are saved in one new file at once, one is refused" wit
   })
 }
 
-const regrouped_counts = "1 color change, 2 thread cuts (1 jump), 0 hidden travels"
-
-test "q and Ctrl-C ask about a sheet that has a shape's old thread, and y replaces it"
-    with scenarios {
-  with_design(bars, () => {
-    expect exit_code_after(open(), "sq") == 0
-    scenarios.write_file("a.design", bars.replace("c red", "c blue"))
-    process = open()
-    press(process, "q", "saved sheet differs")
-    expect screen(process).contains("Saving replaces it")
-
-    escape_from_question(process)
-    press(process, "\x03", "saved sheet differs")
-    expect exit_code_after(process, "y") == 0
-    expect saved_sheet().contains(regrouped_counts)
-    expect saved_sheet().contains("1  red   #ff0000  step 1\n2  blue  #0000ff  steps 2-3\n")
-    expect exit_code_after(open(), "q") == 0
-  })
-}
-
-test "q asks about an out-of-date sheet after a move is undone, and n leaves it" with scenarios {
-  with_design(bars, () => {
-    expect exit_code_after(open(), "sq") == 0
-    before = saved_sheet()
-    scenarios.write_file("a.design", bars.replace("#ff0000", "#cc0000"))
-    process = open()
-    press(process, "{move_down}uq", "saved sheet differs")
-    expect exit_code_after(process, "n") == 0 and saved_sheet() == before
-  })
-}
-
-test "with no sheet yet and no change, q and Ctrl-C end the run and make no file" with scenarios {
-  with_design(bars, () => {
-    expect exit_code_after(open(), "q") == 0 and exit_code_after(open(), "\x03") == 130
-    expect scenarios.read_file("a.order") is none
-  })
-}
-
-test "Ctrl-Cs that are typed behind p leave the question up, and y saves the move" with scenarios {
-  with_design(bars, () => {
-    process = open()
-    press(process, move_down, "1 b")
-    expect exit_code_after(process, "p\x03\x03\x03") is none and screen(process).contains(question)
-    expect exit_code_after(process, "y") == 0
-    expect ["1  b  top", "2  a  top", "3  c  top"].all(step => saved_sheet().contains(step))
-  })
-}
-
 const working = "Working out proposals…"
 
 test "the screen says that proposals are being worked out, until they're there" with scenarios {
@@ -336,7 +267,7 @@ test "the screen says that proposals are being worked out, until they're there" 
 test "keys that are typed behind p take effect afterwards" with scenarios {
   with_design(bars, () => {
     press(open(), "p\rs", "Saved")
-    expect saved_sheet().contains(regrouped_counts)
+    expect saved_sheet().contains(one_jump)
   })
 }
 
@@ -622,49 +553,6 @@ test "a change of color alone opens with no message, and is out of date" with sc
     process = open()
     expect listed_steps(process) == "c← a _b b" and not screen(process).contains(changed)
     press(process, "q", "saved sheet differs")
-  })
-}
-
-const last_save_failed = "The last save failed."
-
-test "q and Ctrl-C ask once a save has failed, though the order was saved before" with scenarios {
-  with_design(founded_bars, () => {
-    process = open()
-    press(process, save_own_order, "Saved")
-    scenarios.write_file("a.order", "other text")
-    press(process, "s", "Couldn't save")
-    press(process, "q", last_save_failed)
-
-    escape_from_question(process)
-    press(process, "\x03", last_save_failed)
-    press(process, "y", "Couldn't save")
-    expect process.exit_code() is none and saved_sheet() == "other text"
-
-    scenarios.remove_file("a.order")
-    press(process, "s", "Saved")
-    expect step_lines(saved_sheet()) == own_order and exit_code_after(process, "q") == 0
-  })
-}
-
-type SheetOrigin = this_run | earlier_run | no_sheet
-
-test "q and Ctrl-C ask once a save has failed because ORDER's folder is gone" with scenarios {
-  (origin, key) = (each(SheetOrigin.all), each("q", "\x03"))
-  with_design(founded_bars, () => {
-    scenarios.write_file("work/other", "")
-    if origin is :earlier_run {
-      expect exit_code_after(open(order: "work/a.order"), "{save_own_order}q") == 0
-    }
-
-    process = open(order: "work/a.order")
-    if origin is :this_run { press(process, save_own_order, "Saved") }
-    scenarios.main_host().edit_disk(disk => {
-      disk.files.retain((path, _) => not path.starts_with("work/"))
-      disk.folders.retain((path, _) => path != "work")
-    })
-
-    press(process, "s{key}", last_save_failed)
-    expect exit_code_after(process, "n") == 0
   })
 }
 

@@ -58,7 +58,7 @@ pub const cup = """
   #####
   """
 
-// The cup's counts, with a jump from a to b and with a hidden travel.
+// The counts that these small designs most often come to.
 pub const one_jump = "1 color change, 2 thread cuts (1 jump), 0 hidden travels"
 pub const no_jump = "1 color change, 1 thread cut (0 jumps), 1 hidden travel"
 

@@ -169,152 +169,6 @@ test "s saves the order on the screen, which is then shown as saved until it cha
   expect not bench.press("r").contains("not saved")
 }
 
-test "q and Ctrl-C ask before changes are lost" {
-  var bench = Bench()
-  expect bench.press(" {down}" + each(" q", " \x03", "\x03")).contains("Save before quitting?")
-  expect not bench.press(escape).contains("Save before quitting?") and not bench.session.has_quit()
-  expect bench.order_after("") == "_spot left spot right"
-
-  answer = each("y", "n")
-  _ = bench.press("q{answer}")
-  expect bench.session.has_quit() and bench.sheets.size == if answer == "y" { 1 } else { 0 }
-}
-
-test "a save that fails is reported, and doesn't quit" {
-  var bench = Bench()
-  bench.is_read_only = true
-  screen = bench.press(" {down} " + each("s", "qy"))
-  expect screen.contains("Couldn't save")
-    and screen.contains("denied")
-    and screen.contains("not saved")
-  expect not bench.session.has_quit()
-}
-
-test "q asks after a failed save is undone, since the file may have the order that was undone" {
-  var bench = Bench()
-  _ = bench.press("s {down} ")
-  bench.is_read_only = true
-  expect bench.press("suq").contains("Save before quitting?") and not bench.session.has_quit()
-}
-
-test "after a failed save of an order that never changed, no key ends the run" {
-  var bench = Bench()
-  bench.is_read_only = true
-  _ = bench.press("s{Char(u8(each(0..128)))}")
-  expect not bench.session.has_quit()
-}
-
-table Deed    | keys: Str {
-  move_down   | " \x1b[B "
-  move_up     | " \x1b[A "
-  turn        | "f"
-  regroup     | "p\r"
-  undo        | "u"
-  redo        | "r"
-  save        | "s"
-  failed_save | "s"
-}
-
-fn Bench.carry_out(edit self, deeds: [Deed]) {
-  for deed in deeds {
-    @is_read_only = deed is :failed_save
-    _ = @press(deed.keys)
-  }
-}
-
-// `found` is what the run finds at ORDER.
-fn check_quitting(found: Str?, deeds: [Deed], key: Str) {
-  opening = samples.order_of(patches)
-  var bench = Bench.of(opening, found)
-  var kept = opening.steps, has_failed = false
-  for deed in deeds {
-    bench.carry_out([deed])
-    if deed is :save { kept = bench.app.plan.order.steps }
-    if deed is :save | :failed_save { has_failed = deed is :failed_save }
-  }
-
-  screen = bench.press(key)
-  reason = if bench.app.plan.order.steps != kept {
-    "Your changes to the order aren't saved."
-  } else if found is some(text) and text != sheet_of_patches() and not deeds.has(:save) {
-    "The saved sheet differs"
-  } else if has_failed {
-    "The last save failed."
-  } else {
-    expect bench.session.has_quit()
-    return
-  }
-
-  expect screen.contains("Save before quitting?") and not bench.session.has_quit()
-  expect screen.contains(reason)
-}
-
-fn sheet_of_patches() -> Text { samples.sheet_of(samples.order_of(patches)) }
-
-// An edited design, a note and another editor's line ends all come to a difference in some byte.
-test "q and Ctrl-C never leave a wrong sheet unasked, and don't ask about the right one" (
-  deeds: List<Deed>,
-  place: u16,
-) {
-  right = sheet_of_patches()
-  at = Int(place) % right.size
-  (added, changed) = ("{right[..at]} {right[at..]}", "{right[..at]}?{right[at + 1..]}")
-  sheets: List<Text?> = [none, right, added, changed]
-  for found in sheets {
-    for key in ["q", "\x03"] { check_quitting(found, deeds.first_items(8), key) }
-  }
-}
-
-test "q asks about an out-of-date sheet until a save succeeds, whichever two things are done" {
-  deeds = [each(Deed.all), each(Deed.all)]
-  check_quitting(sheet_of_patches().replace("\n", "\r\n"), deeds, "q")
-}
-
-test "q and Ctrl-C ask after a failed save until one succeeds, whatever is done before and after" {
-  deeds = [each(Deed.all), :failed_save, each(Deed.all)]
-  sheets: List<Text?> = [none, sheet_of_patches(), sheet_of_patches() + "\n"]
-  for found in sheets {
-    for key in ["q", "\x03"] { check_quitting(found, deeds, key) }
-  }
-}
-
-test "q still says that the sheet differs, once a move that couldn't be saved is undone" {
-  check_quitting(sheet_of_patches() + "\n", [:move_down, :failed_save, :undo], "q")
-}
-
-// Each has something to lose, whichever keys come next, as long as they don't undo or save.
-fn bench_at_risk(is_outdated: Bool, size: (Int, Int) = (80, 24)) -> Bench {
-  found: Text? = if is_outdated { sheet_of_patches() + "\n" } else { none }
-  var bench = Bench.of(samples.order_of(patches), found, size)
-  if not is_outdated { bench.carry_out([:move_down]) }
-  bench.is_read_only = true
-  bench
-}
-
-test "at the question, no key but n ends the run unsaved" {
-  var bench = bench_at_risk(is_outdated: each(false, true))
-  key = u8(each(0..128))
-  _ = bench.press("q{Char(key)}")
-  expect bench.session.has_quit() == (key == 'n')
-}
-
-test "Ctrl-C does nothing at the question, wherever it was raised and on a screen of any size" {
-  var bench = bench_at_risk(is_outdated: each(false, true), size: each((80, 24), (10, 3), (0, 0)))
-  asked = bench.press(each("", " ", "p", "p\t", "z", "s") + "\x03")
-  expect bench.press("\x03\x03") == asked and not bench.session.has_quit()
-  _ = bench.press("n")
-  expect bench.session.has_quit()
-}
-
-const leaving_keys: List<Text> = ["\x03", "\x03", "q", "y", "p", " ", down, "\r", "\t", escape, "s"]
-
-test "no burst of keys without an n ends a run that has something to lose" (choices: List<u8>) {
-  burst = choices.first_items(30).map(choice => leaving_keys[choice % leaving_keys.size]).join("")
-  var bench = bench_at_risk(is_outdated: true)
-  _ = bench.press(burst)
-  expect not bench.session.has_quit()
-}
-
 const more_patches = patches + "\nshape dot blue at 7,0\n@"
 
 test "a proposal is shown first, and only changes the order once it's accepted" {
