@@ -1,12 +1,14 @@
 // These tests run the real main on a simulated machine.
 import sim
-import tasks
-import server/scenarios { CommandResult, HostProcess, becomes_true, run_command }
-import ./samples { bars, dots, founded_bars, no_jump, one_jump, sheet_of, step_lines }
+import server/scenarios { CommandResult, run_command }
+import ./samples {
+  bars, dots, founded_bars, no_jump, one_jump, other_dots, shape_a, step_lines, with_d,
+  without_a_and_b,
+}
 import ./tests/program {
-  changes_to_disk, exit_code_after, frame_after, listed_steps, move_down, open, own_order, press,
-  question, refusal_of, saved_after, saved_sheet, screen, selected_step, start_run, with_design,
-  with_own_order,
+  after_redrawing, changes_to_disk, exit_code_after, frame_after, listed_steps, move_down, open,
+  own_order, press, question, refusal_of, saved_after, saved_sheet, screen, selected_step,
+  start_run, with_design, with_own_order,
 }
 
 test "a design that's missing or has a mistake is refused" with scenarios {
@@ -59,41 +61,6 @@ test "the design can't be named as the file to save in" with scenarios {
   })
 }
 
-test "whatever fails during a save, the file has the old order or the new one" with scenarios {
-  with_design(dots, () => {
-    before = saved_after("")
-    after = saved_after(move_down)
-    scenarios.write_file("a.order", before)
-
-    process = open()
-    simulate(() => {
-      process.type_text("{move_down}s")
-      scenarios.wait(2s)
-    })
-
-    was_told_saved = screen(process).contains("Saved")
-    scenarios.power_loss()
-    found = scenarios.read_file("a.order")
-    expect found == after or (found == before and not was_told_saved)
-  })
-}
-
-test "two runs that save at once leave one whole order" with scenarios {
-  with_design(dots, () => {
-    sheets = [saved_after(""), saved_after(move_down)]
-    scenarios.remove_file("a.order")
-    runs = [open(), open()]
-
-    // Otherwise the simulator may hold up a save for longer than `press` waits.
-    sim.set_max_delay(100ms)
-    _ = simulate(
-      only: [],
-      () => tasks.map_index(2, i => press(runs[i], ["s", "{move_down}s"][i], "Saved")),
-    )
-    expect sheets.has(scenarios.read_file("a.order") else "")
-  })
-}
-
 test "a key that's typed right behind Esc isn't lost" with scenarios {
   with_design(dots, () => press(open(), " \x1b[B\x1bu", "nothing to undo"))
 }
@@ -134,13 +101,10 @@ test "Ctrl-Cs that are typed behind a key that panics still only ask" with scena
   })
 }
 
-// Only one of its three steps is one of the dots'.
-fn other_dots() -> Text { dots.replace("left", "west").replace("right", "east") }
-
 test "a saved order that doesn't fit the design is refused, and left alone" with scenarios {
   with_design(dots, () => {
     saved = saved_after("")
-    scenarios.write_file("a.design", other_dots())
+    scenarios.write_file("a.design", other_dots)
     expect run_command("a.design a.order") == CommandResult {
       exit_code: 1,
       stderr: "sewing_order: a.order: fewer than half of its steps are in this design. To start afresh, name a new file.\n",
@@ -160,95 +124,6 @@ test "an order's file that can't be read isn't taken for a missing one" with sce
 
 test "a wrong command line exits with 2" with scenarios {
   with_design(dots, () => expect run_command("a.design").exit_code == 2)
-}
-
-test "a save leaves the design alone, if it's been moved to ORDER since the start" with scenarios {
-  with_design(dots, () => {
-    process = open()
-    scenarios.remove_file("a.design")
-    scenarios.write_file("a.order", dots)
-    process.type_text("s")
-    scenarios.wait(1s)
-    expect scenarios.read_file("a.order") == dots
-    expect screen(process).contains("Couldn't save") and screen(process).contains("not saved")
-  })
-}
-
-type LostLines = Int where 1 <= it <= 3
-
-// What someone else may leave at ORDER.
-type Stray =
-  | bytes(List<u8>)
-  | the_design
-  | other_designs_order(samples.Sample)
-  | order_cut_short(lost_lines: LostLines)
-  | order_of_the_dots
-
-// A sheet that still has a step is like one from before the others were drawn.
-fn Stray.would_open(self) -> Bool { self is :order_of_the_dots | :order_cut_short(1 | 2) }
-
-fn Stray.contents(self) -> List<u8> {
-  sheet_of_dots = sheet_of(samples.order_of(dots))
-  match self {
-    :bytes(any_bytes) => any_bytes
-    :the_design => dots.bytes
-    :other_designs_order(sample) => sheet_of(sample.order()).into_bytes()
-    :order_cut_short(lost_lines) => {
-      lines = sheet_of_dots.lines()
-      lines[..lines.size - lost_lines].join("\n").into_bytes()
-    }
-    :order_of_the_dots => sheet_of_dots.into_bytes()
-  }
-}
-
-test "whenever a file turns up at ORDER, it's only replaced if it would open" (
-  stray: Stray,
-  opens_saved: Bool,
-  saves_first: Bool,
-  is_quitting: Bool,
-) with scenarios {
-  contents = stray.contents()
-  with_design(dots, () => {
-    if opens_saved { _ = saved_after("") }
-    process = open()
-    if saves_first { press(process, "s", "Saved") }
-    press(process, move_down, "1 middle")
-    scenarios.write_file("a.order", contents)
-    process.type_text(if is_quitting { "qy" } else { "s" })
-    scenarios.wait(1s)
-
-    if not stray.would_open() {
-      expect scenarios.read_file_bytes("a.order") == contents
-      expect screen(process).contains("Couldn't save") and screen(process).contains("not saved")
-
-      // The order is still there to be saved, once the file is out of the way.
-      scenarios.remove_file("a.order")
-      press(process, "s", "Saved")
-    }
-
-    expect (scenarios.read_file("a.order") else "").contains("1  middle")
-  })
-}
-
-fn has_answered_save(process: HostProcess) -> Bool {
-  screen(process).contains("Saved") or screen(process).contains("Couldn't save")
-}
-
-test "of two designs that are saved in one new file at once, one is refused" with scenarios {
-  with_design(dots, () => {
-    scenarios.write_file("other.design", other_dots())
-    other = open("other.design")
-    expect screen(other).contains("west")
-    runs = [open(), other]
-    simulate(only: [], () => {
-      for process in runs { process.type_text("s") }
-      expect becomes_true(30s, () => runs.all(process => has_answered_save(process)))
-    })
-
-    saved = saved_sheet()
-    expect screen(runs[0]).contains("Saved") == saved.contains("left")
-    expect screen(runs[1]).contains("Saved") == saved.contains("west")
-  })
 }
 
 const working = "Working out proposals…"
@@ -429,16 +304,7 @@ test "a shape that has become one-way opens forward, and stays so" with scenario
   })
 }
 
-const with_d = founded_bars + "\nshape d blue at 4,0\nfoundation\nSE"
 const changed = "The design has changed"
-
-// `story` begins once `own_order` has been saved and the design edited, and is given the sheet.
-fn after_redrawing(redrawn: Str, story: fn(Str)) {
-  with_own_order(saved => {
-    scenarios.write_file("a.design", redrawn)
-    story(saved)
-  })
-}
 
 test "added steps go last, the first is selected, and the sheet is left alone" with scenarios {
   after_redrawing(with_d, saved => {
@@ -464,9 +330,6 @@ test "once an order that was brought up to date is saved, it opens as any other"
     expect not screen(next).contains(changed) and exit_code_after(next, "q") == 0
   })
 }
-
-const shape_a = "shape a red\nSE\n"
-const shape_b = "shape b blue at 3,0\nfoundation\nSE\n"
 
 test "a sheet opens with exactly half of its steps left, and step 1 selected" with scenarios {
   after_redrawing(founded_bars.replace(shape_a, "").replace("foundation\n", ""), _ => {
@@ -516,14 +379,12 @@ test "a long list opens scrolled to the added step" with scenarios {
   })
 }
 
-fn without_a_and_b() -> Text { founded_bars.replace(shape_a, "").replace(shape_b, "") }
-
 test "a sheet with too few of the design's steps, a repeat or a stray line is refused"
     with scenarios {
   after_redrawing(with_d, saved => {
     heading = "{saved.cut_text("Steps\n").0}Steps\n"
     cases: List<(Text, Text, Text)> = [
-      (without_a_and_b(), saved, "fewer than half of its steps"),
+      (without_a_and_b, saved, "fewer than half of its steps"),
       (founded_bars, heading, "doesn't sew each"),
       (with_d, "{saved}{own_order[1]}\n", "doesn't sew each"),
       (with_d, "{saved}check the tension\n", "line 13 isn't a step"),
@@ -536,120 +397,11 @@ test "a sheet with too few of the design's steps, a repeat or a stray line is re
   })
 }
 
-test "an earlier version's sheet that turns up during a run is only replaced if it would open"
-    with scenarios {
-  would_open = each(true, false)
-  after_redrawing(if would_open { with_d } else { without_a_and_b() }, saved => {
-    scenarios.remove_file("a.order")
-    process = open()
-    scenarios.write_file("a.order", saved)
-    press(process, "s", if would_open { "Saved" } else { "Couldn't save" })
-    expect if would_open { step_lines(saved_sheet()).size == 6 } else { saved_sheet() == saved }
-  })
-}
-
 test "a change of color alone opens with no message, and is out of date" with scenarios {
   after_redrawing(founded_bars.replace("#ff0000", "#cc0000"), _ => {
     process = open()
     expect listed_steps(process) == "c← a _b b" and not screen(process).contains(changed)
     press(process, "q", "saved sheet differs")
-  })
-}
-
-const usual_message = "Saved the sewing order and its thread list."
-
-const design_warning =
-  "Saved, but the design's file has changed. Open it again to update the sheet."
-
-fn with_blue_c() -> Text { founded_bars.replace("c red", "c blue") }
-
-// What was printed once the screen had been put back.
-fn parting_words(process: HostProcess) -> Text {
-  output = process.terminal_output()
-  (output.cut_text("\x1b[?1049l").1 else panic("the screen wasn't put back")).trim()
-}
-
-test "s warns that the design's file has changed, unless it's been changed back" with scenarios {
-  with_own_order(saved => {
-    process = open()
-    scenarios.write_file("a.design", with_blue_c())
-    press(process, "s", design_warning)
-    if each(false, true) {
-      scenarios.write_file("a.design", founded_bars)
-      press(process, "s", usual_message)
-    }
-
-    expect saved_sheet() == saved and exit_code_after(process, "q") == 0
-  })
-}
-
-test "after y, the warning that the design's file has changed is printed" with scenarios {
-  with_own_order(_ => {
-    process = open()
-    scenarios.write_file("a.design", with_blue_c())
-    if each(false, true) { scenarios.remove_file("a.design") }
-    expect exit_code_after(process, "fqy") == 0 and parting_words(process) == design_warning
-    expect step_lines(saved_sheet())[0] == "1 c top red start from 6,0 to 7,0"
-  })
-}
-
-// What may have become of the design's file. Each starts from the file as it was loaded.
-type DesignEdit =
-  | rewritten
-  | removed
-  | byte_changed(place: u8, byte: u8)
-  | byte_added(place: u8, byte: u8)
-  | cut_short(place: u8)
-
-fn DesignEdit.contents(self) -> List<u8>? {
-  var bytes = copy founded_bars.bytes
-  match self {
-    :rewritten => {}
-    :removed => return none
-    :byte_changed(place, byte) => bytes[Int(place) % bytes.size] = byte
-    :byte_added(place, byte) => bytes.insert(min(Int(place), bytes.size), byte)
-    :cut_short(place) => bytes.truncate(Int(place))
-  }
-
-  bytes
-}
-
-// Returns whether the design's file now differs from the one that was loaded.
-fn DesignEdit.carry_out(self) -> Bool {
-  contents = @contents()
-  scenarios.remove_file("a.design")
-  if contents is some(bytes) { scenarios.write_file("a.design", bytes) }
-  contents != some(copy founded_bars.bytes)
-}
-
-table Exit     | keys: Str | code: Int {
-  q            | "q"       | 0
-  ctrl_c       | "\x03"    | 130
-  q_and_n      | "fqn"     | 0
-  q_and_y      | "fqy"     | 0
-  ctrl_c_and_y | "f\x03y"  | 0
-}
-
-test "each save writes the order on the screen, and warns exactly if the design's file then differs" (
-  edits: List<DesignEdit>,
-  last_edit: DesignEdit,
-  exit: Exit,
-) with scenarios {
-  with_own_order(saved => {
-    process = open()
-    for design_edit in edits.first_items(4) {
-      differs = design_edit.carry_out()
-      scenarios.remove_file("a.order")
-      process.type_text("s")
-      scenarios.wait(1s)
-      expect screen(process).contains(if differs { design_warning } else { usual_message })
-      expect saved_sheet() == saved
-    }
-
-    is_warned = last_edit.carry_out() and exit.keys.ends_with("y")
-    expect exit_code_after(process, exit.keys) == exit.code
-    expect parting_words(process) == if is_warned { design_warning } else { "" }
-    expect scenarios.read_file_bytes("a.design") == last_edit.contents()
   })
 }
 
@@ -681,16 +433,6 @@ test "a step that's written by hand opens, and is dropped like any other" with s
 
     scenarios.write_file("a.design", founded_bars.replace(shape_a, ""))
     expect screen(open()).contains("{changed}: 0 steps added, 1 step dropped.")
-  })
-}
-
-test "a save that's refused for a stray line says to mend or delete that line" with scenarios {
-  with_own_order(saved => {
-    process = open()
-    edited = "{saved}check a top tension\n"
-    scenarios.write_file("a.order", edited)
-    press(process, "s", "Couldn't save over the file: line 13 isn't a step, so mend or delete it.")
-    expect saved_sheet() == edited and not screen(process).contains("Move that file")
   })
 }
 

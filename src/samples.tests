@@ -44,6 +44,15 @@ pub const founded_bars = """
   SE
   """
 
+// Only one of its three steps is one of the dots'.
+pub const other_dots = dots.replace("left", "west").replace("right", "east")
+
+// Pieces of `founded_bars`, and later versions of it.
+pub const shape_a = "shape a red\nSE\n"
+const shape_b = "shape b blue at 3,0\nfoundation\nSE\n"
+pub const with_d = founded_bars + "\nshape d blue at 4,0\nfoundation\nSE"
+pub const without_a_and_b = founded_bars.replace(shape_a, "").replace(shape_b, "")
+
 // The travel from a to b can go round under the cup, and not across its mouth.
 pub const cup = """
   thread red #ff0000

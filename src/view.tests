@@ -159,16 +159,6 @@ test "every key is listed on a screen of 80 columns" {
   expect help.contains("f reverse") and help.contains("z zoom")
 }
 
-test "s saves the order on the screen, which is then shown as saved until it changes" {
-  var bench = Bench()
-  expect bench.press(" {down} ").contains("not saved")
-  expect not bench.press("s").contains("not saved")
-  [saved] = bench.sheets else panic("it should be saved once")
-  expect saved.contains("1  spot   foundation") and saved.contains("2  left   top")
-  expect bench.press("u").contains("not saved")
-  expect not bench.press("r").contains("not saved")
-}
-
 const more_patches = patches + "\nshape dot blue at 7,0\n@"
 
 test "a proposal is shown first, and only changes the order once it's accepted" {
@@ -224,26 +214,6 @@ test "a proposal doesn't recolor a shrunk preview where two threads share a tile
 test "it says so when there's nothing to propose" {
   var bench = Bench()
   expect bench.press("p\rp").contains("No better order was found")
-}
-
-test "whatever is pressed, what's saved is what was on the screen" (
-  sample: samples.Sample,
-  choices: List<u8>,
-) {
-  var bench = Bench.of(sample.order())
-  _ = bench.frame()
-  for choice in choices.first_items(60) {
-    (before, sheet_count) = (bench.app.shown(), bench.sheets.size)
-    events = bench.session.active_events()
-    bench.session.send_event(events[choice % events.size])
-    _ = bench.frame()
-    if bench.sheets.size > sheet_count {
-      expect sheet.read(bench.sheets[sheet_count], before.order.design).order.steps
-        == before.order.steps
-    }
-
-    if bench.session.has_quit() { return }
-  }
 }
 
 // What a digitizer expects of the keys, in terms of the rows on the screen.

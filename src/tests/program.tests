@@ -103,3 +103,11 @@ pub fn with_own_order(story: fn(Str)) {
     story(saved_sheet())
   })
 }
+
+// The same, once the design's file has also been replaced with `redrawn`.
+pub fn after_redrawing(redrawn: Str, story: fn(Str)) {
+  with_own_order(saved => {
+    scenarios.write_file("a.design", redrawn)
+    story(saved)
+  })
+}
