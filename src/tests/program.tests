@@ -7,6 +7,7 @@ import ../samples
 import ../screen_model
 
 pub const question = "Save before quitting?"
+pub const design_changed = "The design has changed"
 pub const move_down = " \x1b[B "
 
 pub fn with_design(text: Str, story: fn()) {
