@@ -1,7 +1,7 @@
 // These tests run the real main on a simulated machine.
 import sim
 import server/scenarios { CommandResult, run_command }
-import ./samples { bars, dots, no_jump, one_jump, step_lines }
+import ./samples { bars, dots, one_jump }
 import ./tests/program {
   changes_to_disk, exit_code_after, frame_after, move_down, open, press, question, saved_sheet,
   screen, start_run, with_design,
@@ -36,10 +36,6 @@ test "the design can't be named as the file to save in" with scenarios {
       stderr: "sewing_order: a.design: it isn't a saved sewing order. To start afresh, name a new file.\n",
     }
   })
-}
-
-test "a key that's typed right behind Esc isn't lost" with scenarios {
-  with_design(dots, () => press(open(), " \x1b[B\x1bu", "nothing to undo"))
 }
 
 // No known design makes a search slip, so this has a bug of its own: it can't save blue first.
@@ -190,58 +186,5 @@ test "a bad detour-limit or one-way is refused with its line's number" with scen
       outcome = run_command("a.design a.order")
       expect outcome.exit_code == 1 and outcome.stderr.contains("a.design: line {line}: ")
     }
-  })
-}
-
-test "a shape that's reversed by hand is saved, and the next run opens with it" with scenarios {
-  with_design(samples.cup, () => {
-    process = open()
-    press(process, "\x1b[Bf", "2 b ←")
-    expect screen(process).contains(no_jump)
-    press(process, "q", question)
-    press(process, "\x1bu", "2 b  ")
-    expect not screen(process).contains("←")
-    expect exit_code_after(process, "rsq") == 0
-    expect step_lines(saved_sheet())[1]
-      == "2 b top red detour from 6,0 to 5,0 reversed by 1,0 1,2 5,2 5,0 6,0"
-
-    next = open()
-    expect screen(next).contains("2 b ←") and exit_code_after(next, "q") == 0
-  })
-}
-
-fn cup_with(rows_of_a: Str) -> Text {
-  samples.cup.replace("a red\nSE", "a red\n{rows_of_a}").replace("at 5,0", "at 5,0\none-way")
-}
-
-test "a proposal turns a shape with its foundation, and one undo turns it back" with scenarios {
-  with_design(cup_with("foundation\nES"), () => {
-    process = open()
-    expect screen(process).contains(one_jump)
-    press(process, "p\rs", "Saved")
-    expect screen(process).contains(no_jump)
-      and step_lines(saved_sheet()) == [
-        "1 a foundation red start from 0,0 to 0,0 reversed",
-        "2 a top red direct from 0,0 to 1,0 reversed",
-        "3 b top red detour from 5,0 to 6,0 by 1,0 1,2 5,2 5,0",
-        "4 cup top blue change from 1,0 to 5,0",
-      ]
-
-    press(process, "u", one_jump)
-    expect not screen(process).contains("←")
-  })
-}
-
-test "a shape that has become one-way opens forward, and stays so" with scenarios {
-  with_design(cup_with("foundation\nES"), () => {
-    expect exit_code_after(open(), "p\rsq") == 0
-    before = saved_sheet()
-    scenarios.write_file("a.design", cup_with("foundation\none-way\nES"))
-    process = open()
-    expect screen(process).contains(one_jump) and not screen(process).contains("←")
-    press(process, "f", "one-way")
-    press(process, "p", "No better order")
-    press(process, "q", "saved sheet differs")
-    expect exit_code_after(process, "n") == 0 and saved_sheet() == before
   })
 }

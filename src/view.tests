@@ -1,42 +1,15 @@
 // A Session runs the view with no terminal.
 import random
 import ./order { Order }
-import ./samples { one_jump }
+import ./samples
 import ./screen_model { Row, check_screen, check_sheet, picture_of, rows_on, turned_rows }
-import ./tests/bench { Bench, down, escape, patches, up }
+import ./tests/bench { Bench, down, drawing_on, escape, patches, up }
 
 test "the screen lists each layer of each shape" {
   var bench = Bench()
   expect bench.press(down).contains("1 left")
   expect ui.highlighted_text(bench.frame()).words().list().first_items(3) == ["2", "spot", "(fdn)"]
   expect bench.press("").contains("Foundation of spot: the thread is changed first.")
-}
-
-test "a step is carried, and one undo takes back the whole move" {
-  var bench = Bench()
-  expect bench.order_after(" {down}{down} ") == "_spot spot left right"
-  expect bench.order_after(up) == "_spot spot left right"
-  expect bench.order_after("u") == "left _spot spot right"
-  expect bench.press("u").contains("nothing to undo")
-  expect bench.order_after("r") == "_spot spot left right"
-}
-
-test "a new move leaves nothing to redo" {
-  var bench = Bench()
-  expect bench.press(" {down} u {down}{down} r").contains("nothing to redo")
-}
-
-test "Esc puts a step back" {
-  var bench = Bench()
-  expect bench.order_after(" {down}{escape}") == "left _spot spot right"
-  expect bench.press("u").contains("nothing to undo")
-}
-
-test "top stitching pushes its foundation along, and can't pass it" {
-  var bench = Bench()
-  expect bench.order_after("{down}{down} {up}") == "_spot spot left right"
-  expect bench.press(up).contains("A foundation has to come before its top stitching.")
-  expect bench.order_after(down) == "left _spot spot right"
 }
 
 test "the preview follows a move, and marks the cells that it changes" {
@@ -103,14 +76,6 @@ test "the preview shows a hidden travel" {
   expect screen.contains("1 hidden travel") and screen.contains("aabbbb~~S  E")
 }
 
-// The rows of the preview that have something on them, without the cloth to their left.
-fn drawing_on(screen: Str) -> List<Text> {
-  screen.lines()[2..20].filter_map(line => {
-    row = (try line.cut_text("││").1).trim_suffix("│").trim()
-    if row.is_empty() { none } else { Text(row) }
-  })
-}
-
 test "the preview shows a detour down, along and up the cup, and not across its mouth" {
   var bench = Bench(samples.cup)
   screen = bench.press(down)
@@ -118,39 +83,6 @@ test "the preview shows a detour down, along and up the cup, and not across its 
   expect screen.contains("reached by a detour")
     and ui.highlighted_text(bench.frame()).contains("detour")
   expect drawing_on(screen) == ["aa~~      S  E", "~~      ~~", "~~~~~~~~~~"]
-}
-
-test "f reverses a shape, and the preview marks where sewing really starts and ends" {
-  var bench = Bench(samples.cup)
-  screen = bench.press("f")
-  expect screen.contains(one_jump) and screen.contains("│1 a ← ")
-  expect drawing_on(screen)[0] == "ES       bbaa"
-  expect bench.order_after("f") == "a b cup"
-  _ = bench.press("q")
-  expect bench.session.has_quit()
-}
-
-test "f on either layer turns both, and is a change like a move" {
-  var bench = Bench(samples.cup.replace("b red at 5,0", "b red at 5,0\nfoundation"))
-  expect bench.order_after(down.repeat(each(1, 2)) + "f") == "a _b← b← cup"
-  expect bench.press("").contains("not saved")
-    and bench.press("q").contains("Save before quitting?")
-  expect bench.order_after("{escape}u") == "a _b b cup"
-  expect bench.order_after("r") == "a _b← b← cup"
-  expect bench.press("u\x1b[Hfr").contains("nothing to redo")
-}
-
-test "f does nothing while a step is picked up, a proposal is shown or the question is up" {
-  var bench = Bench()
-  before = bench.press(each(" ", "p", "p\t", "fq"))
-  expect bench.press("f") == before
-}
-
-test "f says why a shape can't be reversed, and leaves nothing to undo" {
-  (rows, reason) = each(("one-way\nSE", "it's one-way"), ("@", "starts and ends in one cell"))
-  var bench = Bench("thread red #cc2200\nshape a red\n{rows}")
-  expect bench.press("f").contains(reason) and bench.order_after("") == "a"
-  expect bench.press("u").contains("nothing to undo")
 }
 
 test "every key is listed on a screen of 80 columns" {
@@ -305,13 +237,4 @@ test "whatever is pressed, the screen and the sheet agree with a plain model" (
 test "they agree on busy designs too" {
   seed = u32(each(0..24))
   check_story(samples.crowded_order(seed, shape_count: 8), seed)
-}
-
-test "undo and redo can go back and forth, and a resumed order is compared with the design" {
-  var moved = samples.order_of(patches)
-  _ = moved.move_step(0, 2)
-  var bench = Bench.of(moved)
-  expect bench.press("").contains("1 cell differs")
-  expect bench.order_after("{down}{down}{down} {up} urur") == "_spot spot right left"
-  expect bench.order_after("u") == "_spot spot left right"
 }

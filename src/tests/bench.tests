@@ -73,3 +73,11 @@ pub fn Bench.order_after(edit self, keys: Str) -> Text {
   _ = @press(keys)
   samples.names(@app.plan.order)
 }
+
+// The rows of the preview that have something on them, without the cloth to their left.
+pub fn drawing_on(screen: Str) -> List<Text> {
+  screen.lines()[2..20].filter_map(line => {
+    row = (try line.cut_text("││").1).trim_suffix("│").trim()
+    if row.is_empty() { none } else { Text(row) }
+  })
+}
