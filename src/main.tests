@@ -1,10 +1,22 @@
-// These tests run the real main on a simulated machine.
+// What a run needs in order to start, and what comes of a panic. The other tests of the whole
+// program are in src/tests/, by subject.
 import sim
 import server/scenarios { CommandResult, run_command }
-import ./samples { bars, dots, one_jump }
+import ./samples { bars, dots }
 import ./tests/program {
-  changes_to_disk, exit_code_after, frame_after, move_down, open, press, question, saved_sheet,
-  screen, start_run, with_design,
+  changes_to_disk, exit_code_after, move_down, open, press, question, saved_sheet, screen,
+  start_run, with_design,
+}
+
+test "a wrong command line exits with 2" with scenarios {
+  with_design(dots, () => expect run_command("a.design").exit_code == 2)
+}
+
+test "it says so if there's no terminal" with scenarios {
+  with_design(dots, () => {
+    outcome = run_command("a.design a.order")
+    expect outcome.exit_code == 1 and outcome.stderr.contains("can't use the terminal")
+  })
 }
 
 test "a design that's missing or has a mistake is refused" with scenarios {
@@ -22,10 +34,24 @@ test "a design that's missing or has a mistake is refused" with scenarios {
   })
 }
 
-test "it says so if there's no terminal" with scenarios {
-  with_design(dots, () => {
-    outcome = run_command("a.design a.order")
-    expect outcome.exit_code == 1 and outcome.stderr.contains("can't use the terminal")
+test "a bad detour-limit or one-way is refused with its line's number" with scenarios {
+  with_design(bars, () => {
+    cases: List<(Text, Int)> = [
+      ("detour-limit 1001\n{bars}", 1),
+      ("detour-limit -1\n{bars}", 1),
+      ("detour-limit\n{bars}", 1),
+      ("detour-limit 8\ndetour-limit 9\n{bars}", 2),
+      ("{bars}\ndetour-limit 8", 9),
+      ("one-way\n{bars}", 1),
+      ("{bars}\none-way yes", 9),
+      ("{bars}\none-way\none-way", 10),
+    ]
+
+    for (text, line) in cases {
+      scenarios.write_file("a.design", text)
+      outcome = run_command("a.design a.order")
+      expect outcome.exit_code == 1 and outcome.stderr.contains("a.design: line {line}: ")
+    }
   })
 }
 
@@ -38,96 +64,11 @@ test "the design can't be named as the file to save in" with scenarios {
   })
 }
 
-// No known design makes a search slip, so this has a bug of its own: it can't save blue first.
-fn main_with_a_bug() -> u8 {
-  var app = App.new(samples.order_of(dots) catch _ { return 1 })
-  _ = run_on_screen(edit app, text => {
-    if text.contains("1  blue") { panic("a planted bug") }
-    io.save("a.order", text)
-    :as_loaded
-  }) catch _ {
-    return 1
-  }
-
-  0
-}
-
-test "a panic doesn't end the program, or lose the unsaved order" with scenarios {
-  sim.allow_panics(1)
-  scenarios.run(main_with_a_bug, autostart: false, () => {
-    process = open()
-    press(process, "{move_down}s", "A bug stopped the last change")
-    expect screen(process).contains("1 middle") and screen(process).contains("not saved")
-
-    press(process, " \x1b[B\x1b[B \x1b[H \x1b[B s", "Saved")
-    saved = saved_sheet()
-    expect saved.contains("1  right") and saved.contains("2  middle") and saved.contains("3  left")
-  })
-}
-
-test "Ctrl-Cs that are typed behind a key that panics still only ask" with scenarios {
-  sim.allow_panics(1)
-  scenarios.run(main_with_a_bug, autostart: false, () => {
-    process = open()
-    expect exit_code_after(process, "{move_down}s\x03\x03") is none
-    expect screen(process).contains(question)
-  })
-}
-
 test "an order's file that can't be read isn't taken for a missing one" with scenarios {
   with_design(dots, () => {
     scenarios.write_file("a.order", [u8(0xff)])
     outcome = run_command("a.design a.order")
     expect outcome.exit_code == 1 and outcome.stderr.contains("can't read \"a.order\"")
-  })
-}
-
-test "a wrong command line exits with 2" with scenarios {
-  with_design(dots, () => expect run_command("a.design").exit_code == 2)
-}
-
-const working = "Working out proposals…"
-
-test "the screen says that proposals are being worked out, until they're there" with scenarios {
-  with_design(bars, () => {
-    process = open()
-    press(process, "p", "Proposed order")
-    output = process.terminal_output()
-    (before, after) = output.cut_text(working)
-    expect after is not none and frame_after(before + working).text().contains(working)
-    expect not before.contains("Proposed order") and not screen(process).contains("Working")
-  })
-}
-
-test "keys that are typed behind p take effect afterwards" with scenarios {
-  with_design(bars, () => {
-    press(open(), "p\rs", "Saved")
-    expect saved_sheet().contains(one_jump)
-  })
-}
-
-const burst_keys: List<Text> = ["p", "p", "\r", "\x1b", "\t", " ", "\x1b[B", "u", "s", "\x03", "z"]
-
-test "each search is announced, and a burst of keys ends as if each had waited its turn" (
-  choices: List<u8>,
-) with scenarios {
-  keys = choices.first_items(8).map(choice => burst_keys[choice % burst_keys.size])
-  with_design(bars, () => {
-    patient = open(order: "patient.order")
-    var searches = 0
-    for key in ["p"] + keys {
-      if key == "p" and screen(patient).contains("p propose") { searches += 1 }
-      patient.type_text(key)
-      scenarios.wait(1s)
-      expect not screen(patient).contains("Working")
-    }
-
-    hasty = open()
-    hasty.type_text("p{keys.join("")}")
-    scenarios.wait(5s)
-    expect screen(hasty) == screen(patient) and hasty.exit_code() == patient.exit_code()
-    expect scenarios.read_file("a.order") == scenarios.read_file("patient.order")
-    expect [patient, hasty].all(process => process.terminal_output().count(working) == searches)
   })
 }
 
@@ -168,23 +109,38 @@ test "however ORDER is spelled, a run only starts if it can save, and writes not
   })
 }
 
-test "a bad detour-limit or one-way is refused with its line's number" with scenarios {
-  with_design(bars, () => {
-    cases: List<(Text, Int)> = [
-      ("detour-limit 1001\n{bars}", 1),
-      ("detour-limit -1\n{bars}", 1),
-      ("detour-limit\n{bars}", 1),
-      ("detour-limit 8\ndetour-limit 9\n{bars}", 2),
-      ("{bars}\ndetour-limit 8", 9),
-      ("one-way\n{bars}", 1),
-      ("{bars}\none-way yes", 9),
-      ("{bars}\none-way\none-way", 10),
-    ]
+// No known design makes a search slip, so this has a bug of its own: it can't save blue first.
+fn main_with_a_bug() -> u8 {
+  var app = App.new(samples.order_of(dots) catch _ { return 1 })
+  _ = run_on_screen(edit app, text => {
+    if text.contains("1  blue") { panic("a planted bug") }
+    io.save("a.order", text)
+    :as_loaded
+  }) catch _ {
+    return 1
+  }
 
-    for (text, line) in cases {
-      scenarios.write_file("a.design", text)
-      outcome = run_command("a.design a.order")
-      expect outcome.exit_code == 1 and outcome.stderr.contains("a.design: line {line}: ")
-    }
+  0
+}
+
+test "a panic doesn't end the program, or lose the unsaved order" with scenarios {
+  sim.allow_panics(1)
+  scenarios.run(main_with_a_bug, autostart: false, () => {
+    process = open()
+    press(process, "{move_down}s", "A bug stopped the last change")
+    expect screen(process).contains("1 middle") and screen(process).contains("not saved")
+
+    press(process, " \x1b[B\x1b[B \x1b[H \x1b[B s", "Saved")
+    saved = saved_sheet()
+    expect saved.contains("1  right") and saved.contains("2  middle") and saved.contains("3  left")
+  })
+}
+
+test "Ctrl-Cs that are typed behind a key that panics still only ask" with scenarios {
+  sim.allow_panics(1)
+  scenarios.run(main_with_a_bug, autostart: false, () => {
+    process = open()
+    expect exit_code_after(process, "{move_down}s\x03\x03") is none
+    expect screen(process).contains(question)
   })
 }
