@@ -2,7 +2,7 @@
 // program are in src/tests/, by subject.
 import sim
 import server/scenarios { CommandResult, run_command }
-import ./samples { bars, dots }
+import ./samples { bars, dots, founded_bars }
 import ./tests/program {
   changes_to_disk, exit_code_after, move_down, open, press, question, saved_sheet, screen,
   start_run, with_design,
@@ -31,6 +31,18 @@ test "a design that's missing or has a mistake is refused" with scenarios {
       exit_code: 1,
       stderr: "sewing_order: other.design: line 2: no thread of that name is listed above this line\n",
     }
+  })
+}
+
+test "a design that isn't UTF-8 is refused, even for a byte in a comment" with scenarios {
+  with_design(founded_bars, () => {
+    scenarios.write_file("d", concat(["// caf", [u8(0xe9)], "\n", founded_bars]))
+    expect run_command("d a.order") == CommandResult {
+      exit_code: 1,
+      stderr: "sewing_order: can't read \"d\": it isn't UTF-8 text\n",
+    }
+
+    expect scenarios.read_file("a.order") is none
   })
 }
 

@@ -35,6 +35,11 @@ pub fn rows_on(frame: Frame) -> List<Row> {
   rows
 }
 
+// The number and the shape of the step that's highlighted.
+pub fn selected_step(frame: Frame) -> Text {
+  ui.highlighted_text(frame).words().list().first_items(2).join(" ")
+}
+
 // Checks the list, the counts and the preview.
 pub fn check_screen(frame: Frame, source: Design) {
   rows = rows_on(frame)

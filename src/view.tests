@@ -40,6 +40,13 @@ test "the preview follows a move, and marks the cells that it changes" {
   expect after.contains("1 cell differs from the design")
 }
 
+test "two threads of one color count as different colors" {
+  var bench =
+    Bench("thread red #ff0000\nthread scarlet #ff0000\nshape a red\nSE\nshape b scarlet at 1,0\nSE")
+  expect bench.press("").contains("1 color change, 1 thread cut (0 jumps), 0 hidden travels")
+  expect bench.press(" {down} ").contains("1 cell differs from the design")
+}
+
 test "the preview shows a hidden travel" {
   var bench = Bench(patches + "\nshape lid blue at 2,0\nS##\n##E")
   screen = bench.press("{down}{down}{down} {up}{up}")

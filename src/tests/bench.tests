@@ -5,6 +5,7 @@ import extra/tui
 import ../app { App }
 import ../order { Order }
 import ../samples
+import ../screen_model
 import ../view
 
 pub const up = "\x1b[A"
@@ -72,6 +73,11 @@ pub fn Bench.frame(edit self) -> tui.Frame {
 pub fn Bench.order_after(edit self, keys: Str) -> Text {
   _ = @press(keys)
   samples.names(@app.plan.order)
+}
+
+pub fn Bench.selected_after(edit self, keys: Str) -> Text {
+  _ = @press(keys)
+  screen_model.selected_step(@frame())
 }
 
 // The rows of the preview that have something on them, without the cloth to their left.

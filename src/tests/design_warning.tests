@@ -30,6 +30,17 @@ test "s warns that the design's file has changed, unless it's been changed back"
   })
 }
 
+// test/named_pipe.py does the same with a pipe, which the simulated disk doesn't have.
+test "s warns if a folder has taken the place of the design's file" with scenarios {
+  with_own_order(saved => {
+    process = open()
+    scenarios.remove_file("a.design")
+    scenarios.write_file("a.design/other", "")
+    press(process, "s", design_warning)
+    expect saved_sheet() == saved and exit_code_after(process, "q") == 0
+  })
+}
+
 test "after y, the warning that the design's file has changed is printed" with scenarios {
   with_own_order(_ => {
     process = open()

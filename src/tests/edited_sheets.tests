@@ -25,6 +25,16 @@ test "a note in the sheet makes it out of date, and the next save drops it" with
   })
 }
 
+test "a sheet with a byte order mark and CRLF line ends opens, and is out of date" with scenarios {
+  with_own_order(saved => {
+    scenarios.write_file("a.order", "\u{feff}" + saved.replace("\n", "\r\n"))
+    process = open()
+    expect not screen(process).contains(design_changed)
+    press(process, "q", "n leave it")
+    expect exit_code_after(process, "y") == 0 and saved_sheet() == saved
+  })
+}
+
 test "a sheet opens with a note above its title or after it, which a save drops" with scenarios {
   top = each("Order for Mrs Smith\nSewing order", "\nSewing order", "Sewing order for Mrs Smith")
   with_own_order(saved => {
@@ -85,6 +95,18 @@ test "a step keeps its direction when its line is reworded" with scenarios {
     process = open()
     expect listed_steps(process) == "c← a _b b"
     expect exit_code_after(process, "sq") == 0 and saved_sheet() == saved
+  })
+}
+
+test "neither a second pair of cells nor swapping the two changes a direction" with scenarios {
+  (number, line) =
+    each((9, "1 c top from 7,0 to 6,0 reversed from 6,0 to 7,0"), (10, "2 a top from 1,0 to 0,0"))
+
+  with_own_order(saved => {
+    scenarios.write_file("a.order", with_line(saved, number, line))
+    process = open()
+    expect listed_steps(process) == "c← a _b b"
+    expect exit_code_after(process, "qy") == 0 and saved_sheet() == saved
   })
 }
 

@@ -13,6 +13,19 @@ test "a step is carried, and one undo takes back the whole move" {
   expect bench.order_after("r") == "_spot spot left right"
 }
 
+test "Page Down and Page Up select a page away, or carry a step there" {
+  (page_up, page_down) = ("\x1b[5~", "\x1b[6~")
+  shapes = List.filled_by(60, i => "\nshape s{i + 1} red at {i + 1},0\n@")
+  var bench = Bench("thread red #ff0000" + shapes.join(""))
+  opening = bench.order_after("")
+  for (key, number) in [(page_down, 18), (page_down, 35), (page_up, 18), (page_up, 1)] {
+    expect bench.selected_after(key) == "{number} s{number}"
+  }
+
+  expect bench.selected_after(" {page_down}\r") == "18 s1" and bench.app.mode is :browsing
+  expect bench.selected_after("u") == "1 s1" and bench.order_after("") == opening
+}
+
 test "a new move leaves nothing to redo" {
   var bench = Bench()
   expect bench.press(" {down} u {down}{down} r").contains("nothing to redo")

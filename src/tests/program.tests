@@ -1,5 +1,4 @@
 // Runs the real main on a simulated machine, where DESIGN is a.design and ORDER is a.order.
-import extra/term_ui as ui
 import extra/tui
 import server/scenarios { HostProcess, becomes_true, start_command }
 import ../main
@@ -51,10 +50,8 @@ pub fn frame_after(output: Str) -> tui.Frame {
   pane.frame(0)
 }
 
-// The number and the shape of the step that's highlighted.
 pub fn selected_step(process: HostProcess) -> Text {
-  highlighted = ui.highlighted_text(frame_after(process.terminal_output()))
-  highlighted.words().list().first_items(2).join(" ")
+  screen_model.selected_step(frame_after(process.terminal_output()))
 }
 
 // The steps in the list, as `samples.names` writes them.

@@ -3,7 +3,7 @@ import extra/term_ui as ui
 import server/scenarios
 import ../samples { bars, one_jump }
 import ./bench { Bench, down, escape, patches }
-import ./program { frame_after, open, press, saved_sheet, screen, with_design }
+import ./program { exit_code_after, frame_after, open, press, saved_sheet, screen, with_design }
 
 const more_patches = patches + "\nshape dot blue at 7,0\n@"
 
@@ -60,6 +60,19 @@ test "a proposal doesn't recolor a shrunk preview where two threads share a tile
 test "it says so when there's nothing to propose" {
   var bench = Bench()
   expect bench.press("p\rp").contains("No better order was found")
+}
+
+const tulips: [u8] = embed "../../examples/tulips.design"
+
+test "the README's example goes from 13 color changes to 6, and looks the same" with scenarios {
+  with_design(tulips.utf8() else panic("it isn't text"), () => {
+    process = open()
+    expect screen(process).contains("13 color changes, 13 thread cuts (0 jumps), 0 hidden travels")
+    press(process, "p\rs", "Saved")
+    counts = "6 color changes, 11 thread cuts (5 jumps), 2 hidden travels"
+    expect screen(process).starts_with(counts) and saved_sheet().lines()[1] == counts
+    expect screen(process).contains("Looks as designed") and exit_code_after(process, "q") == 0
+  })
 }
 
 const working = "Working out proposals…"

@@ -96,6 +96,21 @@ test "q and Ctrl-C ask once a save has failed, though the order was saved before
   })
 }
 
+test "after a failed save, n quits anyway, or discards any changes since" with scenarios {
+  with_design(founded_bars, () => {
+    process = open()
+    press(process, save_own_order, "Saved")
+    scenarios.write_file("a.order", "other text")
+    press(process, "s", "Couldn't save")
+    expect screen(process).lines()[21..23].join(" ")
+      == "Couldn't save over the file: it isn't a saved sewing order. Move that file away first."
+    press(process, "q", "n quit anyway")
+    escape_from_question(process)
+    press(process, "fq", "n discard them")
+    expect exit_code_after(process, "n") == 0 and saved_sheet() == "other text"
+  })
+}
+
 type SheetOrigin = this_run | earlier_run | no_sheet
 
 test "q and Ctrl-C ask once a save has failed because ORDER's folder is gone" with scenarios {
