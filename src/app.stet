@@ -9,6 +9,7 @@ import ./picture { Picture, designed_thread, visible_thread }
 import ./plan { Plan }
 import ./proposals { Proposal, looks_the_same }
 import ./revision { Label, Revised, count_missing, keeps_order, labels_of }
+import ./saving { Risk, Saves }
 import ./sheet { is_sheet_of }
 import ./widths
 
@@ -19,20 +20,10 @@ pub type Mode =
   // The proposal at `chosen` is on the screen, and hasn't been accepted yet.
   | choosing(offered: List<Proposal>, chosen: Size)
   // The digitizer has asked to quit, and it isn't safe to.
-  | leaving
+  | leaving(Risk)
 
 // An order that undo or redo can return to, and the step that was selected in it.
 data Version { order: Frozen<Order>, selected: Size }
-
-// What a run knows of the order's file, beside the order that it last saved or else opened with.
-type OnFile =
-  | right_sheet
-  // The run opened with a sheet that isn't the one it would write, and no save has succeeded since.
-  | outdated_sheet
-  // There was no file, and no save has been tried.
-  | no_sheet
-  // The last save failed, so the file may be gone, or have any order or none.
-  | unknown
 
 // How a save found the design's file. One that can't be read counts as changed.
 pub type DesignFile = as_loaded | changed
@@ -53,9 +44,7 @@ pub type App {
   // What a save at the question had to warn of. The run ends with that save, and the screen with
   // it.
   pub readonly parting_warning: Text? = none,
-  // The order as it was last saved, or else as it was at the start.
-  kept: Frozen<Order>,
-  on_file: OnFile,
+  saves: Saves,
   past: List<Version> = [],
   future: List<Version> = [],
 }
@@ -86,7 +75,7 @@ pub type App {
     identical(@plan, old @plan) and has_same_history(self, old self)
   }
   // Only saving makes an order count as saved.
-  claim every method except [save] { identical(@kept, old @kept) and @on_file == old @on_file }
+  claim every method except [save] { identical(@saves, old @saves) }
 
 spec fn has_same_history(a: App, b: App) -> Bool {
   identical(a.past, b.past) and identical(a.future, b.future)
@@ -96,18 +85,13 @@ spec fn has_same_history(a: App, b: App) -> Bool {
 pub fn App.new(take opening: Order, saved_sheet: Str? = none) -> App {
   claim result.plan.order.steps == opening.steps and result.mode is :browsing
   claim if result.is_saved() { saved_sheet is some(text) and is_sheet_of(text, result.plan) }
-  claim result.is_safe_to_quit() == (saved_sheet is none or result.is_saved())
-  claim (result.on_file is :outdated_sheet) == not result.is_safe_to_quit()
+  claim (result.risk_in_quitting() is none) == (saved_sheet is none or result.is_saved())
+  claim (result.saves.on_file is :outdated_sheet) == (result.risk_in_quitting() is not none)
 
   as_designed = picture.paint_design(opening.design)
   first = Plan(opening)
   App {
-    kept: first.order,
-    on_file: match saved_sheet {
-      none => :no_sheet
-      some(text) if text == sheet.write(first) => :right_sheet
-      else => :outdated_sheet
-    },
+    saves: Saves(first, saved_sheet),
     list_needs: widths.Needs(first.order),
     plan: Frozen.of(first),
     area: grid.bounds(as_designed.keys()) else panic("a design has a shape, and that has a cell"),
@@ -125,7 +109,7 @@ pub fn App.resume(saved_sheet: Str, source: Frozen<Design>) -> App {
   }
 
   claim if succeeds { result.past.is_empty() and result.future.is_empty() }
-  claim if succeeds and result.is_safe_to_quit() {
+  claim if succeeds and result.risk_in_quitting() is none {
     is_sheet_of(saved_sheet, result.plan) and result.notice == ""
   }
 
@@ -325,20 +309,12 @@ pub fn App.redo(edit self) {
   @restore(version)
 }
 
-fn App.has_changes(self) -> Bool { @plan.order.steps != @kept.steps }
+// Why q would ask, or none if it wouldn't.
+pub fn App.risk_in_quitting(self) -> Risk? { @saves.risk(@plan.order) }
 
-pub fn App.is_saved(self) -> Bool { @on_file is :right_sheet and not @has_changes() }
-
-// Whether quitting now would lose no work, and leave no sheet that could mislead.
-pub fn App.is_safe_to_quit(self) -> Bool {
-  @on_file is :right_sheet | :no_sheet and not @has_changes()
+pub fn App.is_saved(self) -> Bool {
+  @saves.on_file is :right_sheet and @risk_in_quitting() is none
 }
-
-pub fn App.has_only_an_outdated_sheet(self) -> Bool {
-  @on_file is :outdated_sheet and not @has_changes()
-}
-
-pub fn App.has_only_a_failed_save(self) -> Bool { @on_file is :unknown and not @has_changes() }
 
 // Passes the sheet to `store`, and returns whether that worked. `store` fails with a `sheet.Error`
 // if it won't replace what the file now has, and otherwise says how it found the design's file.
@@ -348,14 +324,15 @@ pub fn App.save(edit self, store: fn(Str) -> DesignFile fails io.Error | sheet.E
   claim result == (pass_on returned _) and result == @is_saved()
 
   // After a save that fails, no order is safe to quit from. Only the next save can change that.
-  claim result == (@on_file is :right_sheet | :no_sheet)
-  claim result == @is_safe_to_quit()
-  claim (@on_file is :outdated_sheet) == ((old @on_file) is :outdated_sheet and not result)
+  claim result == (@saves.on_file is :right_sheet | :no_sheet)
+  claim result == (@risk_in_quitting() is none)
+  claim (@saves.on_file is :outdated_sheet)
+    == ((old @saves.on_file) is :outdated_sheet and not result)
 
-  is_leaving = @mode is :leaving
+  is_leaving = @mode is :leaving(_)
   @browse()
   design_now = pass_on(sheet.write(@plan), store) catch e {
-    if @on_file is not :outdated_sheet { @on_file = :unknown }
+    @saves.note_failure()
     @notice = match e {
       io.Error(problem) => "Couldn't save {problem}"
       sheet.Error(problem) if problem.is_about_one_line() =>
@@ -366,8 +343,7 @@ pub fn App.save(edit self, store: fn(Str) -> DesignFile fails io.Error | sheet.E
     return false
   }
 
-  @kept = @plan.order
-  @on_file = :right_sheet
+  @saves.note_success(@plan.order)
   @notice = match design_now {
     :as_loaded => "Saved the sewing order and its thread list."
     :changed => "Saved, but the design's file has changed. Open it again to update the sheet."
@@ -384,14 +360,16 @@ fn pass_on(text: Str, store: fn(Str) -> DesignFile fails io.Error | sheet.Error)
 
 // Returns true if it's safe to quit, and otherwise asks what to do.
 pub fn App.ask_to_leave(edit self) -> Bool {
-  claim result == (@on_file is :right_sheet | :no_sheet and @kept.steps == @plan.order.steps)
-  claim result == (@mode is not :leaving)
+  claim result
+    == (@saves.on_file is :right_sheet | :no_sheet and @saves.kept.steps == @plan.order.steps)
+  claim result == (@mode is not :leaving(_))
   claim identical(@plan, old @plan)
   claim (old @mode) is :carrying(..) or has_same_history(self, old self)
 
   @put_down()
-  if not @is_safe_to_quit() { @mode = :leaving }
-  @is_safe_to_quit()
+  risk = @risk_in_quitting() else return true
+  @mode = :leaving(risk)
+  false
 }
 
 pub fn App.browse(edit self) {

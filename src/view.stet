@@ -7,6 +7,7 @@ import ./design { Design, Step, ThreadId }
 import ./plan { Plan }
 import ./preview
 import ./proposals { Proposal }
+import ./saving { Risk }
 import ./sheet
 import ./travel { Counts, Link }
 import ./widths { Widths, shortened }
@@ -48,12 +49,12 @@ pub fn show(
   claim before ui.quit() {
     last App.ask_to_leave returned true
       or last App.save returned true
-      or ((old app).mode is :leaving and last ui.is_pressed(key: :char('n')) returned true)
+      or ((old app).mode is :leaving(_) and last ui.is_pressed(key: :char('n')) returned true)
   }
 
   claim before App.save(_, _) {
     last ui.is_pressed(key: :char('s')) returned true
-      or ((old app).mode is :leaving and last ui.is_pressed(key: :char('y')) returned true)
+      or ((old app).mode is :leaving(_) and last ui.is_pressed(key: :char('y')) returned true)
   }
 
   ui.row(gap: 1, () => {
@@ -83,13 +84,16 @@ pub fn show(
     :browsing => browsing_keys(edit app, store, announce)
     :carrying(..) => carrying_keys(edit app)
     :choosing(..) => choosing_keys(edit app)
-    :leaving => leaving_dialog(edit app, store)
+    :leaving(risk) => leaving_dialog(edit app, risk, store)
   }
 
   zoom_keys(edit app)
 
   // If there's nothing to ask about, Ctrl-C interrupts the program as usual.
-  if not app.is_safe_to_quit() and ui.is_pressed(:char('c'), mods: :ctrl) { _ = app.ask_to_leave() }
+  if app.risk_in_quitting() is not none and ui.is_pressed(:char('c'), mods: :ctrl) {
+    _ = app.ask_to_leave()
+  }
+
   ui.key_help()
 }
 
@@ -163,16 +167,20 @@ fn zoom_keys(edit app: App) {
   if ui.is_pressed(:char('l')) { app.pan_by(pan_cells, 0) }
 }
 
-fn leaving_dialog(edit app: App, store: fn(Str) -> DesignFile fails io.Error | sheet.Error) {
-  ui.dialog("leaving", "Save before quitting?", width: :fixed(44), () => {
-    (reason, refusal) = if app.has_only_an_outdated_sheet() {
-      ("The saved sheet differs from this one.\nSaving replaces it.", "leave it")
-    } else if app.has_only_a_failed_save() {
-      ("The last save failed.", "quit anyway")
-    } else {
-      ("Your changes to the order aren't saved.", "discard them")
-    }
+// What the question says, and what it calls n.
+table question_about(risk: Risk) -> (Str, Str) {
+  :unsaved_changes => ("Your changes to the order aren't saved.", "discard them")
+  :outdated_sheet  => ("The saved sheet differs from this one.\nSaving replaces it.", "leave it")
+  :failed_save     => ("The last save failed.", "quit anyway")
+}
 
+fn leaving_dialog(
+  edit app: App,
+  risk: Risk,
+  store: fn(Str) -> DesignFile fails io.Error | sheet.Error,
+) {
+  ui.dialog("leaving", "Save before quitting?", width: :fixed(44), () => {
+    (reason, refusal) = question_about(risk)
     ui.text(reason)
     if ui.is_pressed(:char('y'), help: "save") and app.save(store) { ui.quit() }
     if ui.is_pressed(:char('n'), help: refusal) { ui.quit() }
@@ -186,7 +194,7 @@ fn leaving_dialog(edit app: App, store: fn(Str) -> DesignFile fails io.Error | s
 
 fn step_list(edit app: App, room: Widths) {
   title = match app.mode {
-    :browsing | :leaving => "Sewing order"
+    :browsing | :leaving(_) => "Sewing order"
     :carrying(..) => "Move the step with ↑ and ↓"
     :choosing(..) => "Proposed order"
   }
