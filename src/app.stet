@@ -1,15 +1,15 @@
 // The state of the interface, and what the digitizer can do to it. There are no ports here.
 part proofs/undo
 
-import io
 import ./design { Design }
 import ./grid { Area, Cell }
 import ./order { Order, is_moved, is_reversible, is_turned }
 import ./picture { Picture, designed_thread, visible_thread }
 import ./plan { Plan }
 import ./proposals { Proposal, looks_the_same }
+import ./quitting { Risk, Saves }
 import ./revision { Label, Revised, count_missing, keeps_order, labels_of }
-import ./saving { Risk, Saves }
+import ./saving { Outcome, Store, pass_on }
 import ./sheet { is_sheet_of }
 import ./widths
 
@@ -25,9 +25,6 @@ pub type Mode =
 // An order that undo or redo can return to, and the step that was selected in it.
 data Version { order: Frozen<Order>, selected: Size }
 
-// How a save found the design's file. One that can't be read counts as changed.
-pub type DesignFile = as_loaded | changed
-
 // The state is copied for each key, so whatever is large is Frozen.
 pub type App {
   pub readonly plan: Frozen<Plan>,
@@ -41,8 +38,7 @@ pub type App {
   pub readonly mode: Mode = :browsing,
   // What the last action had to say.
   pub readonly notice: Text = "",
-  // What a save at the question had to warn of. The run ends with that save, and the screen with
-  // it.
+  // What to print once the screen has gone.
   pub readonly parting_warning: Text? = none,
   saves: Saves,
   past: List<Version> = [],
@@ -316,46 +312,28 @@ pub fn App.is_saved(self) -> Bool {
   @saves.on_file is :right_sheet and @risk_in_quitting() is none
 }
 
-// Passes the sheet to `store`, and returns whether that worked. `store` fails with a `sheet.Error`
-// if it won't replace what the file now has, and otherwise says how it found the design's file.
-pub fn App.save(edit self, store: fn(Str) -> DesignFile fails io.Error | sheet.Error) -> Bool {
+// Passes the sheet to `store`, and says what came of that.
+pub fn App.save(edit self, store: Store) -> Outcome {
   require @mode is not :choosing(..)  // A proposal is on the screen, and isn't the order yet.
   claim before pass_on(text, _) { is_sheet_of(text, (old self).shown()) }
-  claim result == (pass_on returned _) and result == @is_saved()
+  claim (result is :saved(_)) == (pass_on returned _) and (result is :saved(_)) == @is_saved()
 
   // After a save that fails, no order is safe to quit from. Only the next save can change that.
-  claim result == (@saves.on_file is :right_sheet | :no_sheet)
-  claim result == (@risk_in_quitting() is none)
+  claim (result is :saved(_)) == (@saves.on_file is :right_sheet | :no_sheet)
+  claim (result is :saved(_)) == (@risk_in_quitting() is none)
   claim (@saves.on_file is :outdated_sheet)
-    == ((old @saves.on_file) is :outdated_sheet and not result)
+    == ((old @saves.on_file) is :outdated_sheet and result is :failed(_))
 
-  is_leaving = @mode is :leaving(_)
   @browse()
-  design_now = pass_on(sheet.write(@plan), store) catch e {
-    @saves.note_failure()
-    @notice = match e {
-      io.Error(problem) => "Couldn't save {problem}"
-      sheet.Error(problem) if problem.is_about_one_line() =>
-        "Couldn't save over the file: {problem}."
-      sheet.Error(problem) => "Couldn't save over the file: {problem}. Move that file away first."
-    }
-
-    return false
-  }
-
-  @saves.note_success(@plan.order)
-  @notice = match design_now {
-    :as_loaded => "Saved the sewing order and its thread list."
-    :changed => "Saved, but the design's file has changed. Open it again to update the sheet."
-  }
-
-  if is_leaving and design_now is :changed { @parting_warning = @notice }
-  true
+  outcome = saving.attempt(sheet.write(@plan), store)
+  if outcome is :saved(_) { @saves.note_success(@plan.order) } else { @saves.note_failure() }
+  @notice = saving.message_for(outcome)
+  outcome
 }
 
-// A claim can name the calls of a function, but not those of a parameter.
-fn pass_on(text: Str, store: fn(Str) -> DesignFile fails io.Error | sheet.Error) -> DesignFile {
-  store(text)
+// The screen goes when the run ends, so a warning from its last save is kept for main to print.
+pub fn App.leave_after(edit self, last_save: Outcome) {
+  if last_save is :saved(:changed) { @parting_warning = saving.message_for(last_save) }
 }
 
 // Returns true if it's safe to quit, and otherwise asks what to do.

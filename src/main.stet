@@ -8,10 +8,11 @@ import terminal
 import unix { FileInfo }
 import extra/term_ui as ui
 import extra/tui
-import ./app { App, DesignFile }
+import ./app { App }
 import ./design { Design }
 import ./design_file
 import ./order { Order }
+import ./saving { DesignState, Store }
 import ./sheet
 import ./view
 
@@ -44,10 +45,7 @@ const screen_options = ui.Options { uses_alt: false }
 
 // Takes over the terminal, runs the view until it ends, and then puts the terminal back. If a key
 // leads to a panic, as a search that slips does, `ui.run` takes back that key and carries on.
-fn run_on_screen(
-  edit app: App,
-  store: concurrent fn(Str) -> DesignFile fails io.Error | sheet.Error,
-) -> ui.Ending {
+fn run_on_screen(edit app: App, store: Store) -> ui.Ending {
   (ending, received) = terminal.full_screen(time_to_stop, screen => with ScreenIo = screen.io() {
     ui.run(edit app, screen_options, (edit draft, edit provider) => with ui.View = edit provider {
       view.show(edit draft, store, message => draw_on_last_row(message))
@@ -73,7 +71,7 @@ fn load_design(options: Options) -> (Frozen<Design>, Text) {
   (Frozen.of(source), text)
 }
 
-fn compare_design(path: Path, loaded: Str) -> DesignFile {
+fn compare_design(path: Path, loaded: Str) -> DesignState {
   is_same = {
     // Reading a named pipe could wait forever.
     io.stat(path)?.kind == :file and io.read(path, max_bytes: loaded.size) == loaded.bytes
@@ -107,8 +105,9 @@ fn load_app(options: Options, source: Frozen<Design>) -> App {
   }
 
   App.resume(saved_sheet, source) catch e {
-    if e.is_about_one_line() { fail Failure { message: "{options.order}: {e}." } }
-    fail Failure { message: "{options.order}: {e}. To start afresh, name a new file." }
+    fail Failure {
+      message: "{options.order}: {e.with_advice("To start afresh, name a new file.")}",
+    }
   }
 }
 

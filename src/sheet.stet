@@ -34,8 +34,14 @@ pub Error is Shown {
   }
 }
 
-// If so, its message says what to do. Otherwise it's the whole file that's in the way.
-pub fn Error.is_about_one_line(self) -> Bool { self is :not_a_step(_) | :unclear_direction(_) }
+// A message about one line already says what to do. Otherwise it's the whole file that's in the
+// way, and `about_the_file` follows.
+pub fn Error.with_advice(self, about_the_file: LogLine) -> LogLine {
+  match self {
+    :not_a_step(_) | :unclear_direction(_) => "{self}."
+    :not_a_sheet | :not_sewable | :other_design => "{self}. {about_the_file}"
+  }
+}
 
 // Whether a text is the sheet for a plan: its counts, each thread as it's loaded, each step as it's
 // sewn, and nothing else.

@@ -1,14 +1,13 @@
 // What the screen shows, and what each key does.
-import io
 import extra/term_ui as ui
 import extra/tui { Run, Style }
-import ./app { App, DesignFile }
+import ./app { App }
 import ./design { Design, Step, ThreadId }
 import ./plan { Plan }
 import ./preview
 import ./proposals { Proposal }
-import ./saving { Risk }
-import ./sheet
+import ./quitting { Risk }
+import ./saving { Store }
 import ./travel { Counts, Link }
 import ./widths { Widths, shortened }
 
@@ -38,17 +37,12 @@ table link_style(link: Link) -> Style {
   :jump                 => Style { color: :red }
 }
 
-// This runs again after every key, so the state only changes inside a handler. `store` saves a
-// sheet, as `App.save` describes. `announce` puts a message straight on the terminal, since a frame
-// is only drawn once a key's work is over.
-pub fn show(
-  edit app: App,
-  store: fn(Str) -> DesignFile fails io.Error | sheet.Error,
-  announce: fn(Run),
-) {
+// This runs again after every key, so the state only changes inside a handler. `announce` puts a
+// message straight on the terminal, since a frame is only drawn once a key's work is over.
+pub fn show(edit app: App, store: Store, announce: fn(Run)) {
   claim before ui.quit() {
     last App.ask_to_leave returned true
-      or last App.save returned true
+      or last App.save returned :saved(_)
       or ((old app).mode is :leaving(_) and last ui.is_pressed(key: :char('n')) returned true)
   }
 
@@ -112,11 +106,7 @@ fn status(app: App) -> Str {
   }
 }
 
-fn browsing_keys(
-  edit app: App,
-  store: fn(Str) -> DesignFile fails io.Error | sheet.Error,
-  announce: fn(Run),
-) {
+fn browsing_keys(edit app: App, store: Store, announce: fn(Run)) {
   if ui.is_pressed(:char(' '), help: "pick up") { app.pick_up() }
   if ui.is_pressed(:char('f'), help: "reverse") { app.turn() }
   if ui.is_pressed(:char('p'), help: "propose") {
@@ -174,15 +164,18 @@ table question_about(risk: Risk) -> (Str, Str) {
   :failed_save     => ("The last save failed.", "quit anyway")
 }
 
-fn leaving_dialog(
-  edit app: App,
-  risk: Risk,
-  store: fn(Str) -> DesignFile fails io.Error | sheet.Error,
-) {
+fn leaving_dialog(edit app: App, risk: Risk, store: Store) {
   ui.dialog("leaving", "Save before quitting?", width: :fixed(44), () => {
     (reason, refusal) = question_about(risk)
     ui.text(reason)
-    if ui.is_pressed(:char('y'), help: "save") and app.save(store) { ui.quit() }
+    if ui.is_pressed(:char('y'), help: "save") {
+      outcome = app.save(store)
+      if outcome is :saved(_) {
+        app.leave_after(outcome)
+        ui.quit()
+      }
+    }
+
     if ui.is_pressed(:char('n'), help: refusal) { ui.quit() }
     if ui.is_pressed(:escape, help: "stay") { app.browse() }
 
