@@ -241,8 +241,6 @@ pub fn App.turn(edit self) {
 }
 
 pub fn App.propose(edit self) {
-  claim identical(@plan, old @plan)
-
   @browse()
   offered = proposals.propose(@plan)
   if offered.is_empty() {
