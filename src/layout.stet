@@ -9,16 +9,16 @@ pub spec fn is_word(text: [u8]) -> Bool {
 
 pub spec fn is_one_line(text: [u8]) -> Bool { not text.has('\n') and not text.has('\r') }
 
-// Whether a line has the words of these cells, in order, and no others.
-pub spec fn reads_as(line: [u8], cells: [[u8]]) -> Bool {
-  line.word_list() == cells.flat_map(cell => cell.word_list())
+// Whether a line has the words of these entries of a table's row, in order, and no others.
+pub spec fn reads_as(line: [u8], entries: [[u8]]) -> Bool {
+  line.word_list() == entries.flat_map(entry => entry.word_list())
 }
 
 // Returns a line for each row, with the columns lined up. `unicode.format_table` would drop or
 // replace some characters, and then a name wouldn't read back.
 pub fn aligned(rows: [List<Text>]) -> List<Text> {
   proved require every row in rows {
-    every cell in row { is_one_line(cell) }
+    every entry in row { is_one_line(entry) }
   }
 
   claim result.size == rows.size
@@ -34,8 +34,8 @@ fn column_widths(rows: [List<Text>]) -> List<Int> {
   var widths = List<Int>()
   for row in rows {
     widths.grow_to(row.size, 0)
-    for column, cell in row {
-      widths[column] = max(widths[column], unicode.display_width(cell))
+    for column, entry in row {
+      widths[column] = max(widths[column], unicode.display_width(entry))
     }
   }
 
@@ -43,11 +43,11 @@ fn column_widths(rows: [List<Text>]) -> List<Int> {
 }
 
 fn padded(row: [Text], widths: [Int]) -> Text {
-  proved require every cell in row { is_one_line(cell) }
+  proved require every entry in row { is_one_line(entry) }
   claim is_one_line(result) and reads_as(result, row)
 
   var line = ""
-  for column, cell in row {
+  for column, entry in row {
     invariant is_one_line(line) and reads_as(line, row[..column])
 
     if column > 0 {
@@ -55,7 +55,7 @@ fn padded(row: [Text], widths: [Int]) -> Text {
       line.add(gap)
     }
 
-    line.add(cell)
+    line.add(entry)
   }
 
   line

@@ -54,7 +54,7 @@ fn merged(saved: [Label], designed: [Label]) -> List<Label> {
   claim result.filter(label => saved.has(label)) == saved.filter(label => designed.has(label))
   claim if every label: Label { saved.has(label) == designed.has(label) } { result == saved }
 
-  (had, has) = (Set.of(saved), Set.of(designed))
+  (on_sheet, in_design) = (Set.of(saved), Set.of(designed))
   var labels = List<Label>()
   for index, label in saved {
     invariant every other: Label {
@@ -70,13 +70,14 @@ fn merged(saved: [Label], designed: [Label]) -> List<Label> {
       labels == saved[..index]
     }
 
-    if not has.has(label) { continue }
+    if not in_design.has(label) { continue }
     foundation = label.with_layer(:foundation)
-    if has.has(foundation) and not had.has(foundation) { labels.push(foundation) }
+    if in_design.has(foundation) and not on_sheet.has(foundation) { labels.push(foundation) }
     labels.push(label)
   }
 
-  labels + designed.filter(label => not had.has(label) and not had.has(label.with_layer(:top)))
+  labels
+    + designed.filter(label => not on_sheet.has(label) and not on_sheet.has(label.with_layer(:top)))
 }
 
 spec fn has_foundations_first(labels: [Label]) -> Bool {
@@ -151,12 +152,12 @@ pub fn revise(saved: [SavedStep], source: Frozen<Design>) -> Revised? {
   if not is_in_order(before) { return none }
 
   after = merged(before, designed)
-  (had, has) = (Set.of(before), Set.of(designed))
+  (on_sheet, in_design) = (Set.of(before), Set.of(designed))
   var added = List<Size>()
   for position, label in after {
     invariant added.size == count_missing(after[..position], before)
 
-    if not had.has(label) { added.push(position) }
+    if not on_sheet.has(label) { added.push(position) }
   }
 
   steps = directed(source, after, saved)
@@ -167,10 +168,10 @@ pub fn revise(saved: [SavedStep], source: Frozen<Design>) -> Revised? {
     directions_are_kept(sewn, steps)
   }
 
-  revised = try Order.of(source, steps)
-  prove labels_of(revised) == after
+  opening = try Order.of(source, steps)
+  prove labels_of(opening) == after
   proof has_same_differences(before, designed, after)
-  Revised { order: revised, added, dropped: before.count(label => not has.has(label)) }
+  Revised { order: opening, added, dropped: before.count(label => not in_design.has(label)) }
 }
 
 spec fn is_directed(source: Design, labels: [Label], saved: [SavedStep], steps: [Step]) -> Bool {

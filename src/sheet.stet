@@ -19,7 +19,9 @@ pub type Error =
   | not_a_sheet
   | not_a_step(line: Int)
   | unclear_direction(line: Int)
-  | not_sewable
+  | no_steps
+  // It lists a step twice, or a foundation after its top stitching.
+  | repeated_or_buried_step
   | other_design
 
 pub Error is Shown {
@@ -28,7 +30,8 @@ pub Error is Shown {
       :not_a_sheet => "it isn't a saved sewing order"
       :not_a_step(line) => "line {line} isn't a step, so mend or delete it"
       :unclear_direction(line) => "line {line} could mean either direction, so mend or delete it"
-      :not_sewable => "it doesn't sew each of this design's shapes once, foundation first"
+      :no_steps | :repeated_or_buried_step =>
+        "it doesn't sew each of this design's shapes once, foundation first"
       :other_design => "fewer than half of its steps are in this design"
     }
   }
@@ -39,7 +42,8 @@ pub Error is Shown {
 pub fn Error.with_advice(self, about_the_file: LogLine) -> LogLine {
   match self {
     :not_a_step(_) | :unclear_direction(_) => "{self}."
-    :not_a_sheet | :not_sewable | :other_design => "{self}. {about_the_file}"
+    :not_a_sheet | :no_steps | :repeated_or_buried_step | :other_design =>
+      "{self}. {about_the_file}"
   }
 }
 
@@ -64,13 +68,13 @@ spec fn lists_threads(lines: [[u8]], sewn: Order) -> Bool {
   lines.size == firsts.size and every index, line in lines {
     reads_as(
       line,
-      loading_cells(sewn, index, firsts[index], firsts.get(index + 1) else sewn.steps.size),
+      loading_entries(sewn, index, firsts[index], firsts.get(index + 1) else sewn.steps.size),
     )
   }
 }
 
 // A loading that's used from the step at `first` up to, but not including, `end`.
-spec fn loading_cells(sewn: Order, index: Int, first: Int, end: Int) -> [[u8]] {
+spec fn loading_entries(sewn: Order, index: Int, first: Int, end: Int) -> [[u8]] {
   step = sewn.steps.get(first) else return []
   thread = thread_for(sewn.design, step) else return []
   span = if first + 1 == end {
@@ -84,10 +88,10 @@ spec fn loading_cells(sewn: Order, index: Int, first: Int, end: Int) -> [[u8]] {
 
 spec fn lists_steps(lines: [[u8]], saved: Plan) -> Bool {
   lines.size == saved.order.steps.size
-    and every position, line in lines { reads_as(line, step_cells(saved, position)) }
+    and every position, line in lines { reads_as(line, step_entries(saved, position)) }
 }
 
-spec fn step_cells(saved: Plan, position: Size) -> [[u8]] {
+spec fn step_entries(saved: Plan, position: Size) -> [[u8]] {
   sewn = saved.order
   arrival = saved.links.get(position) else return []
   step = sewn.steps.get(position) else return []
@@ -98,7 +102,7 @@ spec fn step_cells(saved: Plan, position: Size) -> [[u8]] {
     step.layer.name.bytes,
     thread.name.bytes,
     travel.title_of(arrival).bytes,
-    sewing(
+    needle_entry(
       needle_before(sewn.design, step),
       needle_after(sewn.design, step),
       step.is_reversed,
@@ -107,17 +111,18 @@ spec fn step_cells(saved: Plan, position: Size) -> [[u8]] {
   ]
 }
 
-spec fn sewing(from: Cell, to: Cell, is_reversed: Bool, arrival: Link) -> [u8] {
+// The last entry of a step's line: where the needle starts and ends, the direction and any detour.
+spec fn needle_entry(from: Cell, to: Cell, is_reversed: Bool, arrival: Link) -> [u8] {
   direction = if is_reversed { " reversed" } else { "" }
-  "from " + place(from) + " to " + place(to) + direction + way_of(arrival)
+  "from " + cell_text(from) + " to " + cell_text(to) + direction + detour_text(arrival)
 }
 
-spec fn way_of(arrival: Link) -> [u8] {
+spec fn detour_text(arrival: Link) -> [u8] {
   :detour(corners) = arrival else return ""
-  " by" + corners.flat_map(corner => " " + place(corner))
+  " by" + corners.flat_map(corner => " " + cell_text(corner))
 }
 
-spec fn place(cell: Cell) -> [u8] { signed_decimal(cell.x) + "," + signed_decimal(cell.y) }
+spec fn cell_text(cell: Cell) -> [u8] { signed_decimal(cell.x) + "," + signed_decimal(cell.y) }
 
 spec fn thread_for(source: Design, step: Step) -> Thread? {
   source.threads.get(try thread_used(source, step))
@@ -145,8 +150,8 @@ fn thread_list(sewn: Order) -> List<Text> {
 fn thread_row(sewn: Order, index: Size, block: Block) -> List<Text> {
   proved require block.first < sewn.steps.size
     and thread_used(sewn.design, sewn.steps[block.first]) == block.thread
-  claim result == loading_cells(sewn, index, block.first, block.end)
-  claim every cell in result { is_one_line(cell) }
+  claim result == loading_entries(sewn, index, block.first, block.end)
+  claim every entry in result { is_one_line(entry) }
 
   thread = sewn.design.threads[block.thread]
   steps = if block.end - block.first == 1 {
@@ -167,8 +172,8 @@ fn step_list(saved: Plan) -> List<Text> {
 }
 
 fn step_row(saved: Plan, position: Size) -> List<Text> {
-  claim result == step_cells(saved, position)
-  claim every cell in result { is_one_line(cell) }
+  claim result == step_entries(saved, position)
+  claim every entry in result { is_one_line(entry) }
 
   (source, step) = (saved.order.design, saved.order.steps[position])
   direction = if step.is_reversed { " reversed" } else { "" }
@@ -178,12 +183,12 @@ fn step_row(saved: Plan, position: Size) -> List<Text> {
     step.layer.name,
     source.threads[source.thread_of(step)].name,
     travel.title_of(saved.links[position]),
-    "from {source.start_of(step)} to {source.end_of(step)}{direction}{way_text(saved.links[position])}",
+    "from {source.start_of(step)} to {source.end_of(step)}{direction}{write_detour(saved.links[position])}",
   ]
 }
 
-fn way_text(arrival: Link) -> Text {
-  claim result == way_of(arrival) and is_one_line(result)
+fn write_detour(arrival: Link) -> Text {
+  claim result == detour_text(arrival) and is_one_line(result)
 
   :detour(corners) = arrival else return ""
   var text = " by"
@@ -231,8 +236,8 @@ pub fn read(text: Str, source: Frozen<Design>) -> Revised {
     revision.saved_steps_have_labels(saved.order)
   }
 
-  if steps.is_empty() { fail Error.not_sewable }
-  revised = revision.revise(steps, source) else fail Error.not_sewable
+  if steps.is_empty() { fail Error.no_steps }
+  revised = revision.revise(steps, source) else fail Error.repeated_or_buried_step
   if 2 * revised.dropped > steps.size { fail Error.other_design }
   revised
 }
@@ -254,7 +259,7 @@ fn read_steps(lines: [Str], first_number: Int) -> List<SavedStep> {
         not line.is_blank() and spells(line.words().list(), saved_steps(saved.order)[index])
       }
     } by {
-      step_line_names_its_step(line, saved, index)
+      step_line_spells_its_step(line, saved, index)
     }
 
     if line.is_blank() { continue }
@@ -280,7 +285,7 @@ fn read_step(line: Str, line_number: Int) -> SavedStep {
   if words.size == 3 { return SavedStep { label, is_reversed: false } }
 
   // A shape or a thread may be named `reversed`, so the word only counts after the cells.
-  rest = after_ends(words[3..]) else fail Error.not_a_step(line_number)
+  rest = words_after_from_to(words[3..]) else fail Error.not_a_step(line_number)
   match rest.find_where(word => word.starts_with("reversed")) {
     none => SavedStep { label, is_reversed: false }
     some(0) => SavedStep { label, is_reversed: true }
@@ -291,20 +296,20 @@ fn read_step(line: Str, line_number: Int) -> SavedStep {
 // Whether a line has "from CELL to CELL reversed" after its layer, whatever other words it has.
 spec fn says_reversed(words: [Str]) -> Bool {
   any at in 3..words.size - 4 {
-    starts_with_ends(words[at..]) and words[at + 4].starts_with("reversed")
+    starts_with_from_to(words[at..]) and words[at + 4].starts_with("reversed")
   }
 }
 
 // The words that follow the first "from CELL to CELL", if there is one.
-fn after_ends(words: [Str]) -> [Str]? {
+fn words_after_from_to(words: [Str]) -> [Str]? {
   for at in 0..words.size {
-    if starts_with_ends(words[at..]) { return words[at + 4..] }
+    if starts_with_from_to(words[at..]) { return words[at + 4..] }
   }
 
   none
 }
 
-fn starts_with_ends(words: [Str]) -> Bool {
+fn starts_with_from_to(words: [Str]) -> Bool {
   words is ["from", from, "to", to, ..] and is_cell(from) and is_cell(to)
 }
 

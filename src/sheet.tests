@@ -63,7 +63,7 @@ test "a sheet for another design is refused" {
   expect read_flag(
     flag_sheet.replace("tassel", "fringe").replace("star", "moon")
   ) fails Error.other_design
-  expect read_flag(flag_sheet + "6 tassel foundation") fails Error.not_sewable
+  expect read_flag(flag_sheet + "6 tassel foundation") fails Error.repeated_or_buried_step
 }
 
 test "a step that a sheet has lost is added again" {
@@ -81,7 +81,7 @@ test "a sheet opens if at least half of its steps are in the design, however man
   names = ["tassel", "star", "field"][..shared] + ["w", "x", "y", "z"][..lost]
   text = "Sewing order\nSteps\n\n" + names.map(name => "1 {name} top\n").join("")
   if names.is_empty() {
-    expect read_flag(text) fails Error.not_sewable
+    expect read_flag(text) fails Error.no_steps
   } else if shared < lost {
     expect read_flag(text) fails Error.other_design
   } else {
@@ -112,7 +112,7 @@ test "a sheet that was edited to repeat or bury a step is refused" {
     "1 field foundation\n2 field top\n3 star foundation\n4 star top\n5 tassel top\n6 tassel top",
     "1 field top\n2 field foundation\n3 star foundation\n4 star top\n5 tassel top",
   )
-  expect read_flag("Sewing order\nSteps\n{steps}") fails Error.not_sewable
+  expect read_flag("Sewing order\nSteps\n{steps}") fails Error.repeated_or_buried_step
 }
 
 test "a detour's line ends with its corners, and the other lines are as they'd be without it" {

@@ -24,20 +24,20 @@ proof fn ended_lines_split(lines: [[u8]]) {
   }
 }
 
-pub proof fn first_cells_are_first_words(line: [u8], cells: [[u8]], count: Size) {
-  require reads_as(line, cells) and count <= cells.size
-  require every cell in cells[..count] { is_word(cell) }
-  claim cells[..count].is_prefix_of(line.word_list())
+pub proof fn first_entries_are_first_words(line: [u8], entries: [[u8]], count: Size) {
+  require reads_as(line, entries) and count <= entries.size
+  require every entry in entries[..count] { is_word(entry) }
+  claim entries[..count].is_prefix_of(line.word_list())
 
-  words_are_whole(cells[..count])
+  words_are_whole(entries[..count])
 }
 
-pub proof fn last_cell_has_other_words(line: [u8], cells: [[u8]]) {
-  require reads_as(line, cells) and cells.size > 0
-  require every cell in cells[..cells.size - 1] { is_word(cell) }
-  claim line.word_list() == cells[..cells.size - 1] + cells[cells.size - 1].word_list()
+pub proof fn last_entry_has_other_words(line: [u8], entries: [[u8]]) {
+  require reads_as(line, entries) and entries.size > 0
+  require every entry in entries[..entries.size - 1] { is_word(entry) }
+  claim line.word_list() == entries[..entries.size - 1] + entries[entries.size - 1].word_list()
 
-  words_are_whole(cells[..cells.size - 1])
+  words_are_whole(entries[..entries.size - 1])
 }
 
 proof fn words_are_whole(words: [[u8]]) {

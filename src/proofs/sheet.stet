@@ -18,14 +18,14 @@ proof fn steps_follow_heading(text: Str, saved: Plan) {
   lines = text.line_list()
   firsts = loadings(saved.order.design, saved.order.steps)
   prove every index in 0..firsts.size { lines[4 + index] != steps_heading } by {
-    cells = loading_cells(
+    entries = loading_entries(
       saved.order,
       index,
       firsts[index],
       firsts.get(index + 1) else saved.order.steps.size,
     )
     layout.word_is_whole(steps_heading)
-    layout.first_cells_are_first_words(lines[4 + index], cells, 1)
+    layout.first_entries_are_first_words(lines[4 + index], entries, 1)
   }
 }
 
@@ -36,9 +36,9 @@ spec fn spells(words: [Str], step: SavedStep) -> Bool {
     and words[0][0].is_digit()
     and words[1] == step.label.shape
     and words[2] == step.label.layer.name
-    and not starts_with_ends(words[3..])
-    and not starts_with_ends(words[4..])
-    and starts_with_ends(words[5..])
+    and not starts_with_from_to(words[3..])
+    and not starts_with_from_to(words[4..])
+    and starts_with_from_to(words[5..])
     and if step.is_reversed {
       words.size > 9 and words[9] == "reversed"
     } else {
@@ -46,56 +46,59 @@ spec fn spells(words: [Str], step: SavedStep) -> Bool {
     }
 }
 
-proof fn step_line_names_its_step(line: Str, saved: Plan, position: Size) {
-  require position < saved.order.steps.size and reads_as(line, step_cells(saved, position))
+proof fn step_line_spells_its_step(line: Str, saved: Plan, position: Size) {
+  require position < saved.order.steps.size and reads_as(line, step_entries(saved, position))
 
   claim spells(line.words().list(), saved_steps(saved.order)[position])
   claim not line.is_blank()
 
   (step, words) = (saved.order.steps[position], line.words().list())
-  cells = step_cells(saved, position)
+  entries = step_entries(saved, position)
   (from, to) = (needle_before(saved.order.design, step), needle_after(saved.order.design, step))
-  prove line.word_list() == cells[..5] + cells[5].word_list() by {
-    layout.last_cell_has_other_words(line, cells)
+  prove line.word_list() == entries[..5] + entries[5].word_list() by {
+    layout.last_entry_has_other_words(line, entries)
   }
 
   direction_follows_cells(from, to, step.is_reversed, saved.links[position])
-  way_has_no_direction(saved.links[position])
-  place_is_a_cell(words[6], from)
-  place_is_a_cell(words[8], to)
+  detour_text_has_no_direction(saved.links[position])
+  cell_text_is_a_cell(words[6], from)
+  cell_text_is_a_cell(words[8], to)
   layout.number_is_not_blank(line)
 }
 
-proof fn place_is_a_cell(word: Str, cell: Cell) {
-  require word == place(cell)
+proof fn cell_text_is_a_cell(word: Str, cell: Cell) {
+  require word == cell_text(cell)
   claim is_cell(word)
 }
 
-proof fn way_has_no_direction(arrival: Link) {
-  claim every word in way_of(arrival).word_list() { not word.starts_with("reversed") }
+proof fn detour_text_has_no_direction(arrival: Link) {
+  claim every word in detour_text(arrival).word_list() { not word.starts_with("reversed") }
 
-  prove not way_of(arrival).has('r')  // It's only "by" and cells.
+  prove not detour_text(arrival).has('r')  // It's only "by" and cells.
 }
 
 proof fn direction_follows_cells(from: Cell, to: Cell, is_reversed: Bool, arrival: Link) {
-  spec words = sewing(from, to, is_reversed, arrival).word_list()
+  spec words = needle_entry(from, to, is_reversed, arrival).word_list()
   claim words.size >= 4
     and words[0] == "from"
-    and words[1] == place(from)
+    and words[1] == cell_text(from)
     and words[2] == "to"
-    and words[3] == place(to)
+    and words[3] == cell_text(to)
   claim if is_reversed {
     words.get(4) == "reversed"
   } else {
-    words[4..] == way_of(arrival).word_list()
+    words[4..] == detour_text(arrival).word_list()
   }
 
-  rest = (if is_reversed { " reversed" } else { "" }) + way_of(arrival)
-  prove sewing(from, to, is_reversed, arrival)
-    == "from" + (" " + place(from) + (" " + "to" + (" " + place(to) + rest)))
-  layout.word_comes_first(place(to), rest)
-  layout.word_comes_first("to", " " + place(to) + rest)
-  layout.word_comes_first(place(from), " " + "to" + (" " + place(to) + rest))
-  layout.word_comes_first("from", " " + place(from) + (" " + "to" + (" " + place(to) + rest)))
-  if is_reversed { layout.word_comes_first("reversed", way_of(arrival)) }
+  rest = (if is_reversed { " reversed" } else { "" }) + detour_text(arrival)
+  prove needle_entry(from, to, is_reversed, arrival)
+    == "from" + (" " + cell_text(from) + (" " + "to" + (" " + cell_text(to) + rest)))
+  layout.word_comes_first(cell_text(to), rest)
+  layout.word_comes_first("to", " " + cell_text(to) + rest)
+  layout.word_comes_first(cell_text(from), " " + "to" + (" " + cell_text(to) + rest))
+  layout.word_comes_first(
+    "from",
+    " " + cell_text(from) + (" " + "to" + (" " + cell_text(to) + rest)),
+  )
+  if is_reversed { layout.word_comes_first("reversed", detour_text(arrival)) }
 }
