@@ -29,23 +29,6 @@ proof fn steps_follow_heading(text: Str, saved: Plan) {
   }
 }
 
-// What reading a step depends on, in the words of the line that a save writes for it.
-spec fn spells(words: [Str], step: SavedStep) -> Bool {
-  words.size >= 9
-    and words[0].size > 0
-    and words[0][0].is_digit()
-    and words[1] == step.label.shape
-    and words[2] == step.label.layer.name
-    and not starts_with_from_to(words[3..])
-    and not starts_with_from_to(words[4..])
-    and starts_with_from_to(words[5..])
-    and if step.is_reversed {
-      words.size > 9 and words[9] == "reversed"
-    } else {
-      every word in words[9..] { not word.starts_with("reversed") }
-    }
-}
-
 proof fn step_line_spells_its_step(line: Str, saved: Plan, position: Size) {
   require position < saved.order.steps.size and reads_as(line, step_entries(saved, position))
 

@@ -1,5 +1,5 @@
-// Opening a sheet that was edited by hand. src/sheet.tests tries many more lines on the reader
-// alone.
+// Opening a sheet that was edited by hand. src/sheet/reader.tests tries many more lines on the
+// reader alone.
 import server/scenarios { run_command }
 import ../samples { bars, founded_bars, shape_a }
 import ./program {
