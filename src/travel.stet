@@ -1,7 +1,7 @@
 // How the needle gets from each step to the next, and what that costs.
-import ./cover { Cover }
 import ./design { Design, Step }
 import ./detour { Corners }
+import ./detour_finder { DetourFinder }
 import ./grid { Cell, is_on_path }
 import ./order { Order }
 import ./picture { covers, thread_used, visible_thread }
@@ -18,6 +18,10 @@ pub type Link =
   | detour(Corners)
   // A straight travel would show and there's no detour, so the thread is cut.
   | jump
+
+pub fn Link.corners(self) -> Corners? {
+  if self is :detour(corners) { corners } else { none }
+}
 
 pub table title_of(arrival: Link) -> Str {
   :first        => "start"
@@ -122,16 +126,24 @@ pub spec fn is_link_at(source: Design, steps: [Step], position: Size, arrival: L
   straight is :jump and is_detour_to(source, steps, position, corners)
 }
 
-// Returns the link that leads to each step. If another order of the same design is given, with its
-// links, detours are only searched for among the steps that differ. The answer is the same.
-pub fn links(sewn: Order, earlier: [Step] = [], earlier_links: [Link] = []) -> List<Link> {
+// Returns the link that leads to each step.
+pub fn links(sewn: Order) -> List<Link> {
   claim result.size == sewn.steps.size
   claim every position, link in result { is_link_at(sewn.design, sewn.steps, position, link) }
 
-  // Working from the last step to the first, `covered` is all that's sewn from here on.
+  var finder = DetourFinder(sewn)
+  links_with(sewn, position => finder.detour_to(position))
+}
+
+// The same, with the detours that `detour_to` gives. It's asked about each step to which a straight
+// travel would show, from the last to the first.
+pub fn links_with(sewn: Order, detour_to: fn(Size) -> Corners?) -> List<Link> {
+  claim result.size == sewn.steps.size
+  claim every position, link in result { is_link_at(sewn.design, sewn.steps, position, link) }
+
+  // `covered` is all that's sewn from here on. A search keeps the same cells in a Cover, but that
+  // isn't proved, so this plain set is there to check its answers.
   var found = List.filled(sewn.steps.size, Link.first), covered = Set<Cell>()
-  var searched = Cover(sewn.design)
-  (first_changed, last_changed) = changed_span(earlier, sewn.steps)
   for position in reverse 1..sewn.steps.size {
     invariant every cell: Cell {
       covered.has(cell) == is_covered_from(sewn.design, sewn.steps, position, cell)
@@ -143,22 +155,12 @@ pub fn links(sewn: Order, earlier: [Step] = [], earlier_links: [Link] = []) -> L
 
     (before, step) = (sewn.steps[position - 1], sewn.steps[position])
     covered.add_all(sewn.design.shapes[step.shape].cells)
-    searched.add(step)
     var arrival = straight_link(sewn.design, before, step, covered)
     prove arrival == straight_link_at(sewn.design, sewn.steps, position)
-    (from, to) = (sewn.design.end_of(before), sewn.design.start_of(step))
-    if arrival is :jump {
-      // Outside the change, a travel has the ends that it had, and the same steps follow it.
-      way = if first_changed <= position <= last_changed + 1 {
-        searched.best_detour(from, to)
-      } else {
-        corners_of(earlier_links[position])
-      }
-
-      if way is some(corners) {
-        check_detour(corners, from, to, sewn.design.detour_limit, covered)
-        arrival = :detour(corners)
-      }
+    if arrival is :jump and detour_to(position) is some(corners) {
+      (from, to) = (sewn.design.end_of(before), sewn.design.start_of(step))
+      check_detour(corners, from, to, sewn.design.detour_limit, covered)
+      arrival = :detour(corners)
     }
 
     prove is_link_at(sewn.design, sewn.steps, position, arrival)
@@ -166,20 +168,6 @@ pub fn links(sewn: Order, earlier: [Step] = [], earlier_links: [Link] = []) -> L
   }
 
   found
-}
-
-// The first and the last position at which `after` doesn't have the step that `before` has.
-fn changed_span(before: [Step], after: [Step]) -> (Int, Int) {
-  var first = after.size, last = -1
-  for position, step in after {
-    if before.get(position) != step { (first, last) = (min(first, position), position) }
-  }
-
-  (first, last)
-}
-
-fn corners_of(arrival: Link) -> Corners? {
-  if arrival is :detour(corners) { corners } else { none }
 }
 
 // `covered` has the cells of `step` and of all that's sewn after it.
