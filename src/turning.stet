@@ -5,9 +5,12 @@
 import ./cover { Cover }
 import ./design { Design, Step }
 
-// Whether a step is reached by a jump, by whether the step before is reversed, and then whether it
-// is.
-type Jumps = [[Bool; 2]; 2]
+// Whether a step is reached by a jump, for each direction of it and of the step before.
+type Jumps { by_direction: [[Bool; 2]; 2] = [[false; 2]; 2] }
+
+fn Jumps.between(self, before: Step, step: Step) -> edit Bool {
+  @by_direction[Int(before.is_reversed)][Int(step.is_reversed)]
+}
 
 // The ways that a step may be sewn, with the present one first.
 pub fn either_way(source: Design, step: Step) -> List<Step> {
@@ -46,7 +49,7 @@ pub fn settle(source: Design, take steps: List<Step>, original: [Step]) -> (List
 }
 
 fn jumps_by_direction(source: Design, steps: [Step]) -> List<Jumps> {
-  var found = List.filled(steps.size, [[false; 2]; 2]), cover = Cover(source)
+  var found = List.filled(steps.size, Jumps {}), cover = Cover(source)
   for position in reverse 1..steps.size {
     (before, step) = (steps[position - 1], steps[position])
     cover.add(step)
@@ -55,7 +58,7 @@ fn jumps_by_direction(source: Design, steps: [Step]) -> List<Jumps> {
     if source.thread_of(before) != source.thread_of(step) or before.shape == step.shape { continue }
     for from in either_way(source, before) {
       for to in either_way(source, step) {
-        found[position][Int(from.is_reversed)][Int(to.is_reversed)] =
+        found[position].between(from, to) =
           not cover.hides_travel(source.end_of(from), source.start_of(to))
       }
     }
@@ -71,5 +74,5 @@ fn jumps_around(jumps: [Jumps], steps: [Step], layers: [Size]) -> Int {
 
 fn jump_at(jumps: [Jumps], steps: [Step], position: Size) -> Int {
   if position == 0 or position == steps.size { return 0 }
-  Int(jumps[position][Int(steps[position - 1].is_reversed)][Int(steps[position].is_reversed)])
+  Int(jumps[position].between(steps[position - 1], steps[position]))
 }
