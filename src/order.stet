@@ -100,9 +100,7 @@ pub fn Order.of(take source: Frozen<Design>, take steps: List<Step>) -> Order? {
   Order { design: source, steps }
 }
 
-pub fn has_either_way(sewn: Set<Step>, step: Step) -> Bool {
-  sewn.has(step) or sewn.has(step.turned())
-}
+fn has_either_way(sewn: Set<Step>, step: Step) -> Bool { sewn.has(step) or sewn.has(step.turned()) }
 
 // Whether `after` is `before` with both layers of this shape turned, and nothing else changed.
 pub spec fn is_turned(before: [Step], shape: Size, after: [Step]) -> Bool {
