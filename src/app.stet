@@ -11,7 +11,7 @@ import ./quitting { Risk, Saves }
 import ./revision { Label, Revised, count_missing, keeps_order, labels_of }
 import ./saving { Outcome, Store, pass_on }
 import ./sheet { is_sheet_of }
-import ./widths
+import ./step_list
 
 pub type Mode =
   | browsing
@@ -30,7 +30,7 @@ pub type App {
   pub readonly plan: Frozen<Plan>,
   // The part of the grid that has shapes on it.
   pub readonly area: Area,
-  pub readonly list_needs: widths.Needs,
+  pub readonly list_needs: step_list.Needs,
   // While the preview is zoomed in, how far it's been panned from the selected step's start.
   pub readonly pan: (Int, Int)? = none,
   as_designed: Frozen<Picture>,
@@ -88,7 +88,7 @@ pub fn App.new(take opening: Order, saved_sheet: Str? = none) -> App {
   first = Plan(opening)
   App {
     saves: Saves(first, saved_sheet),
-    list_needs: widths.Needs(first.order),
+    list_needs: step_list.Needs(first.order),
     plan: Frozen.of(first),
     area: grid.bounds(as_designed.keys()) else panic("a design has a shape, and that has a cell"),
     as_designed: Frozen.of(as_designed),

@@ -124,11 +124,12 @@ fn Canvas.mark_tile(self, edit frame: Frame, source: Design, tile: (Int, Int), t
 // there are no colors, and tell the threads apart there.
 pub fn swatch(source: Design, thread: ThreadId) -> tui.Run {
   color = terminal_color(source.threads[thread].color)
-  tui.Run {
-    text: "{letter(thread)}{letter(thread + thread / 26)}",
-    style: Style { color, background: color },
-  }
+  tui.Run { text: letters_of(thread), style: Style { color, background: color } }
 }
+
+pub const swatch_width = letters_of(0).size
+
+fn letters_of(thread: ThreadId) -> Text { "{letter(thread)}{letter(thread + thread / 26)}" }
 
 fn letter(index: Size) -> Char { Char(u8(index % 26) + 'a') }
 

@@ -69,7 +69,7 @@ spec fn step_entries(saved: Plan, position: Size) -> [[u8]] {
     sewn.design.shapes[step.shape].name.bytes,
     step.layer.name.bytes,
     thread.name.bytes,
-    travel.title_of(arrival).bytes,
+    travel.via_of(arrival).name.bytes,
     needle_entry(
       needle_before(sewn.design, step),
       needle_after(sewn.design, step),

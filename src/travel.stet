@@ -23,13 +23,16 @@ pub fn Link.corners(self) -> Corners? {
   if self is :detour(corners) { corners } else { none }
 }
 
-pub table title_of(arrival: Link) -> Str {
-  :first        => "start"
-  :color_change => "change"
-  :direct       => "direct"
-  :hidden       => "hidden"
-  :detour(_)    => "detour"
-  :jump         => "jump"
+// The list and the sheet give a link by the name of one of these.
+pub type Via = start | change | direct | hidden | detour | jump
+
+pub table via_of(arrival: Link) -> Via {
+  :first        => :start
+  :color_change => :change
+  :direct       => :direct
+  :hidden       => :hidden
+  :detour(_)    => :detour
+  :jump         => :jump
 }
 
 pub data Counts { color_changes: Size, jumps: Size, hidden_travels: Size }

@@ -2,14 +2,14 @@
 import extra/term_ui as ui
 import extra/tui { Run, Style }
 import ./app { App }
-import ./design { Design, Step, ThreadId }
 import ./plan { Plan }
 import ./preview
 import ./proposals { Proposal }
 import ./quitting { Risk }
 import ./saving { Store }
+import ./shortening { shortened }
+import ./step_list { Widths }
 import ./travel { Counts, Link }
-import ./widths { Widths, shortened }
 
 const pan_cells = 4
 const muted = Style { dim: true }
@@ -21,20 +21,13 @@ const proposal_columns = [
   ui.TableColumn { title: "Cuts", width: :fit },
 ]
 
-table arrival(link: Link) -> Str {
+table how_reached(arrival: Link) -> Str {
   :first        => "the design starts here"
   :color_change => "the thread is changed first"
   :direct       => "carries straight on from the step before"
   :hidden       => "reached by a travel (~~) that's hidden later"
   :detour(_)    => "reached by a detour (~~) that's hidden later"
   :jump         => "reached by a jump (xx), as a travel would show"
-}
-
-table link_style(link: Link) -> Style {
-  :first or :direct     => muted
-  :color_change         => Style { color: :yellow }
-  :hidden or :detour(_) => Style { color: :green }
-  :jump                 => Style { color: :red }
 }
 
 // This runs again after every key, so the state only changes inside a handler. `announce` puts a
@@ -59,7 +52,7 @@ pub fn show(edit app: App, store: Store, announce: fn(Run)) {
   ui.with_size((screen_width, _) => ui.row(height: :fill, () => {
     room = app.list_needs.on_screen(screen_width)
     ui.column(width: :fixed(room.list), () => {
-      step_list(edit app, room)
+      list_panel(edit app, room)
       if app.mode is :choosing(offered, chosen) {
         app.choose(proposal_list(app.plan.counts, offered, chosen))
       }
@@ -185,56 +178,14 @@ fn leaving_dialog(edit app: App, risk: Risk, store: Store) {
   })
 }
 
-fn step_list(edit app: App, room: Widths) {
+fn list_panel(edit app: App, room: Widths) {
   title = match app.mode {
     :browsing | :leaving(_) => "Sewing order"
     :carrying(..) => "Move the step with ↑ and ↓"
     :choosing(..) => "Proposed order"
   }
 
-  // The two names share a column of the table, so that a shape's can use the gap between them.
-  names = "Shape".pad_end(room.shape) + " Thread"
-  columns = [
-    ui.TableColumn { title: "#", width: :fixed(room.number), align: :right },
-    ui.TableColumn { title: names, width: :fixed(room.shape + 1 + room.thread) },
-    ui.TableColumn { title: "Via", width: :fixed(widths.via) },
-  ]
-
-  ui.panel(title, () => {
-    count = app.plan.order.steps.size
-    selected = ui.table_list("steps", columns, count, app.selected, (position, column) => {
-      step_cell(app.shown(), position, column, room)
-    })
-
-    app.select(selected)
-  })
-}
-
-fn step_cell(shown: Plan, position: Size, column: Size, room: Widths) {
-  (source, step) = (shown.order.design, shown.order.steps[position])
-  match column {
-    0 => ui.label("{position + 1}", align: :right)
-    1 => ui.row(() => {
-      shape_label(source.shapes[step.shape].name, step, room.shape)
-      thread_label(source, source.thread_of(step), room.thread)
-    })
-    else =>
-      ui.label(travel.title_of(shown.links[position]), style: link_style(shown.links[position]))
-  }
-}
-
-// If the end of a foundation's name needs more room, it takes the space before the mark. The arrow
-// takes none from the name, and if need be runs into the gap after this column.
-fn shape_label(name: Str, step: Step, width: Size) {
-  (shown, mark, style) = match step.layer {
-    :foundation => (shortened(name, width - widths.foundation_mark), "(fdn)", muted)
-    :top => (shortened(name, width), "", Style {})
-  }
-
-  spare = width - tui.display_width(shown) - mark.size
-  arrow = if not step.is_reversed { "" } else if spare >= 2 { " ←" } else { "←" }
-  gap = " ".repeat(max(spare - tui.display_width(arrow), 0))
-  ui.label("{shown}{arrow}{gap}{mark}", style, width: :fixed(width + 1))
+  ui.panel(title, () => app.select(step_list.show(app.shown(), app.selected, room)))
 }
 
 // This is the widest place for a name, so the words after it are cut before it is.
@@ -243,12 +194,7 @@ fn step_details(shown: Plan, position: Size, width: Size) -> Text {
   layer = if step.layer is :foundation { "Foundation" } else { "Top stitching" }
   room = width - tui.display_width("{layer} of :…")
   name = shortened(shown.order.design.shapes[step.shape].name, room)
-  "{layer} of {name}: {arrival(shown.links[position])}."
-}
-
-fn thread_label(source: Design, thread: ThreadId, width: Size) {
-  name = Run { text: " {shortened(source.threads[thread].name, width - widths.swatch)}" }
-  ui.styled_text([preview.swatch(source, thread), name], wraps: false)
+  "{layer} of {name}: {how_reached(shown.links[position])}."
 }
 
 fn framing(app: App) -> preview.Framing {

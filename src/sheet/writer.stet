@@ -55,7 +55,7 @@ fn step_row(saved: Plan, position: Size) -> List<Text> {
     source.shapes[step.shape].name,
     step.layer.name,
     source.threads[source.thread_of(step)].name,
-    travel.title_of(saved.links[position]),
+    travel.via_of(saved.links[position]).name,
     "from {source.start_of(step)} to {source.end_of(step)}{direction}{write_detour(saved.links[position])}",
   ]
 }
