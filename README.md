@@ -1,31 +1,82 @@
 # Embroidery sewing order
 
-A full-screen terminal program for a digitizer. It loads a design's shapes and lets you reorder
-and reverse them, while it previews the cloth and counts the color changes and thread cuts. It
-proposes regroupings that keep the picture, and saves the sewing order with its thread list.
+An embroidery machine sews a design's shapes one after another, and later ones cover earlier ones.
+The order decides how often the thread has to be changed or cut. This full-screen terminal program
+helps a digitizer, who prepares designs for the machine, to find an order that needs less of both
+and keeps the same picture. It saves that order, with its thread list, as a sheet to sew from.
+
+## An example
+Build the program, and name a design to load and a file to save the order in:
 
     stet build
     tmp/main examples/tulips.design tmp/tulips.order
 
-Press `p`, Enter and `s`: the tulips go from 13 color changes to 6, and are saved in the second
-file. If that file is already there, the program carries on from it. If its sheet is out of date, as
-after you've changed a thread in the design, quitting asks whether to replace it. Each save writes
-the whole sheet afresh, so a note that you've typed into it is dropped by the next one.
+The screen lists the order on the left, and previews the cloth on the right. These tulips were drawn
+one flower at a time, so the top row says "13 color changes, 13 thread cuts (0 jumps), 0 hidden
+travels". Press `p` for proposals, Enter to accept the best one, `s` to save and `q` to quit. The
+picture is the same, and tmp/tulips.order now has this sheet:
 
-You can add, remove and rename shapes between runs. The saved order then opens with the steps that
-are gone dropped, and the new ones as late as they can go: at the end, or for a new foundation, just
-before its top stitching. A message gives both numbers, and the first added step is selected, so that
-you can move it. The file stays as it was until you save. A sheet with no steps, or with fewer than
-half of them in the design, is taken for another design's, and is refused and left alone.
+    Sewing order
+    6 color changes, 11 thread cuts (5 jumps), 2 hidden travels
 
-A save writes the order on your screen, for the design as it was loaded. If the design's file has changed
-since, or can't be read, the save says so, and you should open it again to update the sheet. After `y` at
-the question, that's printed on standard error.
+    Thread list
+    1  white   #fafafa  steps 1-2
+    2  green   #2e8b3d  steps 3-5
+    3  yellow  #f2c218  step 6
+    4  brown   #6b4423  steps 7-8
+    5  red     #d0283a  steps 9-13
+    6  yellow  #f2c218  steps 14-16
+    7  black   #202020  step 17
 
-The program refuses to start if the second name ends in a slash, or its folder doesn't exist. Other
-failures, such as a full disk or a folder that you may not write in, only come out on saving. There's
-no "save as", so you then have to mend the cause and save again before you quit. Until a save
-succeeds, quitting asks first, even if you've changed nothing.
+    Steps
+    1   bloom-2  foundation  white   start   from 8,5 to 8,5
+    2   wings    top         white   jump    from 14,0 to 15,0
+    3   stem-1   top         green   change  from 4,7 to 4,14
+    4   stem-2   top         green   hidden  from 9,14 to 9,5
+    5   stem-3   top         green   detour  from 14,14 to 14,8 by 9,5 9,4 12,4 12,5 14,5 14,14
+    6   bloom-2  top         yellow  change  from 8,5 to 9,5
+    7   soil     foundation  brown   change  from 1,14 to 1,14
+    8   soil     top         brown   direct  from 1,14 to 16,15
+    9   bloom-1  foundation  red     change  from 3,7 to 3,7
+    10  bloom-1  top         red     direct  from 3,7 to 4,7
+    11  heart-2  top         red     jump    from 9,2 to 9,3
+    12  bloom-3  foundation  red     jump    from 13,8 to 13,8
+    13  bloom-3  top         red     direct  from 13,8 to 14,8
+    14  heart-1  top         yellow  change  from 4,4 to 4,5
+    15  heart-3  top         yellow  jump    from 14,5 to 14,6
+    16  bee      top         yellow  jump    from 13,1 to 16,1
+    17  stripes  top         black   change  from 14,1 to 16,1
+
+## Reading the order
+A **step** is what the machine sews without stopping. Each shape has one for its **top stitching**,
+which is what you see. It may also have an earlier one for its **foundation**, which is stitched
+under the same cells to hold the cloth steady.
+
+The sheet has a line for each time that a thread is loaded, and then one for each step. A step's
+line has the cells that it's sewn `from` and `to`, each as a column and a row. If the shape is sewn from
+its end to its start, the word `reversed` follows.
+
+A **travel** is a stitch that carries the thread from one step to the next. Where any travel would
+show, the machine makes a **jump**, and the thread is cut. The word after a step's thread, which the
+screen heads "Via", says how the needle gets there:
+
+| Via | Meaning | Is the thread cut? |
+|-|-|-|
+| start | It's the first step | no |
+| change | The thread is changed | yes |
+| direct | The step starts where the one before it ended | no |
+| hidden | By a straight travel stitch that later shapes cover, shown as `~~` | no |
+| detour | A straight travel would show, so it goes round under later shapes, by moves up, down, left and right. It's shown as `~~`, and counts as a hidden travel | no |
+| jump | Some of a straight travel would show, and there's no detour. Its whole path is marked `xx` | yes |
+
+In the sheet, a detour's line ends with `by`, its first cell, each cell where it turns, and its last.
+
+In the list on the screen, a foundation is marked `(fdn)`, and a reversed shape's steps are marked
+`←`. The list widens for long names, up to half of the screen. A name that still doesn't fit is cut in
+the middle, as in `Made…-1147`.
+
+The preview marks the selected step with `::`, where its sewing starts with `S` and where it ends with
+`E`. `!!` marks a cell whose color you've changed by moving a step.
 
 ## Keys
 | Key | What it does |
@@ -38,24 +89,14 @@ succeeds, quitting asks first, even if you've changed nothing.
 | `z` | Zoom the preview in to single cells, or back out. `h` `j` `k` `l` pan it |
 | `s`, `q` | Save, quit |
 
-Each step is a shape's top stitching, or its foundation, marked `(fdn)`. A reversed shape's steps are
-marked `←`. The Via column says how the needle gets there:
+If you move a step past its shape's other layer, it pushes that layer along ahead of it.
 
-| Via | Meaning | Is the thread cut? |
-|-|-|-|
-| change | The thread is changed | yes |
-| direct | The step starts where the one before it ended | no |
-| hidden | By a straight travel stitch that later shapes cover, shown as `~~` | no |
-| detour | A straight travel would show, so it goes round under later shapes, by moves up, down, left and right. It's shown as `~~`, and counts as a hidden travel | no |
-| jump | Some of a straight travel would show, and there's no detour. Its whole path is marked `xx` | yes |
-
-The list widens for long names, up to half of the screen. A name that still doesn't fit is cut in the
-middle, as in `Made…-1147`.
-
-The preview marks the selected step with `::`, where its sewing starts with `S` and where it ends with
-`E`. `!!` marks a cell whose color you've changed by moving a step.
+After `p`, the screen says "Working out proposals…" until they're ready. The search can't be
+stopped, and keys that you press during it take effect afterwards, in order.
 
 ## A design file
+A design is a text file that lists its threads, and then draws its shapes on a grid:
+
     thread green #2e8b3d       // a name of one word, and its color
     thread red   #d0283a
     thread white #fafafa
@@ -75,6 +116,31 @@ In a drawing, `#` is a stitched cell and `.` is an empty one. `S` and `E` are th
 sewing starts and ends, and `@` is both. A shape's rows all have the same width. Later shapes lie on
 top of earlier ones. A shape that's `one-way` or drawn with `@` can't be reversed. The limit on a
 detour may be from 0 to 1000, and is 60 unless you set it. A straight travel has no limit.
+
+## Saving and quitting
+The command is `tmp/main DESIGN ORDER`, and `s` saves in ORDER. A save writes the whole sheet afresh,
+with the order on your screen, for the design as it was loaded. If the design's file has changed since,
+or can't be read, the save says so, and you should open it again to update the sheet.
+
+`q` and Ctrl-C ask first if you have unsaved changes, or if the last save failed. They also ask until
+you've replaced a sheet that was out of date on opening, as after you've changed a thread in the design.
+At that question, `y` saves and quits, `n` quits without saving, and Esc goes back. After `y`, any
+warning about the design's file is printed on standard error. A signal ends the program without asking
+or saving.
+
+The program refuses to start if ORDER ends in a slash, or its folder doesn't exist. Other failures,
+such as a full disk or a folder that you may not write in, only come out on saving. There's no "save
+as", so you then have to mend the cause and save again.
+
+## Carrying on from a saved order
+If ORDER is already there, the program opens with the order in it. The file stays as it was until you
+save.
+
+You can add, remove and rename shapes between runs. The saved order then opens with the steps that
+are gone dropped, and the new ones as late as they can go: at the end, or for a new foundation, just
+before its top stitching. A message gives both numbers, and the first added step is selected, so that
+you can move it. A sheet with no steps, or with fewer than half of them in the design, is taken for
+another design's, and is refused and left alone.
 
 ## Editing a sheet
 Leave the line "Steps" as it is. Above it you may type notes anywhere and change anything, as long as
@@ -110,112 +176,59 @@ from the design, so the next save drops your notes and your own words.
 - A design's indentation is ignored, and `one-way` belongs to the shape above it.
 - With 16 colors, threads may look like each other or the cloth.
 - An ORDER that links into a missing folder only fails on saving.
+- Proposing takes 1.5 to 2 seconds for 2,000 shapes in 20 threads, 9 to 13 for 5,000 in 40, and 9 for
+  2,000 in 100, on designs like those of test/large.py. With `detour-limit 1000`, the 2,000 in 20 take
+  up to about 3.5 seconds, but took 17 where they all lay under a maze.
+- Among 2,000 shapes, moving a step by one place takes 10 to 30 ms at any detour limit.
 
 ## How sure it is
-The proofs hold for every design, but all of them stop at the same places:
-- They start once the files have been read. That the program takes the right shapes, threads, cells,
-  foundations, one-way marks and detour limit from your design file is only tested. So is that it finds
-  and loads your saved order on starting.
-- They end before anything is drawn. What the screen shows is only tested, and so is which key does
-  what, except where a key is named below.
-- They say what happens when an action finishes, and not that it can't panic.
+The proofs hold for every design. They start once the files have been read, end before anything is
+drawn, and don't rule out a panic. `stet prove` checks them, and `stet test --scripts` runs the tests.
 
-Proved of the order and the picture:
-- Every order has each shape's top stitching once, and its foundation, if it has one, once and
-  earlier. That includes orders that were moved by hand or read from a file. So a foundation is
-  always covered.
-- Both layers of a shape go in one direction, and no shape that's one-way or starts where it ends is
-  reversed.
-- A shape starts and ends on its own cells.
-- Each cell of the preview has the color of the last step sewn there. A cell counts as changed exactly
-  if the design gives it another color, so a design that's sewn as written has none.
-- Where the needle has to move between two steps of one thread, it takes a straight travel exactly if
-  what's sewn afterwards covers every cell of that path. Otherwise there's a detour or a jump.
-- The numbers of color changes, jumps and hidden travels, which include detours, are right for the
-  order. Adding the first two up as cuts is only tested.
+### Proved
+- **Orders.** Every order has each step once, and each foundation before its top stitching. Both layers
+  of a shape go one way, and a shape that's one-way or drawn with `@` is never reversed.
+- **The picture.** Each cell has the color of the last step sewn there, and counts as changed exactly
+  if the design gives it another. A shape starts and ends on its own cells.
+- **Travels.** The needle takes a straight travel between two steps of one thread exactly if it has to
+  move and later stitching covers the whole path. The numbers of color changes, jumps and hidden
+  travels are right.
+- **Changes.** A move keeps every other shape's steps in their order, and reversing turns only the
+  selected shape. Putting a step back, undo and redo bring back the very order that was there.
+- **Proposals.** Each has fewer color changes than your order, or as many and fewer jumps.
+- **Sheets.** A save writes the steps, ends, directions, detours and threads of the order being shown,
+  and with the same design, that sheet reads back as the same order.
+- **A changed design.** If an unedited sheet opens, at least half of its steps are in the design, they
+  keep their order, and the numbers of added and dropped steps are reported correctly.
+- **Edited sheets.** A line that's taken for a step is read as reversed exactly if the word after its
+  `to` cell begins with `reversed`.
+- **Saving.** Only `s`, or `y` at the question, writes a file. It writes a whole sheet, by the standard
+  library's all-or-nothing update, and only replaces a file that would open with the design.
+- **Quitting.** After an unsaved change or a failed save, or with a sheet that was found to be out of
+  date, `q` only ends the run by a save that reports success, or by `n` at the question.
 
-Proved of changing the order:
-- Reversing turns both layers of the selected step's shape, and changes nothing else in the order. If
-  the shape can't be reversed, the order, undo and redo stay as they are.
-- A move by hand leaves every other shape's steps in their order. Its own shape's other layer stays
-  where it was too, unless it's in the way, and then it's pushed along right beside the step.
-- Putting a step back, or undoing a move, a reversal or an accepted proposal, brings back the very
-  order that was there, and redo reverses an undo. No other action changes the order or what undo
-  and redo lead to. That a new move leaves nothing to redo is only tested.
-- A proposal has fewer color changes than your order, or as many and fewer jumps.
+### Checked as it runs
+The searches aren't proved, but it's proved that nothing they find is shown or saved without passing
+its check. If a search fails it, the program takes back the key and says so.
+- **Each proposal** leaves every cell its color, sews each step once, foundation first, and only
+  reverses shapes that may be reversed.
+- **Each detour** runs unbroken from one step to the next, within the limit and under later steps.
+- **Each save** is made with no proposal on the screen, and only to the file named as ORDER.
 
-Proved of the sheet:
-- A save writes the sheet of the order that's being shown. It lists each step in order, with its ends,
-  its direction and its detour, and each loading of a thread in order, with the steps that it sews.
-  Lining up the columns is only tested, as is the spelling of the counts, the colors and the Via words.
-- With the same design, that sheet reads back as the same order, with the same directions.
-- If it opens after the design has changed, the steps that the two share keep their saved order, and
-  they're at least half of the sheet's. If any steps were added or dropped, a message gives the right
-  numbers, and otherwise there's none. There's nothing to undo. That the sheet does open is only tested.
-
-Those proofs don't cover a sheet that you've edited by hand. Of that, it's proved that a line which is
-taken for a step is read as reversed exactly if, after its layer, it has `from`, a cell, `to`, a cell and
-a word that begins with `reversed`. Recognizing those first four words is only tested, and so is the rest
-of reading it.
-
-Proved of saving and quitting:
-- A file is only written during a save, and a save only follows `s`, or `y` at the question.
-- The program writes nothing but whole sheets, and only by the standard library's all-or-nothing
-  update. That this survives a crash or a failing disk is only tested.
-- A save only replaces a file that would open with the design. That includes another design's sheet, if
-  half of its steps are in this one. That no other kind of file would open, such as the design itself,
-  is only tested.
-- An order only counts as saved if the run opened with its sheet, or a save has reported success. That
-  such a report means that the file was written is only tested.
-- If the order differs from the one last saved or opened with, quitting takes a successful save, or `n`
-  at the question. So it does if the last save failed, or if the run opened with an out-of-date sheet and
-  hasn't replaced it. That Ctrl-C keeps to this is only tested, and so is that a change of spacing makes a
-  sheet out of date. A signal ends the program without asking.
-
-Checked at run time:
-- On every detour, that it runs unbroken along rows and columns from where one step ends to where the
-  next starts, is within the limit, and has every cell covered by later steps. It's proved that no
-  detour reaches the list, the preview or the sheet without passing that check for its order.
-- On every proposal, that it leaves each cell its color, sews each step once, foundation first, and
-  only reverses shapes that may be. The searches themselves aren't proved. It's proved that no
-  proposal can be shown or accepted without passing that check against the current order. If one
-  fails it, that's a panic, which takes back the key and shows a message. It's tested that a panic
-  keeps the program and your unsaved order.
-- On every save, that no proposal is still on the screen.
-- On every write, that it's to the file named as ORDER.
-
-Only tested, besides those:
-- The screen and the keys. Random keys are pressed on random designs, and a plain model checks the
-  list, the counts, the preview's colors and detours, undo and the saved sheet after each. Another
-  model checks a shrunk preview's colors, start and end, and it's tested that no proposal changes a
-  color there. A preview that's panned has only example tests.
-- That a detour is found whenever there is one, has the fewest moves and then the fewest turns, and is
-  the same however its order was come to. A plain search checks that on random designs.
-- That in a proposal, no single `f` would save a jump and turning back a shape would add one. Every
-  shape is tried, on random designs and on the two large ones below.
-- That a direction is read from the top stitching's line of an edited sheet, and that a shape which
-  can no longer be reversed opens forward.
-- Which lines are steps, that a step with added words is read as before or refused, and that notes above
-  "Steps" are accepted. Each is tested on random lines, and test/large.py rewords every step of the two
-  large sheets.
-- That a save warns exactly if the design's file has changed, on random edits of its bytes.
-- Where added steps go, and which way each shape is sewn once the design has changed. A plain model
-  checks that on random edits of random designs, and test/large.py on the two large ones. Which step
-  is selected, and that a sheet with a repeated step or a stray line is refused, have example tests.
-- That a bad ORDER is refused at the start, that a search is announced, and that the keys typed behind
-  it keep their order. The list's width and the cutting of names are tested on random names and
-  screens.
-- That the searches pass their check, on random designs of up to 40 shapes with holes and gaps, and
-  starts and ends anywhere.
-- That they find good orders. They matched the fewest color changes possible on random designs of up
-  to six steps, but on a larger one a better order may exist. Even on a small one, there may be an
-  order with fewer jumps. On two designs of 2,000 shapes, test/large.py bounds the color changes and
-  the jumps at 5% above what they leave today.
-
-Proposing takes 1.5 to 2 seconds for 2,000 shapes in 20 threads, 9 to 13 for 5,000 in 40, and 9 for
-2,000 in 100, on designs like those of test/large.py. With `detour-limit 1000`, the 2,000 in 20 take
-up to about 3.5 seconds, but took 17 where they all lay under a maze. Among 2,000 shapes, moving a
-step by one place takes 10 to 30 ms at any limit.
-
-The screen says "Working out proposals…" meanwhile. The search can't be stopped, and keys that you
-press during it take effect afterwards, in order.
+### Only tested
+Everything else is only tested, much of it against plain models on random designs. That includes:
+- **Starting.** The design is read correctly, a saved order is found, and a bad ORDER is refused.
+- **The screen and the keys.** The list, the preview and the sum of the cuts are right, and each key
+  does its job. A new move leaves nothing to redo, and a panic keeps your unsaved order.
+- **Detours.** One is found whenever there is one, with the fewest moves and then the fewest turns.
+- **Proposals.** The searches pass their check, and no single `f` would then save a jump. They matched
+  the fewest color changes on designs of up to six steps, but may miss them on larger ones, and may miss
+  the fewest jumps on any. test/large.py bounds both for two designs of 2,000 shapes.
+- **Sheets.** The columns line up, and the counts, colors and Via words are spelled correctly.
+- **A changed design.** The sheet does open, with the right directions and added steps in their places.
+- **Edited sheets.** A step is told from a note, its `from` and `to` cells are found, and a shape takes
+  its top stitching's direction. A step with added words is read as before, or is refused.
+- **Saving.** A save that reports success has written the file, and a crash or a failing disk leaves
+  the old sheet or the new one. No other kind of file, such as the design, would open and so be
+  replaced. A save warns exactly if the design's file has changed.
+- **Quitting.** Ctrl-C asks whenever `q` would, and even a change of spacing puts a sheet out of date.
