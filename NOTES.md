@@ -51,7 +51,7 @@ These are the ones that neither SPEC.md nor README.md gives.
 - A new foundation takes its shape's direction. Other new steps go forward and in the design's order,
   even if that changes the picture. There's nothing to undo, and if none was added, step 1 is selected.
 - "Steps" is the first line that's just that word, so a note above it can't be. The line that begins
-  with `Sewing order` may have no indent.
+  with `Sewing order` only counts if it isn't indented.
 - In a step's line, a cell is two numbers with a comma between them, and no sign or space. If the line
   has two pairs of `from` and `to` cells, the first counts.
 - The design has no say in which lines are steps. A repeated step, a foundation after its top stitching
